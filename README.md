@@ -1,0 +1,2 @@
+# histories
+Checks recorded status changes against a permitted lifecycle, and finds the cheapest explanation in lost, spurious or swapped entries.
