@@ -1,0 +1,25 @@
+// An order's lifecycle, and a short way to write its histories, for the other tests.
+import ./lifecycle { Entry, Lifecycle, Transition }
+
+pub fn orders() -> Lifecycle {
+  Lifecycle {
+    starts: ["placed"],
+    transitions: [
+      Transition { from: "placed", to: "paid" },
+      Transition { from: "placed", to: "canceled" },
+      Transition { from: "paid", to: "shipped", min_wait: 1h },
+      Transition { from: "shipped", to: "delivered", min_wait: 4h },
+    ],
+  }
+}
+
+pub fn hour(n: Int) -> Moment { Moment.epoch() + n * 1h }
+
+// Reads "placed@0 paid@2!" as placed at hour 0, and then paid at hour 2, which is verified.
+pub fn history(text: Str) -> List<Entry> {
+  text.words().map(word => {
+    (status, rest) = word.trim_suffix("!").cut('@')
+    n = rest?.to_int() else panic("an entry needs an hour")
+    Entry { status, at: hour(n), is_verified: word.ends_with("!") }
+  })
+}
