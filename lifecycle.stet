@@ -61,6 +61,10 @@ pub fn Graph.new(lifecycle: Lifecycle) -> Graph fails LifecycleError {
   Graph { arrivals }
 }
 
+pub fn Graph.ways_to(self, status: Str) -> [Arrival] {
+  if @arrivals.get(status) is some(ways) { ways } else { [] }
+}
+
 // Why an entry can't follow the one before it. too_soon holds how much longer it had to wait.
 pub type Fault = unknown_status | not_a_start | not_permitted | too_soon(Duration)
 

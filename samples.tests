@@ -13,6 +13,21 @@ pub fn orders() -> Lifecycle {
   }
 }
 
+// A parcel goes by a slow barge, or by a quick van and plane, and may be sent back to go again.
+pub fn parcels() -> Lifecycle {
+  Lifecycle {
+    starts: ["sent"],
+    transitions: [
+      Transition { from: "sent", to: "barge", min_wait: 1h },
+      Transition { from: "barge", to: "arrived", min_wait: 9h },
+      Transition { from: "sent", to: "van" },
+      Transition { from: "van", to: "plane", min_wait: 1h },
+      Transition { from: "plane", to: "arrived", min_wait: 2h },
+      Transition { from: "arrived", to: "sent", min_wait: 1h },
+    ],
+  }
+}
+
 pub fn hour(n: Int) -> Moment { Moment.epoch() + n * 1h }
 
 // Reads "placed@0 paid@2!" as placed at hour 0, and then paid at hour 2, which is verified.
