@@ -1,0 +1,81 @@
+import ./samples { history, hour, orders, parcels }
+
+fn usual_costs() -> Costs { Costs { lost: 2, spurious: 5, swapped: 1 } }
+
+fn hours(at: Moment) -> Int { (at - hour(0)) / 1h }
+
+// Writes "-paid@1" for a dropped entry, and "+paid@1..3" for an assumed one and its window.
+fn sketch(repair: Repair) -> Text {
+  words = repair.lines.map(line => match line {
+    :kept(entry) => "{entry.status}@{hours(entry.at)}"
+    :dropped(entry) => "-{entry.status}@{hours(entry.at)}"
+    :assumed(entry) => {
+      earliest = entry.earliest.map(at => "{hours(at)}") else ""
+      "+{entry.status}@{earliest}..{hours(entry.latest)}"
+    }
+  })
+
+  "{words.join(" ")} = {repair.cost}"
+}
+
+fn order(text: Str, costs: Costs = usual_costs()) -> Text {
+  sketch(Checker(orders(), costs).repair(history(text)))
+}
+
+fn parcel(text: Str) -> Text {
+  sketch(Checker(parcels(), usual_costs()).repair(history(text)))
+}
+
+test "a legal history comes back untouched" {
+  text = each("", "placed@0", "placed@0 canceled@0", "placed@0 paid@0 shipped@1 delivered@5")
+  expect order(text) == "{text} = 0"
+}
+
+test "an order that was delivered must have been shipped" {
+  repair = Checker(orders(), usual_costs()).repair(history("placed@0 paid@1 delivered@9"))
+  expect sketch(repair) == "placed@0 paid@1 +shipped@2..5 delivered@9 = 2"
+}
+
+test "windows leave room for every wait around them" {
+  expect order("placed@0 delivered@9") == "placed@0 +paid@0..4 +shipped@1..5 delivered@9 = 4"
+  expect order("placed@0 delivered@5") == "placed@0 +paid@0..0 +shipped@1..1 delivered@5 = 4"
+  expect order("shipped@9") == "+placed@..8 +paid@..8 shipped@9 = 4"
+}
+
+test "nothing is assumed where there wasn't time for it" {
+  expect order("placed@0 delivered@4") == "placed@0 -delivered@4 = 5"
+}
+
+test "a dearer route is taken when the cheap one is too slow" {
+  expect parcel("sent@0 arrived@10") == "sent@0 +barge@1..1 arrived@10 = 2"
+  expect parcel("sent@0 arrived@9") == "sent@0 +van@0..6 +plane@1..7 arrived@9 = 4"
+}
+
+test "the second of two copies is dropped, and so is a status that the lifecycle lacks" {
+  expect order("placed@0 placed@1 paid@2") == "placed@0 -placed@1 paid@2 = 5"
+  repair = Checker(orders(), usual_costs()).repair(history("placed@0 note@1 shipped@2"))
+  expect sketch(repair) == "placed@0 -note@1 +paid@0..1 shipped@2 = 7"
+  expect repair.legal_version().map(line => line.status()) == ["placed", "paid", "shipped"]
+}
+
+test "the costs decide between explanations" {
+  text = "placed@0 paid@1 delivered@9"
+  expect order(text, Costs { ..usual_costs(), lost: each(6, none) })
+    == "placed@0 paid@1 -delivered@9 = 5"
+}
+
+test "a verified entry stays, even if that costs more" {
+  expect order("placed@0 canceled@1 paid@2 shipped@3")
+    == "placed@0 -canceled@1 paid@2 shipped@3 = 5"
+  expect order("placed@0 canceled@1! paid@2 shipped@3")
+    == "placed@0 canceled@1 -paid@2 -shipped@3 = 10"
+}
+
+test "verified entries that contradict the lifecycle have no repair" {
+  expect order(each("canceled@1! paid@2!", "paid@0! shipped@0!", "note@0!")) fails NoRepair {}
+}
+
+test "a cost for losing a status that doesn't exist is refused" {
+  costs = Costs { ..usual_costs(), lost_by_status: Map.of_pairs([("shiped", 1)]) }
+  expect Checker(orders(), costs) fails :never_reached("shiped")
+}
