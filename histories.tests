@@ -4,11 +4,13 @@ fn usual_costs() -> Costs { Costs { lost: 2, spurious: 5, swapped: 1 } }
 
 fn hours(at: Moment) -> Int { (at - hour(0)) / 1h }
 
-// Writes "-paid@1" for a dropped entry, and "+paid@1..3" for an assumed one and its window.
+// Writes "-paid@1" for a dropped entry, "~paid@1" for a swapped one, and "+paid@1..3" for an
+// assumed one and its window.
 fn sketch(repair: Repair) -> Text {
   words = repair.lines.map(line => match line {
     :kept(entry) => "{entry.status}@{hours(entry.at)}"
     :dropped(entry) => "-{entry.status}@{hours(entry.at)}"
+    :swapped(entry) => "~{entry.status}@{hours(entry.at)}"
     :assumed(entry) => {
       earliest = entry.earliest.map(at => "{hours(at)}") else ""
       "+{entry.status}@{earliest}..{hours(entry.latest)}"
@@ -62,6 +64,34 @@ test "the costs decide between explanations" {
   text = "placed@0 paid@1 delivered@9"
   expect order(text, Costs { ..usual_costs(), lost: each(6, none) })
     == "placed@0 paid@1 -delivered@9 = 5"
+}
+
+test "a swap mends rows that came out of order, and statuses that got each other's times" {
+  expect order(each("placed@0 shipped@3 paid@1", "placed@0 shipped@1 paid@3"))
+    == "placed@0 ~paid@1 ~shipped@3 = 1"
+}
+
+test "a swapped entry says where it was recorded" {
+  repair = Checker(orders(), usual_costs()).repair(history("paid@0 placed@1"))
+  expect repair.lines == [
+    :swapped(Recorded { position: 1, status: "placed", at: hour(0) }),
+    :swapped(Recorded { position: 0, status: "paid", at: hour(1) }),
+  ]
+}
+
+test "an entry can be lost between two that were swapped" {
+  expect order("shipped@0 placed@3") == "~placed@0 +paid@0..2 ~shipped@3 = 3"
+}
+
+test "a swap has to respect the waits too" {
+  expect order("placed@0 shipped@1 paid@1") == "placed@0 -shipped@1 paid@1 = 5"
+}
+
+test "nothing is swapped with a verified entry, or when swaps are forbidden" {
+  mended = "placed@0 -shipped@1 paid@3 = 5"
+  expect order("placed@0 shipped@1 paid@3!") == mended
+  expect order("placed@0 shipped@1 paid@3", Costs { ..usual_costs(), swapped: none }) == mended
+  expect order("placed@0 shipped@1! paid@3") == "placed@0 +paid@0..0 shipped@1 -paid@3 = 7"
 }
 
 test "a verified entry stays, even if that costs more" {

@@ -7,14 +7,16 @@ pub data Recorded { position: Size, status: Text, at: Moment }
 // no earliest time if no recorded entry comes before it.
 pub data Assumed { status: Text, earliest: Moment?, latest: Moment }
 
-pub type Line = kept(Recorded) | dropped(Recorded) | assumed(Assumed)
+// Swapped entries come in pairs, in their new order. The first has the earlier of the pair's two
+// times, and the second has the later.
+pub type Line = kept(Recorded) | dropped(Recorded) | swapped(Recorded) | assumed(Assumed)
 
 // The lines that aren't dropped are the legal version, in order.
 pub data Repair { lines: List<Line>, cost: Int }
 
 pub fn Line.status(self) -> Str {
   match self {
-    :kept(entry) | :dropped(entry) => entry.status
+    :kept(entry) | :dropped(entry) | :swapped(entry) => entry.status
     :assumed(entry) => entry.status
   }
 }

@@ -9,9 +9,9 @@ import ./routes { Route, Routes }
 
 // What it costs to repair a history from one position on. A cost of none means that it can't be.
 // `floor` is no more than any way of going on from here, which tells a search when to stop looking.
-data Outlook { if_kept: Int?, floor: Int? }
+data Outlook { if_kept: Int?, if_swapped: Int?, floor: Int? }
 
-type Action = keep | finish
+type Action = keep | swap | finish
 
 // Drop everything before `position`, and then take the action. The cost runs to the history's end.
 data Choice { position: Size, action: Action, cost: Int }
@@ -25,6 +25,13 @@ fn cheaper(a: Int?, b: Int?) -> Int? {
 }
 
 fn point(entry: Entry) -> Point { Point { status: entry.status, at: entry.at } }
+
+// The entries at `position` and after it, once they have changed places.
+fn swapped_pair(history: [Entry], position: Size) -> (Point, Point) {
+  a = history[position]
+  b = history[position + 1]
+  (Point { status: b.status, at: min(a.at, b.at) }, Point { status: a.status, at: max(a.at, b.at) })
+}
 
 // Chooses how to go on from a point, when the entries from `start` on are left.
 fn best_choice(
@@ -42,6 +49,11 @@ fn best_choice(
 
     bridge = routes.cheapest(from, point(history[position]))?.cost
     consider(edit best, position, :keep, plus(dropped, plus(bridge, outlook.if_kept)))
+    if outlook.if_swapped is some(rest) {
+      (first, _) = swapped_pair(history, position)
+      consider(edit best, position, :swap, plus(dropped + rest, routes.cheapest(from, first)?.cost))
+    }
+
     dropped += costs.to_drop(history[position]) else return best
   }
 
@@ -58,14 +70,31 @@ fn consider(edit best: Choice?, position: Size, action: Action, offer: Int?) {
 
 // Returns the outlook for each position, and for the end.
 fn look_ahead(routes: Routes, costs: Costs, history: [Entry]) -> List<Outlook> {
-  var outlooks = List.filled(history.size + 1, Outlook { if_kept: none, floor: 0 })
+  var outlooks =
+    List.filled(history.size + 1, Outlook { if_kept: none, if_swapped: none, floor: 0 })
   for position, entry in reverse history {
     if_kept = best_choice(routes, costs, history, outlooks, point(entry), position + 1)?.cost
+    if_swapped = cost_if_swapped(routes, costs, history, outlooks, position)
     if_dropped = plus(costs.to_drop(entry), outlooks[position + 1].floor)
-    outlooks[position] = Outlook { if_kept, floor: cheaper(if_kept, if_dropped) }
+    floor = cheaper(cheaper(if_kept, if_swapped), if_dropped)
+    outlooks[position] = Outlook { if_kept, if_swapped, floor }
   }
 
   outlooks
+}
+
+fn cost_if_swapped(
+  routes: Routes,
+  costs: Costs,
+  history: [Entry],
+  outlooks: [Outlook],
+  position: Size,
+) -> Int? {
+  swap_cost = try costs.to_swap(history[position], try history.get(position + 1))
+  (first, second) = swapped_pair(history, position)
+  between = try routes.cheapest(first, second)
+  rest = try best_choice(routes, costs, history, outlooks, second, position + 2)
+  swap_cost + between.cost + rest.cost
 }
 
 pub fn cheapest_repair(routes: Routes, costs: Costs, history: [Entry]) -> Repair? {
@@ -89,6 +118,21 @@ pub fn cheapest_repair(routes: Routes, costs: Costs, history: [Entry]) -> Repair
         lines.push(:kept(Recorded { position: next, status: entry.status, at: entry.at }))
         last = point(entry)
         next += 1
+      }
+      :swap => {
+        (first, second) = swapped_pair(history, next)
+        assume_between(routes, last, first, edit lines)
+        status = history[next + 1].status
+        lines.push(:swapped(Recorded { position: next + 1, status, at: first.at }))
+        assume_between(routes, first, second, edit lines)
+        lines.push(:swapped(Recorded {
+          position: next,
+          status: history[next].status,
+          at: second.at,
+        }))
+
+        last = second
+        next += 2
       }
       :finish => {}
     }
