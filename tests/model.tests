@@ -1,0 +1,236 @@
+// Compares the package with a slow model on small, random lifecycles. The model tries every way of
+// keeping, dropping and swapping entries, and every whole hour for each assumed one.
+import histories { Checker, Cost, Costs, Entry, Lifecycle, Line, Repair, Transition }
+import random
+
+const statuses: List<Text> = ["a", "b", "c", "d"]
+
+// Entries fall in hours 0 to 11. Four statuses with waits of up to 3 hours all fit after this one.
+const first_hour = -12
+
+fn hour(n: Int) -> Moment { Moment.epoch() + n * 1h }
+
+fn hours(at: Moment) -> Int { (at - Moment.epoch()) / 1h }
+
+data Case { lifecycle: Lifecycle, costs: Costs, history: List<Entry> }
+
+fn random_cost(edit rng: random.Rng) -> Cost? {
+  if rng.chance(0.15) { none } else { Cost(rng.below(6) + 1) }
+}
+
+fn random_lifecycle(edit rng: random.Rng) -> Lifecycle {
+  var transitions = List<Transition>()
+  for i, to in statuses {
+    parent = if i == 0 { none } else { some(rng.below(i)) }
+    for j, from in statuses {
+      if parent == j or rng.chance(0.25) {
+        transitions.push(Transition { from, to, min_wait: rng.below(4) * 1h })
+      }
+    }
+  }
+
+  Lifecycle { starts: if rng.chance(0.3) { ["a", "c"] } else { ["a"] }, transitions }
+}
+
+fn random_case(edit rng: random.Rng) -> Case {
+  var costs = Costs {
+    lost: random_cost(edit rng),
+    spurious: random_cost(edit rng),
+    swapped: random_cost(edit rng),
+  }
+
+  for status in statuses {
+    if rng.chance(0.3) { costs.lost_by_status[status] = random_cost(edit rng) }
+    if rng.chance(0.3) { costs.spurious_by_status[status] = random_cost(edit rng) }
+  }
+
+  var times = List.filled_by(rng.below(6), _ => rng.below(12)), history = List<Entry>()
+  if rng.chance(0.7) { times.sort() }
+  for n in times {
+    status: Text = if rng.chance(0.05) { "unknown" } else { statuses[rng.below(4)] }
+    history.push(Entry { status, at: hour(n), is_verified: rng.chance(0.15) })
+  }
+
+  Case { lifecycle: random_lifecycle(edit rng), costs, history }
+}
+
+// A status and its hour.
+type Event = (Text, Int)
+
+fn may_follow(lifecycle: Lifecycle, before: Event?, after: Event) -> Bool {
+  last = before else return lifecycle.starts.has(after.0)
+  lifecycle.transitions.any(t => {
+    t.from == last.0 and t.to == after.0 and t.min_wait <= (after.1 - last.1) * 1h
+  })
+}
+
+fn price(own: Map<Text, Cost?>, usual: Cost?, status: Str) -> Int? {
+  Int(try (own.get(status) else usual))
+}
+
+// The recorded entries that are left, after drops and swaps that cost this much.
+data Edited { events: List<Event>, cost: Int }
+
+fn every_edit(costs: Costs, history: [Entry]) -> List<Edited> {
+  entry = history.first() else return [Edited { events: [], cost: 0 }]
+  var all = List<Edited>()
+  for rest in every_edit(costs, history[1..]) {
+    all.push(Edited { ..rest, events: [(entry.status, hours(entry.at))] + rest.events })
+    drop_cost = price(costs.spurious_by_status, costs.spurious, entry.status)
+    if drop_cost is some(cost) and not entry.is_verified {
+      all.push(Edited { ..rest, cost: rest.cost + cost })
+    }
+  }
+
+  neighbor = history.get(1) else return all
+  cost = costs.swapped else return all
+  if entry.is_verified or neighbor.is_verified { return all }
+  times = [hours(entry.at), hours(neighbor.at)].sorted()
+  pair: List<Event> = [(neighbor.status, times[0]), (entry.status, times[1])]
+  for rest in every_edit(costs, history[2..]) {
+    all.push(Edited { events: pair + rest.events, cost: rest.cost + cost })
+  }
+
+  all
+}
+
+// The least cost of entries to assume between two events. Going round in a circle never helps, so
+// there are no more of them than there are statuses.
+fn cost_to_join(case: Case, before: Event?, after: Event) -> Int? {
+  var reached = Map<Event?, Int>.of_pairs([(before, 0)])
+  for _ in statuses {
+    for last, spent in copy reached {
+      for status in statuses {
+        cost = price(case.costs.lost_by_status, case.costs.lost, status) else continue
+        for n in first_hour..=after.1 {
+          if may_follow(case.lifecycle, last, (status, n)) {
+            edit best = reached.get_or_insert((status, n), spent + cost)
+            best = min(best, spent + cost)
+          }
+        }
+      }
+    }
+  }
+
+  reached
+    .filter_map((last, spent) => {
+      if may_follow(case.lifecycle, last, after) { some(spent) } else { none }
+    })
+    .min()
+}
+
+fn least_cost(case: Case) -> Int? {
+  var joins = Map<(Event?, Event), Int?>()
+  every_edit(case.costs, case.history)
+    .filter_map(edited => {
+      var total = edited.cost, last: Event? = none
+      for event in edited.events {
+        total += try joins.get_or_insert_by((last, event), () => cost_to_join(case, last, event))
+        last = event
+      }
+
+      some(total)
+    })
+    .min()
+}
+
+// Expects the lines to be one of the allowed edits plus assumed entries, at the stated cost.
+fn expect_faithful(case: Case, repair: Repair) {
+  var events = List<Event>(), positions = List<Int>(), assumed_cost = 0
+  for line in repair.lines {
+    match line {
+      :assumed(entry) => {
+        assumed_cost += price(case.costs.lost_by_status, case.costs.lost, entry.status)
+          else panic("{entry.status} is never lost")
+      }
+      :kept(entry) | :dropped(entry) | :swapped(entry) => {
+        original = case.history[entry.position]
+        expect entry.status == original.status
+        expect line is :swapped(_) or entry.at == original.at
+        expect line is :kept(_) or not original.is_verified
+        positions.push(entry.position)
+        if line is not :dropped(_) { events.push((entry.status, hours(entry.at))) }
+      }
+    }
+  }
+
+  expect positions.sorted() == List.filled_by(case.history.size, i => i)
+  edited = Edited { events, cost: repair.cost - assumed_cost }
+  expect every_edit(case.costs, case.history).has(edited)
+}
+
+// For each line of a legal version, the hours that it has in some legal timing of them all.
+fn possible_hours(lifecycle: Lifecycle, lines: [Line]) -> List<List<Int>> {
+  var possible = lines.map(line => match line {
+    :kept(entry) | :dropped(entry) | :swapped(entry) => List.filled(1, hours(entry.at))
+    :assumed(_) => List.filled_by(12 - first_hour, i => first_hour + i)
+  })
+
+  for i in 0..lines.size {
+    event = lines[i].status()
+    earlier: List<Event?> = if i == 0 {
+      [none]
+    } else {
+      possible[i - 1].map(n => some((lines[i - 1].status(), n)))
+    }
+
+    possible[i].retain(n => earlier.any(before => may_follow(lifecycle, before, (event, n))))
+  }
+
+  for i in reverse 1..lines.size {
+    later: List<Event> = possible[i].map(n => (lines[i].status(), n))
+    status = lines[i - 1].status()
+    possible[i - 1].retain(n => later.any(after => may_follow(lifecycle, (status, n), after)))
+  }
+
+  possible
+}
+
+fn expect_legal_with_exact_windows(lifecycle: Lifecycle, lines: [Line]) {
+  for i, possible in possible_hours(lifecycle, lines) {
+    expect not possible.is_empty()
+    if lines[i] is :assumed(entry) {
+      expect possible.last() == hours(entry.latest)
+      expect entry.earliest
+        == if lines[..i].all(line => line is :assumed(_)) { none } else { some(hour(possible[0])) }
+    }
+  }
+}
+
+fn expect_agreement(case: Case) -> Repair? {
+  checker = Checker(case.lifecycle, case.costs)
+  least = least_cost(case)
+  expect checker.violations(case.history).is_empty() == (least == 0)
+
+  repair = checker.repair(case.history) catch _ {
+    expect least is none
+    return none
+  }
+
+  expect least == repair.cost
+  expect_faithful(case, repair)
+  expect_legal_with_exact_windows(case.lifecycle, repair.legal_version())
+  repair
+}
+
+test "a repair is legal, faithful and as cheap as the model's" (seed: u64) {
+  var rng = random.new(seed)
+  _ = expect_agreement(random_case(edit rng))
+}
+
+test "a fixed run of cases agrees with the model, and has every kind of outcome" {
+  set_time_limit(120s)
+  var rng = random.new(1), refused = 0, lines = List<Line>()
+  for _ in 0..1500 {
+    if expect_agreement(random_case(edit rng)) is some(repair) {
+      lines.extend(repair.lines)
+    } else {
+      refused += 1
+    }
+  }
+
+  expect refused > 100
+  expect lines.count(line => line is :dropped(_)) > 100
+  expect lines.count(line => line is :swapped(_)) > 100
+  expect lines.count(line => line is :assumed(_)) > 100
+}
