@@ -41,10 +41,16 @@ pub fn Checker.new(lifecycle: Lifecycle, costs: Costs) -> Checker fails Lifecycl
 // Lists the entries that can't follow the one recorded before them. A legal history has none.
 pub fn Checker.violations(self, history: [Entry]) -> List<Violation> { @graph.violations(history) }
 
-// The allowed edits can't make the history legal.
-pub data NoRepair {}
+// The allowed edits can't make the history legal. The entries before `position` could be repaired
+// by themselves, but no longer run from the start could.
+pub data NoRepair { position: Size }
+
+NoRepair is Shown {
+  fn text(self) -> Text { "no allowed edit explains the entry at position {@position}" }
+}
 
 // Returns the cheapest legal version of a history, whose entries are in the order recorded.
 pub fn Checker.repair(self, history: [Entry]) -> Repair fails NoRepair {
-  search.cheapest_repair(@routes, @costs, history) else fail NoRepair {}
+  search.cheapest_repair(@routes, @costs, history)
+    else fail NoRepair { position: search.longest_repairable(@routes, @costs, history) }
 }

@@ -102,7 +102,14 @@ test "a verified entry stays, even if that costs more" {
 }
 
 test "verified entries that contradict the lifecycle have no repair" {
-  expect order(each("canceled@1! paid@2!", "paid@0! shipped@0!", "note@0!")) fails NoRepair {}
+  expect order("note@0!") fails NoRepair { position: 0 }
+  expect order("paid@0! shipped@0! delivered@9") fails NoRepair { position: 1 }
+  expect order("placed@0 canceled@1! note@1 paid@2!") fails NoRepair { position: 3 }
+}
+
+test "a refusal doesn't blame an entry that a swap explains" {
+  only_swaps = Costs { lost: none, spurious: none, swapped: 1 }
+  expect order("placed@0 shipped@1 paid@2 canceled@3", only_swaps) fails NoRepair { position: 3 }
 }
 
 test "a cost for losing a status that doesn't exist is refused" {

@@ -141,6 +141,27 @@ pub fn cheapest_repair(routes: Routes, costs: Costs, history: [Entry]) -> Repair
   Repair { lines, cost }
 }
 
+// Returns how many entries from the start can be repaired, in a history that as a whole can't.
+pub fn longest_repairable(routes: Routes, costs: Costs, history: [Entry]) -> Size {
+  var good = 0, bad = history.size
+  while bad - good > 1 {
+    decreases bad - good
+
+    // A cut through a swapped pair can spoil a repair, but not two cuts in a row.
+    middle = good + (bad - good) / 2
+    if cheapest_repair(routes, costs, history[..middle]) is not none {
+      good = middle
+    } else if middle + 1 < bad
+        and cheapest_repair(routes, costs, history[..middle + 1]) is not none {
+      good = middle + 1
+    } else {
+      bad = middle
+    }
+  }
+
+  good
+}
+
 // Adds the entries that the cheapest route between two points assumes. Each has to leave room for
 // the waits before it, and for those after it.
 fn assume_between(routes: Routes, from: Point, to: Point, edit lines: List<Line>) {

@@ -202,8 +202,14 @@ fn expect_agreement(case: Case) -> Repair? {
   least = least_cost(case)
   expect checker.violations(case.history).is_empty() == (least == 0)
 
-  repair = checker.repair(case.history) catch _ {
+  repair = checker.repair(case.history) catch refusal {
     expect least is none
+    for size in refusal.position..case.history.size {
+      expect (least_cost(Case { ..case, history: case.history[..size] }) is not none)
+        == (size == refusal.position)
+    }
+
+    expect refusal.position < case.history.size
     return none
   }
 
