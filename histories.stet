@@ -8,6 +8,7 @@ import ./lifecycle { Graph }
 import ./repair
 import ./routes { Routes }
 import ./search
+import ./summary
 
 pub type Entry = lifecycle.Entry
 pub type Wait = lifecycle.Wait
@@ -22,6 +23,8 @@ pub type Repair = repair.Repair
 pub type Line = repair.Line
 pub type Recorded = repair.Recorded
 pub type Assumed = repair.Assumed
+pub type Summary = summary.Summary
+pub type StatusCount = summary.StatusCount
 
 // A lifecycle and its costs. Make one and use it for every history, since it works out the routes
 // between all of the statuses ahead of time.
