@@ -1,0 +1,56 @@
+// Runs the package on far more data than the unit tests use, and checks the costs that it finds.
+import histories { Checker, Costs, Entry, Lifecycle, Summary, Transition }
+
+// Statuses in a ring, each an hour after the last.
+fn ring(size: Size) -> Checker {
+  transitions = List.filled_by(size, i => {
+    Transition { from: "s{i}", to: "s{(i + 1) % size}", min_wait: 1h }
+  })
+
+  Checker(Lifecycle { starts: ["s0"], transitions }, Costs { lost: 2, spurious: 5, swapped: 1 })
+}
+
+// Laps of a ring. In every 20 entries one is lost, one is noise, and two are swapped, at a cost
+// of 8.
+fn damaged_laps(ring_size: Size, size: Size) -> List<Entry> {
+  var history = List<Entry>()
+  for i in 0..size {
+    entry = Entry { status: "s{i % ring_size}", at: Moment.epoch() + i * 1h }
+    match i % 20 {
+      3 => {}
+      9 => history.extend([entry, Entry { status: "noise", at: entry.at }])
+      15 => history.insert(history.size - 1, entry)
+      else => history.push(entry)
+    }
+  }
+
+  history
+}
+
+data WrongAnswer { expected: Int, found: Int }
+
+fn timed<E>(title: Str, expected: Int, work: fn() -> Int fails E) {
+  start = Clock.monotonic()
+  found = work()
+  Console.print("{title}: {Clock.monotonic() - start}")
+  if found != expected { fail WrongAnswer { expected, found } }
+}
+
+fn main() {
+  checker = ring(10)
+  timed("100,000 histories of 20 entries", 100_000, () => {
+    history = damaged_laps(10, 20)
+    var summary = Summary()
+    for _ in 0..100_000 { summary.add(checker.repair(history)) }
+    summary.most_unrecorded().sum(count => count.unrecorded)
+  })
+
+  timed("one history of 20,000 entries", 8_000, () => checker.repair(damaged_laps(10, 20_000)).cost)
+
+  // This is the slowest kind, since no entry can follow any other.
+  timed("5,000 copies of one entry", 4_999 * 5, () => {
+    checker.repair(List.filled(5_000, Entry { status: "s0", at: Moment.epoch() })).cost
+  })
+
+  timed("a lifecycle of 500 statuses", 400, () => ring(500).repair(damaged_laps(500, 1_000)).cost)
+}
