@@ -42,7 +42,11 @@ pub fn Checker.new(lifecycle: Lifecycle, costs: Costs) -> Checker fails Lifecycl
 }
 
 // Lists the entries that can't follow the one recorded before them. A legal history has none.
-pub fn Checker.violations(self, history: [Entry]) -> List<Violation> { @graph.violations(history) }
+pub fn Checker.violations(self, history: [Entry]) -> List<Violation> {
+  claim result.is_empty() == @graph.lifecycle.is_legal(history)
+
+  @graph.violations(history)
+}
 
 // The allowed edits can't make the history legal. The entries before `position` could be repaired
 // by themselves, but no longer run from the start could.

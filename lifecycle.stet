@@ -12,18 +12,63 @@ pub data Transition { from: Text, to: Text, min_wait: Wait = 0s }
 pub data Lifecycle { starts: List<Text>, transitions: List<Transition> }
 
 // A status and the time that it was reached. The point before a history has no status.
-pub data Point { status: Text?, at: Moment }
+pub data Point { status: Text?, at: Moment } where status is not none or at == dawn
 
 // The first Moment that there is.
 const dawn = Moment.epoch() - (1 << 59) * 1us
+
+internal fn Entry.point(self) -> Point { Point { status: @status, at: @at } }
 
 pub fn beginning() -> Point { Point { status: none, at: dawn } }
 
 // One way to reach a status. It's from none if a history may begin with that status.
 pub data Arrival { from: Text?, min_wait: Wait }
 
+// Whether one point may directly follow another.
+internal spec fn Lifecycle.permits(self, from: Point, to: Point) -> Bool {
+  status = to.status else return false
+  if from.status is none { return @starts.has(status) }
+  any t in @transitions {
+    t.from == from.status and t.to == status and t.min_wait <= to.at - from.at
+  }
+}
+
+pub spec fn Lifecycle.is_legal(self, history: [Entry]) -> Bool {
+  every i, entry in history { @permits(point_before(history, i), entry.point()) }
+}
+
+pub spec fn point_before(history: [Entry], position: Int) -> Point {
+  if history.get(position - 1) is some(entry) { entry.point() } else { beginning() }
+}
+
+internal spec fn Lifecycle.lists(self, way: Arrival, status: Text) -> Bool {
+  if way.from is none { return way.min_wait == 0s and @starts.has(status) }
+  any t in @transitions {
+    t.from == way.from and t.to == status and t.min_wait == way.min_wait
+  }
+}
+
 // A lifecycle, indexed by where its transitions lead.
-pub type Graph { pub readonly arrivals: Map<Text, List<Arrival>> }
+pub type Graph {
+  pub readonly lifecycle: Lifecycle,
+  pub readonly arrivals: Map<Text, List<Arrival>>,
+}
+  claim every status, ways in @arrivals {
+    every way in ways { @lifecycle.lists(way, status) }
+  }
+  claim every _, ways in @arrivals { has_one_wait_each(ways) }
+  claim every status in @lifecycle.starts { has_way(@arrivals, none, status, 0s) }
+  claim every t in @lifecycle.transitions { has_way(@arrivals, t.from, t.to, t.min_wait) }
+
+spec fn has_one_wait_each(ways: [Arrival]) -> Bool {
+  every a in ways {
+    every b in ways { a.from != b.from or a.min_wait == b.min_wait }
+  }
+}
+
+spec fn has_way(arrivals: Map<Text, List<Arrival>>, from: Text?, to: Text, wait: Wait) -> Bool {
+  arrivals.get(to) is some(ways) and any way in ways { way.from == from and way.min_wait == wait }
+}
 
 pub type LifecycleError = no_start | repeated_transition(Transition) | never_reached(Text)
 
@@ -38,14 +83,36 @@ LifecycleError is Shown {
 }
 
 pub fn Graph.new(lifecycle: Lifecycle) -> Graph fails LifecycleError {
+  claim if succeeds { result.lifecycle == lifecycle }
+
   if lifecycle.starts.is_empty() { fail :no_start }
 
   var arrivals = Map<Text, List<Arrival>>()
-  for status in lifecycle.starts {
+  for done, status in lifecycle.starts {
+    invariant every to, ways in arrivals {
+      every way in ways { lifecycle.lists(way, to) }
+    }
+
+    invariant every _, ways in arrivals {
+      every way in ways { way.from is none }
+    }
+
+    invariant every start in lifecycle.starts[..done] { has_way(arrivals, none, start, 0s) }
+
     arrivals.get_or_insert(status, []).push(Arrival { from: none, min_wait: 0s })
   }
 
-  for transition in lifecycle.transitions {
+  for done, transition in lifecycle.transitions {
+    invariant every to, ways in arrivals {
+      every way in ways { lifecycle.lists(way, to) }
+    }
+
+    invariant every _, ways in arrivals { has_one_wait_each(ways) }
+    invariant every start in lifecycle.starts { has_way(arrivals, none, start, 0s) }
+    invariant every t in lifecycle.transitions[..done] {
+      has_way(arrivals, t.from, t.to, t.min_wait)
+    }
+
     edit ways = arrivals.get_or_insert(transition.to, [])
 
     // With two waits for one transition, we'd have to guess which was meant.
@@ -58,10 +125,15 @@ pub fn Graph.new(lifecycle: Lifecycle) -> Graph fails LifecycleError {
     if not arrivals.has(transition.from) { fail :never_reached(transition.from) }
   }
 
-  Graph { arrivals }
+  Graph { lifecycle, arrivals }
 }
 
 pub fn Graph.ways_to(self, status: Str) -> [Arrival] {
+  claim every way in result { @lifecycle.lists(way, status) }
+  claim every way: Arrival {
+    if @lifecycle.lists(way, status) { result.has(way) }
+  }
+
   if @arrivals.get(status) is some(ways) { ways } else { [] }
 }
 
@@ -71,6 +143,8 @@ pub type Fault = unknown_status | not_a_start | not_permitted | too_soon(Duratio
 pub data Violation { position: Size, fault: Fault }
 
 fn Graph.fault(self, from: Point, entry: Entry) -> Fault? {
+  claim (result is none) == @lifecycle.permits(from, entry.point())
+
   ways = @arrivals.get(entry.status) else return :unknown_status
   way = ways.first_where(way => way.from == from.status) else {
     return if from.status is none { :not_a_start } else { :not_permitted }
@@ -82,10 +156,15 @@ fn Graph.fault(self, from: Point, entry: Entry) -> Fault? {
 
 // Compares each entry with the one that was recorded before it.
 pub fn Graph.violations(self, history: [Entry]) -> List<Violation> {
+  claim result.is_empty() == @lifecycle.is_legal(history)
+
   var found = List<Violation>(), last = beginning()
   for position, entry in history {
+    invariant last == point_before(history, position)
+    invariant found.is_empty() == @lifecycle.is_legal(history[..position])
+
     if @fault(last, entry) is some(fault) { found.push(Violation { position, fault }) }
-    last = Point { status: entry.status, at: entry.at }
+    last = entry.point()
   }
 
   found

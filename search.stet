@@ -24,8 +24,6 @@ fn cheaper(a: Int?, b: Int?) -> Int? {
   if is_cheaper(b, a) { b } else { a }
 }
 
-fn point(entry: Entry) -> Point { Point { status: entry.status, at: entry.at } }
-
 // The entries at `position` and after it, once they have changed places.
 fn swapped_pair(history: [Entry], position: Size) -> (Point, Point) {
   a = history[position]
@@ -47,7 +45,7 @@ fn best_choice(
     outlook = outlooks[position]
     if not is_cheaper(plus(dropped, outlook.floor), best?.cost) { return best }
 
-    bridge = routes.cheapest(from, point(history[position]))?.cost
+    bridge = routes.cheapest(from, history[position].point())?.cost
     consider(edit best, position, :keep, plus(dropped, plus(bridge, outlook.if_kept)))
     if outlook.if_swapped is some(rest) {
       (first, _) = swapped_pair(history, position)
@@ -73,7 +71,7 @@ fn look_ahead(routes: Routes, costs: Costs, history: [Entry]) -> List<Outlook> {
   var outlooks =
     List.filled(history.size + 1, Outlook { if_kept: none, if_swapped: none, floor: 0 })
   for position, entry in reverse history {
-    if_kept = best_choice(routes, costs, history, outlooks, point(entry), position + 1)?.cost
+    if_kept = best_choice(routes, costs, history, outlooks, entry.point(), position + 1)?.cost
     if_swapped = cost_if_swapped(routes, costs, history, outlooks, position)
     if_dropped = plus(costs.to_drop(entry), outlooks[position + 1].floor)
     floor = cheaper(cheaper(if_kept, if_swapped), if_dropped)
@@ -114,9 +112,9 @@ pub fn cheapest_repair(routes: Routes, costs: Costs, history: [Entry]) -> Repair
     match choice.action {
       :keep => {
         entry = history[next]
-        assume_between(routes, last, point(entry), edit lines)
+        assume_between(routes, last, entry.point(), edit lines)
         lines.push(:kept(Recorded { position: next, status: entry.status, at: entry.at }))
-        last = point(entry)
+        last = entry.point()
         next += 1
       }
       :swap => {
