@@ -5,48 +5,90 @@
 import ./costs { Costs }
 import ./lifecycle { Graph, Point, Wait }
 
+part proofs/routes
+
 // The longest time between two Moments.
 const longest_gap = (1 << 60) * 1us
 
+type Total = Int where it >= 0
+
 // A path from a status, or from the beginning of a history, to a destination. `rest` is the route
 // onward from the first assumed status, and is none if a single transition gets there.
-pub data Route { from: Text?, cost: Int, wait: Wait, rest: Frozen<Route>? }
+pub data Route { from: Text?, cost: Total, wait: Wait, rest: Frozen<Route>? }
 
 // The routes to one destination, by where they're from.
 type Approaches = Map<Text?, List<Frozen<Route>>>
 
-pub type Routes { toward: Map<Text, Approaches> }
+pub type Routes {
+  pub readonly graph: Graph,
+  pub readonly costs: Costs,
+  toward: Map<Text, Approaches>,
+}
+  claim every destination, _ in @graph.arrivals { @toward.has(destination) }
+  claim every destination, found in @toward {
+    are_real(@graph, @costs, destination, found)
+      and are_complete(@graph, @costs, destination, found, [])
+  }
 
 pub fn Routes.new(graph: Graph, costs: Costs) -> Routes {
+  claim identical(result.graph, graph) and identical(result.costs, costs)
+
   var toward = Map<Text, Approaches>()
   for destination, _ in graph.arrivals {
+    invariant every status, found in toward {
+      are_real(graph, costs, status, found) and are_complete(graph, costs, status, found, [])
+    }
+
     toward[destination] = approaches(graph, costs, destination)
   }
 
-  Routes { toward }
+  Routes { graph, costs, toward }
 }
 
 // Searches backward from the destination, cheapest route first.
 fn approaches(graph: Graph, costs: Costs, destination: Str) -> Approaches {
+  claim are_real(graph, costs, destination, result)
+  claim are_complete(graph, costs, destination, result, [])
+
   var found = Approaches(), queue = Heap<Route>()
-  for way in graph.ways_to(destination) {
+  for done, way in graph.ways_to(destination) {
+    invariant every route in queue.items() { is_real(graph, costs, destination, route) }
+    invariant every earlier in graph.ways_to(destination)[..done] {
+      has_as_good(queue.items(), earlier.from, 0, earlier.min_wait)
+    }
+
     queue.push(Route { from: way.from, cost: 0, wait: way.min_wait, rest: none }, is_better)
   }
 
-  while queue.pop(is_better) is some(next) {
+  loop {
+    invariant every route in queue.items() { is_real(graph, costs, destination, route) }
+    invariant are_real(graph, costs, destination, found)
+    invariant are_complete(graph, costs, destination, found, queue.items())
+
+    spec was_found = found
+    spec was_queued = queue.items()
+    next = queue.pop(is_better) else return found
+    prove every route in was_queued { route == next or queue.items().has(route) }
     edit known = found.get_or_insert(next.from, [])
-    if known.any(other => other.cost <= next.cost and other.wait <= next.wait) { continue }
+    if not known.any(other => other.cost <= next.cost and other.wait <= next.wait) {
+      route = Frozen.of(next)
+      known.push(route)
+      queue_extensions(graph, costs, route, edit queue)
+    }
 
-    route = Frozen.of(next)
-    known.push(route)
-    queue_extensions(graph, costs, route, edit queue)
+    proof stays_complete(graph, costs, destination, was_found, was_queued, found, queue.items())
   }
-
-  found
 }
 
 // Queues each route that begins one transition earlier, and so assumes this one's first status.
 fn queue_extensions(graph: Graph, costs: Costs, route: Frozen<Route>, edit queue: Heap<Route>) {
+  claim every earlier in (old queue).items() { queue.items().has(earlier) }
+  claim every added in queue.items() {
+    (old queue).items().has(added) or extends(graph, costs, added, route.value)
+  }
+
+  claim is_extended(graph, costs, route.value, Approaches(), queue.items())
+
   status = route.from else return
   cost = route.cost + (costs.to_assume(status) else return)
   for way in graph.ways_to(status) {
@@ -62,8 +104,46 @@ fn is_better(a: Route, b: Route) -> Bool { (a.cost, a.wait) < (b.cost, b.wait) }
 
 // Returns the cheapest route whose waits fit between two points.
 pub fn Routes.cheapest(self, from: Point, to: Point) -> read Route? {
+  claim if result is some(route) {
+    route.from == from.status
+      and route.wait <= to.at - from.at
+      and to.status is some(status)
+      and is_real(@graph, @costs, status, route)
+  }
+
+  claim result?.cost == @bridge(from, to)
+
   known = try (try @toward.get(try to.status)).get(from.status)
   gap = to.at - from.at
   best = try known.min_by(route => (route.wait > gap, route.cost))
   if best.wait <= gap { best.value } else { none }
+}
+
+// The cost of the cheapest route between two points.
+pub spec fn Routes.bridge(self, from: Point, to: Point) -> Int? {
+  known = try (try @toward.get(try to.status)).get(from.status)
+  least_that_fits(known, to.at - from.at)
+}
+
+// Whether a route is another with one more transition in front.
+pub spec fn extends(graph: Graph, costs: Costs, route: Route, rest: Route) -> Bool {
+  route.rest is some(onward)
+    and onward.value == rest
+    and rest.from is some(status)
+    and costs.to_assume(status) is some(cost)
+    and route.cost == rest.cost + cost
+    and any way in graph.ways_to(status) {
+      way.from == route.from and way.min_wait == route.wait - rest.wait
+    }
+}
+
+// Whether a route follows the lifecycle to the destination, and has the cost and wait that it says.
+pub spec fn is_real(graph: Graph, costs: Costs, destination: Str, route: Route) -> Bool {
+  match route.rest {
+    some(rest) =>
+      extends(graph, costs, route, rest.value) and is_real(graph, costs, destination, rest.value)
+    none => route.cost == 0 and any way in graph.ways_to(destination) {
+      way.from == route.from and way.min_wait == route.wait
+    }
+  }
 }
