@@ -28,7 +28,7 @@ pub type StatusCount = summary.StatusCount
 
 // A lifecycle and its costs. Make one and use it for every history, since it works out the routes
 // between all of the statuses ahead of time.
-pub type Checker { graph: Graph, costs: Costs, routes: Routes }
+pub type Checker { routes: Routes }
 
 pub fn Checker.new(lifecycle: Lifecycle, costs: Costs) -> Checker fails LifecycleError {
   graph = Graph(lifecycle)
@@ -38,14 +38,14 @@ pub fn Checker.new(lifecycle: Lifecycle, costs: Costs) -> Checker fails Lifecycl
     if not graph.arrivals.has(status) { fail :never_reached(status) }
   }
 
-  Checker { graph, costs, routes: Routes(graph, costs) }
+  Checker { routes: Routes(graph, costs) }
 }
 
 // Lists the entries that can't follow the one recorded before them. A legal history has none.
 pub fn Checker.violations(self, history: [Entry]) -> List<Violation> {
-  claim result.is_empty() == @graph.lifecycle.is_legal(history)
+  claim result.is_empty() == @routes.graph.lifecycle.is_legal(history)
 
-  @graph.violations(history)
+  @routes.graph.violations(history)
 }
 
 // The allowed edits can't make the history legal. The entries before `position` could be repaired
@@ -58,6 +58,6 @@ NoRepair is Shown {
 
 // Returns the cheapest legal version of a history, whose entries are in the order recorded.
 pub fn Checker.repair(self, history: [Entry]) -> Repair fails NoRepair {
-  search.cheapest_repair(@routes, @costs, history)
-    else fail NoRepair { position: search.longest_repairable(@routes, @costs, history) }
+  search.cheapest_repair(@routes, history)
+    else fail NoRepair { position: search.longest_repairable(@routes, history) }
 }
