@@ -1,7 +1,8 @@
 // Writes a repair's lines from the start of a history, assuming entries wherever they're needed.
+import ./allowed { Progress, replay }
 import ./lifecycle { Entry, Point, beginning }
 import ./repair { Assumed, Line, Recorded }
-import ./routes { Routes }
+import ./routes { Routes, is_real }
 
 // `last` is the latest recorded entry that was put in place, and `next` is the first position that
 // no line accounts for yet.
@@ -13,18 +14,39 @@ pub data Draft {
   next: Size = 0,
 }
 
+spec fn Draft.progress(self) -> Progress? {
+  replay(@routes.graph.lifecycle, @routes.costs, @history, @lines)
+}
+
+// What the lines have cost so far, or none if they aren't the start of an allowed repair.
+pub spec fn Draft.spent(self) -> Int? {
+  now = try @progress()
+  if now.last == @last and now.next == @next and not now.is_mid_swap { now.cost } else { none }
+}
+
 // Two neighbors, once they have changed places.
 pub fn swapped_pair(a: Entry, b: Entry) -> (Point, Point) {
   (Point { status: b.status, at: min(a.at, b.at) }, Point { status: a.status, at: max(a.at, b.at) })
 }
 
 pub fn Draft.drop_next(edit self) {
+  claim @next == old @next + 1 and @last == old @last
+  claim if (old self).spent() is some(spent)
+      and @routes.costs.to_drop(@history[old @next]) is some(cost) {
+    @spent() == spent + cost
+  }
+
   entry = @history[@next]
   @lines.push(:dropped(Recorded { position: @next, status: entry.status, at: entry.at }))
   @next += 1
 }
 
 pub fn Draft.keep_next(edit self) {
+  claim @next == old @next + 1 and @last == @history[old @next].point()
+  claim if (old self).spent() is some(spent) and @routes.bridge(old @last, @last) is some(cost) {
+    @spent() == spent + cost
+  }
+
   entry = @history[@next]
   @assume_up_to(entry.point())
   @lines.push(:kept(Recorded { position: @next, status: entry.status, at: entry.at }))
@@ -32,6 +54,16 @@ pub fn Draft.keep_next(edit self) {
 }
 
 pub fn Draft.swap_next(edit self) {
+  spec pair = swapped_pair(old @history[@next], old @history[@next + 1])
+
+  claim @next == old @next + 2 and @last == pair.1
+  claim if (old self).spent() is some(spent)
+      and @routes.costs.to_swap(@history[old @next], @history[old @next + 1]) is some(cost)
+      and @routes.bridge(old @last, pair.0) is some(before)
+      and @routes.bridge(pair.0, pair.1) is some(between) {
+    @spent() == spent + cost + before + between
+  }
+
   a = @history[@next]
   b = @history[@next + 1]
   (first, second) = swapped_pair(a, b)
@@ -45,12 +77,37 @@ pub fn Draft.swap_next(edit self) {
 // Adds the entries that the cheapest route to a point assumes. Each has to leave room for the waits
 // before it, and for those after it.
 fn Draft.assume_up_to(edit self, to: Point) {
+  spec start = (old self).progress()
+
+  claim @last == to
+  claim if start is some(then) and then.last == old @last {
+    @progress() is some(now)
+      and now.next == then.next
+      and now.is_mid_swap == then.is_mid_swap
+      and @routes.bridge(old @last, to) == now.cost - then.cost
+      and @routes.graph.lifecycle.permits(now.last, to)
+  }
+
   route = @routes.cheapest(@last, to) else panic("an entry is only placed if a route fits")
   var rest = route.rest
+  spec var left = route
   while rest is some(onward) {
+    invariant rest == left.rest and left.wait <= route.wait
+    invariant to.status is some(destination)
+      and is_real(@routes.graph, @routes.costs, destination, left)
+    invariant if start is some(then) and then.last == @last {
+      @progress() is some(now)
+        and now.next == then.next
+        and now.is_mid_swap == then.is_mid_swap
+        and now.cost + left.cost == then.cost + route.cost
+        and now.last.status == left.from
+        and left.wait <= to.at - now.last.at
+    }
+
     status = onward.from else panic("only a route's first step can be from the beginning")
     earliest = if @last.status is none { none } else { some(@last.at + (route.wait - onward.wait)) }
     @lines.push(:assumed(Assumed { status, earliest, latest: to.at - onward.wait }))
+    spec left = onward.value
     rest = onward.rest
   }
 

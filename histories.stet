@@ -3,6 +3,7 @@
 
 pub module
 
+import ./allowed
 import ./costs
 import ./lifecycle { Graph }
 import ./repair
@@ -31,6 +32,10 @@ pub type StatusCount = summary.StatusCount
 pub type Checker { routes: Routes }
 
 pub fn Checker.new(lifecycle: Lifecycle, costs: Costs) -> Checker fails LifecycleError {
+  claim if succeeds {
+    result.lifecycle() == lifecycle and identical(result.costs(), costs)
+  }
+
   graph = Graph(lifecycle)
 
   // A misspelled status would otherwise get the usual cost, and nobody would notice.
@@ -43,7 +48,7 @@ pub fn Checker.new(lifecycle: Lifecycle, costs: Costs) -> Checker fails Lifecycl
 
 // Lists the entries that can't follow the one recorded before them. A legal history has none.
 pub fn Checker.violations(self, history: [Entry]) -> List<Violation> {
-  claim result.is_empty() == @routes.graph.lifecycle.is_legal(history)
+  claim result.is_empty() == @lifecycle().is_legal(history)
 
   @routes.graph.violations(history)
 }
@@ -58,6 +63,19 @@ NoRepair is Shown {
 
 // Returns the cheapest legal version of a history, whose entries are in the order recorded.
 pub fn Checker.repair(self, history: [Entry]) -> Repair fails NoRepair {
+  claim if succeeds { @cost_of(history, result.lines) == result.cost }
+
   search.cheapest_repair(@routes, history)
     else fail NoRepair { position: search.longest_repairable(@routes, history) }
+}
+
+// The claims above are written in terms of these definitions, which are never compiled.
+
+pub spec fn Checker.lifecycle(self) -> Lifecycle { @routes.graph.lifecycle }
+
+pub spec fn Checker.costs(self) -> Costs { @routes.costs }
+
+// The cost of some lines, or none if they aren't an allowed repair of the history.
+pub spec fn Checker.cost_of(self, history: [Entry], lines: [Line]) -> Int? {
+  allowed.cost_of(@lifecycle(), @costs(), history, lines)
 }

@@ -2,10 +2,13 @@
 //
 // Once an entry is in place, what came before it no longer matters. So one pass from the end works
 // out what the rest costs after each entry, and one from the start follows the cheapest choices.
+import ./allowed { cost_of }
 import ./draft { Draft, swapped_pair }
 import ./lifecycle { Entry, Point, beginning }
 import ./repair { Repair }
-import ./routes { Routes }
+import ./routes { Routes, bridge_is_never_negative }
+
+part proofs/search
 
 // What it costs to repair a history from one position on. A cost of none means that it can't be.
 // `floor` is no more than any way of going on from here, which tells a search when to stop looking.
@@ -32,8 +35,20 @@ fn best_choice(
   from: Point,
   start: Size,
 ) -> Choice? {
+  proved require start <= history.size and are_right(routes, history, outlooks, start)
+
+  claim result?.cost == least(routes, history, from, start)
+  claim if result is some(choice) { is_priced_right(routes, history, from, start, choice) }
+
   var best: Choice? = none, dropped = 0
   for position in start..history.size {
+    invariant cost_to_drop(routes, history, start, position) == dropped
+    invariant least(routes, history, from, start)
+      == either(best?.cost, both(dropped, least(routes, history, from, position)))
+    invariant if best is some(choice) { is_priced_right(routes, history, from, start, choice) }
+
+    proof floor_is_a_floor(routes, history, from, position)
+    proof drop_one_more(routes, history, start, position)
     outlook = outlooks[position]
     if not is_cheaper(plus(dropped, outlook.floor), best?.cost) { return best }
 
@@ -60,9 +75,13 @@ fn consider(edit best: Choice?, position: Size, action: Action, offer: Int?) {
 
 // Returns the outlook for each position, and for the end.
 fn look_ahead(routes: Routes, history: [Entry]) -> List<Outlook> {
+  claim are_right(routes, history, result, 0)
+
   var outlooks =
     List.filled(history.size + 1, Outlook { if_kept: none, if_swapped: none, floor: 0 })
   for position, entry in reverse history {
+    invariant are_right(routes, history, outlooks, position)
+
     if_kept = best_choice(routes, history, outlooks, entry.point(), position + 1)?.cost
     if_swapped = cost_if_swapped(routes, history, outlooks, position)
     if_dropped = plus(routes.costs.to_drop(entry), outlooks[position + 1].floor)
@@ -74,6 +93,10 @@ fn look_ahead(routes: Routes, history: [Entry]) -> List<Outlook> {
 }
 
 fn cost_if_swapped(routes: Routes, history: [Entry], outlooks: [Outlook], position: Size) -> Int? {
+  proved require position < history.size and are_right(routes, history, outlooks, position + 1)
+
+  claim result == after_swapping(routes, history, position)
+
   swap_cost = try routes.costs.to_swap(history[position], try history.get(position + 1))
   (first, second) = swapped_pair(history[position], history[position + 1])
   between = try routes.cheapest(first, second)
@@ -82,14 +105,34 @@ fn cost_if_swapped(routes: Routes, history: [Entry], outlooks: [Outlook], positi
 }
 
 pub fn cheapest_repair(routes: Routes, history: [Entry]) -> Repair? {
+  claim result?.cost == least(routes, history, beginning(), 0)
+  claim if result is some(repair) {
+    cost_of(routes.graph.lifecycle, routes.costs, history, repair.lines) == repair.cost
+  }
+
   outlooks = look_ahead(routes, history)
   cost = (try best_choice(routes, history, outlooks, beginning(), 0)).cost
   var draft = Draft { routes, history }
   while draft.next < history.size {
+    invariant draft.next <= history.size
+    invariant both(draft.spent(), least(routes, history, draft.last, draft.next)) == cost
+
     choice = best_choice(routes, history, outlooks, draft.last, draft.next)
       else panic("a choice is only made if the rest can be repaired")
 
-    while draft.next < choice.position { draft.drop_next() }
+    while draft.next < choice.position {
+      invariant draft.next <= choice.position
+      invariant both(
+        draft.spent(),
+        both(
+          cost_to_drop(routes, history, draft.next, choice.position),
+          least_with(routes, history, draft.last, choice.position, choice.action),
+        ),
+      ) == cost
+
+      draft.drop_next()
+    }
+
     match choice.action {
       :keep => draft.keep_next()
       :swap => draft.swap_next()

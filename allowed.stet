@@ -1,0 +1,75 @@
+// Defines which repairs are allowed, and what each costs. Nothing here is compiled: it's what the
+// claims mean by "a repair", and it says nothing about how to find one.
+import ./costs { Costs }
+import ./lifecycle { Entry, Lifecycle, Point, beginning }
+import ./repair { Line, Recorded }
+
+// Where a reader has got to in a repair's lines. `next` is the first position that they don't
+// account for, and it stays at a swapped pair until both of its lines have been read.
+pub spec data Progress { last: Point, next: Int, is_mid_swap: Bool, cost: Int }
+
+// The cost of these lines, or none if they aren't an allowed repair of the whole history.
+pub spec fn cost_of(lifecycle: Lifecycle, costs: Costs, history: [Entry], lines: [Line]) -> Int? {
+  end = try replay(lifecycle, costs, history, lines)
+  if end.next == history.size { end.cost } else { none }
+}
+
+pub spec fn replay(
+  lifecycle: Lifecycle,
+  costs: Costs,
+  history: [Entry],
+  lines: [Line],
+) -> Progress? {
+  claim if result is some(now) {
+    0 <= now.next <= history.size and (not now.is_mid_swap or now.next + 1 < history.size)
+  }
+
+  line = lines.last()
+    else return Progress { last: beginning(), next: 0, is_mid_swap: false, cost: 0 }
+  now = try replay(lifecycle, costs, history, lines[..lines.size - 1])
+  after = try account_for(costs, history, now, line)
+  if line is :dropped(_) or lifecycle.permits(now.last, after.last) { after } else { none }
+}
+
+// Reads one line, or returns none if it misreports the history or makes a forbidden edit.
+pub spec fn account_for(costs: Costs, history: [Entry], now: Progress, line: Line) -> Progress? {
+  match line {
+    :kept(shown) => {
+      entry = try history.get(now.next)
+      if now.is_mid_swap or not shows(shown, now.next, entry.status, entry.at) { return none }
+      Progress { ..now, last: place_of(line), next: now.next + 1 }
+    }
+    :dropped(shown) => {
+      entry = try history.get(now.next)
+      if now.is_mid_swap or not shows(shown, now.next, entry.status, entry.at) { return none }
+      Progress { ..now, next: now.next + 1, cost: now.cost + (try costs.to_drop(entry)) }
+    }
+    :swapped(shown) => {
+      a = try history.get(now.next)
+      b = try history.get(now.next + 1)
+      cost = try costs.to_swap(a, b)
+      if now.is_mid_swap {
+        if not shows(shown, now.next, a.status, max(a.at, b.at)) { return none }
+        Progress { last: place_of(line), next: now.next + 2, is_mid_swap: false, cost: now.cost }
+      } else {
+        if not shows(shown, now.next + 1, b.status, min(a.at, b.at)) { return none }
+        Progress { last: place_of(line), next: now.next, is_mid_swap: true, cost: now.cost + cost }
+      }
+    }
+    :assumed(entry) => {
+      Progress { ..now, last: place_of(line), cost: now.cost + (try costs.to_assume(entry.status)) }
+    }
+  }
+}
+
+spec fn shows(shown: Recorded, position: Int, status: Text, at: Moment) -> Bool {
+  shown.position == position and shown.status == status and shown.at == at
+}
+
+// An assumed entry is judged at the end of its window. A rival repair may put that at any time.
+pub spec fn place_of(line: Line) -> Point {
+  match line {
+    :kept(entry) | :dropped(entry) | :swapped(entry) => Point { status: entry.status, at: entry.at }
+    :assumed(entry) => Point { status: entry.status, at: entry.latest }
+  }
+}
