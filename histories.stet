@@ -65,6 +65,11 @@ NoRepair is Shown {
 pub fn Checker.repair(self, history: [Entry]) -> Repair fails NoRepair {
   claim if succeeds { @cost_of(history, result.lines) == result.cost }
 
+  // No allowed repair is cheaper, and the call only fails if there isn't one.
+  claim every rival: List<Line> {
+    if @cost_of(history, rival) is some(cost) { succeeds and result.cost <= cost }
+  }
+
   search.cheapest_repair(@routes, history)
     else fail NoRepair { position: search.longest_repairable(@routes, history) }
 }

@@ -2,13 +2,13 @@
 //
 // Once an entry is in place, what came before it no longer matters. So one pass from the end works
 // out what the rest costs after each entry, and one from the start follows the cheapest choices.
-import ./allowed { cost_of }
+import ./allowed { Progress, account_for, cost_of, place_of, replay }
 import ./draft { Draft, swapped_pair }
 import ./lifecycle { Entry, Point, beginning }
-import ./repair { Repair }
-import ./routes { Routes, bridge_is_never_negative }
+import ./repair { Line, Repair }
+import ./routes { Routes, bridge_is_never_negative, detour_is_no_cheaper, transition_is_free }
 
-part proofs/search
+part proofs/search, proofs/cheapest
 
 // What it costs to repair a history from one position on. A cost of none means that it can't be.
 // `floor` is no more than any way of going on from here, which tells a search when to stop looking.
@@ -105,7 +105,14 @@ fn cost_if_swapped(routes: Routes, history: [Entry], outlooks: [Outlook], positi
 }
 
 pub fn cheapest_repair(routes: Routes, history: [Entry]) -> Repair? {
-  claim result?.cost == least(routes, history, beginning(), 0)
+  claim every rival: List<Line> {
+    if cost_of(routes.graph.lifecycle, routes.costs, history, rival) is some(cost) {
+      result is some(repair) and repair.cost <= cost
+    }
+  } by {
+    no_rival_is_cheaper(routes, history, rival)
+  }
+
   claim if result is some(repair) {
     cost_of(routes.graph.lifecycle, routes.costs, history, repair.lines) == repair.cost
   }
