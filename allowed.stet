@@ -37,7 +37,7 @@ pub spec fn account_for(costs: Costs, history: [Entry], now: Progress, line: Lin
     :kept(shown) => {
       entry = try history.get(now.next)
       if now.is_mid_swap or not shows(shown, now.next, entry.status, entry.at) { return none }
-      Progress { ..now, last: place_of(line), next: now.next + 1 }
+      Progress { ..now, last: line.point(), next: now.next + 1 }
     }
     :dropped(shown) => {
       entry = try history.get(now.next)
@@ -50,26 +50,18 @@ pub spec fn account_for(costs: Costs, history: [Entry], now: Progress, line: Lin
       cost = try costs.to_swap(a, b)
       if now.is_mid_swap {
         if not shows(shown, now.next, a.status, max(a.at, b.at)) { return none }
-        Progress { last: place_of(line), next: now.next + 2, is_mid_swap: false, cost: now.cost }
+        Progress { last: line.point(), next: now.next + 2, is_mid_swap: false, cost: now.cost }
       } else {
         if not shows(shown, now.next + 1, b.status, min(a.at, b.at)) { return none }
-        Progress { last: place_of(line), next: now.next, is_mid_swap: true, cost: now.cost + cost }
+        Progress { last: line.point(), next: now.next, is_mid_swap: true, cost: now.cost + cost }
       }
     }
     :assumed(entry) => {
-      Progress { ..now, last: place_of(line), cost: now.cost + (try costs.to_assume(entry.status)) }
+      Progress { ..now, last: line.point(), cost: now.cost + (try costs.to_assume(entry.status)) }
     }
   }
 }
 
 spec fn shows(shown: Recorded, position: Int, status: Text, at: Moment) -> Bool {
   shown.position == position and shown.status == status and shown.at == at
-}
-
-// An assumed entry is judged at the end of its window. A rival repair may put that at any time.
-pub spec fn place_of(line: Line) -> Point {
-  match line {
-    :kept(entry) | :dropped(entry) | :swapped(entry) => Point { status: entry.status, at: entry.at }
-    :assumed(entry) => Point { status: entry.status, at: entry.latest }
-  }
 }

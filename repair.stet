@@ -1,4 +1,5 @@
 // What a repair looks like: the recorded history and its legal version, lined up as in a diff.
+import ./lifecycle { Point }
 
 // An entry of the history that was given, and its position there.
 pub data Recorded { position: Size, status: Text, at: Moment }
@@ -22,3 +23,11 @@ pub fn Line.status(self) -> Str {
 }
 
 pub fn Repair.legal_version(self) -> List<Line> { @lines.filter(line => line is not :dropped(_)) }
+
+// The claims take an assumed entry to be at the end of its window.
+internal spec fn Line.point(self) -> Point {
+  match self {
+    :kept(entry) | :dropped(entry) | :swapped(entry) => Point { status: entry.status, at: entry.at }
+    :assumed(entry) => Point { status: entry.status, at: entry.latest }
+  }
+}

@@ -2,7 +2,7 @@
 //
 // Once an entry is in place, what came before it no longer matters. So one pass from the end works
 // out what the rest costs after each entry, and one from the start follows the cheapest choices.
-import ./allowed { Progress, account_for, cost_of, place_of, replay }
+import ./allowed { Progress, account_for, cost_of, replay }
 import ./draft { Draft, swapped_pair }
 import ./lifecycle { Entry, Point, beginning }
 import ./repair { Line, Repair }

@@ -33,7 +33,7 @@ proof fn no_line_gains(routes: Routes, history: [Entry], now: Progress, line: Li
     )
   }
 
-  to = place_of(line)
+  to = line.point()
   if not routes.graph.lifecycle.permits(now.last, to) { return }
   transition_is_free(routes, now.last, to)
   assuming_gains_nothing(routes, history, now.last, to, now.next)
