@@ -3,6 +3,7 @@ import ./allowed { Progress, replay }
 import ./lifecycle { Entry, Point, beginning }
 import ./repair { Assumed, Line, Recorded }
 import ./routes { Routes, is_real }
+import ./windows { closes_on_time, first_chance, has_tight_windows, last_placed }
 
 // `last` is the latest recorded entry that was put in place, and `next` is the first position that
 // no line accounts for yet.
@@ -24,6 +25,16 @@ pub spec fn Draft.spent(self) -> Int? {
   if now.last == @last and now.next == @next and not now.is_mid_swap { now.cost } else { none }
 }
 
+spec fn Draft.last_placed(self) -> Line? { last_placed(@lines) }
+
+spec fn Draft.is_tight(self) -> Bool { has_tight_windows(@routes.graph.lifecycle, @lines) }
+
+// Whether the windows so far are right, and no later line can change that.
+pub spec fn Draft.is_settled(self) -> Bool {
+  line = @last_placed() else return @is_tight() and @last == beginning()
+  @is_tight() and line is not :assumed(_) and line.point() == @last
+}
+
 // Two neighbors, once they have changed places.
 pub fn swapped_pair(a: Entry, b: Entry) -> (Point, Point) {
   (Point { status: b.status, at: min(a.at, b.at) }, Point { status: a.status, at: max(a.at, b.at) })
@@ -31,6 +42,7 @@ pub fn swapped_pair(a: Entry, b: Entry) -> (Point, Point) {
 
 pub fn Draft.drop_next(edit self) {
   claim @next == old @next + 1 and @last == old @last
+  claim if (old self).is_settled() { @is_settled() }
   claim if (old self).spent() is some(spent)
       and @routes.costs.to_drop(@history[old @next]) is some(cost) {
     @spent() == spent + cost
@@ -43,6 +55,7 @@ pub fn Draft.drop_next(edit self) {
 
 pub fn Draft.keep_next(edit self) {
   claim @next == old @next + 1 and @last == @history[old @next].point()
+  claim if (old self).is_settled() { @is_settled() }
   claim if (old self).spent() is some(spent) and @routes.bridge(old @last, @last) is some(cost) {
     @spent() == spent + cost
   }
@@ -57,6 +70,7 @@ pub fn Draft.swap_next(edit self) {
   spec pair = swapped_pair(old @history[@next], old @history[@next + 1])
 
   claim @next == old @next + 2 and @last == pair.1
+  claim if (old self).is_settled() { @is_settled() }
   claim if (old self).spent() is some(spent)
       and @routes.costs.to_swap(@history[old @next], @history[old @next + 1]) is some(cost)
       and @routes.bridge(old @last, pair.0) is some(before)
@@ -80,6 +94,10 @@ fn Draft.assume_up_to(edit self, to: Point) {
   spec start = (old self).progress()
 
   claim @last == to
+  claim if (old self).is_settled() {
+    @is_tight() and closes_on_time(@routes.graph.lifecycle, @last_placed(), to)
+  }
+
   claim if start is some(then) and then.last == old @last {
     @progress() is some(now)
       and now.next == then.next
@@ -93,6 +111,16 @@ fn Draft.assume_up_to(edit self, to: Point) {
   spec var left = route
   while rest is some(onward) {
     invariant rest == left.rest and left.wait <= route.wait
+    invariant if (old self).is_settled() {
+      @is_tight()
+        and @last_placed()?.point().status == left.from
+        and (first_chance(@last_placed()) is none) == (@last.status is none)
+        and (if first_chance(@last_placed()) is some(earliest) {
+          earliest - @last.at == route.wait - left.wait
+        })
+        and (if @last_placed() is some(:assumed(entry)) { to.at - entry.latest == left.wait })
+    }
+
     invariant to.status is some(destination)
       and is_real(@routes.graph, @routes.costs, destination, left)
     invariant if start is some(then) and then.last == @last {

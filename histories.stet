@@ -10,6 +10,7 @@ import ./repair
 import ./routes { Routes }
 import ./search
 import ./summary
+import ./windows { has_right_windows }
 
 pub type Entry = lifecycle.Entry
 pub type Wait = lifecycle.Wait
@@ -64,6 +65,7 @@ NoRepair is Shown {
 // Returns the cheapest legal version of a history, whose entries are in the order recorded.
 pub fn Checker.repair(self, history: [Entry]) -> Repair fails NoRepair {
   claim if succeeds { @cost_of(history, result.lines) == result.cost }
+  claim if succeeds { has_right_windows(@lifecycle(), result.lines) }
 
   // No allowed repair is cheaper, and the call only fails if there isn't one.
   claim every rival: List<Line> {

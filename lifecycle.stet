@@ -48,6 +48,15 @@ internal spec fn Lifecycle.lists(self, way: Arrival, status: Text) -> Bool {
   }
 }
 
+// Whether this is the only wait that the lifecycle has between two statuses.
+internal spec fn Lifecycle.waits(self, from: Text?, to: Text, wait: Duration) -> Bool {
+  opaque
+
+  every t in @transitions {
+    if t.from == from and t.to == to { t.min_wait == wait }
+  }
+}
+
 // A lifecycle, indexed by where its transitions lead.
 pub type Graph {
   pub readonly lifecycle: Lifecycle,
@@ -130,6 +139,7 @@ pub fn Graph.new(lifecycle: Lifecycle) -> Graph fails LifecycleError {
 
 pub fn Graph.ways_to(self, status: Str) -> [Arrival] {
   claim every way in result { @lifecycle.lists(way, status) }
+  claim every way in result { @lifecycle.waits(way.from, status, way.min_wait) }
   claim every way: Arrival {
     if @lifecycle.lists(way, status) { result.has(way) }
   }

@@ -3,10 +3,11 @@
 import ./allowed { Progress, replay }
 import ./costs { Costs }
 import ./histories { Checker }
-import ./lifecycle { Entry, Lifecycle, beginning, point_before }
+import ./lifecycle { Entry, Lifecycle, Point, beginning, point_before }
 import ./repair { Line, Recorded, Repair }
+import ./windows { closes_on_time, first_chance, has_tight_windows, last_placed, opens_on_time }
 
-part proofs/replay
+part proofs/replay, proofs/timing
 
 // The legal version begins with a start, and goes on by permitted transitions, after their waits.
 pub proof fn repair_follows_the_lifecycle(checker: Checker, history: [Entry]) {
@@ -53,6 +54,32 @@ pub proof fn verified_entries_stay(checker: Checker, history: [Entry]) {
     replay_keeps_verified(checker.lifecycle(), checker.costs(), history, repair.lines)
   }
 }
+
+// However the assumed entries are timed, the legal version is only legal if each is in its window.
+pub proof fn no_time_is_outside_its_window(checker: Checker, history: [Entry], times: [Moment]) {
+  claim if checker.repair(history) returns repair
+      and is_a_legal_timing(checker.lifecycle(), repair.legal_version(), times) {
+    every i, line in repair.legal_version() {
+      if line is :assumed(entry) { (entry.earliest else times[i]) <= times[i] <= entry.latest }
+    }
+  }
+
+  if checker.repair(history) returns repair {
+    version_is_tight(checker.lifecycle(), repair.lines)
+    windows_hold(checker.lifecycle(), repair.legal_version(), times)
+  }
+}
+
+// Whether there's a time for each line, its own unless it's assumed, that respects all the waits.
+spec fn is_a_legal_timing(lifecycle: Lifecycle, version: [Line], times: [Moment]) -> Bool {
+  times.size == version.size
+    and (every i, line in version { line is :assumed(_) or times[i] == line.point().at })
+    and every i in 1..version.size {
+      lifecycle.permits(retimed(version[i - 1], times[i - 1]), retimed(version[i], times[i]))
+    }
+}
+
+spec fn retimed(line: Line, at: Moment) -> Point { Point { status: line.point().status, at } }
 
 spec fn is_a_legal_path(lifecycle: Lifecycle, version: [Line]) -> Bool {
   every i, line in version {

@@ -7,6 +7,7 @@ import ./draft { Draft, swapped_pair }
 import ./lifecycle { Entry, Point, beginning }
 import ./repair { Line, Repair }
 import ./routes { Routes, bridge_is_never_negative, detour_is_no_cheaper, transition_is_free }
+import ./windows { has_right_windows }
 
 part proofs/search, proofs/cheapest
 
@@ -115,20 +116,21 @@ pub fn cheapest_repair(routes: Routes, history: [Entry]) -> Repair? {
 
   claim if result is some(repair) {
     cost_of(routes.graph.lifecycle, routes.costs, history, repair.lines) == repair.cost
+      and has_right_windows(routes.graph.lifecycle, repair.lines)
   }
 
   outlooks = look_ahead(routes, history)
   cost = (try best_choice(routes, history, outlooks, beginning(), 0)).cost
   var draft = Draft { routes, history }
   while draft.next < history.size {
-    invariant draft.next <= history.size
+    invariant draft.next <= history.size and draft.is_settled()
     invariant both(draft.spent(), least(routes, history, draft.last, draft.next)) == cost
 
     choice = best_choice(routes, history, outlooks, draft.last, draft.next)
       else panic("a choice is only made if the rest can be repaired")
 
     while draft.next < choice.position {
-      invariant draft.next <= choice.position
+      invariant draft.next <= choice.position and draft.is_settled()
       invariant both(
         draft.spent(),
         both(
