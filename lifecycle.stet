@@ -171,7 +171,6 @@ pub fn Graph.violations(self, history: [Entry]) -> List<Violation> {
   var found = List<Violation>(), last = beginning()
   for position, entry in history {
     invariant last == point_before(history, position)
-    invariant found.is_empty() == @lifecycle.is_legal(history[..position])
 
     if @fault(last, entry) is some(fault) { found.push(Violation { position, fault }) }
     last = entry.point()

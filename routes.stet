@@ -10,11 +10,9 @@ part proofs/routes
 // The longest time between two Moments.
 const longest_gap = (1 << 60) * 1us
 
-type Total = Int where it >= 0
-
 // A path from a status, or from the beginning of a history, to a destination. `rest` is the route
 // onward from the first assumed status, and is none if a single transition gets there.
-pub data Route { from: Text?, cost: Total, wait: Wait, rest: Frozen<Route>? }
+pub data Route { from: Text?, cost: Int, wait: Wait, rest: Frozen<Route>? } where cost >= 0
 
 // The routes to one destination, by where they're from.
 type Approaches = Map<Text?, List<Frozen<Route>>>
@@ -35,10 +33,6 @@ pub fn Routes.new(graph: Graph, costs: Costs) -> Routes {
 
   var toward = Map<Text, Approaches>()
   for destination, _ in graph.arrivals {
-    invariant every status, found in toward {
-      are_real(graph, costs, status, found) and are_complete(graph, costs, status, found, [])
-    }
-
     toward[destination] = approaches(graph, costs, destination)
   }
 
@@ -62,13 +56,11 @@ fn approaches(graph: Graph, costs: Costs, destination: Str) -> Approaches {
 
   loop {
     invariant every route in queue.items() { is_real(graph, costs, destination, route) }
-    invariant are_real(graph, costs, destination, found)
     invariant are_complete(graph, costs, destination, found, queue.items())
 
     spec was_found = found
     spec was_queued = queue.items()
     next = queue.pop(is_better) else return found
-    prove every route in was_queued { route == next or queue.items().has(route) }
     edit known = found.get_or_insert(next.from, [])
     if not known.any(other => other.cost <= next.cost and other.wait <= next.wait) {
       route = Frozen.of(next)

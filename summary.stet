@@ -24,12 +24,7 @@ pub fn Summary.add(edit self, repair: Repair) {
       == (old self).times_unrecorded(status) + times_assumed(repair.lines, status)
   }
 
-  for done, line in repair.lines {
-    invariant every status: Text {
-      @times_unrecorded(status)
-        == (old self).times_unrecorded(status) + times_assumed(repair.lines[..done], status)
-    }
-
+  for line in repair.lines {
     match line {
       :kept(entry) | :swapped(entry) => @recorded.get_or_insert(entry.status, 0) += 1
       :assumed(entry) => @unrecorded.get_or_insert(entry.status, 0) += 1

@@ -63,6 +63,9 @@ proof fn assuming_gains_nothing(
   entry = history.get(position) else return
   assuming_gains_nothing(routes, history, from, via, position + 1)
   detour_is_no_cheaper(routes, from, via, entry.point())
+
   neighbor = history.get(position + 1) else return
+
+  // The entry may be swapped instead, and then the detour leads to its neighbor.
   detour_is_no_cheaper(routes, from, via, swapped_pair(entry, neighbor).0)
 }

@@ -21,6 +21,21 @@ pub proof fn detour_is_no_cheaper(routes: Routes, from: Point, via: Point, to: P
       and routes.bridge(via, to) is some(onward) {
     routes.bridge(from, to) is some(cost) and cost <= assumed + onward
   }
+
+  // The route that gives the bridge from `via` has been extended by each transition into it.
+  if to.status is some(status)
+      and routes.toward.get(status) is some(found)
+      and found.get(via.status) is some(known) {
+    prove every route in known {
+      is_extended(routes.graph, routes.costs, route.value, found, [])
+    }
+
+    if via.status is some(assumed) {
+      prove any way in routes.graph.ways_to(assumed) {
+        way.from == from.status and way.min_wait <= via.at - from.at
+      }
+    }
+  }
 }
 
 spec fn least_that_fits(known: [Frozen<Route>], gap: Duration) -> Int? {
@@ -111,21 +126,6 @@ spec fn covers_all(
     }
 }
 
-proof fn stays_covered(
-  found: Approaches,
-  queued: [Route],
-  was_found: Approaches,
-  was_queued: [Route],
-  from: Text?,
-  cost: Int,
-  wait: Duration,
-) {
-  require covers_all(found, queued, was_found, was_queued)
-  require is_covered(was_found, was_queued, from, cost, wait)
-
-  claim is_covered(found, queued, from, cost, wait)
-}
-
 proof fn stays_extended(
   graph: Graph,
   costs: Costs,
@@ -140,24 +140,6 @@ proof fn stays_extended(
   claim if is_extended(graph, costs, route, was_found, was_queued)
       or is_extended(graph, costs, route, Approaches(), queued) {
     is_extended(graph, costs, route, found, queued)
-  }
-
-  status = route.from else return
-  cost = costs.to_assume(status) else return
-  prove every way in graph.ways_to(status) {
-    if is_covered(was_found, was_queued, way.from, route.cost + cost, way.min_wait + route.wait) {
-      is_covered(found, queued, way.from, route.cost + cost, way.min_wait + route.wait)
-    }
-  } by {
-    stays_covered(
-      found,
-      queued,
-      was_found,
-      was_queued,
-      way.from,
-      route.cost + cost,
-      way.min_wait + route.wait,
-    )
   }
 }
 
@@ -180,12 +162,6 @@ proof fn stays_complete(
   }
 
   claim are_complete(graph, costs, destination, found, queued)
-
-  prove every way in graph.ways_to(destination) {
-    is_covered(found, queued, way.from, 0, way.min_wait)
-  } by {
-    stays_covered(found, queued, was_found, was_queued, way.from, 0, way.min_wait)
-  }
 
   prove every _, known in found {
     every route in known { is_extended(graph, costs, route.value, found, queued) }

@@ -27,6 +27,8 @@ proof fn windows_hold(lifecycle: Lifecycle, version: [Line], times: [Moment]) {
     }
   } by {
     is_not_too_early(lifecycle, version, times, i)
+
+    // The same argument, from the other end.
     is_not_too_late(lifecycle, version, times, i)
   }
 }
