@@ -116,3 +116,54 @@ test "a cost for losing a status that doesn't exist is refused" {
   costs = Costs { ..usual_costs(), lost_by_status: Map.of_pairs([("shiped", 1)]) }
   expect Checker(orders(), costs) fails :never_reached("shiped")
 }
+
+test "ties go to keeping an entry, then to swapping it, and only then to dropping it" {
+  even = Costs { lost: 1, spurious: 1, swapped: 1 }
+  expect order("placed@0 shipped@2", even) == "placed@0 +paid@0..1 shipped@2 = 1"
+  expect order("paid@0 placed@1", even) == "~placed@0 ~paid@1 = 1"
+}
+
+test "a history can be dropped whole, if that's cheapest" {
+  expect order("delivered@9") == "-delivered@9 = 5"
+}
+
+test "a time that's far off is dropped and assumed again" {
+  expect order("placed@0 paid@999999 shipped@5 delivered@9", Costs {
+    ..usual_costs(),
+    swapped: none,
+  }) == "placed@0 -paid@999999 +paid@0..4 shipped@5 delivered@9 = 7"
+}
+
+type Name = a | b | c
+
+test "any times, waits and costs give a legal version or a refusal" (
+  waits: [Wait; 4],
+  prices: [Cost?; 3],
+  events: List<(Name, Moment, Bool)>,
+) {
+  pairs = [("a", "b"), ("b", "c"), ("c", "a"), ("b", "b")]
+  transitions = List.filled_by(4, i => {
+    Transition { from: pairs[i].0, to: pairs[i].1, min_wait: waits[i] }
+  })
+
+  costs = Costs { lost: prices[0], spurious: prices[1], swapped: prices[2] }
+  checker = Checker(Lifecycle { starts: ["a"], transitions }, costs)
+  entries = events.map(((name, at, is_verified)) => Entry { status: name.name, at, is_verified })
+  repair = checker.repair(entries) catch refusal {
+    expect costs.spurious is none or entries.any(entry => entry.is_verified)
+    expect checker.repair(entries[..refusal.position]) succeeds
+    return
+  }
+
+  version = repair.legal_version().map(line => match line {
+    :kept(entry) | :dropped(entry) | :swapped(entry) => Entry { status: entry.status, at: entry.at }
+    :assumed(entry) => Entry { status: entry.status, at: entry.latest }
+  })
+
+  expect checker.violations(version) == []
+}
+
+test "a status that the lifecycle lacks can have its own cost to drop" {
+  costs = Costs { ..usual_costs(), spurious_by_status: Map.of_pairs([("note", 1)]) }
+  expect order("placed@0 note@1", costs) == "placed@0 -note@1 = 1"
+}

@@ -1,5 +1,5 @@
 // Runs the package on far more data than the unit tests use, and checks the costs that it finds.
-import histories { Checker, Costs, Entry, Lifecycle, Summary, Transition }
+import histories { Checker, Cost, Costs, Entry, Lifecycle, Summary, Transition }
 
 // Statuses in a ring, each an hour after the last.
 fn ring(size: Size) -> Checker {
@@ -25,6 +25,21 @@ fn damaged_laps(ring_size: Size, size: Size) -> List<Entry> {
   }
 
   history
+}
+
+// Stage i is passed either for 1 in i hours, or for 1 + i at once, so nearly every route is worth
+// keeping. Each hour that a history lacks adds 1 to its cost.
+fn trade_offs(stages: Size) -> Checker {
+  var transitions = List<Transition>(), costs = Costs { lost: 1, spurious: none, swapped: none }
+  for i in 1..=stages {
+    costs.lost_by_status["quick{i}"] = Cost(1 + i)
+    for (way, min_wait) in [("slow", i * 1h), ("quick", 0s)] {
+      transitions.push(Transition { from: "s{i - 1}", to: "{way}{i}", min_wait })
+      transitions.push(Transition { from: "{way}{i}", to: "s{i}" })
+    }
+  }
+
+  Checker(Lifecycle { starts: ["s0"], transitions }, costs)
 }
 
 data WrongAnswer { expected: Int, found: Int }
@@ -53,4 +68,10 @@ fn main() {
   })
 
   timed("a lifecycle of 500 statuses", 400, () => ring(500).repair(damaged_laps(500, 1_000)).cost)
+
+  // There are 59 entries to assume, and the slow ways would take 465 hours.
+  timed("30 stages that trade cost against time", 59 + 65, () => {
+    first = Entry { status: "s0", at: Moment.epoch() }
+    trade_offs(30).repair([first, Entry { status: "s30", at: first.at + 400h }]).cost
+  })
 }
