@@ -15,3 +15,14 @@
 5. Nothing is made up or lost in silence: an entry that wasn't recorded is labeled as assumed, and each recorded one is accounted for exactly once.
 6. An assumed entry's window holds every time at which it could have happened, and no other.
 7. The summary counts each assumed entry once, and puts the most often unrecorded status first.
+
+## Other rules
+- Among equally cheap repairs, reading from the start, an entry is kept if it can be, and otherwise swapped, and only then dropped. So of two copies of an entry, the second goes.
+- Among equally cheap ways to fill a gap, the one with the least total wait is assumed. Which one is assumed after that is unspecified.
+- An empty history is legal, so a repair may drop every entry if that's cheapest.
+- Entries may share a time if the wait between them is zero. A status may repeat only if it has a transition to itself.
+- Statuses are compared exactly, byte for byte.
+- An entry whose status isn't in the lifecycle can only be dropped. `spurious_by_status` may name such a status.
+- No edit changes a time alone. An entry with an impossible time is dropped, and may then be assumed again, which the summary counts as unrecorded.
+- A verified entry's neighbor can't swap with it, but entries may be assumed or dropped on either side of it.
+- The summary counts kept and swapped entries as recorded, and ignores dropped ones. It leaves out statuses that were never assumed, and breaks ties by name.

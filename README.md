@@ -1,2 +1,96 @@
 # histories
-Checks recorded status changes against a permitted lifecycle, and finds the cheapest explanation in lost, spurious or swapped entries.
+An order's history says that it was delivered, but never that it was shipped. This Stet package checks recorded status changes against a permitted lifecycle, and finds the cheapest explanation in entries that were lost, added by mistake or swapped with a neighbor.
+
+Add it to a project with `stet add DIR acme/histories`, where DIR is this folder and `acme` is a scope of your choice.
+
+```stet
+import acme/histories { Checker, Costs, Entry, Lifecycle, Summary, Transition }
+
+fn main() {
+  lifecycle = Lifecycle {
+    starts: ["paid"],
+    transitions: [
+      Transition { from: "paid", to: "shipped", min_wait: 1h },
+      Transition { from: "shipped", to: "delivered", min_wait: 4h },
+    ],
+  }
+
+  checker = Checker(lifecycle, Costs { lost: 2, spurious: 5, swapped: 1 })
+
+  nine = Moment.from_seconds(1_799_053_200)  // 09:00 UTC on 4 January 2027
+  repair = checker.repair([
+    Entry { status: "paid", at: nine },
+    Entry { status: "delivered", at: nine + 8h, is_verified: true },
+  ])
+
+  for line in repair.lines {
+    Console.print(match line {
+      :kept(entry) => "{entry.status} at {entry.at}"
+      :swapped(entry) => "{entry.status} at {entry.at}, swapped"
+      :dropped(entry) => "{entry.status} was spurious"
+      :assumed(entry) => {
+        from = entry.earliest.map(at => " from {at}") else ""
+        "{entry.status} assumed{from} until {entry.latest}"
+      }
+    })
+  }
+
+  var summary = Summary()
+  summary.add(repair)
+  for count in summary.most_unrecorded() {
+    Console.print("{count.status} unrecorded: {count.unrecorded}")
+  }
+}
+```
+```text
+paid at 2027-01-04T09:00:00.000Z
+shipped assumed from 2027-01-04T10:00:00.000Z until 2027-01-04T13:00:00.000Z
+delivered at 2027-01-04T17:00:00.000Z
+shipped unrecorded: 1
+```
+demo/main.stet is a longer example, with every kind of edit and a history that can't be repaired.
+
+## Calls
+| Call | What it does |
+|-|-|
+| `Checker(lifecycle, costs)` | Prepares a lifecycle, once for all histories. It fails with a `LifecycleError` if there's no start, a transition is listed twice, or a transition's `from` or a key of `lost_by_status` is a status that nothing leads to. |
+| `checker.violations(history)` | Lists each entry that can't follow the one recorded before it, and why. |
+| `checker.repair(history)` | Returns the cheapest repair's `lines` and `cost`. If there's no repair, it fails with `NoRepair`, whose `position` is the entry just after the longest opening that can be repaired. |
+| `repair.legal_version()` | Returns the lines that aren't dropped. |
+| `summary.add(repair)`, `summary.most_unrecorded()` | Ranks statuses by how often they had to be assumed, beside how often they were recorded. |
+
+A history is read in the order given, and isn't sorted. It's legal if it begins with a start, and each entry follows the last by a permitted transition, at least `min_wait` later. It may stop at any status. Positions count from 0.
+
+## Edits
+| Cost | Line | Meaning |
+|-|-|-|
+| `lost` | `:assumed` | The entry was never recorded. It falls between `earliest` and `latest`, ends included, and `earliest` is none if no recorded entry is left before it. Several in a row have to respect the waits between them too. |
+| `spurious` | `:dropped` | The entry was added by mistake. |
+| `swapped` | `:swapped`, twice | Two neighbors change places, for one cost. The first gets the earlier of their two times, and the second the later. An entry is swapped once at most. |
+
+A cost is a whole number from 1 to 2^32 - 1, or `none` to forbid that edit. `lost_by_status` and `spurious_by_status` give a status its own cost, as in `lost_by_status: Map.of_pairs([("paid", none)])`.
+
+Several repairs may be equally cheap. You get one of them, and its windows and the summary are about that one.
+
+## Speed
+On one core, 100,000 histories of 20 entries take about half a second, and so do 20,000 entries in one history. An entry that nothing can follow is compared with all the later ones, so the worst case is quadratic: 5,000 of those take 0.4 s.
+
+A Checker holds the routes between every pair of statuses, which for a ring of 500 takes 55 ms and about 55 MB. It keeps each route that's cheaper or quicker than the others, so a lifecycle with many such trade-offs needs more, and exponentially more if nearly every path has a different cost.
+
+## What's proved
+These hold for every lifecycle and history, on every call that finishes without a panic.
+- A repaired history begins with a start, follows permitted transitions and respects their waits, with each assumed entry at the end of its window.
+- A legal history is never refused and comes back untouched, at no cost. `violations` is empty exactly when a history is legal.
+- The stated cost is that of the repair's edits, no repair made of allowed edits is cheaper, and a history is refused only if there's no such repair. allowed.stet defines those edits. Looking up what an edit costs, or that it's forbidden, is only tested.
+- A verified entry is kept with its own time, and no recorded entry crosses from one side of it to the other.
+- Every line that isn't labeled as assumed shows an entry that was recorded, and every recorded entry has exactly one line.
+- No legal timing of a repaired history puts an assumed entry outside its window.
+- The summary lists every status that was assumed, with the right count, and the highest count first.
+
+## What's only tested
+- That calls finish and don't panic, including on extreme times, waits and costs.
+- That every time inside a window is possible.
+- Each violation's position and reason, a refusal's position, and which lifecycles are refused.
+- The summary's counts of recorded entries, and how ties are broken.
+
+tests/model.tests also compares costs, refusals and windows with a brute-force search on small, random lifecycles.
