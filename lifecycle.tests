@@ -30,3 +30,12 @@ test "a lifecycle with a mistake in it is refused" {
   repeated.transitions.push(Transition { from: "paid", to: "shipped", min_wait: 2h })
   expect Graph(repeated) fails :repeated_transition(_)
 }
+
+test "a refusal says what to mend" {
+  transition = Transition { from: "paid", to: "shipped" }
+  expect "{LifecycleError.no_start}" == "the lifecycle has no starting status"
+  expect "{LifecycleError.repeated_transition(transition)}"
+    == "the transition from paid to shipped is listed twice"
+  expect "{LifecycleError.never_reached("paid")}"
+    == "paid isn't a start, and no transition leads to it"
+}
