@@ -42,12 +42,12 @@ pub spec fn account_for(costs: Costs, history: [Entry], now: Progress, line: Lin
     :dropped(shown) => {
       entry = try history.get(now.next)
       if now.is_mid_swap or not shows(shown, now.next, entry.status, entry.at) { return none }
-      Progress { ..now, next: now.next + 1, cost: now.cost + (try costs.to_drop(entry)) }
+      Progress { ..now, next: now.next + 1, cost: now.cost + (try spurious_cost(costs, entry)) }
     }
     :swapped(shown) => {
       a = try history.get(now.next)
       b = try history.get(now.next + 1)
-      cost = try costs.to_swap(a, b)
+      cost = try swapped_cost(costs, a, b)
       if now.is_mid_swap {
         if not shows(shown, now.next, a.status, max(a.at, b.at)) { return none }
         Progress { last: line.point(), next: now.next + 2, is_mid_swap: false, cost: now.cost }
@@ -57,11 +57,28 @@ pub spec fn account_for(costs: Costs, history: [Entry], now: Progress, line: Lin
       }
     }
     :assumed(entry) => {
-      Progress { ..now, last: line.point(), cost: now.cost + (try costs.to_assume(entry.status)) }
+      Progress { ..now, last: line.point(), cost: now.cost + (try lost_cost(costs, entry.status)) }
     }
   }
 }
 
 spec fn shows(shown: Recorded, position: Int, status: Text, at: Moment) -> Bool {
   shown.position == position and shown.status == status and shown.at == at
+}
+
+// What each edit costs, or none if it's forbidden. These mustn't call the lookups in costs.stet, or
+// a slip there would change what "cheapest" means along with the search.
+
+pub spec fn lost_cost(costs: Costs, status: Text) -> Int? {
+  if costs.lost_by_status.has(status) { try costs.lost_by_status[status] } else { try costs.lost }
+}
+
+pub spec fn spurious_cost(costs: Costs, entry: Entry) -> Int? {
+  own = costs.spurious_by_status
+  cost = try if own.has(entry.status) { own[entry.status] } else { costs.spurious }
+  if entry.is_verified { none } else { cost }
+}
+
+pub spec fn swapped_cost(costs: Costs, a: Entry, b: Entry) -> Int? {
+  if not a.is_verified and not b.is_verified { try costs.swapped } else { none }
 }

@@ -17,9 +17,17 @@ pub data Point { status: Text?, at: Moment } where status is not none or at == d
 // The first Moment that there is.
 const dawn = Moment.epoch() - (1 << 59) * 1us
 
-internal fn Entry.point(self) -> Point { Point { status: @status, at: @at } }
+internal fn Entry.point(self) -> Point {
+  claim result.status == @status and result.at == @at
 
-pub fn beginning() -> Point { Point { status: none, at: dawn } }
+  Point { status: @status, at: @at }
+}
+
+pub fn beginning() -> Point {
+  claim result.status is none and every at: Moment { result.at <= at }
+
+  Point { status: none, at: dawn }
+}
 
 // One way to reach a status. It's from none if a history may begin with that status.
 pub data Arrival { from: Text?, min_wait: Wait }
