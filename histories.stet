@@ -72,6 +72,14 @@ pub fn Checker.repair(self, history: [Entry]) -> Repair fails NoRepair {
     if @cost_of(history, rival) is some(cost) { succeeds and result.cost <= cost }
   }
 
+  // A refusal's position is the size of the longest opening that this call would succeed on.
+  claim succeeds == @can_repair(history)
+  claim if fails NoRepair { position } {
+    position < history.size and every size in position..=history.size {
+      @can_repair(history[..size]) == (size == position)
+    }
+  }
+
   search.cheapest_repair(@routes, history)
     else fail NoRepair { position: search.longest_repairable(@routes, history) }
 }
@@ -81,6 +89,10 @@ pub fn Checker.repair(self, history: [Entry]) -> Repair fails NoRepair {
 pub spec fn Checker.lifecycle(self) -> Lifecycle { @routes.graph.lifecycle }
 
 pub spec fn Checker.costs(self) -> Costs { @routes.costs }
+
+pub spec fn Checker.can_repair(self, history: [Entry]) -> Bool {
+  search.is_repairable(@routes, history)
+}
 
 // The cost of some lines, or none if they aren't an allowed repair of the history.
 pub spec fn Checker.cost_of(self, history: [Entry], lines: [Line]) -> Int? {

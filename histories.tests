@@ -112,6 +112,22 @@ test "a refusal doesn't blame an entry that a swap explains" {
   expect order("placed@0 shipped@1 paid@2 canceled@3", only_swaps) fails NoRepair { position: 3 }
 }
 
+test "a refusal finds its entry anywhere in a long run of swapped pairs" {
+  lap: List<Text> = ["sent", "van", "plane", "arrived"]
+  var entries = List.filled_by(41, i => Entry { status: lap[i % 4], at: hour(2 * i) })
+
+  // Every other cut goes through a pair, and leaves an opening that can't be repaired.
+  first_pair = each(0, 1)
+  for i in first_pair..40 by 2 { entries.swap(i, i + 1) }
+  checker = Checker(parcels(), Costs { lost: none, spurious: none, swapped: 1 })
+  expect checker.repair(entries).cost == 20
+
+  // With either of its entries spoiled, a pair can't be swapped back, so its first is to blame.
+  pair = first_pair + 2 * each(0..20)
+  entries[pair + each(0, 1)].status = "sunk"
+  expect checker.repair(entries) fails NoRepair { position } and position == pair
+}
+
 test "a cost for losing a status that doesn't exist is refused" {
   costs = Costs { ..usual_costs(), lost_by_status: Map.of_pairs([("shiped", 1)]) }
   expect Checker(orders(), costs) fails :never_reached("shiped")

@@ -9,7 +9,7 @@ import ./repair { Line, Repair }
 import ./routes { Routes, bridge_is_never_negative, detour_is_no_cheaper, transition_is_free }
 import ./windows { has_right_windows }
 
-part proofs/search, proofs/cheapest
+part proofs/search, proofs/cheapest, proofs/openings
 
 // What it costs to repair a history from one position on. A cost of none means that it can't be.
 // `floor` is no more than any way of going on from here, which tells a search when to stop looking.
@@ -106,6 +106,7 @@ fn cost_if_swapped(routes: Routes, history: [Entry], outlooks: [Outlook], positi
 }
 
 pub fn cheapest_repair(routes: Routes, history: [Entry]) -> Repair? {
+  claim (result is not none) == is_repairable(routes, history)
   claim every rival: List<Line> {
     if cost_of(routes.graph.lifecycle, routes.costs, history, rival) is some(cost) {
       result is some(repair) and repair.cost <= cost
@@ -152,19 +153,37 @@ pub fn cheapest_repair(routes: Routes, history: [Entry]) -> Repair? {
   Repair { lines: draft.lines, cost }
 }
 
+fn can_repair(routes: Routes, history: [Entry]) -> Bool {
+  claim result == is_repairable(routes, history)
+
+  best_choice(routes, history, look_ahead(routes, history), beginning(), 0) is not none
+}
+
+pub spec fn is_repairable(routes: Routes, history: [Entry]) -> Bool {
+  least(routes, history, beginning(), 0) is not none
+}
+
 // Returns how many entries from the start can be repaired, in a history that as a whole can't.
 pub fn longest_repairable(routes: Routes, history: [Entry]) -> Size {
+  proved require not is_repairable(routes, history)
+
+  claim result < history.size and is_repairable(routes, history[..result])
+  claim every size in result + 1..=history.size { not is_repairable(routes, history[..size]) }
+
   var good = 0, bad = history.size
   while bad - good > 1 {
+    invariant 0 <= good < bad <= history.size and is_repairable(routes, history[..good])
+    invariant every size in bad..=history.size { not is_repairable(routes, history[..size]) }
     decreases bad - good
 
     // A cut through a swapped pair can spoil a repair, but not two cuts in a row.
     middle = good + (bad - good) / 2
-    if cheapest_repair(routes, history[..middle]) is not none {
+    if can_repair(routes, history[..middle]) {
       good = middle
-    } else if middle + 1 < bad and cheapest_repair(routes, history[..middle + 1]) is not none {
+    } else if middle + 1 < bad and can_repair(routes, history[..middle + 1]) {
       good = middle + 1
     } else {
+      proof two_bad_cuts_are_final(routes, history, middle)
       bad = middle
     }
   }
