@@ -4,7 +4,7 @@ import ./allowed { Progress, replay }
 import ./costs { Costs }
 import ./histories { Checker }
 import ./lifecycle { Entry, Lifecycle, Point, beginning, point_before }
-import ./repair { Line, Recorded, Repair }
+import ./repair { Assumed, Line, Recorded, Repair }
 import ./windows { closes_on_time, first_chance, has_tight_windows, last_placed, opens_on_time }
 
 part proofs/replay, proofs/timing
@@ -56,11 +56,11 @@ pub proof fn verified_entries_stay(checker: Checker, history: [Entry]) {
 }
 
 // However the assumed entries are timed, the legal version is only legal if each is in its window.
-pub proof fn no_time_is_outside_its_window(checker: Checker, history: [Entry], times: [Moment]) {
+pub proof fn no_time_is_outside_its_window(checker: Checker, history: [Entry], times: [Int]) {
   claim if checker.repair(history) returns repair
       and is_a_legal_timing(checker.lifecycle(), repair.legal_version(), times) {
     every i, line in repair.legal_version() {
-      if line is :assumed(entry) { (entry.earliest else times[i]) <= times[i] <= entry.latest }
+      if line is :assumed(entry) { is_in_window(entry, times[i]) }
     }
   }
 
@@ -70,16 +70,49 @@ pub proof fn no_time_is_outside_its_window(checker: Checker, history: [Entry], t
   }
 }
 
+// Wherever in its window one assumed entry is put, the others can be timed to make that legal.
+pub proof fn every_time_in_a_window_is_possible(checker: Checker, history: [Entry], time: Int) {
+  claim if checker.repair(history) returns repair {
+    every i, line in repair.legal_version() {
+      if line is :assumed(entry) and is_in_window(entry, time) {
+        can_happen_at(checker.lifecycle(), repair.legal_version(), i, time)
+      }
+    }
+  }
+
+  if checker.repair(history) returns repair {
+    replay_is_legal(checker.lifecycle(), checker.costs(), history, repair.lines)
+    version_is_tight(checker.lifecycle(), repair.lines)
+    windows_are_possible(checker.lifecycle(), repair.legal_version(), time)
+  }
+}
+
+// Times are in microseconds here, and have no limit. A window with no earliest time includes the
+// first Moment that there is, and an entry that's assumed before it has to be earlier still.
+spec fn is_in_window(entry: Assumed, time: Int) -> Bool {
+  (entry.earliest?.micros() else time) <= time <= entry.latest.micros()
+}
+
 // Whether there's a time for each line, its own unless it's assumed, that respects all the waits.
-spec fn is_a_legal_timing(lifecycle: Lifecycle, version: [Line], times: [Moment]) -> Bool {
+spec fn is_a_legal_timing(lifecycle: Lifecycle, version: [Line], times: [Int]) -> Bool {
   times.size == version.size
-    and (every i, line in version { line is :assumed(_) or times[i] == line.point().at })
+    and (every i, line in version { line is :assumed(_) or times[i] == line.point().at.micros() })
     and every i in 1..version.size {
-      lifecycle.permits(retimed(version[i - 1], times[i - 1]), retimed(version[i], times[i]))
+      may_follow(lifecycle, version[i - 1], version[i], times[i] - times[i - 1])
     }
 }
 
-spec fn retimed(line: Line, at: Moment) -> Point { Point { status: line.point().status, at } }
+spec fn may_follow(lifecycle: Lifecycle, before: Line, after: Line, waited: Int) -> Bool {
+  any t in lifecycle.transitions {
+    t.from == before.status() and t.to == after.status() and t.min_wait.micros() <= waited
+  }
+}
+
+// It doesn't matter how timing_through chooses its times, since they're judged here.
+spec fn can_happen_at(lifecycle: Lifecycle, version: [Line], i: Int, time: Int) -> Bool {
+  times = timing_through(version, i, time)
+  times.get(i) == time and is_a_legal_timing(lifecycle, version, times)
+}
 
 spec fn is_a_legal_path(lifecycle: Lifecycle, version: [Line]) -> Bool {
   every i, line in version {
