@@ -65,6 +65,23 @@ internal spec fn Lifecycle.waits(self, from: Text?, to: Text, wait: Duration) ->
   }
 }
 
+// Whether a status is a start, or some transition leads to it.
+pub spec fn Lifecycle.leads_to(self, status: Text) -> Bool {
+  @starts.has(status) or any t in @transitions { t.to == status }
+}
+
+pub spec fn Lifecycle.is_well_formed(self) -> Bool {
+  not @starts.is_empty()
+    and has_no_repeats(@transitions)
+    and every t in @transitions { @leads_to(t.from) }
+}
+
+spec fn has_no_repeats(transitions: [Transition]) -> Bool {
+  every i, t in transitions {
+    every earlier in transitions[..i] { earlier.from != t.from or earlier.to != t.to }
+  }
+}
+
 // A lifecycle, indexed by where its transitions lead.
 pub type Graph {
   pub readonly lifecycle: Lifecycle,
@@ -73,6 +90,7 @@ pub type Graph {
   claim every status, ways in @arrivals {
     every way in ways { @lifecycle.lists(way, status) }
   }
+  claim every status, _ in @arrivals { @lifecycle.leads_to(status) }
   claim every _, ways in @arrivals { has_one_wait_each(ways) }
   claim every status in @lifecycle.starts { has_way(@arrivals, none, status, 0s) }
   claim every t in @lifecycle.transitions { has_way(@arrivals, t.from, t.to, t.min_wait) }
@@ -100,6 +118,7 @@ LifecycleError is Shown {
 }
 
 pub fn Graph.new(lifecycle: Lifecycle) -> Graph fails LifecycleError {
+  claim succeeds == lifecycle.is_well_formed()
   claim if succeeds { result.lifecycle == lifecycle }
 
   if lifecycle.starts.is_empty() { fail :no_start }
@@ -114,6 +133,7 @@ pub fn Graph.new(lifecycle: Lifecycle) -> Graph fails LifecycleError {
       every way in ways { way.from is none }
     }
 
+    invariant every to, _ in arrivals { lifecycle.leads_to(to) }
     invariant every start in lifecycle.starts[..done] { has_way(arrivals, none, start, 0s) }
 
     arrivals.get_or_insert(status, []).push(Arrival { from: none, min_wait: 0s })
@@ -124,6 +144,15 @@ pub fn Graph.new(lifecycle: Lifecycle) -> Graph fails LifecycleError {
       every way in ways { lifecycle.lists(way, to) }
     }
 
+    invariant every to, ways in arrivals {
+      every way in ways {
+        way.from is none
+          or any t in lifecycle.transitions[..done] { t.from == way.from and t.to == to }
+      }
+    }
+
+    invariant has_no_repeats(lifecycle.transitions[..done])
+    invariant every to, _ in arrivals { lifecycle.leads_to(to) }
     invariant every _, ways in arrivals { has_one_wait_each(ways) }
     invariant every start in lifecycle.starts { has_way(arrivals, none, start, 0s) }
     invariant every t in lifecycle.transitions[..done] {
@@ -160,8 +189,41 @@ pub type Fault = unknown_status | not_a_start | not_permitted | too_soon(Duratio
 
 pub data Violation { position: Size, fault: Fault }
 
+// Whether a violation gives the true reason why its entry can't follow the one before it.
+spec fn Lifecycle.confirms(self, history: [Entry], violation: Violation) -> Bool {
+  history.get(violation.position) is some(entry)
+    and @is_at_fault(point_before(history, violation.position), entry, violation.fault)
+}
+
+spec fn Lifecycle.is_at_fault(self, from: Point, entry: Entry, fault: Fault) -> Bool {
+  if not @leads_to(entry.status) { return fault is :unknown_status }
+  if from.status is none {
+    return fault is :not_a_start and not @starts.has(entry.status)
+  }
+
+  match fault {
+    :unknown_status | :not_a_start => false
+    :not_permitted => every t in @transitions { t.from != from.status or t.to != entry.status }
+    :too_soon(lack) => lack > 0s and any t in @transitions {
+      t.from == from.status and t.to == entry.status and lack == t.min_wait - (entry.at - from.at)
+    }
+  }
+}
+
+// Whether these are all of the violations before `end`, each once and in order.
+pub spec fn Lifecycle.has_violations(self, history: [Entry], end: Int, found: [Violation]) -> Bool {
+  (every violation in found { violation.position < end and @confirms(history, violation) })
+    and (every i in 1..found.size { found[i - 1].position < found[i].position })
+    and every position, entry in history {
+      if position < end and not @permits(point_before(history, position), entry.point()) {
+        any violation in found { violation.position == position }
+      }
+    }
+}
+
 fn Graph.fault(self, from: Point, entry: Entry) -> Fault? {
   claim (result is none) == @lifecycle.permits(from, entry.point())
+  claim if result is some(fault) { @lifecycle.is_at_fault(from, entry, fault) }
 
   ways = @arrivals.get(entry.status) else return :unknown_status
   way = ways.first_where(way => way.from == from.status) else {
@@ -175,10 +237,12 @@ fn Graph.fault(self, from: Point, entry: Entry) -> Fault? {
 // Compares each entry with the one that was recorded before it.
 pub fn Graph.violations(self, history: [Entry]) -> List<Violation> {
   claim result.is_empty() == @lifecycle.is_legal(history)
+  claim @lifecycle.has_violations(history, history.size, result)
 
   var found = List<Violation>(), last = beginning()
   for position, entry in history {
     invariant last == point_before(history, position)
+    invariant @lifecycle.has_violations(history, position, found)
 
     if @fault(last, entry) is some(fault) { found.push(Violation { position, fault }) }
     last = entry.point()
