@@ -3,6 +3,8 @@
 
 pub module
 
+must terminate
+
 import ./allowed
 import ./costs
 import ./lifecycle { Graph }

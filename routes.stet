@@ -5,7 +5,7 @@
 import ./costs { Costs }
 import ./lifecycle { Graph, Point, Wait }
 
-part proofs/routes
+part proofs/routes, proofs/ending
 
 // The longest time between two Moments.
 const longest_gap = (1 << 60) * 1us
@@ -57,10 +57,12 @@ fn approaches(graph: Graph, costs: Costs, destination: Str) -> Approaches {
   loop {
     invariant every route in queue.items() { is_real(graph, costs, destination, route) }
     invariant are_complete(graph, costs, destination, found, queue.items())
+    decreases (room_to_improve(graph, found), queue.size)
 
     spec was_found = found
     spec was_queued = queue.items()
     next = queue.pop(is_better) else return found
+    spec popped = next
     edit known = found.get_or_insert(next.from, [])
     if not known.any(other => other.cost <= next.cost and other.wait <= next.wait) {
       route = Frozen.of(next)
@@ -68,6 +70,7 @@ fn approaches(graph: Graph, costs: Costs, destination: Str) -> Approaches {
       queue_extensions(graph, costs, route, edit queue)
     }
 
+    proof improves(graph, was_found, found, popped)
     proof stays_complete(graph, costs, destination, was_found, was_queued, found, queue.items())
   }
 }

@@ -126,6 +126,7 @@ pub fn cheapest_repair(routes: Routes, history: [Entry]) -> Repair? {
   while draft.next < history.size {
     invariant draft.next <= history.size and draft.is_settled()
     invariant both(draft.spent(), least(routes, history, draft.last, draft.next)) == cost
+    decreases history.size - draft.next
 
     choice = best_choice(routes, history, outlooks, draft.last, draft.next)
       else panic("a choice is only made if the rest can be repaired")
