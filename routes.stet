@@ -12,7 +12,7 @@ const longest_gap = (1 << 60) * 1us
 
 // A path from a status, or from the beginning of a history, to a destination. `rest` is the route
 // onward from the first assumed status, and is none if a single transition gets there.
-pub data Route { from: Text?, cost: Int, wait: Wait, rest: Frozen<Route>? } where cost >= 0
+pub data Route { from: Text?, cost: u64, wait: Wait, rest: Frozen<Route>? }
 
 // The routes to one destination, by where they're from.
 type Approaches = Map<Text?, List<Frozen<Route>>>

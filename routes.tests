@@ -5,7 +5,7 @@ fn each_costs_one() -> Costs { Costs { lost: 1, spurious: 1, swapped: 1 } }
 
 fn point(status: Str, n: Int) -> Point { Point { status, at: hour(n) } }
 
-fn parcel_cost(from: Str, to: Str, hours: Int) -> Int? {
+fn parcel_cost(from: Str, to: Str, hours: Int) -> u64? {
   Routes(Graph(parcels()), each_costs_one()).cheapest(point(from, 0), point(to, hours))?.cost
 }
 

@@ -11,20 +11,25 @@ import ./windows { has_right_windows }
 
 part proofs/search, proofs/cheapest, proofs/openings
 
+// The search also prices repairs that it won't return, and those may cost more than an Int holds.
+type Total = i128
+
 // What it costs to repair a history from one position on. A cost of none means that it can't be.
 // `floor` is no more than any way of going on from here, which tells a search when to stop looking.
-data Outlook { if_kept: Int?, if_swapped: Int?, floor: Int? }
+data Outlook { if_kept: Total?, if_swapped: Total?, floor: Total? }
 
 type Action = keep | swap | finish
 
 // Drop everything before `position`, and then take the action. The cost runs to the history's end.
-data Choice { position: Size, action: Action, cost: Int }
+data Choice { position: Size, action: Action, cost: Total }
 
-fn plus(a: Int?, b: Int?) -> Int? { (try a) + (try b) }
+fn plus(a: Total?, b: Total?) -> Total? { (try a) + (try b) }
 
-fn is_cheaper(a: Int?, b: Int?) -> Bool { a is some(x) and (b is none or b is some(y) and x < y) }
+fn is_cheaper(a: Total?, b: Total?) -> Bool {
+  a is some(x) and (b is none or b is some(y) and x < y)
+}
 
-fn cheaper(a: Int?, b: Int?) -> Int? {
+fn cheaper(a: Total?, b: Total?) -> Total? {
   if is_cheaper(b, a) { b } else { a }
 }
 
@@ -41,7 +46,7 @@ fn best_choice(
   claim result?.cost == least(routes, history, from, start)
   claim if result is some(choice) { is_priced_right(routes, history, from, start, choice) }
 
-  var best: Choice? = none, dropped = 0
+  var best: Choice? = none, dropped: Total = 0
   for position in start..history.size {
     invariant cost_to_drop(routes, history, start, position) == dropped
     invariant least(routes, history, from, start)
@@ -68,7 +73,7 @@ fn best_choice(
 }
 
 // A tie goes to the choice that was considered first.
-fn consider(edit best: Choice?, position: Size, action: Action, offer: Int?) {
+fn consider(edit best: Choice?, position: Size, action: Action, offer: Total?) {
   if offer is some(cost) and is_cheaper(cost, best?.cost) {
     best = Choice { position, action, cost }
   }
@@ -93,7 +98,12 @@ fn look_ahead(routes: Routes, history: [Entry]) -> List<Outlook> {
   outlooks
 }
 
-fn cost_if_swapped(routes: Routes, history: [Entry], outlooks: [Outlook], position: Size) -> Int? {
+fn cost_if_swapped(
+  routes: Routes,
+  history: [Entry],
+  outlooks: [Outlook],
+  position: Size,
+) -> Total? {
   proved require position < history.size and are_right(routes, history, outlooks, position + 1)
 
   claim result == after_swapping(routes, history, position)
@@ -102,7 +112,7 @@ fn cost_if_swapped(routes: Routes, history: [Entry], outlooks: [Outlook], positi
   (first, second) = swapped_pair(history[position], history[position + 1])
   between = try routes.cheapest(first, second)
   rest = try best_choice(routes, history, outlooks, second, position + 2)
-  swap_cost + between.cost + rest.cost
+  rest.cost + swap_cost + between.cost
 }
 
 pub fn cheapest_repair(routes: Routes, history: [Entry]) -> Repair? {
@@ -121,7 +131,7 @@ pub fn cheapest_repair(routes: Routes, history: [Entry]) -> Repair? {
   }
 
   outlooks = look_ahead(routes, history)
-  cost = (try best_choice(routes, history, outlooks, beginning(), 0)).cost
+  cost = stated_cost((try best_choice(routes, history, outlooks, beginning(), 0)).cost)
   var draft = Draft { routes, history }
   while draft.next < history.size {
     invariant draft.next <= history.size and draft.is_settled()
@@ -152,6 +162,11 @@ pub fn cheapest_repair(routes: Routes, history: [Entry]) -> Repair? {
   }
 
   Repair { lines: draft.lines, cost }
+}
+
+// A repair that costs this much has over two billion lines, and would take over 100 GB.
+pub fn stated_cost(total: Total) -> Int {
+  Int.of(total) else panic("the cheapest repair costs more than an Int holds")
 }
 
 fn can_repair(routes: Routes, history: [Entry]) -> Bool {

@@ -1,13 +1,17 @@
 // Runs the package on far more data than the unit tests use, and checks the costs that it finds.
-import histories { Checker, Cost, Costs, Entry, Lifecycle, Summary, Transition }
+import histories { Checker, Cost, Costs, Entry, Lifecycle, Summary, Transition, Wait }
 
-// Statuses in a ring, each an hour after the last.
-fn ring(size: Size) -> Checker {
+// Statuses in a ring, each at least min_wait after the last.
+fn ring(
+  size: Size,
+  min_wait: Wait = 1h,
+  costs: Costs = Costs { lost: 2, spurious: 5, swapped: 1 },
+) -> Checker {
   transitions = List.filled_by(size, i => {
-    Transition { from: "s{i}", to: "s{(i + 1) % size}", min_wait: 1h }
+    Transition { from: "s{i}", to: "s{(i + 1) % size}", min_wait }
   })
 
-  Checker(Lifecycle { starts: ["s0"], transitions }, Costs { lost: 2, spurious: 5, swapped: 1 })
+  Checker(Lifecycle { starts: ["s0"], transitions }, costs)
 }
 
 // Laps of a ring. In every 20 entries one is lost, one is noise, and two are swapped, at a cost
@@ -73,5 +77,14 @@ fn main() {
   timed("30 stages that trade cost against time", 59 + 65, () => {
     first = Entry { status: "s0", at: Moment.epoch() }
     trade_offs(30).repair([first, Entry { status: "s30", at: first.at + 400h }]).cost
+  })
+
+  // Nothing explains the second entry. Each one after it lacks a whole lap, at the highest cost.
+  timed("a refusal whose later entries cost more than an Int holds", 1, () => {
+    var history = List.filled(2_200_000, Entry { status: "s0", at: Moment.epoch() })
+    history[1].status = "noise"
+    dear = ring(1_000, 0s, Costs { lost: Cost(u32.max_value()), spurious: none, swapped: none })
+    _ = dear.repair(history) catch refusal { return refusal.position }
+    panic("the history was repaired")
   })
 }
