@@ -35,6 +35,7 @@ pub type StatusCount = summary.StatusCount
 pub type Checker { routes: Routes }
 
 pub fn Checker.new(lifecycle: Lifecycle, costs: Costs) -> Checker fails LifecycleError {
+  claim never panics
   claim succeeds
     == (lifecycle.is_well_formed()
       and every status, _ in costs.lost_by_status { lifecycle.leads_to(status) })
@@ -54,6 +55,7 @@ pub fn Checker.new(lifecycle: Lifecycle, costs: Costs) -> Checker fails Lifecycl
 
 // Lists the entries that can't follow the one recorded before them. A legal history has none.
 pub fn Checker.violations(self, history: [Entry]) -> List<Violation> {
+  claim never panics
   claim result.is_empty() == @lifecycle().is_legal(history)
   claim @lifecycle().has_violations(history, history.size, result)
 

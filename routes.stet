@@ -5,7 +5,7 @@
 import ./costs { Costs }
 import ./lifecycle { Graph, Point, Wait }
 
-part proofs/routes, proofs/ending
+part proofs/routes, proofs/ending, proofs/lengths
 
 // The longest time between two Moments.
 const longest_gap = (1 << 60) * 1us
@@ -47,6 +47,7 @@ fn approaches(graph: Graph, costs: Costs, destination: Str) -> Approaches {
   var found = Approaches(), queue = Heap<Route>()
   for done, way in graph.ways_to(destination) {
     invariant every route in queue.items() { is_real(graph, costs, destination, route) }
+    invariant every route in queue.items() { route.rest is none and route.cost == 0 }
     invariant every earlier in graph.ways_to(destination)[..done] {
       has_as_good(queue.items(), earlier.from, 0, earlier.min_wait)
     }
@@ -57,12 +58,14 @@ fn approaches(graph: Graph, costs: Costs, destination: Str) -> Approaches {
   loop {
     invariant every route in queue.items() { is_real(graph, costs, destination, route) }
     invariant are_complete(graph, costs, destination, found, queue.items())
+    invariant every route in queue.items() { has_no_loop(found, route) }
     decreases (room_to_improve(graph, found), queue.size)
 
     spec was_found = found
     spec was_queued = queue.items()
     next = queue.pop(is_better) else return found
     spec popped = next
+    proof has_room_for_one_more(found, popped)
     edit known = found.get_or_insert(next.from, [])
     if not known.any(other => other.cost <= next.cost and other.wait <= next.wait) {
       route = Frozen.of(next)
@@ -70,6 +73,7 @@ fn approaches(graph: Graph, costs: Costs, destination: Str) -> Approaches {
       queue_extensions(graph, costs, route, edit queue)
     }
 
+    proof stay_without_loops(graph, costs, popped, was_found, was_queued, found, queue.items())
     proof improves(graph, was_found, found, popped)
     proof stays_complete(graph, costs, destination, was_found, was_queued, found, queue.items())
   }
@@ -77,6 +81,8 @@ fn approaches(graph: Graph, costs: Costs, destination: Str) -> Approaches {
 
 // Queues each route that begins one transition earlier, and so assumes this one's first status.
 fn queue_extensions(graph: Graph, costs: Costs, route: Frozen<Route>, edit queue: Heap<Route>) {
+  proved require route.cost + u32.max_value() <= u64.max_value()
+
   claim every earlier in (old queue).items() { queue.items().has(earlier) }
   claim every added in queue.items() {
     (old queue).items().has(added) or extends(graph, costs, added, route.value)
