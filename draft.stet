@@ -35,12 +35,21 @@ pub spec fn Draft.is_settled(self) -> Bool {
   @is_tight() and line is not :assumed(_) and line.point() == @last
 }
 
+spec fn Draft.can_swap_next(self) -> Bool {
+  a = @history.get(@next) else return false
+  b = @history.get(@next + 1) else return false
+  (first, second) = swapped_pair(a, b)
+  @routes.bridge(@last, first) is not none and @routes.bridge(first, second) is not none
+}
+
 // Two neighbors, once they have changed places.
 pub fn swapped_pair(a: Entry, b: Entry) -> (Point, Point) {
   (Point { status: b.status, at: min(a.at, b.at) }, Point { status: a.status, at: max(a.at, b.at) })
 }
 
 pub fn Draft.drop_next(edit self) {
+  proved require @next < @history.size
+
   claim @next == old @next + 1 and @last == old @last
   claim if (old self).is_settled() { @is_settled() }
   claim if (old self).spent() is some(spent)
@@ -54,6 +63,9 @@ pub fn Draft.drop_next(edit self) {
 }
 
 pub fn Draft.keep_next(edit self) {
+  proved require @history.get(@next) is some(kept)
+    and @routes.bridge(@last, kept.point()) is not none
+
   claim @next == old @next + 1 and @last == @history[old @next].point()
   claim if (old self).is_settled() { @is_settled() }
   claim if (old self).spent() is some(spent) and @routes.bridge(old @last, @last) is some(cost) {
@@ -67,6 +79,8 @@ pub fn Draft.keep_next(edit self) {
 }
 
 pub fn Draft.swap_next(edit self) {
+  proved require @can_swap_next()
+
   spec pair = swapped_pair(old @history[@next], old @history[@next + 1])
 
   claim @next == old @next + 2 and @last == pair.1
@@ -91,6 +105,8 @@ pub fn Draft.swap_next(edit self) {
 // Adds the entries that the cheapest route to a point assumes. Each has to leave room for the waits
 // before it, and for those after it.
 fn Draft.assume_up_to(edit self, to: Point) {
+  proved require @routes.bridge(@last, to) is not none
+
   spec start = (old self).progress()
 
   claim @last == to

@@ -3,6 +3,7 @@
 
 pub module
 
+must only panic explicitly
 must terminate
 
 import ./allowed
@@ -36,6 +37,7 @@ pub type Checker { routes: Routes }
 
 pub fn Checker.new(lifecycle: Lifecycle, costs: Costs) -> Checker fails LifecycleError {
   claim never panics
+  claim terminates
   claim succeeds
     == (lifecycle.is_well_formed()
       and every status, _ in costs.lost_by_status { lifecycle.leads_to(status) })
@@ -56,6 +58,7 @@ pub fn Checker.new(lifecycle: Lifecycle, costs: Costs) -> Checker fails Lifecycl
 // Lists the entries that can't follow the one recorded before them. A legal history has none.
 pub fn Checker.violations(self, history: [Entry]) -> List<Violation> {
   claim never panics
+  claim terminates
   claim result.is_empty() == @lifecycle().is_legal(history)
   claim @lifecycle().has_violations(history, history.size, result)
 
@@ -72,6 +75,8 @@ NoRepair is Shown {
 
 // Returns the cheapest legal version of a history, whose entries are in the order recorded.
 pub fn Checker.repair(self, history: [Entry]) -> Repair fails NoRepair {
+  claim never panics except [search.stated_cost]
+  claim terminates
   claim if succeeds { @cost_of(history, result.lines) == result.cost }
   claim if succeeds { has_right_windows(@lifecycle(), result.lines) }
 

@@ -122,6 +122,8 @@ pub fn Routes.cheapest(self, from: Point, to: Point) -> read Route? {
 
 // The cost of the cheapest route between two points.
 pub spec fn Routes.bridge(self, from: Point, to: Point) -> Int? {
+  claim if result is some(cost) { 0 <= cost <= u64.max_value() }
+
   known = try (try @toward.get(try to.status)).get(from.status)
   least_that_fits(known, to.at - from.at)
 }

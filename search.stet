@@ -6,7 +6,7 @@ import ./allowed { Progress, account_for, cost_of, replay }
 import ./draft { Draft, swapped_pair }
 import ./lifecycle { Entry, Point, beginning }
 import ./repair { Line, Repair }
-import ./routes { Routes, bridge_is_never_negative, detour_is_no_cheaper, transition_is_free }
+import ./routes { Routes, detour_is_no_cheaper, transition_is_free }
 import ./windows { has_right_windows }
 
 part proofs/search, proofs/cheapest, proofs/openings
@@ -23,7 +23,11 @@ type Action = keep | swap | finish
 // Drop everything before `position`, and then take the action. The cost runs to the history's end.
 data Choice { position: Size, action: Action, cost: Total }
 
-fn plus(a: Total?, b: Total?) -> Total? { (try a) + (try b) }
+fn plus(a: Total?, b: Total?) -> Total? {
+  proved require if both(a, b) is some(sum) { 0 <= sum <= Total.max_value() }
+
+  (try a) + (try b)
+}
 
 fn is_cheaper(a: Total?, b: Total?) -> Bool {
   a is some(x) and (b is none or b is some(y) and x < y)

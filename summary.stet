@@ -48,6 +48,7 @@ pub fn Summary.add(edit self, repair: Repair) {
 
 // Lists each status that was ever assumed, the most often assumed first, and then by name.
 pub fn Summary.most_unrecorded(self) -> List<StatusCount> {
+  claim never panics
   claim every count in result { count.recorded == @times_recorded(count.status) }
   claim every count in result { count.unrecorded == @times_unrecorded(count.status) }
 
@@ -69,6 +70,7 @@ pub fn Summary.most_unrecorded(self) -> List<StatusCount> {
     StatusCount { status, recorded: @recorded.get(status) else 0, unrecorded }
   })
 
-  counts.sort_by(count => (-count.unrecorded, count.status[..]))
+  // An i128 is negated with no guard, so the proofs needn't look inside the sort.
+  counts.sort_by(count => (-i128(count.unrecorded), count.status[..]))
   counts
 }

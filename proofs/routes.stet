@@ -2,10 +2,6 @@
 // good, and so is each route with one more transition in front of it.
 part of routes
 
-pub proof fn bridge_is_never_negative(routes: Routes, from: Point, to: Point) {
-  claim if routes.bridge(from, to) is some(cost) { cost >= 0 }
-}
-
 // This lemma and the next say that no way of assuming entries is cheaper than the bridge.
 pub proof fn transition_is_free(routes: Routes, from: Point, to: Point) {
   require routes.graph.lifecycle.permits(from, to)

@@ -4,6 +4,7 @@ part of search
 
 // The least that it costs to go on from a point, when the entries from `position` on are left.
 spec fn least(routes: Routes, history: [Entry], from: Point, position: Int) -> Int? {
+  claim is_bounded(result, history.size - position)
   decreases history.size - position
 
   entry = history.get(position) else return 0
@@ -16,6 +17,11 @@ spec fn least(routes: Routes, history: [Entry], from: Point, position: Int) -> I
   if_swapped =
     both(routes.bridge(from, first), both(pair, least(routes, history, second, position + 2)))
   either(either(if_dropped, if_kept), if_swapped)
+}
+
+// Why a Total never overflows: each entry adds at most one edit, and the route that leads to it.
+spec fn is_bounded(cost: Int?, entries: Int) -> Bool {
+  0 <= (cost else 0) <= max(entries, 0) * (1 << 65)
 }
 
 spec fn both(a: Int?, b: Int?) -> Int? { (try a) + (try b) }
@@ -65,6 +71,7 @@ spec fn least_with(
 
 // What the rest would cost if getting to its first entry were free.
 spec fn floor_at(routes: Routes, history: [Entry], position: Int) -> Int? {
+  claim is_bounded(result, history.size - position)
   decreases history.size - position
 
   entry = history.get(position) else return 0
@@ -74,6 +81,7 @@ spec fn floor_at(routes: Routes, history: [Entry], position: Int) -> Int? {
 }
 
 spec fn cost_to_drop(routes: Routes, history: [Entry], start: Int, end: Int) -> Int? {
+  claim is_bounded(result, end - start)
   decreases end - start
 
   if end <= start { return 0 }
@@ -106,11 +114,7 @@ proof fn floor_is_a_floor(routes: Routes, history: [Entry], from: Point, positio
   claim is_at_most(floor_at(routes, history, position), least(routes, history, from, position))
   decreases history.size - position
 
-  entry = history.get(position) else return
-  floor_is_a_floor(routes, history, from, position + 1)
-  bridge_is_never_negative(routes, from, entry.point())
-  neighbor = history.get(position + 1) else return
-  bridge_is_never_negative(routes, from, swapped_pair(entry, neighbor).0)
+  if position < history.size { floor_is_a_floor(routes, history, from, position + 1) }
 }
 
 proof fn drop_one_more(routes: Routes, history: [Entry], start: Int, end: Int) {
@@ -121,4 +125,11 @@ proof fn drop_one_more(routes: Routes, history: [Entry], start: Int, end: Int) {
   decreases end - start
 
   if start < end { drop_one_more(routes, history, start + 1, end) }
+}
+
+// Checker.repair's claims let this one function panic, so here's when it doesn't.
+pub proof fn any_cost_that_fits_is_stated(cost: i128) {
+  require 0 <= cost <= Int.max_value()
+
+  claim stated_cost(cost) returns _
 }
