@@ -47,7 +47,7 @@ pub fn swapped_pair(a: Entry, b: Entry) -> (Point, Point) {
   (Point { status: b.status, at: min(a.at, b.at) }, Point { status: a.status, at: max(a.at, b.at) })
 }
 
-pub fn Draft.drop_next(edit self) {
+internal fn Draft.drop_next(edit self) {
   proved require @next < @history.size
 
   claim @next == old @next + 1 and @last == old @last
@@ -62,7 +62,7 @@ pub fn Draft.drop_next(edit self) {
   @next += 1
 }
 
-pub fn Draft.keep_next(edit self) {
+internal fn Draft.keep_next(edit self) {
   proved require @history.get(@next) is some(kept)
     and @routes.bridge(@last, kept.point()) is not none
 
@@ -78,7 +78,7 @@ pub fn Draft.keep_next(edit self) {
   @next += 1
 }
 
-pub fn Draft.swap_next(edit self) {
+internal fn Draft.swap_next(edit self) {
   proved require @can_swap_next()
 
   spec pair = swapped_pair(old @history[@next], old @history[@next + 1])

@@ -3,9 +3,6 @@
 
 pub module
 
-must only panic explicitly
-must terminate
-
 import ./allowed
 import ./costs
 import ./lifecycle { Graph }

@@ -175,6 +175,13 @@ pub fn Graph.new(lifecycle: Lifecycle) -> Graph fails LifecycleError {
 }
 
 pub fn Graph.ways_to(self, status: Str) -> [Arrival] {
+  claim result == @arrivals_at(status)
+
+  if @arrivals.get(status) is some(ways) { ways } else { [] }
+}
+
+// Claims call this and not ways_to, which an importer's proofs can't pass a text of any size.
+pub spec fn Graph.arrivals_at(self, status: Str) -> [Arrival] {
   claim every way in result { @lifecycle.lists(way, status) }
   claim every way in result { @lifecycle.waits(way.from, status, way.min_wait) }
   claim every way: Arrival {

@@ -1,5 +1,11 @@
 // What must never happen to a user's history, stated without the definitions in allowed.stet, so
 // that a mistake there can't hide. This file is only here for its proofs.
+
+// These cover the whole package. In histories.stet, the first would make each importer's release
+// prove the package's claims again. So would a `proved require` on a function that's `pub`.
+must only panic explicitly
+must terminate
+
 import ./allowed { Progress, replay }
 import ./costs { Costs }
 import ./histories { Checker }

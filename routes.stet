@@ -48,7 +48,7 @@ fn approaches(graph: Graph, costs: Costs, destination: Str) -> Approaches {
   for done, way in graph.ways_to(destination) {
     invariant every route in queue.items() { is_real(graph, costs, destination, route) }
     invariant every route in queue.items() { route.rest is none and route.cost == 0 }
-    invariant every earlier in graph.ways_to(destination)[..done] {
+    invariant every earlier in graph.arrivals_at(destination)[..done] {
       has_as_good(queue.items(), earlier.from, 0, earlier.min_wait)
     }
 
@@ -135,7 +135,7 @@ pub spec fn extends(graph: Graph, costs: Costs, route: Route, rest: Route) -> Bo
     and rest.from is some(status)
     and costs.to_assume(status) is some(cost)
     and route.cost == rest.cost + cost
-    and any way in graph.ways_to(status) {
+    and any way in graph.arrivals_at(status) {
       way.from == route.from and way.min_wait == route.wait - rest.wait
     }
 }
@@ -145,7 +145,7 @@ pub spec fn is_real(graph: Graph, costs: Costs, destination: Str, route: Route) 
   match route.rest {
     some(rest) =>
       extends(graph, costs, route, rest.value) and is_real(graph, costs, destination, rest.value)
-    none => route.cost == 0 and any way in graph.ways_to(destination) {
+    none => route.cost == 0 and any way in graph.arrivals_at(destination) {
       way.from == route.from and way.min_wait == route.wait
     }
   }

@@ -184,7 +184,7 @@ pub spec fn is_repairable(routes: Routes, history: [Entry]) -> Bool {
 }
 
 // Returns how many entries from the start can be repaired, in a history that as a whole can't.
-pub fn longest_repairable(routes: Routes, history: [Entry]) -> Size {
+internal fn longest_repairable(routes: Routes, history: [Entry]) -> Size {
   proved require not is_repairable(routes, history)
 
   claim result < history.size and is_repairable(routes, history[..result])

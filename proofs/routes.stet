@@ -27,7 +27,7 @@ pub proof fn detour_is_no_cheaper(routes: Routes, from: Point, via: Point, to: P
     }
 
     if via.status is some(assumed) {
-      prove any way in routes.graph.ways_to(assumed) {
+      prove any way in routes.graph.arrivals_at(assumed) {
         way.from == from.status and way.min_wait <= via.at - from.at
       }
     }
@@ -87,7 +87,7 @@ spec fn is_extended(
 
   status = route.from else return true
   cost = costs.to_assume(status) else return true
-  every way in graph.ways_to(status) {
+  every way in graph.arrivals_at(status) {
     if way.min_wait <= longest_gap - route.wait {
       is_covered(found, queued, way.from, route.cost + cost, way.min_wait + route.wait)
     }
@@ -101,7 +101,9 @@ spec fn are_complete(
   found: Approaches,
   queued: [Route],
 ) -> Bool {
-  (every way in graph.ways_to(destination) { is_covered(found, queued, way.from, 0, way.min_wait) })
+  (every way in graph.arrivals_at(destination) {
+    is_covered(found, queued, way.from, 0, way.min_wait)
+  })
     and every _, known in found {
       every route in known { is_extended(graph, costs, route.value, found, queued) }
     }
