@@ -139,6 +139,31 @@ test "ties go to keeping an entry, then to swapping it, and only then to droppin
   expect order("paid@0 placed@1", even) == "~placed@0 ~paid@1 = 1"
 }
 
+test "of two equally cheap ways to fill a gap, the quicker is assumed" {
+  var lifecycle = parcels()
+  if each(false, true) { lifecycle.transitions.reverse() }
+  costs = Costs { ..usual_costs(), lost_by_status: Map.of_pairs([("barge", 4)]) }
+  repair = Checker(lifecycle, costs).repair(history("sent@0 arrived@10"))
+  expect sketch(repair) == "sent@0 +van@0..7 +plane@1..8 arrived@10 = 4"
+}
+
+test "an entry is kept if swapping it would cost the same" {
+  lifecycle = Lifecycle {
+    starts: ["a"],
+    transitions: [Transition { from: "a", to: "b" }, Transition { from: "b", to: "a" }],
+  }
+
+  checker = Checker(lifecycle, Costs { lost: 1, spurious: 1, swapped: 1 })
+  expect sketch(checker.repair(history("b@0 a@1"))) == "+a@..0 b@0 a@1 = 1"
+}
+
+test "a repair that assumes entries before the first Moment isn't offered" {
+  dawn = Moment.epoch() - (1 << 59) * 1us
+  checker = Checker(orders(), usual_costs())
+  expect checker.repair([Entry { status: "shipped", at: dawn + 1h }]).cost == 4
+  expect checker.repair([Entry { status: "shipped", at: dawn + 1h - 1us }]).lines is [:dropped(_)]
+}
+
 test "a history can be dropped whole, if that's cheapest" {
   expect order("delivered@9") == "-delivered@9 = 5"
 }
