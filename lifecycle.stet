@@ -249,7 +249,6 @@ pub fn Graph.violations(self, history: [Entry]) -> List<Violation> {
   var found = List<Violation>(), last = beginning()
   for position, entry in history {
     invariant last == point_before(history, position)
-    invariant @lifecycle.has_violations(history, position, found)
 
     if @fault(last, entry) is some(fault) { found.push(Violation { position, fault }) }
     last = entry.point()

@@ -44,6 +44,8 @@ proof fn stay_without_loops(
 
   claim every route in queued { has_no_loop(found, route) } by {
     stays_without_a_loop(was_found, found, route)
+
+    // The popped route was only extended if it was a gain, so its first status is new to it.
     extension_has_no_loop(graph, costs, was_found, found, route, popped)
   }
 }

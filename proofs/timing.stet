@@ -26,6 +26,7 @@ proof fn windows_hold(lifecycle: Lifecycle, version: [Line], times: [Int]) {
       (first_chance(line)?.micros() else times[i]) <= times[i] <= line.point().at.micros()
     }
   } by {
+    // Each line is at least one wait after the earliest time of the line before it.
     is_not_too_early(lifecycle, version, times, i)
 
     // The same argument, from the other end.
