@@ -6,6 +6,7 @@
 - **Must a history reach a final status?** The spec names none, so a history may stop anywhere, as an order that's still under way does. A lost last entry is therefore never noticed.
 - **May an edit be free?** No, a cost is at least 1. Otherwise a legal history would be no cheaper than an edited copy of it.
 - **What is a "step" in the summary?** A status, whichever transition led to it.
+- **What if the cheapest repair costs more than an Int holds?** The call panics. That takes over two billion edits at the highest cost, whose lines would fill over 100 GB, and a refusal would wrongly say that there's no repair.
 
 ## Rules that must always hold
 1. A repaired history begins with a starting status, follows permitted transitions and respects every minimum wait.
@@ -15,12 +16,15 @@
 5. Nothing is made up or lost in silence: an entry that wasn't recorded is labeled as assumed, and each recorded one is accounted for exactly once.
 6. An assumed entry's window holds every time at which it could have happened, and no other.
 7. The summary counts each assumed entry once, and puts the most often unrecorded status first.
+8. A refusal's position is the size of the longest opening that can be repaired.
+9. Every call ends, and none panics unless a number that it has to report doesn't fit in an Int.
 
 ## Other rules
 - Among equally cheap repairs, reading from the start, an entry is kept if it can be, and otherwise swapped, and only then dropped. So of two copies of an entry, the second goes.
 - Among equally cheap ways to fill a gap, the one with the least total wait is assumed. Which one is assumed after that is unspecified.
 - An empty history is legal, so a repair may drop every entry if that's cheapest.
 - Entries may share a time if the wait between them is zero. A status may repeat only if it has a transition to itself.
+- A repair has to fit within the times that a Moment can hold, so none is offered that needs an entry before the first Moment.
 - Statuses are compared exactly, byte for byte.
 - An entry whose status isn't in the lifecycle can only be dropped. `spurious_by_status` may name such a status.
 - No edit changes a time alone. An entry with an impossible time is dropped, and may then be assumed again, which the summary counts as unrecorded.

@@ -78,19 +78,31 @@ On one core, 100,000 histories of 20 entries take about half a second, and so do
 A Checker holds the routes between every pair of statuses, which for a ring of 500 takes 55 ms and about 55 MB. It keeps each route that's cheaper or quicker than the others, so a lifecycle with many such trade-offs needs more, and exponentially more if nearly every path has a different cost.
 
 ## What's proved
-These hold for every lifecycle and history, on every call that finishes without a panic.
+These hold for every lifecycle and history, unless memory runs out.
+
+**Calls**
+- Every call ends. That says nothing about how soon.
+- Only two things can cause a panic: a cheapest repair that costs 2^63 or more, which takes over two billion edits, and a summary that counts one status 2^63 times.
+- `Checker` refuses just the lifecycles and costs that the table above says it does.
+- `violations` lists each entry that can't follow the one before it, once, in order and with the true reason. It's empty exactly when a history is legal.
+
+**Repairs**
 - A repaired history begins with a start, follows permitted transitions and respects their waits, with each assumed entry at the end of its window.
-- A legal history is never refused and comes back untouched, at no cost. `violations` is empty exactly when a history is legal.
-- The stated cost is that of the repair's edits, no repair made of allowed edits is cheaper, and a history is refused only if there's no such repair. allowed.stet defines those edits. Looking up what an edit costs, or that it's forbidden, is only tested.
+- A legal history is never refused and comes back untouched, at no cost.
+- The stated cost is that of the repair's edits, no repair made of allowed edits is cheaper, and a history is refused only if there's no such repair. allowed.stet defines those edits and their costs, including a status's own cost or its `none`, without the lookups that the search uses.
+- The entries before a refusal's `position` can be repaired by themselves, and no longer opening can.
 - A verified entry is kept with its own time, and no recorded entry crosses from one side of it to the other.
 - Every line that isn't labeled as assumed shows an entry that was recorded, and every recorded entry has exactly one line.
-- No legal timing of a repaired history puts an assumed entry outside its window.
-- The summary lists every status that was assumed, with the right count, and the highest count first.
+- No legal timing of a repaired history puts an assumed entry outside its window. Wherever inside its window one entry is put, the others can be timed to make that legal. If the window has no `earliest`, the entries before it may then have to precede the first `Moment`, some 18,000 years ago.
+
+**The summary**
+- It lists each status that was assumed exactly once, and no other, with the right counts of assumed and of recorded entries. The most often assumed comes first, and ties go by name.
+
+`stet add` reports 4 calls of `panic`, 13 unproved guards and 2 loops that may not terminate, because it counts them without using the claims. The proofs rule out all but the two panics above: one of those calls, and the guards on the summary's two counters.
 
 ## What's only tested
-- That calls finish and don't panic, including on extreme times, waits and costs.
-- That every time inside a window is possible.
-- Each violation's position and reason, a refusal's position, and which lifecycles are refused.
-- The summary's counts of recorded entries, and how ties are broken.
+- Which of several equally cheap repairs you get.
+- Which `LifecycleError` a refused lifecycle gets, and the wording of messages.
+- That another project can add the package, and release the example above.
 
-tests/model.tests also compares costs, refusals and windows with a brute-force search on small, random lifecycles.
+tests/model.tests also compares costs, refusals and windows with a brute-force search on small, random lifecycles, which checks the definitions that the proofs rely on. Speed and memory are only measured.
