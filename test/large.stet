@@ -1,5 +1,6 @@
 // Runs the package on far more data than the unit tests use, and checks the costs that it finds.
 import histories { Checker, Cost, Costs, Entry, Lifecycle, Summary, Transition, Wait }
+import tasks
 
 // Statuses in a ring, each at least min_wait after the last.
 fn ring(
@@ -55,6 +56,14 @@ fn timed<E>(title: Str, expected: Int, work: fn() -> Int fails E) {
   if found != expected { fail WrongAnswer { expected, found } }
 }
 
+// A refusal of 200,000 entries takes a fraction of a second, or minutes if its work is quadratic.
+fn quick_refusal(checker: Checker, history: [Entry]) -> Int {
+  tasks.isolated(limits: tasks.Limits { cpu: :total(10s) }, () => {
+    _ = checker.repair(history) catch refusal { return refusal.position }
+    panic("the history was repaired")
+  })
+}
+
 fn main() {
   checker = ring(10)
   timed("100,000 histories of 20 entries", 100_000, () => {
@@ -69,6 +78,11 @@ fn main() {
   // This is the slowest kind, since no entry can follow any other.
   timed("5,000 copies of one entry", 4_999 * 5, () => {
     checker.repair(List.filled(5_000, Entry { status: "s0", at: Moment.epoch() })).cost
+  })
+
+  timed("a refusal of the last of 200,000 entries", 200_000, () => {
+    last = Entry { status: "noise", at: Moment.epoch(), is_verified: true }
+    quick_refusal(checker, damaged_laps(10, 200_000) + [last])
   })
 
   timed("a lifecycle of 500 statuses", 400, () => ring(500).repair(damaged_laps(500, 1_000)).cost)
