@@ -1,5 +1,6 @@
 // Runs the package on far more data than the unit tests use, and checks the costs that it finds.
 import histories { Checker, Cost, Costs, Entry, Lifecycle, Summary, Transition, Wait }
+import random
 import tasks
 
 // Statuses in a ring, each at least min_wait after the last.
@@ -47,6 +48,30 @@ fn trade_offs(stages: Size) -> Checker {
   Checker(Lifecycle { starts: ["s0"], transitions }, costs)
 }
 
+// A few statuses that repeat in any order, while time stands still, runs forward or runs backward.
+fn drawn_history(edit rng: random.Rng, ring_size: Size, size: Size) -> List<Entry> {
+  pattern = List.filled_by(1 + rng.below(6), _ => "s{rng.below(ring_size)}")
+  step = (rng.below(3) - 1) * 1h
+  List.filled_by(size, i => {
+    Entry { status: pattern[i % pattern.size], at: Moment.epoch() + i * step }
+  })
+}
+
+// Any entry can be dropped, except the one that's planted, so the refusal has to name that one.
+fn is_drawn_refusal_right(edit rng: random.Rng) -> Bool {
+  costs = Costs {
+    lost: Cost.of(rng.below(4)),
+    spurious: Cost(1 + rng.below(3)),
+    swapped: Cost.of(rng.below(4)),
+  }
+
+  ring_size = 1 + rng.below(10)
+  var history = drawn_history(edit rng, ring_size, 200_000)
+  position = rng.below(history.size)
+  history[position] = Entry { ..history[position], status: "noise", is_verified: true }
+  quick_refusal(ring(ring_size, rng.below(2) * 1h, costs), history) == position
+}
+
 data WrongAnswer { expected: Int, found: Int }
 
 fn timed<E>(title: Str, expected: Int, work: fn() -> Int fails E) {
@@ -78,6 +103,15 @@ fn main() {
   // This is the slowest kind, since no entry can follow any other.
   timed("5,000 copies of one entry", 4_999 * 5, () => {
     checker.repair(List.filled(5_000, Entry { status: "s0", at: Moment.epoch() })).cost
+  })
+
+  timed("30 drawn refusals of 200,000 entries", 30, () => {
+    var rng = random.new(1), right = 0
+    for _ in 0..30 {
+      if is_drawn_refusal_right(edit rng) { right += 1 }
+    }
+
+    right
   })
 
   timed("a refusal of the last of 200,000 entries", 200_000, () => {
