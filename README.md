@@ -73,9 +73,17 @@ A cost is a whole number from 1 to 2^32 - 1, or `none` to forbid that edit. `los
 Several repairs may be equally cheap. You get one of them, and its windows and the summary are about that one.
 
 ## Speed
-On one core, 100,000 histories of 20 entries take about half a second, and so do 20,000 entries in one history. An entry that nothing can follow is compared with all the later ones, so the worst case is quadratic: 5,000 of those take 0.4 s.
+On one core, 100,000 histories of 20 entries take about half a second, and a legal one of 20,000 takes 5 ms. A refusal takes one pass, so 200,000 entries are refused in 20 ms.
 
-A Checker holds the routes between every pair of statuses, which for a ring of 500 takes 55 ms and about 55 MB. It keeps each route that's cheaper or quicker than the others, so a lifecycle with many such trade-offs needs more, and exponentially more if nearly every path has a different cost.
+Repairing a damaged history is quadratic at worst, since an entry may be compared with all the later ones. That starts to matter at thousands of entries:
+
+| History | 1,000 entries | 20,000 entries |
+|-|-|-|
+| One status in 20 is unknown | 1 ms | 0.4 s |
+| One entry is repeated, or the whole history was imported twice | 15 ms | 5 s |
+| The entries are newest first | 40 ms | 20 s |
+
+A Checker holds the routes between every pair of statuses, which for a ring of 500 takes 55 ms and about 55 MB. Its time grows with the statuses times the transitions, so 300 statuses that all lead to each other take 3 s. It keeps each route that's cheaper or quicker than the others, so a lifecycle with many such trade-offs needs more: those 300 take two minutes if their waits and costs are random. It's exponential if nearly every path has a different cost.
 
 ## What's proved
 These hold for every lifecycle and history, unless memory runs out.
@@ -98,7 +106,7 @@ These hold for every lifecycle and history, unless memory runs out.
 **The summary**
 - It lists each status that was assumed exactly once, and no other, with the right counts of assumed and of recorded entries. The most often assumed comes first, and ties go by name.
 
-`stet add` reports 4 calls of `panic`, 13 unproved guards and 2 loops that may not terminate, because it counts them without using the claims. The proofs rule out all but the two panics above: one of those calls, and the guards on the summary's two counters. That call is in `stated_cost`, which is proved to accept any cost that fits in an Int. No claim stops a later change from calling it on some other total.
+`stet add` reports 5 calls of `panic`, 14 unproved guards and 2 loops that may not terminate, because it counts them without using the claims. The proofs rule out all but the two panics above: one of those calls, and the guards on the summary's two counters. That call is in `stated_cost`, which is proved to accept any cost that fits in an Int. No claim stops a later change from calling it on some other total.
 
 ## What's only tested
 - Which of several equally cheap repairs you get.

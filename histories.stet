@@ -90,8 +90,10 @@ pub fn Checker.repair(self, history: [Entry]) -> Repair fails NoRepair {
     }
   }
 
+  // This is much quicker than the search can be, so it comes first.
+  position = search.longest_repairable(@routes, history)
+  if position < history.size { fail NoRepair { position } }
   search.cheapest_repair(@routes, history)
-    else fail NoRepair { position: search.longest_repairable(@routes, history) }
 }
 
 // The claims above are written in terms of these definitions, which are never compiled.

@@ -9,7 +9,7 @@ import ./repair { Line, Repair }
 import ./routes { Routes, detour_is_no_cheaper, transition_is_free }
 import ./windows { has_right_windows }
 
-part proofs/search, proofs/cheapest, proofs/openings
+part openings, proofs/search, proofs/cheapest, proofs/openings
 
 // The search also prices repairs that it won't return, and those may cost more than an Int holds.
 type Total = i128
@@ -119,23 +119,24 @@ fn cost_if_swapped(
   rest.cost + swap_cost + between.cost
 }
 
-pub fn cheapest_repair(routes: Routes, history: [Entry]) -> Repair? {
-  claim (result is not none) == is_repairable(routes, history)
+internal fn cheapest_repair(routes: Routes, history: [Entry]) -> Repair {
+  proved require is_repairable(routes, history)
+
   claim every rival: List<Line> {
     if cost_of(routes.graph.lifecycle, routes.costs, history, rival) is some(cost) {
-      result is some(repair) and repair.cost <= cost
+      result.cost <= cost
     }
   } by {
     no_rival_is_cheaper(routes, history, rival)
   }
 
-  claim if result is some(repair) {
-    cost_of(routes.graph.lifecycle, routes.costs, history, repair.lines) == repair.cost
-      and has_right_windows(routes.graph.lifecycle, repair.lines)
-  }
+  claim cost_of(routes.graph.lifecycle, routes.costs, history, result.lines) == result.cost
+  claim has_right_windows(routes.graph.lifecycle, result.lines)
 
   outlooks = look_ahead(routes, history)
-  cost = stated_cost((try best_choice(routes, history, outlooks, beginning(), 0)).cost)
+  first = best_choice(routes, history, outlooks, beginning(), 0)
+    else panic("only a history that has a repair is searched")
+  cost = stated_cost(first.cost)
   var draft = Draft { routes, history }
   while draft.next < history.size {
     invariant draft.next <= history.size and draft.is_settled()
@@ -173,40 +174,6 @@ pub fn stated_cost(total: Total) -> Int {
   Int.of(total) else panic("the cheapest repair costs more than an Int holds")
 }
 
-fn can_repair(routes: Routes, history: [Entry]) -> Bool {
-  claim result == is_repairable(routes, history)
-
-  best_choice(routes, history, look_ahead(routes, history), beginning(), 0) is not none
-}
-
 pub spec fn is_repairable(routes: Routes, history: [Entry]) -> Bool {
   least(routes, history, beginning(), 0) is not none
-}
-
-// Returns how many entries from the start can be repaired, in a history that as a whole can't.
-internal fn longest_repairable(routes: Routes, history: [Entry]) -> Size {
-  proved require not is_repairable(routes, history)
-
-  claim result < history.size and is_repairable(routes, history[..result])
-  claim every size in result + 1..=history.size { not is_repairable(routes, history[..size]) }
-
-  var good = 0, bad = history.size
-  while bad - good > 1 {
-    invariant 0 <= good < bad <= history.size and is_repairable(routes, history[..good])
-    invariant every size in bad..=history.size { not is_repairable(routes, history[..size]) }
-    decreases bad - good
-
-    // A cut through a swapped pair can spoil a repair, but not two cuts in a row.
-    middle = good + (bad - good) / 2
-    if can_repair(routes, history[..middle]) {
-      good = middle
-    } else if middle + 1 < bad and can_repair(routes, history[..middle + 1]) {
-      good = middle + 1
-    } else {
-      proof two_bad_cuts_are_final(routes, history, middle)
-      bad = middle
-    }
-  }
-
-  good
 }

@@ -100,7 +100,7 @@ fn main() {
 
   timed("one history of 20,000 entries", 8_000, () => checker.repair(damaged_laps(10, 20_000)).cost)
 
-  // This is the slowest kind, since no entry can follow any other.
+  // This is quadratic, since no entry can follow any other.
   timed("5,000 copies of one entry", 4_999 * 5, () => {
     checker.repair(List.filled(5_000, Entry { status: "s0", at: Moment.epoch() })).cost
   })
