@@ -100,7 +100,7 @@ These hold for every lifecycle and history, unless memory runs out.
 - The stated cost is that of the repair's edits, no repair made of allowed edits is cheaper, and a history is refused only if there's no such repair. allowed.stet defines those edits and their costs, including a status's own cost or its `none`, without the lookups that the search uses.
 - The entries before a refusal's `position` can be repaired by themselves, and no longer opening can.
 - A verified entry is kept with its own time, and no recorded entry crosses from one side of it to the other.
-- Every line that isn't labeled as assumed shows an entry that was recorded, and every recorded entry has exactly one line.
+- Every line that isn't labeled as assumed shows an entry that was recorded, and every recorded entry has exactly one line. `legal_version` leaves out the dropped lines and no others.
 - No legal timing of a repaired history puts an assumed entry outside its window. Wherever inside its window one entry is put, the others can be timed to make that legal. If the window has no `earliest`, the entries before it may then have to precede the first `Moment`, some 18,000 years ago.
 
 **The summary**

@@ -26,12 +26,22 @@ pub proof fn repair_follows_the_lifecycle(checker: Checker, history: [Entry]) {
   }
 }
 
+// The legal version leaves out the dropped lines and no others. Without this, an empty one would
+// meet every other claim about it.
+pub proof fn legal_version_loses_nothing(repair: Repair) {
+  claim repair.legal_version().size == repair.lines.count(line => line is not :dropped(_))
+  claim every line in repair.lines {
+    repair.legal_version().has(line) == (line is not :dropped(_))
+  }
+}
+
 // A legal history is never refused, and comes back as it was.
 pub fn legal_history_is_untouched(checker: Checker, history: [Entry]) -> Repair {
   proved require checker.lifecycle().is_legal(history)
 
   claim succeeds and result.cost == 0 and result.lines.size == history.size
   claim succeeds and every i, line in result.lines { is_kept_as_it_was(history, i, line) }
+  claim succeeds and result.legal_version() == result.lines
 
   proof keeping_all_is_free(checker.lifecycle(), checker.costs(), history, history.size)
   repair = checker.repair(history)
