@@ -106,7 +106,7 @@ These hold for every lifecycle and history, unless memory runs out.
 **The summary**
 - It lists each status that was assumed exactly once, and no other, with the right counts of assumed and of recorded entries. The most often assumed comes first, and ties go by name.
 
-`stet add` reports 5 calls of `panic`, 14 unproved guards and 2 loops that may not terminate, because it counts them without using the claims. The proofs rule out all but the two panics above: one of those calls, and the guards on the summary's two counters. That call is in `stated_cost`, which is proved to accept any cost that fits in an Int. No claim stops a later change from calling it on some other total.
+`stet add` reports 5 calls of `panic`, 13 unproved guards and 2 loops that may not terminate, because it counts them without using the claims. The proofs rule out all but the two panics above.
 
 ## What's only tested
 - Which of several equally cheap repairs you get.

@@ -73,6 +73,7 @@ NoRepair is Shown {
 // Returns the cheapest legal version of a history, whose entries are in the order recorded.
 pub fn Checker.repair(self, history: [Entry]) -> Repair fails NoRepair {
   claim never panics except [search.stated_cost]
+  claim before search.stated_cost(total) { total == search.least_cost(@routes, history) }
   claim terminates
   claim if succeeds { @cost_of(history, result.lines) == result.cost }
   claim if succeeds { has_right_windows(@lifecycle(), result.lines) }

@@ -16,13 +16,19 @@ pub type Line = kept(Recorded) | dropped(Recorded) | swapped(Recorded) | assumed
 pub data Repair { lines: List<Line>, cost: Int }
 
 pub fn Line.status(self) -> Str {
+  claim never panics
+
   match self {
     :kept(entry) | :dropped(entry) | :swapped(entry) => entry.status
     :assumed(entry) => entry.status
   }
 }
 
-pub fn Repair.legal_version(self) -> List<Line> { @lines.filter(line => line is not :dropped(_)) }
+pub fn Repair.legal_version(self) -> List<Line> {
+  claim never panics
+
+  @lines.filter(line => line is not :dropped(_))
+}
 
 // The claims take an assumed entry to be at the end of its window.
 internal spec fn Line.point(self) -> Point {

@@ -174,6 +174,10 @@ pub fn stated_cost(total: Total) -> Int {
   Int.of(total) else panic("the cheapest repair costs more than an Int holds")
 }
 
+pub spec fn least_cost(routes: Routes, history: [Entry]) -> Int? {
+  least(routes, history, beginning(), 0)
+}
+
 pub spec fn is_repairable(routes: Routes, history: [Entry]) -> Bool {
-  least(routes, history, beginning(), 0) is not none
+  least_cost(routes, history) is not none
 }

@@ -8,6 +8,7 @@ pub type Summary { recorded: Map<Text, Int>, unrecorded: Map<Text, Int> }
   claim every _, times in @unrecorded { times > 0 }
 
 pub fn Summary.new() -> Summary {
+  claim never panics
   claim every status: Text { result.times_recorded(status) == 0 }
   claim every status: Text { result.times_unrecorded(status) == 0 }
 
@@ -27,6 +28,7 @@ spec fn times_assumed(lines: [Line], status: Text) -> Int {
 }
 
 pub fn Summary.add(edit self, repair: Repair) {
+  claim never panics except [count_one]
   claim every status: Text {
     @times_recorded(status)
       == (old self).times_recorded(status) + times_kept_or_swapped(repair.lines, status)
@@ -39,12 +41,15 @@ pub fn Summary.add(edit self, repair: Repair) {
 
   for line in repair.lines {
     match line {
-      :kept(entry) | :swapped(entry) => @recorded.get_or_insert(entry.status, 0) += 1
-      :assumed(entry) => @unrecorded.get_or_insert(entry.status, 0) += 1
+      :kept(entry) | :swapped(entry) => count_one(edit @recorded, entry.status)
+      :assumed(entry) => count_one(edit @unrecorded, entry.status)
       :dropped(_) => {}
     }
   }
 }
+
+// This panics if a count reaches 2^63.
+fn count_one(edit counts: Map<Text, Int>, status: Str) { counts.get_or_insert(status, 0) += 1 }
 
 // Lists each status that was ever assumed, the most often assumed first, and then by name.
 pub fn Summary.most_unrecorded(self) -> List<StatusCount> {

@@ -127,7 +127,7 @@ proof fn drop_one_more(routes: Routes, history: [Entry], start: Int, end: Int) {
   if start < end { drop_one_more(routes, history, start + 1, end) }
 }
 
-// Checker.repair's claims let this one function panic, so here's when it doesn't.
+// Checker.repair's claims let this one function panic, and only give it the cheapest repair's cost.
 pub proof fn any_cost_that_fits_is_stated(cost: i128) {
   require 0 <= cost <= Int.max_value()
 
