@@ -91,7 +91,7 @@ These hold for every lifecycle and history, unless memory runs out.
 **Calls**
 - Every call ends. That says nothing about how soon.
 - Only two things can cause a panic: a cheapest repair that costs 2^63 or more, which takes over two billion edits, and a summary that counts one status 2^63 times.
-- `Checker` refuses just the lifecycles and costs that the table above says it does.
+- `Checker` refuses just the lifecycles and costs that the table above says it does, and its error names a real mistake.
 - `violations` lists each entry that can't follow the one before it, once, in order and with the true reason. It's empty exactly when a history is legal.
 
 **Repairs**
@@ -110,7 +110,7 @@ These hold for every lifecycle and history, unless memory runs out.
 
 ## What's only tested
 - Which of several equally cheap repairs you get.
-- Which `LifecycleError` a refused lifecycle gets, and the wording of messages.
+- The wording of messages.
 - That another project can add the package, and release the example above.
 
 tests/model.tests also compares costs, refusals and windows with a brute-force search on small, random lifecycles, which checks the definitions that the proofs rely on. Speed and memory are only measured.

@@ -42,6 +42,13 @@ pub fn Checker.new(lifecycle: Lifecycle, costs: Costs) -> Checker fails Lifecycl
     result.lifecycle() == lifecycle and identical(result.costs(), costs)
   }
 
+  claim if fails LifecycleError(error) {
+    lifecycle.has_mistake(error)
+      or (error is :never_reached(status)
+        and costs.lost_by_status.has(status)
+        and not lifecycle.leads_to(status))
+  }
+
   graph = Graph(lifecycle)
 
   // A misspelled status would otherwise get the usual cost, and nobody would notice.

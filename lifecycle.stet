@@ -117,9 +117,22 @@ LifecycleError is Shown {
   }
 }
 
+// Whether an error names a mistake that the lifecycle really has.
+pub spec fn Lifecycle.has_mistake(self, error: LifecycleError) -> Bool {
+  match error {
+    :no_start => @starts.is_empty()
+    :repeated_transition(again) => any i, t in @transitions {
+      t == again
+        and any earlier in @transitions[..i] { earlier.from == t.from and earlier.to == t.to }
+    }
+    :never_reached(status) => not @leads_to(status) and any t in @transitions { t.from == status }
+  }
+}
+
 pub fn Graph.new(lifecycle: Lifecycle) -> Graph fails LifecycleError {
   claim succeeds == lifecycle.is_well_formed()
   claim if succeeds { result.lifecycle == lifecycle }
+  claim if fails LifecycleError(error) { lifecycle.has_mistake(error) }
 
   if lifecycle.starts.is_empty() { fail :no_start }
 
