@@ -111,6 +111,7 @@ These hold for every lifecycle and history, unless memory runs out.
 ## What's only tested
 - Which of several equally cheap repairs you get.
 - The wording of messages.
+- That a refusal is quick.
 - That another project can add the package, and release the example above.
 
-tests/model.tests also compares costs, refusals and windows with a brute-force search on small, random lifecycles, which checks the definitions that the proofs rely on. Speed and memory are only measured.
+tests/model.tests also compares costs, refusals, windows and ties with a brute-force search on small, random lifecycles, which checks the definitions that the proofs rely on. Other speeds, and memory, are only measured.

@@ -68,17 +68,21 @@ fn price(own: Map<Text, Cost?>, usual: Cost?, status: Str) -> Int? {
   Int(try (own.get(status) else usual))
 }
 
+// What happens to a recorded entry, in the order that ties prefer.
+type Fate = kept | swapped | dropped
+
 // The recorded entries that are left, after drops and swaps that cost this much.
-data Edited { events: List<Event>, cost: Int }
+data Edited { events: List<Event>, fates: List<Fate>, cost: Int }
 
 fn every_edit(costs: Costs, history: [Entry]) -> List<Edited> {
-  entry = history.first() else return [Edited { events: [], cost: 0 }]
+  entry = history.first() else return [Edited { events: [], fates: [], cost: 0 }]
   var all = List<Edited>()
   for rest in every_edit(costs, history[1..]) {
-    all.push(Edited { ..rest, events: [(entry.status, hours(entry.at))] + rest.events })
+    events = [(entry.status, hours(entry.at))] + rest.events
+    all.push(Edited { ..rest, events, fates: [Fate.kept] + rest.fates })
     drop_cost = price(costs.spurious_by_status, costs.spurious, entry.status)
     if drop_cost is some(cost) and not entry.is_verified {
-      all.push(Edited { ..rest, cost: rest.cost + cost })
+      all.push(Edited { ..rest, fates: [Fate.dropped] + rest.fates, cost: rest.cost + cost })
     }
   }
 
@@ -88,7 +92,8 @@ fn every_edit(costs: Costs, history: [Entry]) -> List<Edited> {
   times = [hours(entry.at), hours(neighbor.at)].sorted()
   pair: List<Event> = [(neighbor.status, times[0]), (entry.status, times[1])]
   for rest in every_edit(costs, history[2..]) {
-    all.push(Edited { events: pair + rest.events, cost: rest.cost + cost })
+    fates = [Fate.swapped, Fate.swapped] + rest.fates
+    all.push(Edited { events: pair + rest.events, fates, cost: rest.cost + cost })
   }
 
   all
@@ -119,19 +124,31 @@ fn cost_to_join(case: Case, before: Event?, after: Event) -> Int? {
     .min()
 }
 
-fn least_cost(case: Case) -> Int? {
+// The edit that should be chosen, with a cost that includes its assumed entries.
+fn best_edit(case: Case) -> Edited? {
   var joins = Map<(Event?, Event), Int?>()
-  every_edit(case.costs, case.history)
-    .filter_map(edited => {
-      var total = edited.cost, last: Event? = none
-      for event in edited.events {
-        total += try joins.get_or_insert_by((last, event), () => cost_to_join(case, last, event))
-        last = event
-      }
+  possible = every_edit(case.costs, case.history).filter_map(edited => {
+    var total = edited.cost, last: Event? = none
+    for event in edited.events {
+      total += try joins.get_or_insert_by((last, event), () => cost_to_join(case, last, event))
+      last = event
+    }
 
-      some(total)
-    })
-    .min()
+    some(Edited { ..edited, cost: total })
+  })
+
+  possible.sorted_by(edited => (edited.cost, edited.fates.map(fate => Int(fate)))).first()
+}
+
+fn least_cost(case: Case) -> Int? { best_edit(case)?.cost }
+
+fn fates_in(repair: Repair) -> List<Fate> {
+  repair.lines.filter_map(line => match line {
+    :kept(_) => some(Fate.kept)
+    :swapped(_) => some(Fate.swapped)
+    :dropped(_) => some(Fate.dropped)
+    :assumed(_) => none
+  })
 }
 
 // Expects the lines to be one of the allowed edits plus assumed entries, at the stated cost.
@@ -155,7 +172,7 @@ fn expect_faithful(case: Case, repair: Repair) {
   }
 
   expect positions.sorted() == List.filled_by(case.history.size, i => i)
-  edited = Edited { events, cost: repair.cost - assumed_cost }
+  edited = Edited { events, fates: fates_in(repair), cost: repair.cost - assumed_cost }
   expect every_edit(case.costs, case.history).has(edited)
 }
 
@@ -197,9 +214,30 @@ fn expect_legal_with_exact_windows(lifecycle: Lifecycle, lines: [Line]) {
   }
 }
 
+// A gap has as much time to spare as its windows are wide. With an hour less than it needs, it has
+// to cost more, or there was an equally cheap way that's quicker.
+fn expect_quickest_ways(case: Case, lines: [Line]) {
+  var before: Event? = none, spare: Int? = none
+  for line in lines {
+    match line {
+      :assumed(entry) => spare = entry.earliest.map(at => hours(entry.latest) - hours(at))
+      :kept(entry) | :dropped(entry) | :swapped(entry) => {
+        after: Event = (entry.status, hours(entry.at))
+        if spare.take() is some(n) {
+          expect cost_to_join(case, before, (after.0, after.1 - n - 1))
+            != cost_to_join(case, before, after)
+        }
+
+        before = after
+      }
+    }
+  }
+}
+
 fn expect_agreement(case: Case) -> Repair? {
   checker = Checker(case.lifecycle, case.costs)
-  least = least_cost(case)
+  best = best_edit(case)
+  least = best?.cost
   expect checker.violations(case.history).is_empty() == (least == 0)
 
   repair = checker.repair(case.history) catch refusal {
@@ -214,7 +252,9 @@ fn expect_agreement(case: Case) -> Repair? {
   }
 
   expect least == repair.cost
+  expect best?.fates == fates_in(repair)
   expect_faithful(case, repair)
+  expect_quickest_ways(case, repair.legal_version())
   expect_legal_with_exact_windows(case.lifecycle, repair.legal_version())
   repair
 }
