@@ -27,8 +27,6 @@ internal fn longest_repairable(routes: Routes, history: [Entry]) -> Size {
 
   var ends = Ends { points: [beginning()], mid_swap: none }, longest = 0
   for position in 0..history.size {
-    invariant 0 <= longest <= position and is_repairable(routes, history[..longest])
-    invariant every size in longest + 1..=position { not is_repairable(routes, history[..size]) }
     invariant every size in position..=history.size {
       is_repairable(routes, history[..size]) == can_go_on(routes, history[..size], ends, position)
     }

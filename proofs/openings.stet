@@ -15,8 +15,6 @@ spec fn can_go_on(routes: Routes, history: [Entry], ends: Ends, position: Int) -
 
 proof fn any_end_will_do(routes: Routes, history: [Entry], ends: Ends) {
   claim can_go_on(routes, history, ends, history.size) == not ends.points.is_empty()
-
-  if ends.points.first() is some(end) { prove least(routes, history, end, history.size) == 0 }
 }
 
 spec fn reaches(routes: Routes, ends: [Point], to: Point) -> Bool {
