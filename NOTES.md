@@ -1,11 +1,16 @@
 # Notes
 
 ## Open questions about the spec
-- **What happens to the times of swapped entries?** The spec doesn't say. The entry that ends up first gets the earlier of the pair's two times, and the other gets the later. That mends rows that arrived out of order, and also statuses that were stamped with each other's times.
+- **What happens to the times of swapped entries?** The spec doesn't say. The entry that ends up first gets the earlier of the pair's two times, and the other gets the later. That mends rows that arrived out of order, and also statuses that were stamped with each other's times. It costs the same however far apart the times are, so one wild timestamp can be handed to the neighbor.
 - **Who is an entry's neighbor?** The entry next to it in the history as it was given. An entry takes part in one swap at most, and a pair with a dropped entry between them can't be swapped.
 - **Must a history reach a final status?** The spec names none, so a history may stop anywhere, as an order that's still under way does. A lost last entry is therefore never noticed.
 - **May an edit be free?** No, a cost is at least 1. Otherwise a legal history would be no cheaper than an edited copy of it.
 - **What is a "step" in the summary?** A status, whichever transition led to it.
+- **Is a step "unrecorded" if it was recorded at the wrong time or place?** The summary says so. A `shipped` that came too soon, or a row that arrived two places late, is dropped and assumed again. Counting those apart would keep clock faults from looking like missing entries.
+- **Who gets the blame in a tie?** One status gets all of it. If `card` and `cash` explain a gap equally well, the summary lists one of them every time, and nothing shows that there was a tie. It could mark such entries, or share the count.
+- **Must every status be reachable from a start?** No, it's enough that some transition leads to it. So with `open` and `closed` leading to each other, a start that's misspelled `opne` is accepted, and every history is dropped whole. Refusing that would also refuse a lifecycle that keeps a retired loop.
+- **Should a key of `spurious_by_status` have to be in the lifecycle?** No, so that known noise can have its own cost. But a misspelled `("payed", none)` then leaves `paid` free to be dropped, with no warning.
+- **How large do histories and lifecycles get?** The spec gives no sizes, so the search suits histories of up to a few thousand entries, and lifecycles of up to about a hundred statuses, or more if they're sparse. README.md has the timings beyond that. An index by status and time would speed up long, damaged histories, and probably slow down short ones.
 - **What if the cheapest repair costs more than an Int holds?** The call panics. That takes over two billion edits at the highest cost, whose lines would fill over 100 GB, and a refusal would wrongly say that there's no repair.
 
 ## Rules that must always hold
