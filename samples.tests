@@ -13,6 +13,17 @@ pub fn orders() -> Lifecycle {
   }
 }
 
+// The last three steps of an order.
+pub fn deliveries() -> Lifecycle {
+  Lifecycle {
+    starts: ["paid"],
+    transitions: [
+      Transition { from: "paid", to: "shipped", min_wait: 1h },
+      Transition { from: "shipped", to: "delivered", min_wait: 4h },
+    ],
+  }
+}
+
 // A parcel goes by a slow barge, or by a quick van and plane, and may be sent back to go again.
 pub fn parcels() -> Lifecycle {
   Lifecycle {
@@ -30,11 +41,13 @@ pub fn parcels() -> Lifecycle {
 
 pub fn hour(n: Int) -> Moment { Moment.epoch() + n * 1h }
 
-// Reads "placed@0 paid@2!" as placed at hour 0, and then paid at hour 2, which is verified.
+// Reads "placed@0 paid@2:30!" as placed at hour 0, and then paid at 2:30, which is verified.
 pub fn history(text: Str) -> List<Entry> {
   text.words().map(word => {
     (status, rest) = word.trim_suffix("!").cut('@')
-    n = rest?.to_int() else panic("an entry needs an hour")
-    Entry { status, at: hour(n), is_verified: word.ends_with("!") }
+    (hours, minutes) = (rest else panic("an entry needs a time")).cut(':')
+    n = hours.to_int() else panic("an hour is a number")
+    past = (minutes else "0").to_int() else panic("a minute is a number")
+    Entry { status, at: hour(n) + past * 1m, is_verified: word.ends_with("!") }
   })
 }

@@ -1,9 +1,11 @@
 import ./histories { Checker, Costs }
 import ./repair { Assumed, Line, Recorded }
-import ./samples { history, hour, orders }
+import ./samples { deliveries, history, hour, orders }
+
+fn usual_costs() -> Costs { Costs { lost: 2, spurious: 5, swapped: 1 } }
 
 fn ranking(texts: [Str]) -> List<StatusCount> {
-  checker = Checker(orders(), Costs { lost: 2, spurious: 5, swapped: 1 })
+  checker = Checker(orders(), usual_costs())
   var summary = Summary()
   for text in texts { summary.add(checker.repair(history(text))) }
   summary.most_unrecorded()
@@ -21,6 +23,21 @@ test "the status that's most often unrecorded comes first, and ties go by name" 
     StatusCount { status: "paid", recorded: 2, unrecorded: 1 },
     StatusCount { status: "placed", recorded: 2, unrecorded: 1 },
   ]
+}
+
+test "a step that was recorded too soon isn't unrecorded" {
+  repair =
+    Checker(deliveries(), usual_costs()).repair(history("paid@9! shipped@9:30 delivered@17!"))
+  expect repair.cost == 7
+  expect repair.lines[1..3] == [
+    :dropped(Recorded { position: 1, status: "shipped", at: hour(9) + 30m }),
+    :assumed(Assumed { status: "shipped", earliest: hour(10), latest: hour(13) }),
+  ]
+
+  var summary = Summary()
+  summary.add(repair)
+  expect summary.most_unrecorded().map(count => (count.status, count.unrecorded))
+    == [("shipped", 0)]
 }
 
 type Kind = kept | dropped | swapped | assumed
