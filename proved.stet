@@ -11,6 +11,7 @@ import ./costs { Costs }
 import ./histories { Checker }
 import ./lifecycle { Entry, Lifecycle, Point, beginning, point_before }
 import ./repair { Assumed, Line, Recorded, Repair }
+import ./summary { Summary }
 import ./windows { closes_on_time, first_chance, has_tight_windows, last_placed, opens_on_time }
 
 part proofs/replay, proofs/timing
@@ -101,6 +102,32 @@ pub proof fn every_time_in_a_window_is_possible(checker: Checker, history: [Entr
     version_is_tight(checker.lifecycle(), repair.lines)
     windows_are_possible(checker.lifecycle(), repair.legal_version(), time)
   }
+}
+
+// A status only goes unrecorded as often as the history has too few entries for its legal version.
+pub fn only_missing_entries_are_unrecorded(
+  checker: Checker,
+  history: [Entry],
+  edit summary: Summary,
+) -> Repair {
+  claim if succeeds {
+    every status: Text {
+      summary.times_unrecorded(status) - (old summary).times_unrecorded(status)
+        == max(0, lines_with(result.legal_version(), status) - entries_with(history, status))
+    }
+  }
+
+  repair = checker.repair(history)
+  summary.add(repair)
+  repair
+}
+
+spec fn lines_with(lines: [Line], status: Text) -> Int {
+  lines.count(line => line.status() == status)
+}
+
+spec fn entries_with(history: [Entry], status: Text) -> Int {
+  history.count(entry => entry.status == status)
 }
 
 // Times are in microseconds here, and have no limit. A window with no earliest time includes the
