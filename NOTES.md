@@ -6,7 +6,6 @@
 - **Must a history reach a final status?** The spec names none, so a history may stop anywhere, as an order that's still under way does. A lost last entry is therefore never noticed.
 - **May an edit be free?** No, a cost is at least 1. Otherwise a legal history would be no cheaper than an edited copy of it.
 - **What is a "step" in the summary?** A status, whichever transition led to it.
-- **Is a step "unrecorded" if it was recorded at the wrong time or place?** The summary says so. A `shipped` that came too soon, or a row that arrived two places late, is dropped and assumed again. Counting those apart would keep clock faults from looking like missing entries.
 - **Who gets the blame in a tie?** One status gets all of it. If `card` and `cash` explain a gap equally well, the summary lists one of them every time, and nothing shows that there was a tie. It could mark such entries, or share the count.
 - **Must every status be reachable from a start?** No, it's enough that some transition leads to it. So with `open` and `closed` leading to each other, a start that's misspelled `opne` is accepted, and every history is dropped whole. Refusing that would also refuse a lifecycle that keeps a retired loop.
 - **Should a key of `spurious_by_status` have to be in the lifecycle?** No, so that known noise can have its own cost. But a misspelled `("payed", none)` then leaves `paid` free to be dropped, with no warning.
@@ -20,7 +19,7 @@
 4. A verified entry is never dropped or moved, and its time never changes.
 5. Nothing is made up or lost in silence: an entry that wasn't recorded is labeled as assumed, and each recorded one is accounted for exactly once.
 6. An assumed entry's window holds every time at which it could have happened, and no other.
-7. The summary counts each assumed entry once, and puts the most often unrecorded status first.
+7. The summary counts each assumed entry exactly once, as unrecorded or as misrecorded, and puts the most often unrecorded status first.
 8. A refusal's position is the size of the longest opening that can be repaired.
 9. Every call ends, and none panics unless a number that it has to report doesn't fit in an Int.
 
@@ -32,6 +31,5 @@
 - A repair has to fit within the times that a Moment can hold, so none is offered that needs an entry before the first Moment.
 - Statuses are compared exactly, byte for byte.
 - An entry whose status isn't in the lifecycle can only be dropped. `spurious_by_status` may name such a status.
-- No edit changes a time alone. An entry with an impossible time is dropped, and may then be assumed again, which the summary counts as unrecorded.
+- No edit changes a time alone. An entry with an impossible time is dropped, and may then be assumed again, which the summary counts as misrecorded.
 - A verified entry's neighbor can't swap with it, but entries may be assumed or dropped on either side of it.
-- The summary counts kept and swapped entries as recorded, and ignores dropped ones. It leaves out statuses that were never assumed, and breaks ties by name.

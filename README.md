@@ -38,7 +38,7 @@ fn main() {
   var summary = Summary()
   summary.add(repair)
   for count in summary.most_unrecorded() {
-    Console.print("{count.status} unrecorded: {count.unrecorded}")
+    Console.print("{count.status} unrecorded: {count.unrecorded}, misrecorded: {count.misrecorded}")
   }
 }
 ```
@@ -46,7 +46,7 @@ fn main() {
 paid at 2027-01-04T09:00:00.000Z
 shipped assumed from 2027-01-04T10:00:00.000Z until 2027-01-04T13:00:00.000Z
 delivered at 2027-01-04T17:00:00.000Z
-shipped unrecorded: 1
+shipped unrecorded: 1, misrecorded: 0
 ```
 demo/main.stet is a longer example, with every kind of edit and a history that can't be repaired.
 
@@ -57,7 +57,7 @@ demo/main.stet is a longer example, with every kind of edit and a history that c
 | `checker.violations(history)` | Lists each entry that can't follow the one recorded before it, and why. |
 | `checker.repair(history)` | Returns the cheapest repair's `lines` and `cost`. If there's no repair, it fails with `NoRepair`, whose `position` is the entry just after the longest opening that can be repaired. |
 | `repair.legal_version()` | Returns the lines that aren't dropped. |
-| `summary.add(repair)`, `summary.most_unrecorded()` | Ranks statuses by how often they had to be assumed, beside how often they were recorded. |
+| `summary.add(repair)`, `summary.most_unrecorded()` | Lists each status that was ever assumed, by how often it went unrecorded, highest first, and then by name. |
 
 A history is read in the order given, and isn't sorted. It's legal if it begins with a start, and each entry follows the last by a permitted transition, at least `min_wait` later. It may stop at any status. Positions count from 0.
 
@@ -71,6 +71,15 @@ A history is read in the order given, and isn't sorted. It's legal if it begins 
 A cost is a whole number from 1 to 2^32 - 1, or `none` to forbid that edit. `lost_by_status` and `spurious_by_status` give a status its own cost, as in `lost_by_status: Map.of_pairs([("paid", none)])`.
 
 Several repairs may be equally cheap. You get one of them, and its windows and the summary are about that one.
+
+## The summary
+| Count | Meaning |
+|-|-|
+| `recorded` | Entries that were kept or swapped. |
+| `misrecorded` | Entries that were recorded at the wrong time or place. In each repair, that's the smaller of how often the status is assumed and how often it's dropped, wherever those lines stand. |
+| `unrecorded` | The rest of the assumed entries. |
+
+A drop in one repair never offsets anything in another. But a stray copy and a real loss of the same status in one history look like one misrecorded entry.
 
 ## Speed
 On one core, 100,000 histories of 20 entries take about half a second, and a legal one of 20,000 takes 5 ms. A refusal takes one pass, so 200,000 entries are refused in 20 ms.
@@ -104,7 +113,9 @@ These hold for every lifecycle and history, unless memory runs out.
 - No legal timing of a repaired history puts an assumed entry outside its window. Wherever inside its window one entry is put, the others can be timed to make that legal. If the window has no `earliest`, the entries before it may then have to precede the first `Moment`, some 18,000 years ago.
 
 **The summary**
-- It lists each status that was assumed exactly once, and no other, with the right counts of assumed and of recorded entries. The most often assumed comes first, and ties go by name.
+- It lists each status that was assumed exactly once, and no other, with the three counts above. The most often unrecorded comes first, and ties go by name.
+- Every assumed entry is counted exactly once, as unrecorded or as misrecorded.
+- A status goes unrecorded just as often as a history has too few entries of it for its legal version.
 
 `stet add` reports 5 calls of `panic`, 13 unproved guards and 2 loops that may not terminate, because it counts them without using the claims. The proofs rule out all but the two panics above.
 

@@ -11,7 +11,7 @@ import ./costs { Costs }
 import ./histories { Checker }
 import ./lifecycle { Entry, Lifecycle, Point, beginning, point_before }
 import ./repair { Assumed, Line, Recorded, Repair }
-import ./summary { Summary }
+import ./summary { Summary, times_assumed, times_dropped }
 import ./windows { closes_on_time, first_chance, has_tight_windows, last_placed, opens_on_time }
 
 part proofs/replay, proofs/timing
@@ -118,6 +118,7 @@ pub fn only_missing_entries_are_unrecorded(
   }
 
   repair = checker.repair(history)
+  proof replay_keeps_counts(checker.lifecycle(), checker.costs(), history, repair.lines)
   summary.add(repair)
   repair
 }

@@ -1,14 +1,19 @@
 import ./histories { Checker, Costs }
+import ./lifecycle { Lifecycle, Transition }
 import ./repair { Assumed, Line, Recorded }
-import ./samples { deliveries, history, hour, orders }
+import ./samples { deliveries, history, hour, orders, parcels }
 
 fn usual_costs() -> Costs { Costs { lost: 2, spurious: 5, swapped: 1 } }
 
-fn ranking(texts: [Str]) -> List<StatusCount> {
-  checker = Checker(orders(), usual_costs())
+fn ranking(texts: [Str], lifecycle: Lifecycle = orders()) -> List<StatusCount> {
+  checker = Checker(lifecycle, usual_costs())
   var summary = Summary()
   for text in texts { summary.add(checker.repair(history(text))) }
   summary.most_unrecorded()
+}
+
+fn row(status: Str, recorded: Int, unrecorded: Int, misrecorded: Int) -> StatusCount {
+  StatusCount { status, recorded, unrecorded, misrecorded }
 }
 
 test "legal histories leave nothing unrecorded" {
@@ -19,9 +24,9 @@ test "legal histories leave nothing unrecorded" {
 test "the status that's most often unrecorded comes first, and ties go by name" {
   texts = ["placed@0 paid@1 delivered@9", "placed@0 delivered@9", "paid@1 shipped@2 shipped@3"]
   expect ranking(texts) == [
-    StatusCount { status: "shipped", recorded: 1, unrecorded: 2 },
-    StatusCount { status: "paid", recorded: 2, unrecorded: 1 },
-    StatusCount { status: "placed", recorded: 2, unrecorded: 1 },
+    StatusCount { status: "shipped", recorded: 1, unrecorded: 2, misrecorded: 0 },
+    StatusCount { status: "paid", recorded: 2, unrecorded: 1, misrecorded: 0 },
+    StatusCount { status: "placed", recorded: 2, unrecorded: 1, misrecorded: 0 },
   ]
 }
 
@@ -36,8 +41,48 @@ test "a step that was recorded too soon isn't unrecorded" {
 
   var summary = Summary()
   summary.add(repair)
-  expect summary.most_unrecorded().map(count => (count.status, count.unrecorded))
-    == [("shipped", 0)]
+  expect summary.most_unrecorded() == [row("shipped", 0, 0, 1)]
+}
+
+test "a status that's only misrecorded is listed, after those that are unrecorded" {
+  too_soon = "paid@9! shipped@9:30 delivered@17!"
+  expect ranking([too_soon, too_soon, "shipped@11 delivered@17"], deliveries())
+    == [row("paid", 2, 1, 0), row("shipped", 1, 0, 2)]
+}
+
+test "a drop in one repair doesn't offset a loss in another" {
+  var texts = ["paid@9 shipped@11 shipped@11 delivered@17", "paid@9 delivered@17"]
+  if each(false, true) { texts.reverse() }
+  expect ranking(texts, deliveries()) == [row("shipped", 1, 1, 0)]
+}
+
+test "an assumed entry is misrecorded once, however many drops match it and wherever they are" {
+  (text, cost) = each(
+    ("paid@9! delivered@17! shipped@11", 7),
+    ("paid@9! shipped@9:15 shipped@9:30 delivered@17!", 12),
+  )
+
+  expect Checker(deliveries(), usual_costs()).repair(history(text)).cost == cost
+  expect ranking([text], deliveries()) == [row("shipped", 0, 0, 1)]
+}
+
+test "a drop matches only one assumed entry" {
+  door = Lifecycle {
+    starts: ["open"],
+    transitions: [
+      Transition { from: "open", to: "closed", min_wait: 1h },
+      Transition { from: "closed", to: "open", min_wait: 1h },
+    ],
+  }
+
+  text = "open@9! closed@9:30 open@12! open@15!"
+  expect Checker(door, usual_costs()).repair(history(text)).cost == 9
+  expect ranking([text], door) == [row("closed", 0, 1, 1)]
+}
+
+test "a stray copy and a real loss in one history look like one misrecorded entry" {
+  expect ranking(["sent@0 van@0 van@0 plane@1 arrived@3 sent@4 plane@5"], parcels())
+    == [row("van", 1, 0, 1)]
 }
 
 type Kind = kept | dropped | swapped | assumed
@@ -60,13 +105,24 @@ test "the summary agrees with counting by hand" (repairs: List<List<(Kind, Name)
   }
 
   all = repairs.flat_map(lines => lines)
-  expected = Name.all.map(name => StatusCount {
-    status: name.name,
-    recorded: all.count(line => line == (:kept, name) or line == (:swapped, name)),
-    unrecorded: all.count(line => line == (:assumed, name)),
+  expected = Name.all.map(name => {
+    misrecorded = repairs.sum(lines => {
+      min(
+        lines.count(line => line == (:assumed, name)),
+        lines.count(line => line == (:dropped, name)),
+      )
+    })
+
+    StatusCount {
+      status: name.name,
+      recorded: all.count(line => line == (:kept, name) or line == (:swapped, name)),
+      unrecorded: all.count(line => line == (:assumed, name)) - misrecorded,
+      misrecorded,
+    }
   })
 
   counts = summary.most_unrecorded()
-  expect Set.of(counts) == Set.of(expected.filter(count => count.unrecorded > 0))
+  expect Set.of(counts)
+    == Set.of(expected.filter(count => count.unrecorded + count.misrecorded > 0))
   expect counts.map(count => -count.unrecorded).is_sorted()
 }

@@ -31,6 +31,7 @@ fn orders() -> List<List<Entry>> {
     [entry("paid", "09:00"), entry("placed", "09:01"), entry("placed", "09:02")],
     [entry("paid", "10:00"), entry("canceled", "10:30"), entry("delivered", "19:00", true)],
     [entry("canceled", "09:00", true), entry("delivered", "18:00", true)],
+    [entry("paid", "09:00", true), entry("shipped", "09:30"), entry("delivered", "17:00", true)],
   ]
 }
 
@@ -65,7 +66,8 @@ fn main() {
 
   Console.print("Most often unrecorded:")
   for count in summary.most_unrecorded() {
-    total = count.unrecorded + count.recorded
-    Console.print("  {count.status.pad_end(10)} {count.unrecorded} of {total}")
+    total = count.recorded + count.unrecorded + count.misrecorded
+    status = count.status.pad_end(10)
+    Console.print("  {status} {count.unrecorded} of {total}, and {count.misrecorded} misrecorded")
   }
 }

@@ -25,9 +25,15 @@ test "the demo explains each order, and ranks the unrecorded steps" {
       shipped    assumed, between 11:00 and 15:00
       delivered  19:00
     Order 5: no allowed edit explains the entry at position 1
+    Order 6: cost 9
+      placed     assumed, no later than 09:00
+      paid       09:00
+      shipped    09:30, dropped as spurious
+      shipped    assumed, between 10:00 and 13:00
+      delivered  17:00
     Most often unrecorded:
-      shipped    2 of 3
-      placed     1 of 4
+      placed     2 of 5, and 0 misrecorded
+      shipped    2 of 4, and 1 misrecorded
 
     """
 }

@@ -90,3 +90,19 @@ proof fn replay_keeps_verified(
     replay_keeps_verified(lifecycle, costs, history, lines[..lines.size - 1])
   }
 }
+
+proof fn replay_keeps_counts(lifecycle: Lifecycle, costs: Costs, history: [Entry], lines: [Line]) {
+  spec version = lines.filter(line => line is not :dropped(_))
+
+  claim if replay(lifecycle, costs, history, lines) is some(now) {
+    every status: Text {
+      lines_with(version, status) - times_assumed(lines, status) + times_dropped(lines, status)
+        == entries_with(history[..now.next], status)
+          + Int(now.is_mid_swap and history[now.next + 1].status == status)
+    }
+  }
+
+  if lines.size > 0 {
+    replay_keeps_counts(lifecycle, costs, history, lines[..lines.size - 1])
+  }
+}
