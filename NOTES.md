@@ -19,7 +19,7 @@
 4. A verified entry is never dropped or moved, and its time never changes.
 5. Nothing is made up or lost in silence: an entry that wasn't recorded is labeled as assumed, and each recorded one is accounted for exactly once.
 6. An assumed entry's window holds every time at which it could have happened, and no other.
-7. The summary counts each assumed entry exactly once, as unrecorded or as misrecorded, and puts the most often unrecorded status first.
+7. The summary counts each assumed entry exactly once, as unrecorded or as misrecorded, and puts the most often unrecorded status first. The order in which repairs are added makes no difference.
 8. A refusal's position is the size of the longest opening that can be repaired.
 9. Every call ends, and none panics unless a number that it has to report doesn't fit in an Int.
 

@@ -115,6 +115,7 @@ These hold for every lifecycle and history, unless memory runs out.
 **The summary**
 - It lists each status that was assumed exactly once, and no other, with the three counts above. The most often unrecorded comes first, and ties go by name.
 - Every assumed entry is counted exactly once, as unrecorded or as misrecorded.
+- The order in which repairs are added makes no difference.
 - A status goes unrecorded just as often as a history has too few entries of it for its legal version.
 
 `stet add` reports 5 calls of `panic`, 13 unproved guards and 2 loops that may not terminate, because it counts them without using the claims. The proofs rule out all but the two panics above.

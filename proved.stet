@@ -11,7 +11,7 @@ import ./costs { Costs }
 import ./histories { Checker }
 import ./lifecycle { Entry, Lifecycle, Point, beginning, point_before }
 import ./repair { Assumed, Line, Recorded, Repair }
-import ./summary { Summary, times_assumed, times_dropped }
+import ./summary { StatusCount, Summary, times_assumed, times_dropped }
 import ./windows { closes_on_time, first_chance, has_tight_windows, last_placed, opens_on_time }
 
 part proofs/replay, proofs/timing
@@ -129,6 +129,39 @@ spec fn lines_with(lines: [Line], status: Text) -> Int {
 
 spec fn entries_with(history: [Entry], status: Text) -> Int {
   history.count(entry => entry.status == status)
+}
+
+// Any order of repairs can be reached by exchanging neighbors. That changes no count, and by the
+// next lemma, the counts are all that the ranking depends on.
+pub fn order_of_repairs_is_ignored(start: Summary, a: Repair, b: Repair) -> (Summary, Summary) {
+  claim have_same_counts(result.0, result.1)
+
+  var forward = copy start, backward = copy start
+  forward.add(a)
+  forward.add(b)
+  backward.add(b)
+  backward.add(a)
+  (forward, backward)
+}
+
+pub proof fn counts_decide_the_ranking(a: Summary, b: Summary) {
+  require have_same_counts(a, b)
+
+  claim a.most_unrecorded() == b.most_unrecorded()
+
+  same_members_sorted(a.most_unrecorded(), b.most_unrecorded(), ranks_before)
+}
+
+spec fn have_same_counts(a: Summary, b: Summary) -> Bool {
+  every status: Text {
+    a.times_recorded(status) == b.times_recorded(status)
+      and a.times_unrecorded(status) == b.times_unrecorded(status)
+      and a.times_misrecorded(status) == b.times_misrecorded(status)
+  }
+}
+
+spec fn ranks_before(a: StatusCount, b: StatusCount) -> Bool {
+  a.unrecorded > b.unrecorded or (a.unrecorded == b.unrecorded and a.status < b.status)
 }
 
 // Times are in microseconds here, and have no limit. A window with no earliest time includes the
