@@ -208,3 +208,12 @@ test "a status that the lifecycle lacks can have its own cost to drop" {
   costs = Costs { ..usual_costs(), spurious_by_status: Map.of_pairs([("note", 1)]) }
   expect order("placed@0 note@1", costs) == "placed@0 -note@1 = 1"
 }
+
+fn lifecycle_of(starts: [Text], pairs: [(Str, Str)]) -> Lifecycle {
+  Lifecycle { starts, transitions: pairs.map(((from, to)) => Transition { from, to }) }
+}
+
+test "a misspelled start is refused, even if the real one is on a loop" {
+  door = lifecycle_of(["opne"], [("open", "closed"), ("closed", "open")])
+  expect Checker(door, usual_costs()) fails error and "{error}".starts_with("open ")
+}
