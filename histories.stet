@@ -42,6 +42,11 @@ pub fn Checker.new(lifecycle: Lifecycle, costs: Costs) -> Checker fails Lifecycl
     result.lifecycle() == lifecycle and identical(result.costs(), costs)
   }
 
+  // Every status of an accepted lifecycle can be reached from a start.
+  claim if succeeds {
+    every t in lifecycle.transitions { lifecycle.reaches(t.from) and lifecycle.reaches(t.to) }
+  }
+
   claim if fails LifecycleError(error) {
     lifecycle.has_mistake(error)
       or (error is :never_reached(status)

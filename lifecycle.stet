@@ -70,6 +70,21 @@ pub spec fn Lifecycle.leads_to(self, status: Text) -> Bool {
   @starts.has(status) or any t in @transitions { t.to == status }
 }
 
+// Whether some run of transitions leads from a start to a status, whatever its waits.
+pub spec fn Lifecycle.reaches(self, status: Text) -> Bool {
+  any steps: Steps { @reaches_in(status, steps.count) }
+}
+
+// `any steps: Int` would stop at 64 bits, but this Int has no limit.
+internal spec data Steps { count: Int }
+
+internal spec fn Lifecycle.reaches_in(self, status: Text, steps: Int) -> Bool {
+  decreases steps
+
+  if steps <= 0 { return @starts.has(status) }
+  any t in @transitions { t.to == status and @reaches_in(t.from, steps - 1) }
+}
+
 pub spec fn Lifecycle.is_well_formed(self) -> Bool {
   not @starts.is_empty()
     and has_no_repeats(@transitions)
