@@ -7,7 +7,6 @@
 - **May an edit be free?** No, a cost is at least 1. Otherwise a legal history would be no cheaper than an edited copy of it.
 - **What is a "step" in the summary?** A status, whichever transition led to it.
 - **Who gets the blame in a tie?** One status gets all of it. If `card` and `cash` explain a gap equally well, the summary lists one of them every time, and nothing shows that there was a tie. It could mark such entries, or share the count.
-- **Must every status be reachable from a start?** No, it's enough that some transition leads to it. So with `open` and `closed` leading to each other, a start that's misspelled `opne` is accepted, and every history is dropped whole. Refusing that would also refuse a lifecycle that keeps a retired loop.
 - **Should a key of `spurious_by_status` have to be in the lifecycle?** No, so that known noise can have its own cost. But a misspelled `("payed", none)` then leaves `paid` free to be dropped, with no warning.
 - **How large do histories and lifecycles get?** The spec gives no sizes, so the search suits histories of up to a few thousand entries, and lifecycles of up to about a hundred statuses, or more if they're sparse. README.md has the timings beyond that. An index by status and time would speed up long, damaged histories, and probably slow down short ones.
 - **What if the cheapest repair costs more than an Int holds?** The call panics. That takes over two billion edits at the highest cost, whose lines would fill over 100 GB, and a refusal would wrongly say that there's no repair.
@@ -22,6 +21,8 @@
 7. The summary counts each assumed entry exactly once, as unrecorded or as misrecorded, and puts the most often unrecorded status first. The order in which repairs are added makes no difference.
 8. A refusal's position is the size of the longest opening that can be repaired.
 9. Every call ends, and none panics unless a number that it has to report doesn't fit in an Int.
+10. Every status of an accepted lifecycle can be reached from a start.
+11. A lifecycle and its costs are refused only for a mistake that they really have, and the error names it.
 
 ## Other rules
 - Among equally cheap repairs, reading from the start, an entry is kept if it can be, and otherwise swapped, and only then dropped. So of two copies of an entry, the second goes.

@@ -53,13 +53,25 @@ demo/main.stet is a longer example, with every kind of edit and a history that c
 ## Calls
 | Call | What it does |
 |-|-|
-| `Checker(lifecycle, costs)` | Prepares a lifecycle, once for all histories. It fails with a `LifecycleError` if there's no start, a transition is listed twice, or a transition's `from` or a key of `lost_by_status` is a status that nothing leads to. |
+| `Checker(lifecycle, costs)` | Prepares a lifecycle and its costs, once for all histories. It fails with a `LifecycleError` if they have one of the mistakes below. |
 | `checker.violations(history)` | Lists each entry that can't follow the one recorded before it, and why. |
 | `checker.repair(history)` | Returns the cheapest repair's `lines` and `cost`. If there's no repair, it fails with `NoRepair`, whose `position` is the entry just after the longest opening that can be repaired. |
 | `repair.legal_version()` | Returns the lines that aren't dropped. |
 | `summary.add(repair)`, `summary.most_unrecorded()` | Lists each status that was ever assumed, by how often it went unrecorded, highest first, and then by name. |
 
 A history is read in the order given, and isn't sorted. It's legal if it begins with a start, and each entry follows the last by a permitted transition, at least `min_wait` later. It may stop at any status. Positions count from 0.
+
+## Mistakes that are refused
+If there are several, the error is for the first of these that applies.
+
+| Mistake | `LifecycleError` |
+|-|-|
+| There's no start. | `:no_start` |
+| A transition is listed twice. | `:repeated_transition` |
+| A transition's `from`, or else a key of `lost_by_status`, isn't a start, and no transition leads to it. | `:never_reached` |
+| A status can't be reached from a start by the transitions, whatever their waits and costs. The error names the `from` of the first listed transition that no start reaches. | `:unreachable` |
+
+So a retired loop is refused. Remove it, or list one of its statuses as a start.
 
 ## Edits
 | Cost | Line | Meaning |
@@ -100,7 +112,8 @@ These hold for every lifecycle and history, unless memory runs out.
 **Calls**
 - Every call ends. That says nothing about how soon.
 - Only two things can cause a panic: a cheapest repair that costs 2^63 or more, which takes over two billion edits, and a summary that counts one status 2^63 times.
-- `Checker` refuses just the lifecycles and costs that the table above says it does, and its error names a real mistake.
+- `Checker` refuses just the lifecycles and costs that have one of the mistakes above, and its error names a real one.
+- Every status of an accepted lifecycle can be reached from a start.
 - `violations` lists each entry that can't follow the one before it, once, in order and with the true reason. It's empty exactly when a history is legal.
 
 **Repairs**

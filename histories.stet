@@ -6,6 +6,7 @@ pub module
 import ./allowed
 import ./costs
 import ./lifecycle { Graph }
+import ./reach
 import ./repair
 import ./routes { Routes }
 import ./search
@@ -35,9 +36,12 @@ pub type Checker { routes: Routes }
 pub fn Checker.new(lifecycle: Lifecycle, costs: Costs) -> Checker fails LifecycleError {
   claim never panics
   claim terminates
-  claim succeeds
-    == (lifecycle.is_well_formed()
-      and every status, _ in costs.lost_by_status { lifecycle.leads_to(status) })
+
+  spec passes_basic_checks = lifecycle.is_well_formed()
+    and every status, _ in costs.lost_by_status { lifecycle.leads_to(status) }
+  spec is_connected = every t in lifecycle.transitions { lifecycle.reaches(t.from) }
+
+  claim succeeds == (passes_basic_checks and is_connected)
   claim if succeeds {
     result.lifecycle() == lifecycle and identical(result.costs(), costs)
   }
@@ -54,12 +58,18 @@ pub fn Checker.new(lifecycle: Lifecycle, costs: Costs) -> Checker fails Lifecycl
         and not lifecycle.leads_to(status))
   }
 
+  claim if fails LifecycleError(error) { (error is :unreachable(_)) == passes_basic_checks }
+
   graph = Graph(lifecycle)
 
   // A misspelled status would otherwise get the usual cost, and nobody would notice.
   for status, _ in costs.lost_by_status {
     if not graph.arrivals.has(status) { fail :never_reached(status) }
   }
+
+  // The statuses of a loop lead to each other, even if the start that should lead in is misspelled.
+  if reach.first_unreachable(lifecycle) is some(status) { fail :unreachable(status) }
+  proof reach.reaches_onward(lifecycle)
 
   Checker { routes: Routes(graph, costs) }
 }

@@ -1,4 +1,4 @@
-import ./samples { history, hour, orders, parcels }
+import ./samples { deliveries, history, hour, orders, parcels }
 
 fn usual_costs() -> Costs { Costs { lost: 2, spurious: 5, swapped: 1 } }
 
@@ -215,5 +215,30 @@ fn lifecycle_of(starts: [Text], pairs: [(Str, Str)]) -> Lifecycle {
 
 test "a misspelled start is refused, even if the real one is on a loop" {
   door = lifecycle_of(["opne"], [("open", "closed"), ("closed", "open")])
-  expect Checker(door, usual_costs()) fails error and "{error}".starts_with("open ")
+  expect Checker(door, usual_costs()) fails :unreachable("open")
+}
+
+test "a retired loop is refused, unless one of its statuses is a start" {
+  retired = lifecycle_of([], [("held", "checked"), ("checked", "held"), ("checked", "shipped")])
+  var lifecycle = deliveries()
+  lifecycle.transitions.extend(retired.transitions)
+  costs = Costs { ..usual_costs(), lost: each(2, none) }
+  expect Checker(lifecycle, costs) fails :unreachable("held")
+
+  lifecycle.starts.push("checked")
+  expect Checker(lifecycle, costs) succeeds
+}
+
+test "a status is reached even if no history has time to get there" {
+  var lifecycle = parcels()
+  for edit transition in lifecycle.transitions { transition.min_wait = (1 << 60) * 1us }
+  expect Checker(lifecycle, usual_costs()) succeeds
+}
+
+test "a status that nothing leads to is named before one that no start reaches" {
+  chain = lifecycle_of(["paid"], [("y", "z"), ("x", "y")])
+  expect Checker(chain, usual_costs()) fails :never_reached("x")
+
+  costs = Costs { ..usual_costs(), lost_by_status: Map.of_pairs([("shiped", 1)]) }
+  expect Checker(lifecycle_of(["paid"], [("x", "x")]), costs) fails :never_reached("shiped")
 }

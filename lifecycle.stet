@@ -120,7 +120,11 @@ spec fn has_way(arrivals: Map<Text, List<Arrival>>, from: Text?, to: Text, wait:
   arrivals.get(to) is some(ways) and any way in ways { way.from == from and way.min_wait == wait }
 }
 
-pub type LifecycleError = no_start | repeated_transition(Transition) | never_reached(Text)
+pub type LifecycleError =
+  | no_start
+  | repeated_transition(Transition)
+  | never_reached(Text)
+  | unreachable(Text)
 
 LifecycleError is Shown {
   fn text(self) -> Text {
@@ -128,6 +132,7 @@ LifecycleError is Shown {
       :no_start => "the lifecycle has no starting status"
       :repeated_transition(t) => "the transition from {t.from} to {t.to} is listed twice"
       :never_reached(status) => "{status} isn't a start, and no transition leads to it"
+      :unreachable(status) => "{status} can't be reached from a start"
     }
   }
 }
@@ -141,6 +146,14 @@ pub spec fn Lifecycle.has_mistake(self, error: LifecycleError) -> Bool {
         and any earlier in @transitions[..i] { earlier.from == t.from and earlier.to == t.to }
     }
     :never_reached(status) => not @leads_to(status) and any t in @transitions { t.from == status }
+    :unreachable(status) => @is_first_unreachable(status)
+  }
+}
+
+// Whether a status is the `from` of the first listed transition that no start reaches.
+internal spec fn Lifecycle.is_first_unreachable(self, status: Text) -> Bool {
+  not @reaches(status) and any i, t in @transitions {
+    t.from == status and every earlier in @transitions[..i] { @reaches(earlier.from) }
   }
 }
 

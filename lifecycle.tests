@@ -38,4 +38,5 @@ test "a refusal says what to mend" {
     == "the transition from paid to shipped is listed twice"
   expect "{LifecycleError.never_reached("paid")}"
     == "paid isn't a start, and no transition leads to it"
+  expect "{LifecycleError.unreachable("open")}" == "open can't be reached from a start"
 }

@@ -121,6 +121,15 @@ fn main() {
 
   timed("a lifecycle of 500 statuses", 400, () => ring(500).repair(damaged_laps(500, 1_000)).cost)
 
+  // With no entry ever lost the routes are quick to find, and the check for reach has to keep up.
+  timed("a chain of 100,000 statuses that's listed backward", 0, () => {
+    transitions = List.filled_by(100_000, i => Transition { from: "s{i + 1}", to: "s{i}" })
+    lifecycle = Lifecycle { starts: ["s100000"], transitions }
+    tasks.isolated(limits: tasks.Limits { cpu: :total(10s) }, () => {
+      Checker(lifecycle, Costs { lost: none, spurious: 1, swapped: 1 }).repair([]).cost
+    })
+  })
+
   // There are 59 entries to assume, and the slow ways would take 465 hours.
   timed("30 stages that trade cost against time", 59 + 65, () => {
     first = Entry { status: "s0", at: Moment.epoch() }
