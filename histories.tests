@@ -242,3 +242,8 @@ test "a status that nothing leads to is named before one that no start reaches" 
   costs = Costs { ..usual_costs(), lost_by_status: Map.of_pairs([("shiped", 1)]) }
   expect Checker(lifecycle_of(["paid"], [("x", "x")]), costs) fails :never_reached("shiped")
 }
+
+test "forbidding the drop of a status that doesn't exist is refused" {
+  costs = Costs { ..usual_costs(), spurious_by_status: Map.of_pairs([("payed", none)]) }
+  expect Checker(deliveries(), costs) fails :never_reached("payed")
+}
