@@ -51,6 +51,16 @@ pub fn Checker.new(lifecycle: Lifecycle, costs: Costs) -> Checker fails Lifecycl
     every t in lifecycle.transitions { lifecycle.reaches(t.from) and lifecycle.reaches(t.to) }
   }
 
+  // No protection is wasted on a status that the lifecycle never reaches.
+  claim if succeeds {
+    every status: Text {
+      if costs.lost_by_status.get(status) is some(none)
+          or costs.spurious_by_status.get(status) is some(none) {
+        lifecycle.reaches(status)
+      }
+    }
+  }
+
   claim if fails LifecycleError(error) {
     lifecycle.has_mistake(error)
       or (error is :never_reached(status)
