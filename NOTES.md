@@ -7,7 +7,6 @@
 - **May an edit be free?** No, a cost is at least 1. Otherwise a legal history would be no cheaper than an edited copy of it.
 - **What is a "step" in the summary?** A status, whichever transition led to it.
 - **Who gets the blame in a tie?** One status gets all of it. If `card` and `cash` explain a gap equally well, the summary lists one of them every time, and nothing shows that there was a tie. It could mark such entries, or share the count.
-- **Should a key of `spurious_by_status` have to be in the lifecycle?** No, so that known noise can have its own cost. But a misspelled `("payed", none)` then leaves `paid` free to be dropped, with no warning.
 - **How large do histories and lifecycles get?** The spec gives no sizes, so the search suits histories of up to a few thousand entries, and lifecycles of up to about a hundred statuses, or more if they're sparse. README.md has the timings beyond that. An index by status and time would speed up long, damaged histories, and probably slow down short ones.
 - **What if the cheapest repair costs more than an Int holds?** The call panics. That takes over two billion edits at the highest cost, whose lines would fill over 100 GB, and a refusal would wrongly say that there's no repair.
 
@@ -31,6 +30,6 @@
 - Entries may share a time if the wait between them is zero. A status may repeat only if it has a transition to itself.
 - A repair has to fit within the times that a Moment can hold, so none is offered that needs an entry before the first Moment.
 - Statuses are compared exactly, byte for byte.
-- An entry whose status isn't in the lifecycle can only be dropped. `spurious_by_status` may name such a status.
+- An entry whose status isn't in the lifecycle can only be dropped.
 - No edit changes a time alone. An entry with an impossible time is dropped, and may then be assumed again, which the summary counts as misrecorded.
 - A verified entry's neighbor can't swap with it, but entries may be assumed or dropped on either side of it.

@@ -70,6 +70,7 @@ If there are several, the error is for the first of these that applies.
 | A transition is listed twice. | `:repeated_transition` |
 | A transition's `from`, or else a key of `lost_by_status`, isn't a start, and no transition leads to it. | `:never_reached` |
 | A status can't be reached from a start by the transitions, whatever their waits and costs. The error names the `from` of the first listed transition that no start reaches. | `:unreachable` |
+| `spurious_by_status` forbids dropping a status that isn't in the lifecycle. If there are several, the error names one of them. | `:never_reached` |
 
 So a retired loop is refused. Remove it, or list one of its statuses as a start.
 
@@ -80,7 +81,7 @@ So a retired loop is refused. Remove it, or list one of its statuses as a start.
 | `spurious` | `:dropped` | The entry was added by mistake. |
 | `swapped` | `:swapped`, twice | Two neighbors change places, for one cost. The first gets the earlier of their two times, and the second the later. An entry is swapped once at most. |
 
-A cost is a whole number from 1 to 2^32 - 1, or `none` to forbid that edit. `lost_by_status` and `spurious_by_status` give a status its own cost, as in `lost_by_status: Map.of_pairs([("paid", none)])`.
+A cost is a whole number from 1 to 2^32 - 1, or `none` to forbid that edit. `lost_by_status` and `spurious_by_status` give a status its own cost, as in `lost_by_status: Map.of_pairs([("paid", none)])`. `spurious_by_status` may give a number to a status that isn't in the lifecycle, for known noise. So a misspelled key with a number is taken for noise, and isn't refused.
 
 Several repairs may be equally cheap. You get one of them, and its windows and the summary are about that one.
 

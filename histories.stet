@@ -40,8 +40,11 @@ pub fn Checker.new(lifecycle: Lifecycle, costs: Costs) -> Checker fails Lifecycl
   spec passes_basic_checks = lifecycle.is_well_formed()
     and every status, _ in costs.lost_by_status { lifecycle.leads_to(status) }
   spec is_connected = every t in lifecycle.transitions { lifecycle.reaches(t.from) }
+  spec knows_each_protected = every status, cost in costs.spurious_by_status {
+    cost is not none or lifecycle.leads_to(status)
+  }
 
-  claim succeeds == (passes_basic_checks and is_connected)
+  claim succeeds == (passes_basic_checks and is_connected and knows_each_protected)
   claim if succeeds {
     result.lifecycle() == lifecycle and identical(result.costs(), costs)
   }
@@ -64,11 +67,14 @@ pub fn Checker.new(lifecycle: Lifecycle, costs: Costs) -> Checker fails Lifecycl
   claim if fails LifecycleError(error) {
     lifecycle.has_mistake(error)
       or (error is :never_reached(status)
-        and costs.lost_by_status.has(status)
-        and not lifecycle.leads_to(status))
+        and not lifecycle.leads_to(status)
+        and (costs.lost_by_status.has(status)
+          or (passes_basic_checks and costs.spurious_by_status.get(status) is some(none))))
   }
 
-  claim if fails LifecycleError(error) { (error is :unreachable(_)) == passes_basic_checks }
+  claim if fails LifecycleError(error) {
+    (error is :unreachable(_)) == (passes_basic_checks and not is_connected)
+  }
 
   graph = Graph(lifecycle)
 
@@ -79,7 +85,13 @@ pub fn Checker.new(lifecycle: Lifecycle, costs: Costs) -> Checker fails Lifecycl
 
   // The statuses of a loop lead to each other, even if the start that should lead in is misspelled.
   if reach.first_unreachable(lifecycle) is some(status) { fail :unreachable(status) }
+  proof reach.starts_are_reached(lifecycle)
   proof reach.reaches_onward(lifecycle)
+
+  // An unknown status with a number is taken for noise, but a misspelled `none` protects nothing.
+  for status, cost in costs.spurious_by_status {
+    if cost is none and not graph.arrivals.has(status) { fail :never_reached(status) }
+  }
 
   Checker { routes: Routes(graph, costs) }
 }

@@ -247,3 +247,19 @@ test "forbidding the drop of a status that doesn't exist is refused" {
   costs = Costs { ..usual_costs(), spurious_by_status: Map.of_pairs([("payed", none)]) }
   expect Checker(deliveries(), costs) fails :never_reached("payed")
 }
+
+test "a status that exists can be protected from being dropped" {
+  costs = Costs { ..usual_costs(), spurious_by_status: Map.of_pairs([("paid", none)]) }
+  checker = Checker(deliveries(), costs)
+  expect checker.repair(history("paid@9 paid@9:30 shipped@11")) fails NoRepair { position: 1 }
+}
+
+test "known noise can be dropped when nothing else can, and isn't in the summary" {
+  costs = Costs { ..usual_costs(), spurious: none, spurious_by_status: Map.of_pairs([("ping", 1)]) }
+  repair = Checker(deliveries(), costs).repair(history("paid@9 ping@10 shipped@11"))
+  expect sketch(repair) == "paid@9 -ping@10 shipped@11 = 1"
+
+  var summary = Summary()
+  summary.add(repair)
+  expect summary.most_unrecorded() == []
+}

@@ -24,7 +24,7 @@ proof fn reached_in(lifecycle: Lifecycle, status: Text, steps: Steps) {
   claim if lifecycle.reaches_in(status, steps.count) { lifecycle.reaches(status) }
 }
 
-proof fn starts_are_reached(lifecycle: Lifecycle) {
+pub proof fn starts_are_reached(lifecycle: Lifecycle) {
   claim every start in lifecycle.starts { lifecycle.reaches(start) } by {
     reached_in(lifecycle, start, Steps { count: 0 })
   }

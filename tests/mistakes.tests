@@ -33,6 +33,10 @@ fn first_mistake(lifecycle: Lifecycle, costs: Costs) -> LifecycleError? {
     if not is_reached(lifecycle, status) { return :unreachable(status) }
   }
 
+  for status, cost in costs.spurious_by_status {
+    if cost is none and not known.has(status) { return :never_reached(status) }
+  }
+
   none
 }
 
@@ -47,6 +51,7 @@ test "a lifecycle is refused for its first mistake, and only if it has one" {
   if each(false, true) { possible.reverse() }
   var costs = Costs { lost: none, spurious: 1, swapped: 1 }
   if each(false, true) { costs.lost_by_status["b"] = 1 }
+  costs.spurious_by_status["c"] = each(1, none)
 
   for starts in 0..(1 << statuses.size) {
     for listed in 0..(1 << possible.size) {
