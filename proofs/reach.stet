@@ -25,9 +25,7 @@ proof fn reached_in(lifecycle: Lifecycle, status: Text, steps: Steps) {
 }
 
 pub proof fn starts_are_reached(lifecycle: Lifecycle) {
-  claim every start in lifecycle.starts { lifecycle.reaches(start) } by {
-    reached_in(lifecycle, start, Steps { count: 0 })
-  }
+  claim every start in lifecycle.starts { lifecycle.reaches(start) }
 }
 
 pub proof fn reaches_onward(lifecycle: Lifecycle) {
