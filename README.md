@@ -132,12 +132,13 @@ These hold for every lifecycle and history, unless memory runs out.
 - The order in which repairs are added makes no difference.
 - A status goes unrecorded just as often as a history has too few entries of it for its legal version.
 
-`stet add` reports 5 calls of `panic`, 13 unproved guards and 2 loops that may not terminate, because it counts them without using the claims. The proofs rule out all but the two panics above.
+`stet add` reports 5 calls of `panic`, 14 unproved guards and 2 loops that may not terminate, because it counts them without using the claims. The proofs rule out all but the two panics above.
 
 ## What's only tested
 - Which of several equally cheap repairs you get.
+- Which error you get for a lifecycle and costs with several mistakes.
 - The wording of messages.
-- That a refusal is quick.
+- That a refusal is quick, and so is checking that a start reaches every status.
 - That another project can add the package, and release the example above.
 
 tests/model.tests also compares costs, refusals, windows and ties with a brute-force search on small, random lifecycles, which checks the definitions that the proofs rely on. Other speeds, and memory, are only measured.

@@ -243,6 +243,27 @@ test "a status that nothing leads to is named before one that no start reaches" 
   expect Checker(lifecycle_of(["paid"], [("x", "x")]), costs) fails :never_reached("shiped")
 }
 
+test "each mistake is only reported once the ones before it are mended" {
+  var lifecycle = lifecycle_of([], [("held", "held"), ("piad", "shipped"), ("held", "held")])
+  var costs = usual_costs()
+  costs.lost_by_status["shiped"] = none
+  costs.spurious_by_status["payed"] = none
+
+  expect Checker(lifecycle, costs) fails :no_start
+  lifecycle.starts.push("paid")
+  expect Checker(lifecycle, costs) fails :repeated_transition(_)
+  lifecycle.transitions.truncate(2)
+  expect Checker(lifecycle, costs) fails :never_reached("piad")
+  lifecycle.transitions[1].from = "paid"
+  expect Checker(lifecycle, costs) fails :never_reached("shiped")
+  costs.lost_by_status.clear()
+  expect Checker(lifecycle, costs) fails :unreachable("held")
+  lifecycle.starts.push("held")
+  expect Checker(lifecycle, costs) fails :never_reached("payed")
+  costs.spurious_by_status.clear()
+  expect Checker(lifecycle, costs) succeeds
+}
+
 test "forbidding the drop of a status that doesn't exist is refused" {
   costs = Costs { ..usual_costs(), spurious_by_status: Map.of_pairs([("payed", none)]) }
   expect Checker(deliveries(), costs) fails :never_reached("payed")
