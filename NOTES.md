@@ -12,6 +12,11 @@
 9. Every call ends, and none panics unless a number that it has to report doesn't fit in an Int.
 10. Every status of an accepted lifecycle can be reached from a start.
 11. A lifecycle and its costs are refused only for a mistake that they really have, and the error names it.
+12. Every repair that `explain` lists keeps rules 1 to 6, and the first is the one that `repair` returns.
+13. No two listed repairs are the same explanation, and none is missing unless the limit was reached and the answer says so.
+14. No explanation, listed or not, falls outside a status's range, and each end of the range is met by some explanation.
+15. A summary of ranges adds up the fewest and the most for each status. Neither the limits used nor the order of adding makes any difference.
+16. The time that `explain` takes doesn't grow with the number of explanations that it leaves out, with the number of ways to reach one, or with a limit that isn't reached.
 
 ## Other rules
 - In a swap, the entry that ends up first gets the earlier of the pair's two times, and the other gets the later. It costs the same however far apart the times are, so one wild timestamp can be handed to the neighbor.
@@ -19,9 +24,10 @@
 - A history may stop at any status, so a lost last entry is never noticed.
 - A cost is at least 1, so that a legal history is cheaper than any edited copy of it.
 - The summary counts by status, whichever transition led to it.
-- If `card` and `cash` explain a gap equally well, one of them gets all of the blame in the summary, and nothing shows that there was a tie.
-- Among equally cheap repairs, reading from the start, an entry is kept if it can be, and otherwise swapped, and only then dropped. So of two copies of an entry, the second goes.
-- Among equally cheap ways to fill a gap, the one with the least total wait is assumed. Which one is assumed after that is unspecified.
+- If `card` and `cash` explain a gap equally well, one of them gets all of the blame in a `Summary`. Only `explain` and a `RangeSummary` show that there was a tie.
+- Among equally cheap repairs, `repair` reads from the start and keeps an entry if it can, and otherwise swaps it, and only then drops it. So of two copies of an entry, the second goes.
+- Among equally cheap ways to fill a gap, `repair` assumes the one with the least total wait. Which one it assumes after that is unspecified.
+- If several repairs give the same explanation, which of them `explain` lists is unspecified, except for the first. It's the same every time.
 - An empty history is legal, so a repair may drop every entry if that's cheapest.
 - Entries may share a time if the wait between them is zero. A status may repeat only if it has a transition to itself.
 - A repair has to fit within the times that a Moment can hold, so none is offered that needs an entry before the first Moment.
