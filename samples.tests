@@ -39,6 +39,29 @@ pub fn parcels() -> Lifecycle {
   }
 }
 
+// An order is delivered by a slow shipment or a quick courier, and either is one entry.
+pub fn couriers() -> Lifecycle {
+  var lifecycle = deliveries()
+  lifecycle.transitions.extend([
+    Transition { from: "paid", to: "courier", min_wait: 1h },
+    Transition { from: "courier", to: "delivered", min_wait: 1h },
+  ])
+
+  lifecycle
+}
+
+// From "first" to "last" by either "a1" or "b1", then either "a2" or "b2", and so on.
+pub fn stages(count: Size) -> Lifecycle {
+  var transitions = List<Transition>(), before: List<Text> = ["first"]
+  for n in 1..=count + 1 {
+    stage: List<Text> = if n > count { ["last"] } else { ["a{n}", "b{n}"] }
+    for from in before { transitions.extend(stage.map(to => Transition { from, to })) }
+    before = stage
+  }
+
+  Lifecycle { starts: ["first"], transitions }
+}
+
 pub fn hour(n: Int) -> Moment { Moment.epoch() + n * 1h }
 
 // Reads "placed@0 paid@2:30!" as placed at hour 0, and then paid at 2:30, which is verified.
