@@ -2,7 +2,7 @@
 import ./allowed { Progress, replay }
 import ./lifecycle { Entry, Point, beginning }
 import ./repair { Assumed, Line, Recorded }
-import ./routes { Routes, is_real }
+import ./routes { Route, Routes, is_real }
 import ./windows { closes_on_time, first_chance, has_tight_windows, last_placed }
 
 // `last` is the latest recorded entry that was put in place, and `next` is the first position that
@@ -35,11 +35,11 @@ pub spec fn Draft.is_settled(self) -> Bool {
   @is_tight() and line is not :assumed(_) and line.point() == @last
 }
 
-spec fn Draft.can_swap_next(self) -> Bool {
+spec fn Draft.can_swap_next(self, to_first: Route, to_second: Route) -> Bool {
   a = @history.get(@next) else return false
   b = @history.get(@next + 1) else return false
   (first, second) = swapped_pair(a, b)
-  @routes.bridge(@last, first) is not none and @routes.bridge(first, second) is not none
+  @routes.is_cheapest(@last, first, to_first) and @routes.is_cheapest(first, second, to_second)
 }
 
 // Two neighbors, once they have changed places.
@@ -62,9 +62,9 @@ internal fn Draft.drop_next(edit self) {
   @next += 1
 }
 
-internal fn Draft.keep_next(edit self) {
+internal fn Draft.keep_next(edit self, route: Route) {
   proved require @history.get(@next) is some(kept)
-    and @routes.bridge(@last, kept.point()) is not none
+    and @routes.is_cheapest(@last, kept.point(), route)
 
   claim @next == old @next + 1 and @last == @history[old @next].point()
   claim if (old self).is_settled() { @is_settled() }
@@ -73,13 +73,13 @@ internal fn Draft.keep_next(edit self) {
   }
 
   entry = @history[@next]
-  @assume_up_to(entry.point())
+  @assume_up_to(entry.point(), route)
   @lines.push(:kept(Recorded { position: @next, status: entry.status, at: entry.at }))
   @next += 1
 }
 
-internal fn Draft.swap_next(edit self) {
-  proved require @can_swap_next()
+internal fn Draft.swap_next(edit self, to_first: Route, to_second: Route) {
+  proved require @can_swap_next(to_first, to_second)
 
   spec pair = swapped_pair(old @history[@next], old @history[@next + 1])
 
@@ -95,17 +95,17 @@ internal fn Draft.swap_next(edit self) {
   a = @history[@next]
   b = @history[@next + 1]
   (first, second) = swapped_pair(a, b)
-  @assume_up_to(first)
+  @assume_up_to(first, to_first)
   @lines.push(:swapped(Recorded { position: @next + 1, status: b.status, at: first.at }))
-  @assume_up_to(second)
+  @assume_up_to(second, to_second)
   @lines.push(:swapped(Recorded { position: @next, status: a.status, at: second.at }))
   @next += 2
 }
 
-// Adds the entries that the cheapest route to a point assumes. Each has to leave room for the waits
+// Adds the entries that a cheapest route to a point assumes. Each has to leave room for the waits
 // before it, and for those after it.
-fn Draft.assume_up_to(edit self, to: Point) {
-  proved require @routes.bridge(@last, to) is not none
+fn Draft.assume_up_to(edit self, to: Point, route: Route) {
+  proved require @routes.is_cheapest(@last, to, route)
 
   spec start = (old self).progress()
 
@@ -122,7 +122,6 @@ fn Draft.assume_up_to(edit self, to: Point) {
       and @routes.graph.lifecycle.permits(now.last, to)
   }
 
-  route = @routes.cheapest(@last, to) else panic("an entry is only placed if a route fits")
   var rest = route.rest
   spec var left = route
   while rest is some(onward) {

@@ -105,19 +105,22 @@ fn is_better(a: Route, b: Route) -> Bool { (a.cost, a.wait) < (b.cost, b.wait) }
 
 // Returns the cheapest route whose waits fit between two points.
 pub fn Routes.cheapest(self, from: Point, to: Point) -> read Route? {
-  claim if result is some(route) {
-    route.from == from.status
-      and route.wait <= to.at - from.at
-      and to.status is some(status)
-      and is_real(@graph, @costs, status, route)
-  }
-
+  claim if result is some(route) { @is_cheapest(from, to, route) }
   claim result?.cost == @bridge(from, to)
 
   known = try (try @toward.get(try to.status)).get(from.status)
   gap = to.at - from.at
   best = try known.min_by(route => (route.wait > gap, route.cost))
   if best.wait <= gap { best.value } else { none }
+}
+
+// Whether a route is one of the cheapest whose waits fit between two points.
+pub spec fn Routes.is_cheapest(self, from: Point, to: Point, route: Route) -> Bool {
+  route.from == from.status
+    and route.wait <= to.at - from.at
+    and to.status is some(status)
+    and is_real(@graph, @costs, status, route)
+    and @bridge(from, to) == route.cost
 }
 
 // The cost of the cheapest route between two points.

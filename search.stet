@@ -6,7 +6,7 @@ import ./allowed { Progress, account_for, cost_of, replay }
 import ./draft { Draft, swapped_pair }
 import ./lifecycle { Entry, Point, beginning }
 import ./repair { Line, Repair }
-import ./routes { Routes, detour_is_no_cheaper, transition_is_free }
+import ./routes { Route, Routes, detour_is_no_cheaper, transition_is_free }
 import ./windows { has_right_windows }
 
 part openings, proofs/search, proofs/cheapest, proofs/openings
@@ -160,13 +160,23 @@ internal fn cheapest_repair(routes: Routes, history: [Entry]) -> Repair {
     }
 
     match choice.action {
-      :keep => draft.keep_next()
-      :swap => draft.swap_next()
+      :keep => draft.keep_next(usual_route(routes, draft.last, history[draft.next].point()))
+      :swap => {
+        (earlier, later) = swapped_pair(history[draft.next], history[draft.next + 1])
+        draft.swap_next(
+          usual_route(routes, draft.last, earlier),
+          usual_route(routes, earlier, later),
+        )
+      }
       :finish => {}
     }
   }
 
   Repair { lines: draft.lines, cost }
+}
+
+fn usual_route(routes: Routes, from: Point, to: Point) -> read Route {
+  routes.cheapest(from, to) else panic("an entry is only placed if a route fits")
 }
 
 // A repair that costs this much has over two billion lines, and would take over 100 GB.
