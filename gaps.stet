@@ -23,7 +23,7 @@ fn stops_before(routes: Routes, from: Point, next: Stop) -> List<Stop> {
 
 // Lists the cheapest routes whose waits fit between two points. It stops at one more than the
 // limit, and a higher limit only adds to the end.
-internal fn cheapest_routes(routes: Routes, from: Point, to: Point, limit: Int) -> List<Route> {
+fn cheapest_routes(routes: Routes, from: Point, to: Point, limit: Int) -> List<Route> {
   cost = routes.cheapest(from, to)?.cost else return []
 
   // Each stop that's still to be traced back, with the route onward from it.
@@ -48,4 +48,35 @@ internal fn cheapest_routes(routes: Routes, from: Point, to: Point, limit: Int) 
   }
 
   found
+}
+
+// Picks a route across each gap of a repair. It reads a number as an odometer would, with one digit
+// for each gap, so counting up from 0 makes each choice of routes once.
+pub type Picker {
+  limit: Int,
+  known: Map<(Point, Point), List<Route>> = Map(),
+  digits: Int = 0,
+
+  // Whether the next number would make a new choice for the gaps so far.
+  pub readonly has_more: Bool = false,
+}
+
+// No number may be over the limit, since a gap's later routes aren't listed.
+internal fn Picker.new(limit: Int) -> Picker { Picker { limit } }
+
+internal fn Picker.start(edit self, number: Int) {
+  @digits = number
+  @has_more = false
+}
+
+internal fn Picker.pick(edit self, routes: Routes, from: Point, to: Point) -> Route {
+  if not @known.has((from, to)) {
+    @known[(from, to)] = cheapest_routes(routes, from, to, @limit)
+  }
+
+  options = @known[(from, to)]
+  digit = @digits % options.size
+  @digits /= options.size
+  if digit + 1 < options.size { @has_more = true }
+  options[digit]
 }

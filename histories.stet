@@ -5,6 +5,7 @@ pub module
 
 import ./allowed
 import ./costs
+import ./explanations
 import ./lifecycle { Graph }
 import ./reach
 import ./repair
@@ -26,6 +27,8 @@ pub type Repair = repair.Repair
 pub type Line = repair.Line
 pub type Recorded = repair.Recorded
 pub type Assumed = repair.Assumed
+pub type Limit = explanations.Limit
+pub type Explanations = explanations.Explanations
 pub type Summary = summary.Summary
 pub type StatusCount = summary.StatusCount
 
@@ -139,6 +142,13 @@ pub fn Checker.repair(self, history: [Entry]) -> Repair fails NoRepair {
   position = search.longest_repairable(@routes, history)
   if position < history.size { fail NoRepair { position } }
   search.cheapest_repair(@routes, history)
+}
+
+// Lists a repair for each equally cheap explanation, up to a limit. The first is what `repair`
+// returns, and a higher limit only adds to the end.
+pub fn Checker.explain(self, history: [Entry], limit: Limit) -> Explanations fails NoRepair {
+  usual = @repair(history)
+  explanations.list_repairs(usual, search.cheapest_repairs(@routes, history, limit), limit)
 }
 
 // The claims above are written in terms of these definitions, which are never compiled.

@@ -1,24 +1,6 @@
-import ./samples { deliveries, history, hour, orders, parcels }
+import ./samples { deliveries, history, hour, orders, parcels, sketch }
 
 fn usual_costs() -> Costs { Costs { lost: 2, spurious: 5, swapped: 1 } }
-
-fn hours(at: Moment) -> Int { (at - hour(0)) / 1h }
-
-// Writes "-paid@1" for a dropped entry, "~paid@1" for a swapped one, and "+paid@1..3" for an
-// assumed one and its window.
-fn sketch(repair: Repair) -> Text {
-  words = repair.lines.map(line => match line {
-    :kept(entry) => "{entry.status}@{hours(entry.at)}"
-    :dropped(entry) => "-{entry.status}@{hours(entry.at)}"
-    :swapped(entry) => "~{entry.status}@{hours(entry.at)}"
-    :assumed(entry) => {
-      earliest = entry.earliest.map(at => "{hours(at)}") else ""
-      "+{entry.status}@{earliest}..{hours(entry.latest)}"
-    }
-  })
-
-  "{words.join(" ")} = {repair.cost}"
-}
 
 fn order(text: Str, costs: Costs = usual_costs()) -> Text {
   sketch(Checker(orders(), costs).repair(history(text)))

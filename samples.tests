@@ -1,5 +1,6 @@
 // An order's lifecycle, and a short way to write its histories, for the other tests.
 import ./lifecycle { Entry, Lifecycle, Transition }
+import ./repair { Repair }
 
 pub fn orders() -> Lifecycle {
   Lifecycle {
@@ -73,4 +74,22 @@ pub fn history(text: Str) -> List<Entry> {
     past = (minutes else "0").to_int() else panic("a minute is a number")
     Entry { status, at: hour(n) + past * 1m, is_verified: word.ends_with("!") }
   })
+}
+
+fn clock(at: Moment) -> Text {
+  minutes = (at - hour(0)) / 1m
+  if minutes % 60 == 0 { "{minutes / 60}" } else { "{minutes / 60}:{(minutes % 60).zero_pad(2)}" }
+}
+
+// Writes "-paid@1" for a dropped entry, "~paid@1" for a swapped one, and "+paid@1..3" for an
+// assumed one and its window.
+pub fn sketch(repair: Repair) -> Text {
+  words = repair.lines.map(line => match line {
+    :kept(entry) => "{entry.status}@{clock(entry.at)}"
+    :dropped(entry) => "-{entry.status}@{clock(entry.at)}"
+    :swapped(entry) => "~{entry.status}@{clock(entry.at)}"
+    :assumed(entry) => "+{entry.status}@{entry.earliest.map(clock) else ""}..{clock(entry.latest)}"
+  })
+
+  "{words.join(" ")} = {repair.cost}"
 }

@@ -4,12 +4,13 @@
 // out what the rest costs after each entry, and one from the start follows the cheapest choices.
 import ./allowed { Progress, account_for, cost_of, replay }
 import ./draft { Draft, swapped_pair }
+import ./gaps { Picker }
 import ./lifecycle { Entry, Point, beginning }
 import ./repair { Line, Repair }
 import ./routes { Route, Routes, detour_is_no_cheaper, transition_is_free }
 import ./windows { has_right_windows }
 
-part openings, proofs/search, proofs/cheapest, proofs/openings
+part openings, ties, plans, proofs/search, proofs/cheapest, proofs/openings
 
 // The search also prices repairs that it won't return, and those may cost more than an Int holds.
 type Total = i128

@@ -1,0 +1,146 @@
+import ./histories { Checker, Costs, Entry, Lifecycle, NoRepair, Transition }
+import ./samples { couriers, history, hour, sketch, stages }
+
+fn usual_costs() -> Costs { Costs { lost: 2, spurious: 5, swapped: 1 } }
+
+fn explain(text: Str, limit: Limit = 10, costs: Costs = usual_costs()) -> Explanations {
+  Checker(couriers(), costs).explain(history(text), limit)
+}
+
+// Expects these repairs, and that none was left out.
+fn expect_all(answer: Explanations, repairs: [Text]) {
+  expect answer.repairs.map(sketch) == repairs
+  expect not answer.is_cut_short
+  expect answer.is_tied == (repairs.size > 1)
+}
+
+test "an order went by courier or was shipped" {
+  answer = explain("paid@9 delivered@17", each(2, 10, Int.max_value()))
+  expect_all(answer, [
+    "paid@9 +courier@10..16 delivered@17 = 2",
+    "paid@9 +shipped@10..13 delivered@17 = 2",
+  ])
+}
+
+test "a limit of 1 leaves some out, and still shows the tie" {
+  answer = explain("paid@9 delivered@17", 1)
+  expect answer.repairs.map(sketch) == ["paid@9 +courier@10..16 delivered@17 = 2"]
+  expect answer.is_cut_short and answer.is_tied
+}
+
+test "a slower route counts if its waits just fit" {
+  answer = explain("paid@9 delivered@14")
+  expect_all(answer, [
+    "paid@9 +courier@10..13 delivered@14 = 2",
+    "paid@9 +shipped@10..10 delivered@14 = 2",
+  ])
+}
+
+test "a slower route doesn't count if it's a minute too slow" {
+  answer = explain("paid@9 delivered@13:59")
+  expect_all(answer, ["paid@9 +courier@10..12:59 delivered@13:59 = 2"])
+}
+
+test "a status's own cost breaks a tie" {
+  var costs = usual_costs()
+  if each(false, true) {
+    costs.lost_by_status["shipped"] = 1
+  } else {
+    costs.lost_by_status["courier"] = none
+  }
+
+  answer = explain("paid@9 delivered@17", 10, costs)
+  cost = costs.to_assume("shipped") else 0
+  expect_all(answer, ["paid@9 +shipped@10..13 delivered@17 = {cost}"])
+}
+
+test "it's no tie when either of two identical copies could be dropped" {
+  answer = explain("paid@9 shipped@11 shipped@11 delivered@17", each(1, 10))
+  expect_all(answer, ["paid@9 shipped@11 -shipped@11 delivered@17 = 5"])
+  expect answer.repairs[0].lines[2] is :dropped(entry) and entry.position == 2
+}
+
+test "copies with different times are a tie" {
+  answer = explain("paid@9 shipped@11 shipped@11:30 delivered@17")
+  expect_all(answer, [
+    "paid@9 shipped@11 -shipped@11:30 delivered@17 = 5",
+    "paid@9 -shipped@11 shipped@11:30 delivered@17 = 5",
+  ])
+}
+
+test "a verified copy breaks a tie" {
+  answer = explain("paid@9 shipped@11 shipped@11:30! delivered@17")
+  expect_all(answer, ["paid@9 -shipped@11 shipped@11:30 delivered@17 = 5"])
+}
+
+test "an entry that's too soon may be assumed again, or another in its place" {
+  answer = explain("paid@9! shipped@9:30 delivered@17!")
+  expect_all(answer, [
+    "paid@9 -shipped@9:30 +courier@10..16 delivered@17 = 7",
+    "paid@9 -shipped@9:30 +shipped@10..13 delivered@17 = 7",
+  ])
+}
+
+test "a swap can tie with a drop" {
+  answer = explain("paid@9 delivered@11 shipped@17", 10, Costs { ..usual_costs(), swapped: 5 })
+  expect_all(answer, [
+    "paid@9 ~shipped@11 ~delivered@17 = 5",
+    "paid@9 -delivered@11 shipped@17 = 5",
+  ])
+}
+
+test "an empty history can be one of the explanations" {
+  answer = explain("shipped@11", 10, Costs { ..usual_costs(), spurious: 2 })
+  expect_all(answer, ["+paid@..10 shipped@11 = 2", "-shipped@11 = 2"])
+}
+
+test "a tie can come before the first entry" {
+  answer = explain("delivered@17")
+  expect_all(answer, [
+    "+paid@..15 +courier@..16 delivered@17 = 4",
+    "+paid@..12 +shipped@..13 delivered@17 = 4",
+  ])
+}
+
+test "a legal history has one explanation" {
+  text = each("", "paid@9 shipped@11")
+  answer = explain(text)
+  expect_all(answer, ["{text} = 0"])
+}
+
+test "a history with no repair is refused" {
+  expect explain("paid@9 ping@10!") fails NoRepair { position: 1 }
+}
+
+// Explains 100 days in a row that each have the same entries.
+fn explain_days(day: Str, limit: Limit) -> Explanations {
+  var lifecycle = couriers(), days = List<Entry>()
+  lifecycle.transitions.push(Transition { from: "delivered", to: "paid" })
+  for n in 0..100 {
+    days.extend(history(day).map(entry => Entry { ..entry, at: entry.at + n * 24h }))
+  }
+
+  Checker(lifecycle, usual_costs()).explain(days, limit)
+}
+
+fn expect_three_of_many(answer: Explanations, cost: Int) {
+  expect answer.repairs.map(repair => repair.cost) == [cost, cost, cost]
+  expect Set.of(answer.repairs.map(sketch)).size == 3
+  expect answer.is_cut_short and answer.is_tied
+}
+
+test "100 gaps each have two routes" {
+  answer = explain_days("paid@9 delivered@17", 3)
+  expect_three_of_many(answer, 200)
+}
+
+test "100 pairs of copies leave one explanation" {
+  answer = explain_days("paid@9 shipped@11 shipped@11 delivered@17", each(3, Int.max_value()))
+  expect answer.repairs.map(repair => repair.cost) == [500]
+  expect not answer.is_cut_short and not answer.is_tied
+}
+
+test "one gap has 2^40 routes" {
+  answer = Checker(stages(40), usual_costs()).explain(history("first@9! last@10!"), 3)
+  expect_three_of_many(answer, 80)
+}

@@ -1,0 +1,89 @@
+// A plan says which entries a repair keeps and swaps, and leaves open how it fills the gaps.
+//
+// Its outline is the statuses and times of those entries, in their new order. Two repairs are the
+// same explanation just when they have the same outline and take the same route across each gap.
+part of search
+
+// A plan's last step, or none if it has none yet. Plans share the steps that they begin with.
+type Plan = Frozen<Step>?
+
+// After the steps before, drop the entries up to `position`, and then take the action.
+data Step { before: Plan, position: Size, action: Action }
+
+// Plans by the numbers of their outlines.
+type Plans = Map<Size, Plan>
+
+// Numbers each outline by the one that's an entry shorter, and that entry. The empty one is 0.
+type Outlines = Map<(Size, Point), Size>
+
+// Adds a step to each plan. `placed` is the entries that it puts in place.
+fn with_step(
+  plans: Plans,
+  position: Size,
+  action: Action,
+  placed: [Point],
+  edit outlines: Outlines,
+) -> Plans {
+  var longer = Plans()
+  for shorter, before in plans {
+    var outline = shorter
+    for point in placed {
+      unused = outlines.size + 1
+      outline = outlines.get_or_insert((outline, point), unused)
+    }
+
+    longer[outline] = Frozen.of(Step { before, position, action })
+  }
+
+  longer
+}
+
+// Writes each plan with each choice of routes, and stops at one more than the limit.
+fn write_repairs(
+  routes: Routes,
+  history: [Entry],
+  plans: Plans,
+  cost: Int,
+  limit: Int,
+) -> List<Repair> {
+  var repairs = List<Repair>(), picker = Picker(limit)
+  for _, before in plans {
+    steps = steps_backward(Step { before, position: history.size, action: :finish })
+    for number in 0..=limit - repairs.size {
+      picker.start(number)
+      repairs.push(Repair { lines: write_lines(routes, history, steps, edit picker), cost })
+      if not picker.has_more { break }
+    }
+  }
+
+  repairs
+}
+
+fn steps_backward(last: Step) -> List<Step> {
+  var steps: List<Step> = [last], plan = last.before
+  while plan is some(step) {
+    steps.push(step.value)
+    plan = step.before
+  }
+
+  steps
+}
+
+fn write_lines(routes: Routes, history: [Entry], steps: [Step], edit picker: Picker) -> List<Line> {
+  var draft = Draft { routes, history }
+  for step in reverse steps {
+    while draft.next < step.position { draft.drop_next() }
+
+    match step.action {
+      :keep => draft.keep_next(picker.pick(routes, draft.last, history[draft.next].point()))
+      :swap => {
+        (earlier, later) = swapped_pair(history[draft.next], history[draft.next + 1])
+        to_earlier = picker.pick(routes, draft.last, earlier)
+        draft.swap_next(to_earlier, picker.pick(routes, earlier, later))
+      }
+      :finish => {}
+    }
+  }
+
+  draft.lines
+}
