@@ -8,11 +8,11 @@ const statuses: List<Text> = ["a", "b", "c", "d"]
 // Entries fall in hours 0 to 11. Four statuses with waits of up to 3 hours all fit after this one.
 const first_hour = -12
 
-fn hour(n: Int) -> Moment { Moment.epoch() + n * 1h }
+pub fn hour(n: Int) -> Moment { Moment.epoch() + n * 1h }
 
-fn hours(at: Moment) -> Int { (at - Moment.epoch()) / 1h }
+pub fn hours(at: Moment) -> Int { (at - Moment.epoch()) / 1h }
 
-data Case { lifecycle: Lifecycle, costs: Costs, history: List<Entry> }
+pub data Case { lifecycle: Lifecycle, costs: Costs, history: List<Entry> }
 
 fn random_cost(edit rng: random.Rng) -> Cost? {
   if rng.chance(0.15) { none } else { Cost(rng.below(6) + 1) }
@@ -32,7 +32,7 @@ fn random_lifecycle(edit rng: random.Rng) -> Lifecycle {
   Lifecycle { starts: if rng.chance(0.3) { ["a", "c"] } else { ["a"] }, transitions }
 }
 
-fn random_case(edit rng: random.Rng) -> Case {
+pub fn random_case(edit rng: random.Rng) -> Case {
   var costs = Costs {
     lost: random_cost(edit rng),
     spurious: random_cost(edit rng),
@@ -55,7 +55,7 @@ fn random_case(edit rng: random.Rng) -> Case {
 }
 
 // A status and its hour.
-type Event = (Text, Int)
+pub type Event = (Text, Int)
 
 fn may_follow(lifecycle: Lifecycle, before: Event?, after: Event) -> Bool {
   last = before else return lifecycle.starts.has(after.0)
@@ -64,17 +64,17 @@ fn may_follow(lifecycle: Lifecycle, before: Event?, after: Event) -> Bool {
   })
 }
 
-fn price(own: Map<Text, Cost?>, usual: Cost?, status: Str) -> Int? {
+pub fn price(own: Map<Text, Cost?>, usual: Cost?, status: Str) -> Int? {
   Int(try (own.get(status) else usual))
 }
 
 // What happens to a recorded entry, in the order that ties prefer.
-type Fate = kept | swapped | dropped
+pub type Fate = kept | swapped | dropped
 
 // The recorded entries that are left, after drops and swaps that cost this much.
-data Edited { events: List<Event>, fates: List<Fate>, cost: Int }
+pub data Edited { events: List<Event>, fates: List<Fate>, cost: Int }
 
-fn every_edit(costs: Costs, history: [Entry]) -> List<Edited> {
+pub fn every_edit(costs: Costs, history: [Entry]) -> List<Edited> {
   entry = history.first() else return [Edited { events: [], fates: [], cost: 0 }]
   var all = List<Edited>()
   for rest in every_edit(costs, history[1..]) {
@@ -152,7 +152,7 @@ fn fates_in(repair: Repair) -> List<Fate> {
 }
 
 // Expects the lines to be one of the allowed edits plus assumed entries, at the stated cost.
-fn expect_faithful(case: Case, repair: Repair) {
+pub fn expect_faithful(case: Case, repair: Repair) {
   var events = List<Event>(), positions = List<Int>(), assumed_cost = 0
   for line in repair.lines {
     match line {
@@ -203,7 +203,7 @@ fn possible_hours(lifecycle: Lifecycle, lines: [Line]) -> List<List<Int>> {
   possible
 }
 
-fn expect_legal_with_exact_windows(lifecycle: Lifecycle, lines: [Line]) {
+pub fn expect_legal_with_exact_windows(lifecycle: Lifecycle, lines: [Line]) {
   for i, possible in possible_hours(lifecycle, lines) {
     expect not possible.is_empty()
     if lines[i] is :assumed(entry) {
