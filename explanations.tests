@@ -1,5 +1,5 @@
 import ./histories { Checker, Costs, Entry, Lifecycle, NoRepair, Transition }
-import ./samples { couriers, history, hour, sketch, stages }
+import ./samples { couriers, history, hour, sketch, spans, stages }
 
 fn usual_costs() -> Costs { Costs { lost: 2, spurious: 5, swapped: 1 } }
 
@@ -20,12 +20,14 @@ test "an order went by courier or was shipped" {
     "paid@9 +courier@10..16 delivered@17 = 2",
     "paid@9 +shipped@10..13 delivered@17 = 2",
   ])
+  expect spans(answer.ranges) == "courier 0..1, shipped 0..1"
 }
 
 test "a limit of 1 leaves some out, and still shows the tie" {
   answer = explain("paid@9 delivered@17", 1)
   expect answer.repairs.map(sketch) == ["paid@9 +courier@10..16 delivered@17 = 2"]
   expect answer.is_cut_short and answer.is_tied
+  expect spans(answer.ranges) == "courier 0..1, shipped 0..1"
 }
 
 test "a slower route counts if its waits just fit" {
@@ -34,11 +36,13 @@ test "a slower route counts if its waits just fit" {
     "paid@9 +courier@10..13 delivered@14 = 2",
     "paid@9 +shipped@10..10 delivered@14 = 2",
   ])
+  expect spans(answer.ranges) == "courier 0..1, shipped 0..1"
 }
 
 test "a slower route doesn't count if it's a minute too slow" {
   answer = explain("paid@9 delivered@13:59")
   expect_all(answer, ["paid@9 +courier@10..12:59 delivered@13:59 = 2"])
+  expect spans(answer.ranges) == "courier 1..1"
 }
 
 test "a status's own cost breaks a tie" {
@@ -52,12 +56,14 @@ test "a status's own cost breaks a tie" {
   answer = explain("paid@9 delivered@17", 10, costs)
   cost = costs.to_assume("shipped") else 0
   expect_all(answer, ["paid@9 +shipped@10..13 delivered@17 = {cost}"])
+  expect spans(answer.ranges) == "shipped 1..1"
 }
 
 test "it's no tie when either of two identical copies could be dropped" {
   answer = explain("paid@9 shipped@11 shipped@11 delivered@17", each(1, 10))
   expect_all(answer, ["paid@9 shipped@11 -shipped@11 delivered@17 = 5"])
   expect answer.repairs[0].lines[2] is :dropped(entry) and entry.position == 2
+  expect spans(answer.ranges) == ""
 }
 
 test "copies with different times are a tie" {
@@ -66,11 +72,13 @@ test "copies with different times are a tie" {
     "paid@9 shipped@11 -shipped@11:30 delivered@17 = 5",
     "paid@9 -shipped@11 shipped@11:30 delivered@17 = 5",
   ])
+  expect spans(answer.ranges) == ""
 }
 
 test "a verified copy breaks a tie" {
   answer = explain("paid@9 shipped@11 shipped@11:30! delivered@17")
   expect_all(answer, ["paid@9 -shipped@11 shipped@11:30 delivered@17 = 5"])
+  expect spans(answer.ranges) == ""
 }
 
 test "an entry that's too soon may be assumed again, or another in its place" {
@@ -79,6 +87,7 @@ test "an entry that's too soon may be assumed again, or another in its place" {
     "paid@9 -shipped@9:30 +courier@10..16 delivered@17 = 7",
     "paid@9 -shipped@9:30 +shipped@10..13 delivered@17 = 7",
   ])
+  expect spans(answer.ranges) == "courier 0..1"
 }
 
 test "a swap can tie with a drop" {
@@ -87,11 +96,13 @@ test "a swap can tie with a drop" {
     "paid@9 ~shipped@11 ~delivered@17 = 5",
     "paid@9 -delivered@11 shipped@17 = 5",
   ])
+  expect spans(answer.ranges) == ""
 }
 
 test "an empty history can be one of the explanations" {
   answer = explain("shipped@11", 10, Costs { ..usual_costs(), spurious: 2 })
   expect_all(answer, ["+paid@..10 shipped@11 = 2", "-shipped@11 = 2"])
+  expect spans(answer.ranges) == "paid 0..1"
 }
 
 test "a tie can come before the first entry" {
@@ -100,12 +111,14 @@ test "a tie can come before the first entry" {
     "+paid@..15 +courier@..16 delivered@17 = 4",
     "+paid@..12 +shipped@..13 delivered@17 = 4",
   ])
+  expect spans(answer.ranges) == "paid 1..1, courier 0..1, shipped 0..1"
 }
 
 test "a legal history has one explanation" {
   text = each("", "paid@9 shipped@11")
   answer = explain(text)
   expect_all(answer, ["{text} = 0"])
+  expect spans(answer.ranges) == ""
 }
 
 test "a history with no repair is refused" {
@@ -132,15 +145,19 @@ fn expect_three_of_many(answer: Explanations, cost: Int) {
 test "100 gaps each have two routes" {
   answer = explain_days("paid@9 delivered@17", 3)
   expect_three_of_many(answer, 200)
+  expect spans(answer.ranges) == "courier 0..100, shipped 0..100"
 }
 
 test "100 pairs of copies leave one explanation" {
   answer = explain_days("paid@9 shipped@11 shipped@11 delivered@17", each(3, Int.max_value()))
   expect answer.repairs.map(repair => repair.cost) == [500]
   expect not answer.is_cut_short and not answer.is_tied
+  expect spans(answer.ranges) == ""
 }
 
 test "one gap has 2^40 routes" {
   answer = Checker(stages(40), usual_costs()).explain(history("first@9! last@10!"), 3)
   expect_three_of_many(answer, 80)
+  expect answer.ranges.size == 80
+  expect answer.ranges.all(range => range.fewest == 0 and range.most == 1)
 }

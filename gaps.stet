@@ -80,3 +80,50 @@ internal fn Picker.pick(edit self, routes: Routes, from: Point, to: Point) -> Ro
   if digit + 1 < options.size { @has_more = true }
   options[digit]
 }
+
+// The statuses that some cheapest route between two points assumes, each with whether all of them
+// do. No cheapest route assumes a status twice, since leaving out the loop would cost less.
+internal fn assumed_statuses(routes: Routes, from: Point, to: Point) -> Map<Text, Bool> {
+  var statuses = Map<Text, Bool>()
+  route = routes.cheapest(from, to) else return statuses
+  if route.cost == 0 { return statuses }
+
+  end = Stop { point: to, cost: route.cost }
+  stops = trace_back(routes, from, end, avoided: none)
+  for stop in stops {
+    if stop.point.status is some(status) { statuses[status] = false }
+  }
+
+  var rest = route.rest
+  while rest is some(onward) {
+    if onward.from is some(status) {
+      statuses[status] = trace_back(routes, from, end, avoided: status).all(stop => stop.cost > 0)
+    }
+
+    rest = onward.rest
+  }
+
+  statuses
+}
+
+// The stops on the way back from `end` that don't pass the avoided status. A route gets through if
+// one of them has a cost of 0.
+fn trace_back(routes: Routes, from: Point, end: Stop, avoided: Text?) -> List<Stop> {
+  var found = List<Stop>(), layer: List<Stop> = [end]
+  while not layer.is_empty() {
+    // Of two stops that only differ in their times, the later leaves more room before it.
+    var latest = Map<(Text?, u64), Stop>()
+    for next in layer {
+      for stop in stops_before(routes, from, next) {
+        if stop.point.status == avoided { continue }
+        edit known = latest.get_or_insert((stop.point.status, stop.cost), stop)
+        if known.point.at < stop.point.at { known = stop }
+      }
+    }
+
+    layer = latest.values()
+    found.extend(layer)
+  }
+
+  found
+}

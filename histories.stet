@@ -7,6 +7,7 @@ import ./allowed
 import ./costs
 import ./explanations
 import ./lifecycle { Graph }
+import ./ranges
 import ./reach
 import ./repair
 import ./routes { Routes }
@@ -29,6 +30,7 @@ pub type Recorded = repair.Recorded
 pub type Assumed = repair.Assumed
 pub type Limit = explanations.Limit
 pub type Explanations = explanations.Explanations
+pub type StatusRange = ranges.StatusRange
 pub type Summary = summary.Summary
 pub type StatusCount = summary.StatusCount
 
@@ -148,7 +150,8 @@ pub fn Checker.repair(self, history: [Entry]) -> Repair fails NoRepair {
 // returns, and a higher limit only adds to the end.
 pub fn Checker.explain(self, history: [Entry], limit: Limit) -> Explanations fails NoRepair {
   usual = @repair(history)
-  explanations.list_repairs(usual, search.cheapest_repairs(@routes, history, limit), limit)
+  (others, unrecorded) = search.cheapest_repairs(@routes, history, limit)
+  explanations.list_repairs(usual, others, unrecorded, limit)
 }
 
 // The claims above are written in terms of these definitions, which are never compiled.

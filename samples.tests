@@ -1,5 +1,6 @@
 // An order's lifecycle, and a short way to write its histories, for the other tests.
 import ./lifecycle { Entry, Lifecycle, Transition }
+import ./ranges { StatusRange }
 import ./repair { Repair }
 
 pub fn orders() -> Lifecycle {
@@ -92,4 +93,8 @@ pub fn sketch(repair: Repair) -> Text {
   })
 
   "{words.join(" ")} = {repair.cost}"
+}
+
+pub fn spans(ranges: [StatusRange]) -> Text {
+  ranges.map(range => "{range.status} {range.fewest}..{range.most}").join(", ")
 }

@@ -4,8 +4,9 @@
 // out what the rest costs after each entry, and one from the start follows the cheapest choices.
 import ./allowed { Progress, account_for, cost_of, replay }
 import ./draft { Draft, swapped_pair }
-import ./gaps { Picker }
+import ./gaps { Picker, assumed_statuses }
 import ./lifecycle { Entry, Point, beginning }
+import ./ranges { StatusRange, Tally }
 import ./repair { Line, Repair }
 import ./routes { Route, Routes, detour_is_no_cheaper, transition_is_free }
 import ./windows { has_right_windows }

@@ -1,11 +1,11 @@
 // Follows all of a history's cheapest repairs at once, in one pass from the start.
 //
 // There may be astronomically many. But those that have placed the same entry last, and spent the
-// same, can go on in the same ways. So they're bundled, and a bundle only remembers a few of them.
+// same, can go on in the same ways. So they're bundled, and only a few of them are remembered.
 part of search
 
-// Some cheapest repairs of the entries so far.
-data Bundle { plans: Plans }
+// The beginnings of some cheapest repairs. The tally covers all of them, and the plans only a few.
+data Bundle { plans: Plans, tally: Tally }
 
 // The repairs that placed `last` and have dropped every entry since. The rest has to cost `left`.
 data Front { last: Point, left: Total, bundle: Bundle }
@@ -21,9 +21,13 @@ data Sweep {
   outlines: Outlines = Map(),
 }
 
-// Returns a cheapest repair for each explanation. It stops at one more than the limit, and a higher
-// limit only adds to the end.
-internal fn cheapest_repairs(routes: Routes, history: [Entry], limit: Int) -> List<Repair> {
+// Returns a cheapest repair for each explanation, and the ranges of them all. The repairs stop at
+// one more than the limit, and a higher limit only adds to the end.
+internal fn cheapest_repairs(
+  routes: Routes,
+  history: [Entry],
+  limit: Int,
+) -> (List<Repair>, List<StatusRange>) {
   outlooks = look_ahead(routes, history)
   first = best_choice(routes, history, outlooks, beginning(), 0)
     else panic("only a history that has a repair is searched")
@@ -32,7 +36,7 @@ internal fn cheapest_repairs(routes: Routes, history: [Entry], limit: Int) -> Li
   start = Front {
     last: beginning(),
     left: cost,
-    bundle: Bundle { plans: Map.of_pairs([(0, none)]) },
+    bundle: Bundle { plans: Map.of_pairs([(0, none)]), tally: Tally() },
   }
 
   var sweep = Sweep { routes, history, outlooks, limit, fronts: [start] }
@@ -40,8 +44,8 @@ internal fn cheapest_repairs(routes: Routes, history: [Entry], limit: Int) -> Li
 
   var all: Bundle? = none
   for front in sweep.fronts { merge(edit all, front.bundle, limit) }
-  plans = all?.plans else panic("a cheapest repair gets to the end")
-  write_repairs(routes, history, plans, cost, limit)
+  bundle = all else panic("a cheapest repair gets to the end")
+  (write_repairs(routes, history, bundle.plans, cost, limit), bundle.tally.ranges())
 }
 
 // Moves on by one entry, which may be dropped, kept, or swapped with either neighbor.
@@ -66,6 +70,7 @@ fn Sweep.swap(edit self, position: Size) -> Front? {
   (first, last) = swapped_pair(@history[position], @history[position + 1])
   var bundle = try @arrivals(first, rest)
   bundle.plans = with_step(bundle.plans, position, :swap, [first, last], edit @outlines)
+  bundle.cross(@routes, first, last)
   swap_cost = try @routes.costs.to_swap(@history[position], @history[position + 1])
   Front { last, left: rest - swap_cost - usual_route(@routes, first, last).cost, bundle }
 }
@@ -75,7 +80,9 @@ fn Sweep.arrivals(self, to: Point, rest: Total) -> Bundle? {
   var arrived: Bundle? = none
   for front in @fronts {
     if plus(@routes.cheapest(front.last, to)?.cost, rest) == front.left {
-      merge(edit arrived, front.bundle, @limit)
+      var bundle = copy front.bundle
+      bundle.cross(@routes, front.last, to)
+      merge(edit arrived, bundle, @limit)
     }
   }
 
@@ -87,7 +94,10 @@ fn Sweep.drop(edit self, position: Size) {
   cost = @routes.costs.to_drop(@history[position]) else return @fronts.clear()
   floor = @outlooks[position + 1].floor else return @fronts.clear()
   @fronts.retain(front => front.left >= cost + floor)
-  for edit front in @fronts { front.left -= cost }
+  for edit front in @fronts {
+    front.left -= cost
+    front.bundle.tally.drop(@history[position].status)
+  }
 }
 
 // Copies of an entry share one front, which keeps a long run of them from being quadratic.
@@ -103,8 +113,13 @@ fn merge(edit into: Bundle?, more: Bundle, limit: Int) {
   if edit into is some(bundle) { bundle.add(more, limit) } else { into = more }
 }
 
+fn Bundle.cross(edit self, routes: Routes, from: Point, to: Point) {
+  for status, is_certain in assumed_statuses(routes, from, to) { @tally.assume(status, is_certain) }
+}
+
 // Of two plans with the same outline, the first is kept.
 fn Bundle.add(edit self, more: Bundle, limit: Int) {
+  @tally.widen(more.tally)
   for outline, plan in more.plans {
     if @plans.size > limit { break }
     if not @plans.has(outline) { @plans[outline] = plan }

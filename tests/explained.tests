@@ -3,7 +3,9 @@ import ./model {
   Case, Event, every_edit, expect_faithful, expect_legal_with_exact_windows, hour, hours, price,
   random_case,
 }
-import histories { Checker, Cost, Costs, Entry, Explanations, Lifecycle, Repair, Transition }
+import histories {
+  Checker, Cost, Costs, Entry, Explanations, Lifecycle, Repair, StatusRange, Transition,
+}
 import random
 
 // Low costs and few different times, so that most histories are tied. Half of the lifecycles have
@@ -102,6 +104,22 @@ fn version_of(repair: Repair) -> Version {
   Version { items, cost: repair.cost }
 }
 
+// A status goes unrecorded as often as the history has too few entries of it for a legal version.
+fn ranges_of(history: [Entry], versions: [Version]) -> List<StatusRange> {
+  statuses = Set.of(versions.flat_map(version => version.items.map(item => item.0)))
+  ranges = statuses.map(status => {
+    recorded = history.count(entry => entry.status == status)
+    counts = versions
+      .map(version => max(0, version.items.count(item => item.0 == status) - recorded))
+      .sorted()
+    StatusRange { status, fewest: counts[0], most: counts[counts.size - 1] }
+  })
+
+  ranges
+    .filter(range => range.most > 0)
+    .sorted_by(range => (-range.most, -range.fewest, range.status[..]))
+}
+
 // Returns the full answer, and the number of cheapest repairs behind it.
 fn expect_agreement(case: Case) -> (Explanations, Int)? {
   checker = Checker(case.lifecycle, case.costs)
@@ -117,6 +135,7 @@ fn expect_agreement(case: Case) -> (Explanations, Int)? {
   expect Set.of(all.repairs.map(version_of)) == Set.of(versions)
   expect all.repairs.size == count and not all.is_cut_short
   expect all.is_tied == (count > 1)
+  expect all.ranges == ranges_of(case.history, versions)
   expect all.repairs[0] == usual
   for repair in all.repairs {
     expect_faithful(case, repair)
@@ -134,7 +153,7 @@ fn expect_agreement(case: Case) -> (Explanations, Int)? {
   (all, versions.size)
 }
 
-test "the explanations are the model's, at every limit" (seed: u64) {
+test "the explanations and ranges are the model's, at every limit" (seed: u64) {
   var rng = random.new(seed)
   _ = expect_agreement(random_case(edit rng))
   _ = expect_agreement(tied_case(edit rng))
@@ -149,6 +168,7 @@ test "a fixed run of cases agrees with the model, and has every kind of tie" {
 
   tied = outcomes.map(((answer, _)) => answer).filter(answer => answer.is_tied)
   expect outcomes.count(((answer, ways)) => ways > answer.repairs.size) > 100
+  expect tied.count(answer => answer.ranges.any(range => 0 < range.fewest < range.most)) > 100
   expect tied.count(answer => answer.repairs.size > 5) > 100
   expect tied.count(answer => answer.repairs[1].lines.any(line => line is :swapped(_))) > 100
 }
