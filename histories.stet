@@ -33,6 +33,7 @@ pub type Explanations = explanations.Explanations
 pub type StatusRange = ranges.StatusRange
 pub type Summary = summary.Summary
 pub type StatusCount = summary.StatusCount
+pub type RangeSummary = ranges.RangeSummary
 
 // A lifecycle and its costs. Make one and use it for every history, since it works out the routes
 // between all of the statuses ahead of time.

@@ -1,4 +1,5 @@
 // How often each status goes unrecorded, when that depends on the explanation.
+import ./explanations { Explanations }
 
 // The fewest and the most times that a status goes unrecorded.
 pub data StatusRange { status: Text, fewest: Int, most: Int } where 0 <= fewest <= most
@@ -32,6 +33,26 @@ internal fn Tally.widen(edit self, other: Tally) {
 }
 
 internal fn Tally.ranges(self) -> List<StatusRange> { ranked(@net) }
+
+// Adds up the ranges of many answers, and counts those that were tied.
+pub type RangeSummary { pub readonly answers: Int, pub readonly tied: Int, sums: Map<Text, Bounds> }
+
+pub fn RangeSummary.new() -> RangeSummary { RangeSummary { answers: 0, tied: 0, sums: Map() } }
+
+pub fn RangeSummary.add(edit self, answer: Explanations) {
+  @answers = total(@answers, 1)
+  if answer.is_tied { @tied += 1 }
+  for range in answer.ranges {
+    edit sum = @sums.get_or_insert(range.status, Bounds {})
+    sum = Bounds { most: total(sum.most, range.most), fewest: sum.fewest + range.fewest }
+  }
+}
+
+// This panics if a count reaches 2^63.
+fn total(a: Int, b: Int) -> Int { a + b }
+
+// The sum of the fewest and the sum of the most for each status, ordered as in one answer.
+pub fn RangeSummary.ranges(self) -> List<StatusRange> { ranked(@sums) }
 
 // Leaves out each status whose most is 0 or less. The order is by most and then by fewest, highest
 // first, and then by name.
