@@ -91,12 +91,16 @@ fn Sweep.arrivals(self, to: Point, rest: Total) -> Bundle? {
 
 // A front that's left may still have no way on, but then nothing arrives from it.
 fn Sweep.drop(edit self, position: Size) {
-  cost = @routes.costs.to_drop(@history[position]) else return @fronts.clear()
+  entry = @history[position]
+  cost = @routes.costs.to_drop(entry) else return @fronts.clear()
   floor = @outlooks[position + 1].floor else return @fronts.clear()
   @fronts.retain(front => front.left >= cost + floor)
+
+  // Noise is never assumed, and there may be so many kinds that tallying it would be slow.
+  is_noise = not @routes.graph.arrivals.has(entry.status)
   for edit front in @fronts {
     front.left -= cost
-    front.bundle.tally.drop(@history[position].status)
+    if not is_noise { front.bundle.tally.drop(entry.status) }
   }
 }
 

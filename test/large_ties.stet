@@ -1,0 +1,132 @@
+// Explains histories that have astronomically many explanations, or ways to reach one. Each has a
+// limit on its time that's far above what it needs, and far below what trying them all would take.
+import histories { Checker, Cost, Costs, Entry, Explanations, Lifecycle, RangeSummary, Transition }
+import random
+import tasks
+
+fn usual_costs() -> Costs { Costs { lost: 2, spurious: 5, swapped: 1 } }
+
+fn entry(status: Str, minutes: Int) -> Entry { Entry { status, at: Moment.epoch() + minutes * 1m } }
+
+// "first", then stages of several statuses each, then "last" and back to "first". Each status leads
+// to all of the next stage. Leaving the second status of stage n takes 2^n times `step`.
+fn stages(count: Size, width: Size, step: Duration = 0s, costs: Costs = usual_costs()) -> Checker {
+  var transitions: List<Transition> = [Transition { from: "last", to: "first" }]
+  var before: List<Text> = ["first"]
+  for n in 0..=count {
+    stage: List<Text> = if n == count { ["last"] } else { List.filled_by(width, i => "s{n}_{i}") }
+    for i, from in before {
+      min_wait = if i == 1 and step > 0s { (1 << n) * step } else { 0s }
+      transitions.extend(stage.map(to => Transition { from, to, min_wait }))
+    }
+
+    before = stage
+  }
+
+  Checker(Lifecycle { starts: ["first"], transitions }, costs)
+}
+
+// Every entry between "first" and "last" is lost.
+fn bare_laps(count: Size) -> List<Entry> {
+  List.filled_by(2 * count, i => entry(if i % 2 == 0 { "first" } else { "last" }, i))
+}
+
+data WrongAnswer { title: Text, found: Text }
+
+// Expects a description of the answer, with the number of ranges and the first of them.
+fn timed<E: Copy>(title: Str, expected: Str, work: fn() -> Explanations fails E) {
+  start = Clock.monotonic()
+  answer = tasks.isolated(limits: tasks.Limits { cpu: :total(60s) }, () => work())
+  Console.print("{title}: {Clock.monotonic() - start}")
+
+  var found =
+    "{answer.repairs.size}{if answer.is_cut_short { "+" } else { "" }} at {answer.repairs[0].cost}"
+  if answer.ranges.first() is some(range) {
+    found.add(", {answer.ranges.size} from {range.status} {range.fewest}..{range.most}")
+  }
+
+  if found != expected { fail WrongAnswer { title, found } }
+}
+
+// Histories of six entries on ten statuses, drawn at random so that nearly all need repair.
+fn many_short_histories() {
+  checker = stages(4, 2)
+  statuses = ["first", "last"] + List.filled_by(8, i => "s{i / 2}_{i % 2}")
+  start = Clock.monotonic()
+  summary = tasks.isolated(limits: tasks.Limits { cpu: :total(5s) }, () => {
+    var rng = random.new(1), sums = RangeSummary()
+    for _ in 0..10_000 {
+      sums.add(checker.explain(List.filled_by(6, i => entry(statuses[rng.below(10)], i)), 5))
+    }
+
+    sums
+  })
+
+  Console.print("10,000 histories of six entries: {Clock.monotonic() - start}")
+  if summary.tied < 5_000 {
+    fail WrongAnswer { title: "short histories", found: "{summary.tied} tied" }
+  }
+}
+
+fn main() {
+  many_short_histories()
+
+  fork = stages(1, 2)
+  timed("100,000 gaps with two routes each", "3+ at 200000, 2 from s0_0 0..100000", () => {
+    fork.explain(bare_laps(100_000), 3)
+  })
+
+  timed("all 65,536 explanations of 16 gaps", "65536 at 32, 2 from s0_0 0..16", () => {
+    fork.explain(bare_laps(16), Int.max_value())
+  })
+
+  dear_drops = Costs { ..usual_costs(), spurious: 1_000 }
+  timed("40 stages whose routes all have different waits", "3+ at 80, 79 from s39_0 1..1", () => {
+    history = [
+      entry("first", 0),
+      Entry { status: "last", at: Moment.epoch() + ((1 << 40) - 1) * 1us },
+    ]
+    stages(40, 2, 1us, dear_drops).explain(history, 3)
+  })
+
+  timed("100 gaps of 10 stages with 10 statuses each", "3+ at 2000, 100 from s0_0 0..100", () => {
+    stages(10, 10, 0s, dear_drops).explain(bare_laps(100), 3)
+  })
+
+  timed("10 gaps of 500 certain statuses", "1 at 10000, 500 from s0_0 10..10", () => {
+    stages(500, 1, 0s, Costs { ..usual_costs(), spurious: none })
+      .explain(bare_laps(10), Int.max_value())
+  })
+
+  // All but one "first" is dropped. Repairs that cost a little more have 2^100 sets of routes.
+  timed("a limit that only dearer repairs would reach", "1 at 199", () => {
+    history = bare_laps(100).map(lap => Entry { ..lap, at: Moment.epoch() })
+    stages(1, 2, 0s, Costs { lost: 3, spurious: 1, swapped: 1 }).explain(history, Int.max_value())
+  })
+
+  no_losses = stages(1, 2, 0s, Costs { ..usual_costs(), lost: none, swapped: none })
+  timed("1,000 copies of each of three entries", "1 at 14985", () => {
+    lap = ["first", "s0_0", "last"]
+    no_losses.explain(List.filled_by(3_000, i => entry(lap[i / 1_000], i / 1_000)), Int.max_value())
+  })
+
+  // Any of the first 1,000 may be kept with any of the rest, so there are a million gaps to tally.
+  timed("1,000 times for each of two entries", "3+ at 9992, 2 from s0_0 0..1", () => {
+    costs = Costs {
+      ..usual_costs(),
+      swapped: none,
+      lost_by_status: Map.of_pairs([("first", none), ("last", none)]),
+    }
+
+    history = List.filled_by(2_000, i => entry(if i < 1_000 { "first" } else { "last" }, i))
+    stages(1, 2, 0s, costs).explain(history, 3)
+  })
+
+  timed("10,000 different kinds of noise", "1 at 50000", () => {
+    lap = ["first", "s0_0", "last"]
+    fork.explain(
+      List.filled_by(20_000, i => entry(if i % 2 == 0 { lap[i / 2 % 3] } else { "noise{i}" }, i)),
+      3,
+    )
+  })
+}
