@@ -2,8 +2,11 @@
 //
 // There may be exponentially many. So we go back from the later entry one status at a time, and ask
 // the routes whether the rest can still be as cheap and fit, so that no step is wasted.
-import ./lifecycle { Point }
-import ./routes { Route, Routes }
+import ./explanations { Limit }
+import ./lifecycle { Arrival, Point }
+import ./routes { Route, Routes, detour_is_no_cheaper, is_real, transition_is_free }
+
+part proofs/gaps
 
 // An entry on a cheapest route, at the last time that it can happen. `cost` is that of the entries
 // that are assumed before it.
@@ -11,6 +14,10 @@ data Stop { point: Point, cost: u64 }
 
 // The entries that a cheapest route from a point can assume just before a stop.
 fn stops_before(routes: Routes, from: Point, next: Stop) -> List<Stop> {
+  claim every stop in result { is_just_before(routes, from, stop, next) }
+  claim if routes.bridge(from, next.point) == next.cost { result.is_empty() == (next.cost == 0) }
+
+  proof has_a_last_stop(routes, from, next.point)
   status = next.point.status else return []
   routes.graph.ways_to(status).filter_map(way => {
     lost = try routes.costs.to_assume(try way.from)
@@ -23,13 +30,22 @@ fn stops_before(routes: Routes, from: Point, next: Stop) -> List<Stop> {
 
 // Lists the cheapest routes whose waits fit between two points. It stops at one more than the
 // limit, and a higher limit only adds to the end.
-fn cheapest_routes(routes: Routes, from: Point, to: Point, limit: Int) -> List<Route> {
+fn cheapest_routes(routes: Routes, from: Point, to: Point, limit: Limit) -> List<Route> {
+  claim every route in result { routes.is_cheapest(from, to, route) }
+  claim result.is_empty() == (routes.bridge(from, to) is none)
+
   cost = routes.cheapest(from, to)?.cost else return []
 
   // Each stop that's still to be traced back, with the route onward from it.
   var pending: List<(Stop, Frozen<Route>?)> = [(Stop { point: to, cost }, none)]
   var found = List<Route>()
-  while found.size <= limit and pending.pop() is some((stop, rest)) {
+  while found.size <= limit {
+    invariant every route in found { routes.is_cheapest(from, to, route) }
+    invariant every item in pending { is_on_route(routes, from, to, item.0, item.1) }
+    invariant found.size + pending.size > 0
+    decreases (limit + 1 - found.size, pending.last().map(item => item.0.cost) else 0)
+
+    (stop, rest) = pending.pop() else break
     if stop.cost == 0 {
       first = routes.cheapest(from, stop.point) else panic("a route leads to every stop")
       found.push(Route {
@@ -40,7 +56,12 @@ fn cheapest_routes(routes: Routes, from: Point, to: Point, limit: Int) -> List<R
       })
     }
 
-    for earlier in stops_before(routes, from, stop) {
+    stops = stops_before(routes, from, stop)
+    spec waiting = pending.size
+    for done, earlier in stops {
+      invariant pending.size == waiting + done
+      invariant if done > 0 { pending[pending.size - 1].0.cost < stop.cost }
+
       wait = to.at - earlier.point.at
       onward = Route { from: earlier.point.status, cost: cost - stop.cost, wait, rest }
       pending.push((earlier, Frozen.of(onward)))
@@ -53,23 +74,33 @@ fn cheapest_routes(routes: Routes, from: Point, to: Point, limit: Int) -> List<R
 // Picks a route across each gap of a repair. It reads a number as an odometer would, with one digit
 // for each gap, so counting up from 0 makes each choice of routes once.
 pub type Picker {
-  limit: Int,
+  limit: Limit,
   known: Map<(Point, Point), List<Route>> = Map(),
-  digits: Int = 0,
+  digits: Size = 0,
 
   // Whether the next number would make a new choice for the gaps so far.
   pub readonly has_more: Bool = false,
 }
 
-// No number may be over the limit, since a gap's later routes aren't listed.
-internal fn Picker.new(limit: Int) -> Picker { Picker { limit } }
+internal spec fn Picker.is_for(self, routes: Routes) -> Bool {
+  every gap, options in @known {
+    not options.is_empty() and every route in options { routes.is_cheapest(gap.0, gap.1, route) }
+  }
+}
 
-internal fn Picker.start(edit self, number: Int) {
+// No number may be over the limit, since a gap's later routes aren't listed.
+internal fn Picker.new(limit: Limit) -> Picker { Picker { limit } }
+
+internal fn Picker.start(edit self, number: Size) {
   @digits = number
   @has_more = false
 }
 
 internal fn Picker.pick(edit self, routes: Routes, from: Point, to: Point) -> Route {
+  proved require @is_for(routes) and routes.bridge(from, to) is not none
+
+  claim @is_for(routes) and routes.is_cheapest(from, to, result)
+
   if not @known.has((from, to)) {
     @known[(from, to)] = cheapest_routes(routes, from, to, @limit)
   }
@@ -110,11 +141,19 @@ internal fn assumed_statuses(routes: Routes, from: Point, to: Point) -> Map<Text
 // one of them has a cost of 0.
 fn trace_back(routes: Routes, from: Point, end: Stop, avoided: Text?) -> List<Stop> {
   var found = List<Stop>(), layer: List<Stop> = [end]
+  spec var dearest = Int(end.cost)
   while not layer.is_empty() {
+    invariant every stop in layer { stop.cost <= dearest }
+    decreases dearest
+
     // Of two stops that only differ in their times, the later leaves more room before it.
     var latest = Map<(Text?, u64), Stop>()
     for next in layer {
+      invariant every _, stop in latest { stop.cost < dearest }
+
       for stop in stops_before(routes, from, next) {
+        invariant every _, other in latest { other.cost < dearest }
+
         if stop.point.status == avoided { continue }
         edit known = latest.get_or_insert((stop.point.status, stop.cost), stop)
         if known.point.at < stop.point.at { known = stop }
@@ -123,6 +162,7 @@ fn trace_back(routes: Routes, from: Point, end: Stop, avoided: Text?) -> List<St
 
     layer = latest.values()
     found.extend(layer)
+    spec dearest -= 1
   }
 
   found

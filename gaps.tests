@@ -19,7 +19,7 @@ fn sketch(route: Route) -> Text {
   "{text}{route.wait / 1h}h"
 }
 
-fn ways(lifecycle: Lifecycle, from: Point, to: Point, limit: Int = 9) -> List<Text> {
+fn ways(lifecycle: Lifecycle, from: Point, to: Point, limit: Limit = 9) -> List<Text> {
   cheapest_routes(routes_of(lifecycle), from, to, limit).map(sketch)
 }
 

@@ -5,9 +5,9 @@ pub module
 
 import ./allowed
 import ./costs
-import ./explanations
+import ./explanations { are_all_different }
 import ./lifecycle { Graph }
-import ./ranges
+import ./ranges { is_ranked }
 import ./reach
 import ./repair
 import ./routes { Routes }
@@ -150,7 +150,35 @@ pub fn Checker.repair(self, history: [Entry]) -> Repair fails NoRepair {
 // Lists a repair for each equally cheap explanation, up to a limit. The first is what `repair`
 // returns, and a higher limit only adds to the end.
 pub fn Checker.explain(self, history: [Entry], limit: Limit) -> Explanations fails NoRepair {
+  claim never panics except [search.stated_cost]
+  claim before search.stated_cost(total) { total == search.least_cost(@routes, history) }
+  claim terminates
+
+  // Each listed repair is an allowed one with the right windows, and no allowed repair is cheaper.
+  claim if succeeds {
+    every listed in result.repairs {
+      @cost_of(history, listed.lines) == listed.cost
+        and has_right_windows(@lifecycle(), listed.lines)
+        and every rival: List<Line> {
+          if @cost_of(history, rival) is some(cost) { listed.cost <= cost }
+        }
+    }
+  }
+
+  claim if succeeds { result.repairs.first() == @repair(history) }
+  claim if succeeds { are_all_different(result.repairs) }
+  claim if succeeds { result.fits(limit) and is_ranked(result.ranges) }
+
+  // A refusal is the same as that of `repair`.
+  claim succeeds == @can_repair(history)
+  claim if fails NoRepair { position } {
+    position < history.size and every size in position..=history.size {
+      @can_repair(history[..size]) == (size == position)
+    }
+  }
+
   usual = @repair(history)
+  prove usual.cost == search.least_cost(@routes, history)
   (others, unrecorded) = search.cheapest_repairs(@routes, history, limit)
   explanations.list_repairs(usual, others, unrecorded, limit)
 }

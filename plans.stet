@@ -24,6 +24,13 @@ fn with_step(
   placed: [Point],
   edit outlines: Outlines,
 ) -> Plans {
+  claim every _, plan in result {
+    plan is some(step)
+      and step.position == position
+      and step.action == action
+      and any _, before in plans { before == step.before }
+  }
+
   var longer = Plans()
   for shorter, before in plans {
     var outline = shorter
@@ -44,14 +51,20 @@ fn write_repairs(
   history: [Entry],
   plans: Plans,
   cost: Int,
-  limit: Int,
+  limit: Limit,
 ) -> List<Repair> {
+  proved require every _, plan in plans {
+    cost_with(routes, history, plan, history.size, :finish) == cost
+  }
+
+  claim every repair in result { repair.cost == cost and is_allowed(routes, history, repair) }
+
   var repairs = List<Repair>(), picker = Picker(limit)
   for _, before in plans {
-    steps = steps_backward(Step { before, position: history.size, action: :finish })
+    last = Step { before, position: history.size, action: :finish }
     for number in 0..=limit - repairs.size {
       picker.start(number)
-      repairs.push(Repair { lines: write_lines(routes, history, steps, edit picker), cost })
+      repairs.push(Repair { lines: write_lines(routes, history, last, edit picker), cost })
       if not picker.has_more { break }
     }
   }
@@ -60,8 +73,12 @@ fn write_repairs(
 }
 
 fn steps_backward(last: Step) -> List<Step> {
+  claim result.first() == last and is_a_chain(result) and result[result.size - 1].before is none
+
   var steps: List<Step> = [last], plan = last.before
   while plan is some(step) {
+    invariant steps.first() == last and is_a_chain(steps) and steps[steps.size - 1].before == plan
+
     steps.push(step.value)
     plan = step.before
   }
@@ -69,10 +86,34 @@ fn steps_backward(last: Step) -> List<Step> {
   steps
 }
 
-fn write_lines(routes: Routes, history: [Entry], steps: [Step], edit picker: Picker) -> List<Line> {
+fn write_lines(routes: Routes, history: [Entry], last: Step, edit picker: Picker) -> List<Line> {
+  proved require picker.is_for(routes)
+  proved require last.action == :finish and after_step(routes, history, last) is not none
+
+  claim cost_of(routes.graph.lifecycle, routes.costs, history, result)
+    == after_step(routes, history, last)?.cost
+  claim has_right_windows(routes.graph.lifecycle, result)
+  claim picker.is_for(routes)
+
+  steps = steps_backward(last)
+  proof steps_can_be_followed(routes, history, steps)
   var draft = Draft { routes, history }
-  for step in reverse steps {
-    while draft.next < step.position { draft.drop_next() }
+  for i, step in reverse steps {
+    invariant draft.is_settled() and picker.is_for(routes)
+    invariant progress_by(routes, history, steps, i) is some(now)
+      and now.last == draft.last
+      and now.next == draft.next
+      and now.cost == draft.spent()
+
+    spec then = follow(routes, history, step.before)
+    spec dropped = both(draft.spent(), cost_to_drop(routes, history, draft.next, step.position))
+    while draft.next < step.position {
+      invariant draft.next <= step.position and draft.is_settled() and draft.last == then?.last
+      invariant both(draft.spent(), cost_to_drop(routes, history, draft.next, step.position))
+        == dropped
+
+      draft.drop_next()
+    }
 
     match step.action {
       :keep => draft.keep_next(picker.pick(routes, draft.last, history[draft.next].point()))

@@ -8,11 +8,15 @@ must terminate
 
 import ./allowed { Progress, replay }
 import ./costs { Costs }
+import ./explanations { Explanations, Limit }
 import ./histories { Checker }
 import ./lifecycle { Entry, Lifecycle, Point, beginning, point_before }
+import ./ranges { RangeSummary, comes_before }
 import ./repair { Assumed, Line, Recorded, Repair }
 import ./summary { StatusCount, Summary, times_assumed, times_dropped }
-import ./windows { closes_on_time, first_chance, has_tight_windows, last_placed, opens_on_time }
+import ./windows {
+  closes_on_time, first_chance, has_right_windows, has_tight_windows, last_placed, opens_on_time,
+}
 
 part proofs/replay, proofs/timing
 
@@ -162,6 +166,112 @@ spec fn have_same_counts(a: Summary, b: Summary) -> Bool {
 
 spec fn ranks_before(a: StatusCount, b: StatusCount) -> Bool {
   a.unrecorded > b.unrecorded or (a.unrecorded == b.unrecorded and a.status < b.status)
+}
+
+// What's proved above of the one repair holds for each that `explain` lists.
+pub proof fn listed_repairs_keep_the_rules(
+  checker: Checker,
+  history: [Entry],
+  limit: Limit,
+  times: [Int],
+  time: Int,
+) {
+  claim if checker.explain(history, limit) returns answer {
+    every repair in answer.repairs {
+      keeps_the_rules(checker.lifecycle(), history, repair.lines, times, time)
+    }
+  }
+
+  if checker.explain(history, limit) returns answer {
+    prove every repair in answer.repairs {
+      keeps_the_rules(checker.lifecycle(), history, repair.lines, times, time)
+    } by {
+      allowed_lines_keep_the_rules(checker, history, repair.lines, times, time)
+    }
+  }
+}
+
+spec fn keeps_the_rules(
+  lifecycle: Lifecycle,
+  history: [Entry],
+  lines: [Line],
+  times: [Int],
+  time: Int,
+) -> Bool {
+  version = lines.filter(line => line is not :dropped(_))
+  is_a_legal_path(lifecycle, version)
+    and (every line in lines { line is :assumed(_) or was_recorded(history, line) })
+    and (every position in 0..history.size { lines_about(lines, position) == 1 })
+    and leaves_verified_alone(history, lines)
+    and every i, line in version {
+      if line is :assumed(entry) {
+        (not is_a_legal_timing(lifecycle, version, times) or is_in_window(entry, times[i]))
+          and (not is_in_window(entry, time) or can_happen_at(lifecycle, version, i, time))
+      }
+    }
+}
+
+// A legal history is never refused, and its one listed repair leaves it as it was.
+pub fn legal_history_has_one_explanation(
+  checker: Checker,
+  history: [Entry],
+  limit: Limit,
+) -> Explanations {
+  proved require checker.lifecycle().is_legal(history)
+
+  claim succeeds and result.repairs.size == 1 and result.repairs[0].lines.size == history.size
+  claim succeeds
+    and every i, line in result.repairs[0].lines { is_kept_as_it_was(history, i, line) }
+
+  proof keeping_all_is_free(checker.lifecycle(), checker.costs(), history, history.size)
+  answer = checker.explain(history, limit)
+  proof free_replay_keeps_all(
+    checker.lifecycle(),
+    checker.costs(),
+    history,
+    answer.repairs[0].lines,
+  )
+  if answer.repairs.size > 1 {
+    proof free_replay_keeps_all(
+      checker.lifecycle(),
+      checker.costs(),
+      history,
+      answer.repairs[1].lines,
+    )
+  }
+
+  answer
+}
+
+// As for repairs, exchanging two answers changes no sum, and the sums decide the list.
+pub fn order_of_answers_is_ignored(
+  start: RangeSummary,
+  a: Explanations,
+  b: Explanations,
+) -> (RangeSummary, RangeSummary) {
+  claim have_same_sums(result.0, result.1)
+  claim result.0.answers == result.1.answers and result.0.tied == result.1.tied
+
+  var forward = copy start, backward = copy start
+  forward.add(a)
+  forward.add(b)
+  backward.add(b)
+  backward.add(a)
+  (forward, backward)
+}
+
+pub proof fn sums_decide_the_ranges(a: RangeSummary, b: RangeSummary) {
+  require have_same_sums(a, b)
+
+  claim a.ranges() == b.ranges()
+
+  same_members_sorted(a.ranges(), b.ranges(), comes_before)
+}
+
+spec fn have_same_sums(a: RangeSummary, b: RangeSummary) -> Bool {
+  every status: Text {
+    a.fewest(status) == b.fewest(status) and a.most(status) == b.most(status)
+  }
 }
 
 // Times are in microseconds here, and have no limit. A window with no earliest time includes the

@@ -4,14 +4,15 @@
 // out what the rest costs after each entry, and one from the start follows the cheapest choices.
 import ./allowed { Progress, account_for, cost_of, replay }
 import ./draft { Draft, swapped_pair }
+import ./explanations { Limit }
 import ./gaps { Picker, assumed_statuses }
 import ./lifecycle { Entry, Point, beginning }
-import ./ranges { StatusRange, Tally }
+import ./ranges { StatusRange, Tally, is_ranked }
 import ./repair { Line, Repair }
 import ./routes { Route, Routes, detour_is_no_cheaper, transition_is_free }
 import ./windows { has_right_windows }
 
-part openings, ties, plans, proofs/search, proofs/cheapest, proofs/openings
+part openings, ties, plans, proofs/search, proofs/cheapest, proofs/openings, proofs/ties
 
 // The search also prices repairs that it won't return, and those may cost more than an Int holds.
 type Total = i128
@@ -134,6 +135,7 @@ internal fn cheapest_repair(routes: Routes, history: [Entry]) -> Repair {
 
   claim cost_of(routes.graph.lifecycle, routes.costs, history, result.lines) == result.cost
   claim has_right_windows(routes.graph.lifecycle, result.lines)
+  claim result.cost == least_cost(routes, history)
 
   outlooks = look_ahead(routes, history)
   first = best_choice(routes, history, outlooks, beginning(), 0)
@@ -178,6 +180,8 @@ internal fn cheapest_repair(routes: Routes, history: [Entry]) -> Repair {
 }
 
 fn usual_route(routes: Routes, from: Point, to: Point) -> read Route {
+  proved require routes.bridge(from, to) is not none
+
   routes.cheapest(from, to) else panic("an entry is only placed if a route fits")
 }
 
@@ -192,4 +196,10 @@ pub spec fn least_cost(routes: Routes, history: [Entry]) -> Int? {
 
 pub spec fn is_repairable(routes: Routes, history: [Entry]) -> Bool {
   least_cost(routes, history) is not none
+}
+
+// Whether a repair is an allowed one, with the cost that it states and the right windows.
+pub spec fn is_allowed(routes: Routes, history: [Entry], repair: Repair) -> Bool {
+  cost_of(routes.graph.lifecycle, routes.costs, history, repair.lines) == repair.cost
+    and has_right_windows(routes.graph.lifecycle, repair.lines)
 }

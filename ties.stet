@@ -15,7 +15,8 @@ data Sweep {
   routes: read Routes,
   history: [Entry],
   outlooks: [Outlook],
-  limit: Int,
+  cost: Int,
+  limit: Limit,
   fronts: List<Front>,
   mid_swap: Front? = none,
   outlines: Outlines = Map(),
@@ -26,8 +27,16 @@ data Sweep {
 internal fn cheapest_repairs(
   routes: Routes,
   history: [Entry],
-  limit: Int,
+  limit: Limit,
 ) -> (List<Repair>, List<StatusRange>) {
+  proved require is_repairable(routes, history)
+
+  claim every repair in result.0 {
+    repair.cost == least_cost(routes, history) and is_allowed(routes, history, repair)
+  }
+
+  claim is_ranked(result.1)
+
   outlooks = look_ahead(routes, history)
   first = best_choice(routes, history, outlooks, beginning(), 0)
     else panic("only a history that has a repair is searched")
@@ -39,49 +48,101 @@ internal fn cheapest_repairs(
     bundle: Bundle { plans: Map.of_pairs([(0, none)]), tally: Tally() },
   }
 
-  var sweep = Sweep { routes, history, outlooks, limit, fronts: [start] }
-  for position in 0..history.size { sweep.pass_entry(position) }
+  var sweep = Sweep { routes, history, outlooks, cost, limit, fronts: [start] }
+  for position in 0..history.size {
+    invariant sweep.is_at(position)
+
+    sweep.pass_entry(position)
+  }
 
   var all: Bundle? = none
-  for front in sweep.fronts { merge(edit all, front.bundle, limit) }
+  for done, front in sweep.fronts {
+    invariant (all is none) == (done == 0)
+    invariant if all is some(so_far) {
+      every _, plan in so_far.plans {
+        cost_with(routes, history, plan, history.size, :finish) == cost
+      }
+    }
+
+    merge(edit all, front.bundle, limit)
+  }
+
   bundle = all else panic("a cheapest repair gets to the end")
   (write_repairs(routes, history, bundle.plans, cost, limit), bundle.tally.ranges())
 }
 
 // Moves on by one entry, which may be dropped, kept, or swapped with either neighbor.
 fn Sweep.pass_entry(edit self, position: Size) {
+  proved require @is_at(position) and position < @history.size
+
+  claim @is_at(position + 1)
+
   kept = @keep(position)
   next_swap = @swap(position)
   @drop(position)
-  if kept is some(front) { @add(front) }
-  if replace(edit @mid_swap, next_swap) is some(front) { @add(front) }
+  if kept is some(front) { @add(position + 1, front) }
+  if replace(edit @mid_swap, next_swap) is some(front) { @add(position + 1, front) }
 }
 
 fn Sweep.keep(edit self, position: Size) -> Front? {
+  proved require @is_at(position) and position < @history.size
+
+  claim if result is some(front) {
+    is_right(@routes, @history, @cost, front, position + 1)
+      and is_live(@routes, @history, front, position + 1)
+  }
+
+  claim (result is not none) == any front in @fronts {
+    least_with(@routes, @history, front.last, position, :keep) == front.left
+  }
+
   left = try @outlooks[position].if_kept
   last = @history[position].point()
-  var bundle = try @arrivals(last, left)
+  var bundle = try @arrivals(position, last, left)
   bundle.plans = with_step(bundle.plans, position, :keep, [last], edit @outlines)
   Front { last, left, bundle }
 }
 
 fn Sweep.swap(edit self, position: Size) -> Front? {
+  proved require @is_at(position) and position < @history.size
+
+  claim if result is some(front) {
+    position + 1 < @history.size
+      and is_right(@routes, @history, @cost, front, position + 2)
+      and is_live(@routes, @history, front, position + 2)
+  }
+
+  claim (result is not none) == any front in @fronts {
+    least_with(@routes, @history, front.last, position, :swap) == front.left
+  }
+
   rest = try @outlooks[position].if_swapped
   (first, last) = swapped_pair(@history[position], @history[position + 1])
-  var bundle = try @arrivals(first, rest)
+  var bundle = try @arrivals(position, first, rest)
   bundle.plans = with_step(bundle.plans, position, :swap, [first, last], edit @outlines)
-  bundle.cross(@routes, first, last)
+  bundle.tally.assume(assumed_statuses(@routes, first, last))
   swap_cost = try @routes.costs.to_swap(@history[position], @history[position + 1])
   Front { last, left: rest - swap_cost - usual_route(@routes, first, last).cost, bundle }
 }
 
 // The repairs that are still cheapest if they go on to a point, after which they'll spend `rest`.
-fn Sweep.arrivals(self, to: Point, rest: Total) -> Bundle? {
+fn Sweep.arrivals(self, position: Size, to: Point, rest: Total) -> Bundle? {
+  proved require @has_right_fronts(position) and is_bounded(rest, @history.size)
+
+  claim if result is some(bundle) { @all_arrive(bundle, to, position, rest) }
+  claim (result is not none)
+    == any front in @fronts { both(@routes.bridge(front.last, to), rest) == front.left }
+
   var arrived: Bundle? = none
-  for front in @fronts {
+  for done, front in @fronts {
+    invariant if arrived is some(bundle) { @all_arrive(bundle, to, position, rest) }
+    invariant (arrived is not none) == any earlier in @fronts[..done] {
+      both(@routes.bridge(earlier.last, to), rest) == earlier.left
+    }
+
     if plus(@routes.cheapest(front.last, to)?.cost, rest) == front.left {
       var bundle = copy front.bundle
-      bundle.cross(@routes, front.last, to)
+      bundle.tally.assume(assumed_statuses(@routes, front.last, to))
       merge(edit arrived, bundle, @limit)
     }
   }
@@ -91,6 +152,24 @@ fn Sweep.arrivals(self, to: Point, rest: Total) -> Bundle? {
 
 // A front that's left may still have no way on, but then nothing arrives from it.
 fn Sweep.drop(edit self, position: Size) {
+  proved require @is_at(position) and position < @history.size
+
+  claim @has_right_fronts(position + 1)
+  claim every front in old @fronts {
+    if both(
+      @routes.costs.to_drop(@history[position]),
+      least(@routes, @history, front.last, position + 1),
+    ) == front.left {
+      @has_live_front(position + 1)
+    }
+  }
+
+  prove every front in @fronts {
+    is_at_most(@outlooks[position + 1].floor, least(@routes, @history, front.last, position + 1))
+  } by {
+    floor_is_a_floor(@routes, @history, front.last, position + 1)
+  }
+
   entry = @history[position]
   cost = @routes.costs.to_drop(entry) else return @fronts.clear()
   floor = @outlooks[position + 1].floor else return @fronts.clear()
@@ -98,14 +177,30 @@ fn Sweep.drop(edit self, position: Size) {
 
   // Noise is never assumed, and there may be so many kinds that tallying it would be slow.
   is_noise = not @routes.graph.arrivals.has(entry.status)
-  for edit front in @fronts {
+  spec kept = @fronts
+  for done, edit front in @fronts {
+    invariant @fronts.size == kept.size
+    invariant every i in done..kept.size { identical(@fronts[i], kept[i]) }
+    invariant every i in 0..done { has_dropped(kept[i], @fronts[i], cost, position) }
+
     front.left -= cost
     if not is_noise { front.bundle.tally.drop(entry.status) }
+  }
+
+  prove every i in 0..kept.size {
+    is_right(@routes, @history, @cost, @fronts[i], position + 1)
+  } by {
+    stays_right(@routes, @history, @cost, kept[i], @fronts[i], position)
   }
 }
 
 // Copies of an entry share one front, which keeps a long run of them from being quadratic.
-fn Sweep.add(edit self, take front: Front) {
+fn Sweep.add(edit self, position: Size, take front: Front) {
+  proved require @has_right_fronts(position) and is_right(@routes, @history, @cost, front, position)
+  proved require is_live(@routes, @history, front, position)
+
+  claim @has_right_fronts(position) and @has_live_front(position)
+
   if @fronts.find_where(other => other.last == front.last and other.left == front.left) is some(i) {
     @fronts[i].bundle.add(front.bundle, @limit)
   } else {
@@ -113,16 +208,22 @@ fn Sweep.add(edit self, take front: Front) {
   }
 }
 
-fn merge(edit into: Bundle?, more: Bundle, limit: Int) {
+fn merge(edit into: Bundle?, more: Bundle, limit: Limit) {
   if edit into is some(bundle) { bundle.add(more, limit) } else { into = more }
 }
 
-fn Bundle.cross(edit self, routes: Routes, from: Point, to: Point) {
-  for status, is_certain in assumed_statuses(routes, from, to) { @tally.assume(status, is_certain) }
-}
-
 // Of two plans with the same outline, the first is kept.
-fn Bundle.add(edit self, more: Bundle, limit: Int) {
+fn Bundle.add(edit self, more: Bundle, limit: Limit) {
+  claim every outline, plan in @plans {
+    (old @plans).get(outline) == some(plan) or more.plans.get(outline) == some(plan)
+  }
+
+  claim every entries: Int {
+    if (old @tally).is_within(entries) and more.tally.is_within(entries) {
+      @tally.is_within(entries)
+    }
+  }
+
   @tally.widen(more.tally)
   for outline, plan in more.plans {
     if @plans.size > limit { break }

@@ -106,3 +106,24 @@ proof fn replay_keeps_counts(lifecycle: Lifecycle, costs: Costs, history: [Entry
     replay_keeps_counts(lifecycle, costs, history, lines[..lines.size - 1])
   }
 }
+
+proof fn allowed_lines_keep_the_rules(
+  checker: Checker,
+  history: [Entry],
+  lines: [Line],
+  times: [Int],
+  time: Int,
+) {
+  require checker.cost_of(history, lines) is not none
+    and has_right_windows(checker.lifecycle(), lines)
+
+  claim keeps_the_rules(checker.lifecycle(), history, lines, times, time)
+
+  version = lines.filter(line => line is not :dropped(_))
+  replay_is_legal(checker.lifecycle(), checker.costs(), history, lines)
+  replay_is_faithful(checker.lifecycle(), checker.costs(), history, lines)
+  replay_keeps_verified(checker.lifecycle(), checker.costs(), history, lines)
+  version_is_tight(checker.lifecycle(), lines)
+  windows_hold(checker.lifecycle(), version, times)
+  windows_are_possible(checker.lifecycle(), version, time)
+}
