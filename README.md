@@ -58,6 +58,8 @@ demo/main.stet is a longer example, with every kind of edit and a history that c
 | `checker.repair(history)` | Returns the cheapest repair's `lines` and `cost`. If there's no repair, it fails with `NoRepair`, whose `position` is the entry just after the longest opening that can be repaired. |
 | `repair.legal_version()` | Returns the lines that aren't dropped. |
 | `summary.add(repair)`, `summary.most_unrecorded()` | Lists each status that was ever assumed, by how often it went unrecorded, highest first, and then by name. |
+| `checker.explain(history, limit)` | Lists a repair for each equally cheap explanation, up to a limit of 1 or more, and says what's certain. It fails just as `repair` does. See Ties. |
+| `sums.add(answer)`, `sums.ranges()` | A `RangeSummary` adds up what `explain` returns. |
 
 A history is read in the order given, and isn't sorted. It's legal if it begins with a start, and each entry follows the last by a permitted transition, at least `min_wait` later. It may stop at any status. Positions count from 0.
 
@@ -83,7 +85,7 @@ So a retired loop is refused. Remove it, or list one of its statuses as a start.
 
 A cost is a whole number from 1 to 2^32 - 1, or `none` to forbid that edit. `lost_by_status` and `spurious_by_status` give a status its own cost, as in `lost_by_status: Map.of_pairs([("paid", none)])`. `spurious_by_status` may give a number to a status that isn't in the lifecycle, for known noise. So a misspelled key with a number is taken for noise, and isn't refused.
 
-Several repairs may be equally cheap. You get one of them, and its windows and the summary are about that one.
+Several repairs may be equally cheap. `repair` returns one of them with no warning, and its windows and the summary are about that one. To know whether it's a guess, call `explain`.
 
 ## The summary
 | Count | Meaning |
@@ -93,6 +95,67 @@ Several repairs may be equally cheap. You get one of them, and its windows and t
 | `unrecorded` | The rest of the assumed entries. |
 
 A drop in one repair never offsets anything in another. But a stray copy and a real loss of the same status in one history look like one misrecorded entry.
+
+## Ties
+Here an order may also go by courier, and nothing in its history says which way it went.
+
+```stet
+import acme/histories { Checker, Costs, Entry, Lifecycle, RangeSummary, Transition }
+
+fn main() {
+  lifecycle = Lifecycle {
+    starts: ["paid"],
+    transitions: [
+      Transition { from: "paid", to: "shipped", min_wait: 1h },
+      Transition { from: "shipped", to: "delivered", min_wait: 4h },
+      Transition { from: "paid", to: "courier", min_wait: 1h },
+      Transition { from: "courier", to: "delivered", min_wait: 1h },
+    ],
+  }
+
+  checker = Checker(lifecycle, Costs { lost: 2, spurious: 5, swapped: 1 })
+
+  five = Moment.from_seconds(1_799_082_000)  // 17:00 UTC on 4 January 2027
+  answer = checker.explain([Entry { status: "delivered", at: five }], 5)
+
+  if answer.is_tied { Console.print("These are equally cheap:") }
+  for repair in answer.repairs {
+    Console.print(repair.legal_version().map(line => line.status()).join(", "))
+  }
+
+  if answer.is_cut_short { Console.print("and more") }
+
+  var sums = RangeSummary()
+  sums.add(answer)
+  Console.print("{sums.tied} of {sums.answers} tied")
+  for range in sums.ranges() {
+    Console.print("{range.status} unrecorded: {range.fewest} to {range.most}")
+  }
+}
+```
+```text
+These are equally cheap:
+paid, courier, delivered
+paid, shipped, delivered
+1 of 1 tied
+paid unrecorded: 1 to 1
+courier unrecorded: 0 to 1
+shipped unrecorded: 0 to 1
+```
+An *explanation* is the legal version of a cheapest repair, including one that assumes a slower route whose waits fit. Two are the same if they have the same statuses in the same order, the same ones are assumed, and the others have the same times. So it's no tie when either of two identical copies could be dropped.
+
+| In the answer | Meaning |
+|-|-|
+| `repairs` | One repair for each explanation, up to the limit. The first is what `repair` returns. The order is the same every time, and a higher limit only adds to the end. |
+| `is_cut_short` | Whether any explanation was left out. |
+| `is_tied` | Whether there's more than one explanation, whatever the limit. |
+| `ranges` | For each status, the `fewest` and the `most` times that it goes unrecorded in any one explanation, listed or not. As in the summary, a misrecorded entry doesn't count. A status whose most is 0 is left out. The order is by most and then by fewest, highest first, and then by name. |
+
+A `RangeSummary` counts its `answers`, and how many were `tied`. Its `ranges()` have the sum of the fewest and the sum of the most for each status, with the same order and omissions.
+
+Ranges have two limits:
+- **The ranges of different statuses can't be added together,** since one gap may be in several. Above, the mosts add up to 3, but each explanation lacks two entries.
+- **Only the cheapest explanations count,** so the truth may lie outside a range.
 
 ## Speed
 On one core, 100,000 histories of 20 entries take about half a second, and a legal one of 20,000 takes 5 ms. A refusal takes one pass, so 200,000 entries are refused in 20 ms.
@@ -105,6 +168,17 @@ Repairing a damaged history is quadratic at worst, since an entry may be compare
 | One entry is repeated, or the whole history was imported twice | 15 ms | 5 s |
 | The entries are newest first | 40 ms | 20 s |
 
+`explain` takes at least twice as long as `repair`, and its time grows with the number of repairs that it lists. It doesn't try the others one by one, or slow down for a limit that isn't reached. But it does look at each pair of entries that are next to each other in some explanation, and at the routes between them, as the last row shows.
+
+| To explain | Limit | Time |
+|-|-|-|
+| 10,000 random histories of six entries, on ten statuses | 5 | 0.5 s |
+| One gap with 2^39 routes | 3 | 5 ms |
+| 100,000 gaps with two routes each | 3 | 1.2 s |
+| 16 such gaps, with all 65,536 explanations listed | The largest | 0.7 s |
+| 1,000 identical copies of each of three entries | The largest | 50 ms |
+| Two statuses that were each recorded at 1,000 different times, with a gap between | 3 | 1.7 s |
+
 A Checker holds the routes between every pair of statuses, which for a ring of 500 takes 55 ms and about 55 MB. Its time grows with the statuses times the transitions, so 300 statuses that all lead to each other take 3 s. It keeps each route that's cheaper or quicker than the others, so a lifecycle with many such trade-offs needs more: those 300 take two minutes if their waits and costs are random. It's exponential if nearly every path has a different cost.
 
 ## What's proved
@@ -112,7 +186,7 @@ These hold for every lifecycle and history, unless memory runs out.
 
 **Calls**
 - Every call ends. That says nothing about how soon.
-- Only two things can cause a panic: a cheapest repair that costs 2^63 or more, which takes over two billion edits, and a summary that counts one status 2^63 times.
+- Only two things can cause a panic: a cheapest repair that costs 2^63 or more, which takes over two billion edits, and a summary in which a count reaches 2^63.
 - `Checker` refuses just the lifecycles and costs that have one of the mistakes above, and its error names a real one.
 - Every status of an accepted lifecycle can be reached from a start.
 - `violations` lists each entry that can't follow the one before it, once, in order and with the true reason. It's empty exactly when a history is legal.
@@ -126,19 +200,30 @@ These hold for every lifecycle and history, unless memory runs out.
 - Every line that isn't labeled as assumed shows an entry that was recorded, and every recorded entry has exactly one line. `legal_version` leaves out the dropped lines and no others.
 - No legal timing of a repaired history puts an assumed entry outside its window. Wherever inside its window one entry is put, the others can be timed to make that legal. If the window has no `earliest`, the entries before it may then have to precede the first `Moment`, some 18,000 years ago.
 
-**The summary**
-- It lists each status that was assumed exactly once, and no other, with the three counts above. The most often unrecorded comes first, and ties go by name.
+**Explanations**
+- Each listed repair is allowed and as cheap as any, and keeps all the rules above. The first is what `repair` returns, and a refusal is the same as its refusal.
+- No two listed repairs are the same explanation. That's checked on every call, by leaving out a repeat.
+- A legal history has one listed repair.
+- At least one repair is listed, and no more than the limit. An answer is only cut short at the limit, and it's tied just when it's cut short or lists several. That it has found every explanation is only tested.
+- The ranges are in order, with no status twice and no most of 0.
+
+**The summaries**
+- A `Summary` lists each status that was assumed exactly once, and no other, with the three counts above. The most often unrecorded comes first, and ties go by name.
 - Every assumed entry is counted exactly once, as unrecorded or as misrecorded.
 - The order in which repairs are added makes no difference.
 - A status goes unrecorded just as often as a history has too few entries of it for its legal version.
+- A `RangeSummary` counts its answers and the tied ones, and lists the exact sums of their ranges, in order, for just the statuses whose most isn't 0. The order in which answers are added makes no difference.
 
-`stet add` reports 5 calls of `panic`, 14 unproved guards and 2 loops that may not terminate, because it counts them without using the claims. The proofs rule out all but the two panics above.
+`stet add` reports 9 calls of `panic`, 42 unproved guards and 4 loops that may not terminate, because it counts them without using the claims. The proofs rule out all but the two panics above.
 
 ## What's only tested
-- Which of several equally cheap repairs you get.
+- Which of several equally cheap repairs `repair` returns.
+- That `explain` misses no explanation unless it says so, and only says so if it does. So `is_tied` is only tested too.
+- That no explanation falls outside a range, and that each end is met by one.
+- That a higher limit only adds to the end of the list, and changes neither `is_tied` nor the ranges.
 - Which error you get for a lifecycle and costs with several mistakes.
 - The wording of messages.
-- That a refusal is quick, and so is checking that a start reaches every status.
-- That another project can add the package, and release the example above.
+- That a refusal is quick, and so are `explain` and checking that a start reaches every status.
+- That another project can add the package, and release the examples above.
 
-tests/model.tests also compares costs, refusals, windows and ties with a brute-force search on small, random lifecycles, which checks the definitions that the proofs rely on. Other speeds, and memory, are only measured.
+tests/model.tests also compares costs, refusals, windows and ties with a brute-force search on small, random lifecycles, which checks the definitions that the proofs rely on. tests/explained.tests compares the explanations and ranges, at every limit, with a model that writes out every cheapest repair. Other speeds, and memory, are only measured.

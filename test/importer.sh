@@ -1,5 +1,5 @@
 #!/bin/sh
-# Releases the README's example from a new project, as a user would. An importer's release may have
+# Releases the README's examples from a new project, as a user would. An importer's release may have
 # to prove parts of this package again, and that can fail even when `stet prove` passes here.
 set -eu
 
@@ -7,14 +7,23 @@ package=$PWD
 work=$(mktemp -d)
 trap 'rm -rf "$work"' EXIT
 
-readme_block() { sed -n '/^```'"$1"'$/,/^```$/p' "$package/README.md" | sed '1d;$d'; }
+# Prints the nth block that's marked with a language.
+readme_block() {
+  awk -v start='```'"$1" -v n="$2" '
+    $0 == "```" { inside = 0 }
+    inside { print }
+    $0 == start && ++seen == n { inside = 1 }
+  ' "$package/README.md"
+}
 
 cd "$work"
 stet new importer tool empty
 cd importer
 stet add "$package" acme/histories
 rm -f src/main.tests
-readme_block stet > src/main.stet
-stet release
-out/main > printed.txt
-readme_block text | diff - printed.txt
+for example in 1 2; do
+  readme_block stet "$example" > src/main.stet
+  stet release
+  out/main > printed.txt
+  readme_block text "$example" | diff - printed.txt
+done
