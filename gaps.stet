@@ -6,7 +6,7 @@ import ./explanations { Limit }
 import ./lifecycle { Arrival, Point }
 import ./routes { Route, Routes, detour_is_no_cheaper, is_real, transition_is_free }
 
-part proofs/gaps
+part proofs/gaps, proofs/paths
 
 // An entry on a cheapest route, at the last time that it can happen. `cost` is that of the entries
 // that are assumed before it.
@@ -14,7 +14,7 @@ data Stop { point: Point, cost: u64 }
 
 // The entries that a cheapest route from a point can assume just before a stop.
 fn stops_before(routes: Routes, from: Point, next: Stop) -> List<Stop> {
-  claim every stop in result { is_just_before(routes, from, stop, next) }
+  claim every stop: Stop { result.has(stop) == is_just_before(routes, from, stop, next) }
   claim if routes.bridge(from, next.point) == next.cost { result.is_empty() == (next.cost == 0) }
 
   proof has_a_last_stop(routes, from, next.point)
@@ -115,23 +115,50 @@ internal fn Picker.pick(edit self, routes: Routes, from: Point, to: Point) -> Ro
 // The statuses that some cheapest route between two points assumes, each with whether all of them
 // do. No cheapest route assumes a status twice, since leaving out the loop would cost less.
 internal fn assumed_statuses(routes: Routes, from: Point, to: Point) -> Map<Text, Bool> {
-  var statuses = Map<Text, Bool>()
-  route = routes.cheapest(from, to) else return statuses
-  if route.cost == 0 { return statuses }
+  proved require routes.bridge(from, to) is not none
 
+  claim every status: Text { result.has(status) == may_assume(routes, from, to, status) }
+  claim every status: Text {
+    (result.get(status) == true) == not may_skip(routes, from, to, status)
+  }
+
+  route = routes.cheapest(from, to) else panic("an entry is only placed if a route fits")
   end = Stop { point: to, cost: route.cost }
   stops = trace_back(routes, from, end, avoided: none)
-  for stop in stops {
+  var statuses = Map<Text, Bool>()
+  for done, stop in stops {
+    invariant every _, is_certain in statuses { not is_certain }
+    invariant every name: Text { statuses.has(name) == has_status(stops[..done], name) }
+
     if stop.point.status is some(status) { statuses[status] = false }
   }
 
-  var rest = route.rest
-  while rest is some(onward) {
-    if onward.from is some(status) {
-      statuses[status] = trace_back(routes, from, end, avoided: status).all(stop => stop.cost > 0)
+  // A status that all routes assume has to be on any one of them.
+  var next = end
+  while next.cost > 0 {
+    invariant is_priced(routes, from, next) and leads_on(routes, from, end, none, next)
+    invariant every name: Text { statuses.has(name) == may_assume(routes, from, to, name) }
+    invariant every name: Text {
+      if statuses.get(name) == true {
+        not may_skip(routes, from, to, name)
+      } else {
+        may_skip(routes, from, to, name) or leads_on(routes, from, end, name, next)
+      }
     }
 
-    rest = onward.rest
+    decreases next.cost
+
+    next = stops_before(routes, from, next)[0]
+    proof is_on_a_path(routes, from, end, none, next)
+    if next.point.status is some(status) {
+      statuses[status] = trace_back(routes, from, end, avoided: status).all(stop => stop.cost > 0)
+    }
+  }
+
+  prove every name: Text {
+    if leads_on(routes, from, end, name, next) { may_skip(routes, from, to, name) }
+  } by {
+    is_on_a_path(routes, from, end, name, next)
   }
 
   statuses
@@ -140,30 +167,78 @@ internal fn assumed_statuses(routes: Routes, from: Point, to: Point) -> Map<Text
 // The stops on the way back from `end` that don't pass the avoided status. A route gets through if
 // one of them has a cost of 0.
 fn trace_back(routes: Routes, from: Point, end: Stop, avoided: Text?) -> List<Stop> {
+  proved require is_priced(routes, from, end)
+
+  claim every status: Text {
+    if avoided is none {
+      has_status(result, status) == may_assume(routes, from, end.point, status)
+    }
+  } by {
+    finds_each_status(routes, from, end, result, status)
+  }
+
+  claim if avoided is some(status) and end.cost > 0 {
+    (any stop in result { stop.cost == 0 }) == may_skip(routes, from, end.point, status)
+  } by {
+    if avoided is some(name) { finds_a_way_around(routes, from, end, result, name) }
+  }
+
   var found = List<Stop>(), layer: List<Stop> = [end]
   spec var dearest = Int(end.cost)
   while not layer.is_empty() {
     invariant every stop in layer { stop.cost <= dearest }
-    decreases dearest
-
-    // Of two stops that only differ in their times, the later leaves more room before it.
-    var latest = Map<(Text?, u64), Stop>()
-    for next in layer {
-      invariant every _, stop in latest { stop.cost < dearest }
-
-      for stop in stops_before(routes, from, next) {
-        invariant every _, other in latest { other.cost < dearest }
-
-        if stop.point.status == avoided { continue }
-        edit known = latest.get_or_insert((stop.point.status, stop.cost), stop)
-        if known.point.at < stop.point.at { known = stop }
-      }
+    invariant every stop in layer { leads_on(routes, from, end, avoided, stop) }
+    invariant every stop in found { is_on_the_way(routes, from, end, avoided, stop) }
+    invariant layer.has(end) or is_traced(routes, from, avoided, found, end)
+    invariant every stop in found {
+      layer.has(stop) or is_traced(routes, from, avoided, found, stop)
     }
 
-    layer = latest.values()
+    decreases dearest
+
+    spec was_found = found
+    spec was_layer = layer
+    layer = layer_before(routes, from, layer, avoided)
     found.extend(layer)
     spec dearest -= 1
+    prove every next in was_layer { is_traced(routes, from, avoided, found, next) }
+    prove every stop: Stop {
+      if has_as_late(was_found, stop) { has_as_late(found, stop) }
+    }
   }
 
   found
+}
+
+fn layer_before(routes: Routes, from: Point, layer: [Stop], avoided: Text?) -> List<Stop> {
+  claim every next in layer { is_traced(routes, from, avoided, result, next) }
+  claim every stop in result {
+    stop.point.status != avoided and any next in layer { is_just_before(routes, from, stop, next) }
+  }
+
+  stops = layer.flat_map(next => stops_before(routes, from, next))
+  latest_of(stops.filter(stop => stop.point.status != avoided))
+}
+
+// Of two stops that only differ in their times, this keeps the later, which leaves more room.
+fn latest_of(stops: [Stop]) -> List<Stop> {
+  claim every stop in stops { has_as_late(result, stop) }
+  claim every stop in result { stops.has(stop) }
+
+  var latest = Map<(Text?, u64), Stop>()
+  for done, stop in stops {
+    invariant every key, known in latest {
+      key == (known.point.status, known.cost) and stops.has(known)
+    }
+
+    invariant every earlier in stops[..done] {
+      latest.get((earlier.point.status, earlier.cost)) is some(known)
+        and earlier.point.at <= known.point.at
+    }
+
+    edit known = latest.get_or_insert((stop.point.status, stop.cost), stop)
+    if known.point.at < stop.point.at { known = stop }
+  }
+
+  latest.values()
 }

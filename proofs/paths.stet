@@ -1,0 +1,388 @@
+// Why tracing back finds every status that a cheapest path assumes. A path is any entries that a
+// repair assumes in one gap, at any legal times, so it's what a rival would write and not a Route.
+part of gaps
+
+// The cost of assuming some entries after a point, or none if that isn't allowed.
+pub spec fn path_cost(routes: Routes, from: Point, path: [Point]) -> Int? {
+  claim if result is some(cost) {
+    cost >= path.size and every point in path { point.status is not none }
+  }
+
+  last = path.last() else return 0
+  earlier = path[..path.size - 1]
+  if not routes.graph.lifecycle.permits(earlier.last() else from, last) { return none }
+  (try path_cost(routes, from, earlier)) + (try routes.costs.to_assume(try last.status))
+}
+
+pub spec fn is_cheapest_path(routes: Routes, from: Point, path: [Point], to: Point) -> Bool {
+  routes.graph.lifecycle.permits(path.last() else from, to)
+    and path_cost(routes, from, path) is some(cost)
+    and routes.bridge(from, to) == cost
+}
+
+pub spec fn times_on(path: [Point], status: Text?) -> Int {
+  path.count(point => point.status == status)
+}
+
+// A list in a claim's `any` has a limit on its size, but this one doesn't.
+pub spec data Path { points: List<Point> }
+
+// Whether some cheapest path between two points assumes a status.
+pub spec fn may_assume(routes: Routes, from: Point, to: Point, status: Text) -> Bool {
+  opaque
+
+  any path: Path {
+    is_cheapest_path(routes, from, path.points, to) and times_on(path.points, status) > 0
+  }
+}
+
+// Whether some cheapest path between two points doesn't assume a status.
+pub spec fn may_skip(routes: Routes, from: Point, to: Point, status: Text) -> Bool {
+  opaque
+
+  any path: Path {
+    is_cheapest_path(routes, from, path.points, to) and times_on(path.points, status) == 0
+  }
+}
+
+pub proof fn path_is_within_bounds(
+  routes: Routes,
+  from: Point,
+  path: Path,
+  to: Point,
+  status: Text,
+) {
+  require is_cheapest_path(routes, from, path.points, to)
+
+  claim if times_on(path.points, status) == 0 {
+    may_skip(routes, from, to, status)
+  } else {
+    may_assume(routes, from, to, status) and times_on(path.points, status) == 1
+  }
+
+  has_no_loop(routes, from, path.points, to, status)
+}
+
+pub proof fn no_path_is_cheaper(routes: Routes, from: Point, path: [Point], to: Point) {
+  require routes.graph.lifecycle.permits(path.last() else from, to)
+
+  claim if path_cost(routes, from, path) is some(cost) {
+    routes.bridge(from, to) is some(least) and least <= cost and from.at <= to.at
+  }
+
+  if path.last() is some(last) {
+    if path_cost(routes, from, path) is none { return }
+    no_path_is_cheaper(routes, from, path[..path.size - 1], last)
+    going_on_is_no_cheaper(routes, from, last, to)
+  } else {
+    transition_is_free(routes, from, to)
+  }
+}
+
+proof fn going_on_is_no_cheaper(routes: Routes, from: Point, via: Point, to: Point) {
+  require routes.graph.lifecycle.permits(via, to)
+
+  claim if via.status is some(status)
+      and routes.costs.to_assume(status) is some(lost)
+      and routes.bridge(from, via) is some(before) {
+    routes.bridge(from, to) is some(cost) and cost <= before + lost
+  }
+
+  if routes.cheapest(from, via) is some(route) {
+    one_more_is_no_cheaper(routes, from, via, to, route)
+  }
+}
+
+proof fn later_is_no_dearer(routes: Routes, from: Point, early: Point, late: Point) {
+  require early.status == late.status and early.at <= late.at
+
+  claim if routes.bridge(from, early) is some(most) {
+    routes.bridge(from, late) is some(cost) and cost <= most
+  }
+}
+
+proof fn shorter_is_cheapest(routes: Routes, from: Point, path: [Point], to: Point) {
+  require is_cheapest_path(routes, from, path, to)
+
+  claim if path.last() is some(last) {
+    is_cheapest_path(routes, from, path[..path.size - 1], last) and from.at <= last.at <= to.at
+  }
+
+  last = path.last() else return
+  no_path_is_cheaper(routes, from, path[..path.size - 1], last)
+  going_on_is_no_cheaper(routes, from, last, to)
+}
+
+// A status costs more to reach each time that it's passed, but a later time is never dearer.
+proof fn has_no_loop(routes: Routes, from: Point, path: [Point], to: Point, status: Text) {
+  require is_cheapest_path(routes, from, path, to)
+
+  claim times_on(path, status) <= 1
+  claim every point in path {
+    point.at <= to.at
+      and routes.bridge(from, point) is some(cost)
+      and routes.bridge(from, to) is some(all)
+      and cost < all
+  }
+
+  last = path.last() else return
+  earlier = path[..path.size - 1]
+  shorter_is_cheapest(routes, from, path, to)
+  has_no_loop(routes, from, earlier, last, status)
+  prove every point in earlier { point.status != last.status } by {
+    if point.status == last.status { later_is_no_dearer(routes, from, point, last) }
+  }
+}
+
+spec fn is_as_late(a: Stop, b: Stop) -> Bool {
+  a.point.status == b.point.status and a.cost == b.cost and a.point.at >= b.point.at
+}
+
+spec fn has_as_late(stops: [Stop], stop: Stop) -> Bool {
+  any other in stops { is_as_late(other, stop) }
+}
+
+// Whether each stop just before `next` has been found, at that time or later, unless it's avoided.
+spec fn is_traced(routes: Routes, from: Point, avoided: Text?, found: [Stop], next: Stop) -> Bool {
+  every stop: Stop {
+    if is_just_before(routes, from, stop, next) and stop.point.status != avoided {
+      has_as_late(found, stop)
+    }
+  }
+}
+
+spec fn is_priced(routes: Routes, from: Point, stop: Stop) -> Bool {
+  routes.bridge(from, stop.point) == stop.cost
+}
+
+spec fn has_status(stops: [Stop], status: Text?) -> Bool {
+  any stop in stops { stop.point.status == status }
+}
+
+// Whether the stops have each status of a path, and show that it gets through.
+spec fn shows(found: [Stop], path: [Point]) -> Bool {
+  (every point in path {
+    any stop in found { stop.point.status == point.status }
+  }) and (path.is_empty() or any stop in found { stop.cost == 0 })
+}
+
+proof fn path_is_traced(
+  routes: Routes,
+  from: Point,
+  avoided: Text?,
+  found: [Stop],
+  path: [Point],
+  to: Point,
+  next: Stop,
+) {
+  require every stop in found {
+    is_priced(routes, from, stop) and is_traced(routes, from, avoided, found, stop)
+  }
+
+  require is_priced(routes, from, next) and is_traced(routes, from, avoided, found, next)
+  require is_cheapest_path(routes, from, path, to) and times_on(path, avoided) == 0
+  require routes.bridge(from, to) == next.cost
+    and to.status == next.point.status
+    and to.at <= next.point.at
+
+  claim shows(found, path)
+  decreases path.size
+
+  last = path.last() else return
+  earlier = path[..path.size - 1]
+  shorter_is_cheapest(routes, from, path, to)
+  cost = routes.bridge(from, last) else return
+  status = to.status else return
+  prove any way in routes.graph.arrivals_at(status) {
+    way.from == last.status and way.min_wait <= to.at - last.at
+  }
+
+  way = routes.graph.arrivals_at(status)
+      .first_where(way => way.from == last.status and way.min_wait <= to.at - last.at)
+    else return
+  stop = Stop {
+    point: Point { status: last.status, at: next.point.at - way.min_wait },
+    cost: u64(cost),
+  }
+
+  later_is_no_dearer(routes, from, last, stop.point)
+  going_on_is_no_cheaper(routes, from, stop.point, next.point)
+  prove is_just_before(routes, from, stop, next)
+  prove has_as_late(found, stop)
+  known = found.first_where(other => is_as_late(other, stop)) else return
+  path_is_traced(routes, from, avoided, found, earlier, last, known)
+}
+
+// Whether a cheapest route can go on from a stop to the end, without the avoided status.
+spec fn leads_on(routes: Routes, from: Point, end: Stop, avoided: Text?, stop: Stop) -> Bool {
+  claim if result {
+    stop == end or (stop.cost < end.cost and is_priced(routes, from, stop))
+  }
+
+  decreases u64.max_value() - stop.cost
+
+  stop == end
+    or (stop.point.status != avoided and any next: Stop {
+      stop.cost < next.cost
+        and is_just_before(routes, from, stop, next)
+        and leads_on(routes, from, end, avoided, next)
+    })
+}
+
+spec fn is_on_the_way(routes: Routes, from: Point, end: Stop, avoided: Text?, stop: Stop) -> Bool {
+  is_priced(routes, from, stop)
+    and stop.cost < end.cost
+    and leads_on(routes, from, end, avoided, stop)
+}
+
+// A cheapest path to a point. Which one doesn't matter.
+spec fn path_to(routes: Routes, from: Point, to: Point, cost: Int) -> [Point] {
+  decreases cost
+
+  status = to.status else return []
+  way = routes.graph.arrivals_at(status).first_where(way => cost_by(routes, from, way, to) == cost)
+    else return []
+  last = Point { status: way.from, at: to.at - way.min_wait }
+  before = routes.bridge(from, last) else return []
+  path_to(routes, from, last, before) + [last]
+}
+
+proof fn path_to_is_cheapest(routes: Routes, from: Point, to: Point, cost: Int) {
+  require routes.bridge(from, to) == cost
+
+  claim is_cheapest_path(routes, from, path_to(routes, from, to, cost), to)
+  decreases cost
+
+  has_a_last_stop(routes, from, to)
+  status = to.status else return
+  if routes.graph.arrivals_at(status).first_where(way => cost_by(routes, from, way, to) == cost)
+      is some(way) {
+    last = Point { status: way.from, at: to.at - way.min_wait }
+    if routes.bridge(from, last) is some(before) { path_to_is_cheapest(routes, from, last, before) }
+  } else if routes.cheapest(from, to) is some(route) {
+    prove route.rest is none
+  }
+}
+
+// A path to a stop that leads on can be taken to the end.
+proof fn path_goes_on(
+  routes: Routes,
+  from: Point,
+  end: Stop,
+  avoided: Text?,
+  stop: Stop,
+  path: Path,
+) {
+  require is_priced(routes, from, end) and is_priced(routes, from, stop)
+  require leads_on(routes, from, end, avoided, stop)
+    and is_cheapest_path(routes, from, path.points, stop.point)
+
+  claim every point in path.points {
+    if point.status is some(status) { may_assume(routes, from, end.point, status) }
+  }
+
+  claim if stop != end and stop.point.status is some(status) {
+    may_assume(routes, from, end.point, status)
+  }
+
+  claim if avoided is some(status) and times_on(path.points, status) == 0 {
+    may_skip(routes, from, end.point, status)
+  }
+
+  decreases u64.max_value() - stop.cost
+
+  if stop == end {
+    prove every point in path.points {
+      if point.status is some(status) { may_assume(routes, from, end.point, status) }
+    } by {
+      if point.status is some(name) { path_is_within_bounds(routes, from, path, end.point, name) }
+    }
+
+    if avoided is some(status) { path_is_within_bounds(routes, from, path, end.point, status) }
+    return
+  }
+
+  longer = Path { points: path.points + [stop.point] }
+  prove every next: Stop {
+    if is_just_before(routes, from, stop, next) and leads_on(routes, from, end, avoided, next) {
+      (every point in longer.points {
+        if point.status is some(status) { may_assume(routes, from, end.point, status) }
+      })
+        and (if avoided is some(status) and times_on(path.points, status) == 0 {
+          may_skip(routes, from, end.point, status)
+        })
+    }
+  } by {
+    path_goes_on(routes, from, end, avoided, next, longer)
+  }
+}
+
+proof fn is_on_a_path(routes: Routes, from: Point, end: Stop, avoided: Text?, stop: Stop) {
+  require is_priced(routes, from, end)
+    and is_priced(routes, from, stop)
+    and leads_on(routes, from, end, avoided, stop)
+
+  claim if stop != end and stop.point.status is some(status) {
+    may_assume(routes, from, end.point, status)
+  }
+
+  claim if stop.cost == 0 and avoided is some(status) { may_skip(routes, from, end.point, status) }
+
+  path_to_is_cheapest(routes, from, stop.point, stop.cost)
+  path_goes_on(routes, from, end, avoided, stop, Path {
+    points: path_to(routes, from, stop.point, stop.cost),
+  })
+}
+
+spec fn is_all_traced(
+  routes: Routes,
+  from: Point,
+  end: Stop,
+  avoided: Text?,
+  found: [Stop],
+) -> Bool {
+  is_priced(routes, from, end)
+    and is_traced(routes, from, avoided, found, end)
+    and every stop in found {
+      is_on_the_way(routes, from, end, avoided, stop)
+        and is_traced(routes, from, avoided, found, stop)
+    }
+}
+
+proof fn finds_each_status(routes: Routes, from: Point, end: Stop, found: [Stop], status: Text) {
+  require is_all_traced(routes, from, end, none, found)
+
+  claim has_status(found, status) == may_assume(routes, from, end.point, status)
+
+  if found.first_where(stop => stop.point.status == status) is some(stop) {
+    is_on_a_path(routes, from, end, none, stop)
+  }
+
+  prove every path: Path {
+    if is_cheapest_path(routes, from, path.points, end.point)
+        and times_on(path.points, status) > 0 {
+      has_status(found, status)
+    }
+  } by {
+    path_is_traced(routes, from, none, found, path.points, end.point, end)
+  }
+}
+
+proof fn finds_a_way_around(routes: Routes, from: Point, end: Stop, found: [Stop], status: Text) {
+  require is_all_traced(routes, from, end, status, found) and end.cost > 0
+
+  claim (any stop in found { stop.cost == 0 }) == may_skip(routes, from, end.point, status)
+
+  if found.first_where(stop => stop.cost == 0) is some(stop) {
+    is_on_a_path(routes, from, end, status, stop)
+  }
+
+  prove every path: Path {
+    if is_cheapest_path(routes, from, path.points, end.point)
+        and times_on(path.points, status) == 0 {
+      any stop in found { stop.cost == 0 }
+    }
+  } by {
+    path_is_traced(routes, from, status, found, path.points, end.point, end)
+  }
+}
