@@ -7,12 +7,12 @@ import ./allowed
 import ./costs
 import ./explanations { are_all_different }
 import ./lifecycle { Graph }
-import ./ranges { is_ranked }
+import ./ranges { fewest_of, is_ranked, most_of }
 import ./reach
 import ./repair
 import ./routes { Routes }
 import ./search
-import ./summary
+import ./summary { times_missing }
 import ./windows { has_right_windows }
 
 pub type Entry = lifecycle.Entry
@@ -168,6 +168,19 @@ pub fn Checker.explain(self, history: [Entry], limit: Limit) -> Explanations fai
   claim if succeeds { result.repairs.first() == @repair(history) }
   claim if succeeds { are_all_different(result.repairs) }
   claim if succeeds { result.fits(limit) and is_ranked(result.ranges) }
+
+  // No explanation, listed or not, falls outside a status's range.
+  claim if succeeds {
+    every rival: List<Line> {
+      every status: Text {
+        if @cost_of(history, rival) == result.repairs[0].cost {
+          fewest_of(result.ranges, status)
+            <= times_missing(rival, status)
+            <= most_of(result.ranges, status)
+        }
+      }
+    }
+  }
 
   // A refusal is the same as that of `repair`.
   claim succeeds == @can_repair(history)

@@ -53,9 +53,7 @@ fn write_repairs(
   cost: Int,
   limit: Limit,
 ) -> List<Repair> {
-  proved require every _, plan in plans {
-    cost_with(routes, history, plan, history.size, :finish) == cost
-  }
+  proved require are_complete(routes, history, plans, cost)
 
   claim every repair in result { repair.cost == cost and is_allowed(routes, history, repair) }
 

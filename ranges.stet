@@ -14,6 +14,18 @@ internal fn Tally.new() -> Tally { Tally {} }
 
 spec fn Tally.bounds(self, status: Text) -> Bounds { @net.get(status) else Bounds {} }
 
+// One end of one status's range. The fewest has its sign changed, so that either end is a maximum.
+pub spec data Measure { status: Text, is_most: Bool }
+
+internal spec fn Measure.signed(self, count: Int) -> Int {
+  if @is_most { count } else { -count }
+}
+
+internal spec fn Tally.value(self, measure: Measure) -> Int {
+  bounds = @bounds(measure.status)
+  if measure.is_most { bounds.most } else { -bounds.fewest }
+}
+
 // Why a tally never overflows: each entry of a history moves a count by one at most.
 internal spec fn Tally.is_within(self, entries: Int) -> Bool {
   entries >= 0 and every _, bounds in @net { -entries <= bounds.fewest and bounds.most <= entries }
@@ -27,6 +39,15 @@ internal fn Tally.assume(edit self, statuses: Map<Text, Bool>) {
     if (old self).is_within(entries) { @is_within(entries + 1) }
   }
 
+  claim every measure: Measure {
+    @value(measure) - (old self).value(measure)
+      == if measure.is_most {
+        Int(statuses.has(measure.status))
+      } else {
+        -Int(statuses.get(measure.status) == true)
+      }
+  }
+
   for status, is_certain in statuses {
     invariant every name: Text {
       was = (old self).bounds(name)
@@ -34,7 +55,8 @@ internal fn Tally.assume(edit self, statuses: Map<Text, Bool>) {
       if _rest.has(name) {
         now == was
       } else {
-        was.fewest <= now.fewest and now.most <= was.most + 1
+        now.fewest == was.fewest + Int(statuses.get(name) == true)
+          and now.most == was.most + Int(statuses.has(name))
       }
     }
 
@@ -51,6 +73,10 @@ internal fn Tally.drop(edit self, status: Str) {
     if (old self).is_within(entries) { @is_within(entries + 1) }
   }
 
+  claim every measure: Measure {
+    @value(measure) == (old self).value(measure) - measure.signed(Int(status == measure.status))
+  }
+
   edit bounds = @net.get_or_insert(status, Bounds {})
   bounds = Bounds { fewest: bounds.fewest - 1, most: bounds.most - 1 }
 }
@@ -61,7 +87,17 @@ internal fn Tally.widen(edit self, other: Tally) {
     if (old self).is_within(entries) and other.is_within(entries) { @is_within(entries) }
   }
 
-  for status, _ in other.net { _ = @net.get_or_insert(status, Bounds {}) }
+  claim every measure: Measure {
+    @value(measure) == max((old self).value(measure), other.value(measure))
+  }
+
+  for status, _ in other.net {
+    invariant every name: Text { @bounds(name) == (old self).bounds(name) }
+    invariant every name, _ in other.net { _rest.has(name) or @net.has(name) }
+
+    _ = @net.get_or_insert(status, Bounds {})
+  }
+
   for status, edit bounds in @net {
     more = other.net.get(status) else Bounds {}
     bounds = Bounds { fewest: min(bounds.fewest, more.fewest), most: max(bounds.most, more.most) }
@@ -69,9 +105,26 @@ internal fn Tally.widen(edit self, other: Tally) {
 }
 
 internal fn Tally.ranges(self) -> List<StatusRange> {
-  claim is_ranked(result)
+  claim is_ranked(result) and @has_ranges(result)
 
   ranked(@net)
+}
+
+internal spec fn Tally.has_ranges(self, ranges: [StatusRange]) -> Bool {
+  every status: Text {
+    fewest_of(ranges, status) == max(0, @bounds(status).fewest)
+      and most_of(ranges, status) == max(0, @bounds(status).most)
+  }
+}
+
+// The ends of a status's range, which are 0 if it's left out.
+
+pub spec fn fewest_of(ranges: [StatusRange], status: Text) -> Int {
+  ranges.first_where(range => range.status == status)?.fewest else 0
+}
+
+pub spec fn most_of(ranges: [StatusRange], status: Text) -> Int {
+  ranges.first_where(range => range.status == status)?.most else 0
 }
 
 // Adds up the ranges of many answers, and counts those that were tied.

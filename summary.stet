@@ -40,6 +40,11 @@ internal spec fn times_dropped(lines: [Line], status: Text) -> Int {
   lines.count(line => line is :dropped(entry) and entry.status == status)
 }
 
+// How often one repair leaves a status unrecorded.
+internal spec fn times_missing(lines: [Line], status: Text) -> Int {
+  max(0, times_assumed(lines, status) - times_dropped(lines, status))
+}
+
 pub fn Summary.add(edit self, repair: Repair) {
   claim never panics except [count_one]
   claim every status: Text {

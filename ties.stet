@@ -36,39 +36,58 @@ internal fn cheapest_repairs(
   }
 
   claim is_ranked(result.1)
+  claim has_all_within(routes, history, result.1)
 
   outlooks = look_ahead(routes, history)
   first = best_choice(routes, history, outlooks, beginning(), 0)
     else panic("only a history that has a repair is searched")
   cost = stated_cost(first.cost)
 
-  start = Front {
-    last: beginning(),
-    left: cost,
-    bundle: Bundle { plans: Map.of_pairs([(0, none)]), tally: Tally() },
-  }
+  all = bundle_all(routes, history, outlooks, cost, limit)
+  ranges = all.tally.ranges()
+  proof ranges_are_right(routes, history, all.tally, ranges)
+  (write_repairs(routes, history, all.plans, cost, limit), ranges)
+}
 
+fn bundle_all(
+  routes: Routes,
+  history: [Entry],
+  outlooks: [Outlook],
+  cost: Int,
+  limit: Limit,
+) -> Bundle {
+  proved require are_right(routes, history, outlooks, 0) and least_cost(routes, history) == cost
+
+  claim are_complete(routes, history, result.plans, cost)
+  claim bounds_all(routes, history, result.tally)
+
+  empty = Bundle { plans: Map.of_pairs([(0, none)]), tally: Tally() }
+  start = Front { last: beginning(), left: cost, bundle: empty }
   var sweep = Sweep { routes, history, outlooks, cost, limit, fronts: [start] }
+  spec at_first = sweep
+  proof starts_exact(sweep)
   for position in 0..history.size {
-    invariant sweep.is_at(position)
+    invariant sweep.has_the_job_of(at_first) and sweep.is_at(position) and sweep.is_exact(position)
 
+    spec before = sweep
     sweep.pass_entry(position)
+    proof stays_exact(before, position, sweep)
   }
 
   var all: Bundle? = none
   for done, front in sweep.fronts {
     invariant (all is none) == (done == 0)
     invariant if all is some(so_far) {
-      every _, plan in so_far.plans {
-        cost_with(routes, history, plan, history.size, :finish) == cost
-      }
+      are_complete(routes, history, so_far.plans, cost)
+        and is_top_of(sweep.fronts[..done], so_far.tally)
     }
 
     merge(edit all, front.bundle, limit)
   }
 
   bundle = all else panic("a cheapest repair gets to the end")
-  (write_repairs(routes, history, bundle.plans, cost, limit), bundle.tally.ranges())
+  proof ends_exact(sweep, bundle.tally)
+  bundle
 }
 
 // Moves on by one entry, which may be dropped, kept, or swapped with either neighbor.
@@ -76,12 +95,24 @@ fn Sweep.pass_entry(edit self, position: Size) {
   proved require @is_at(position) and position < @history.size
 
   claim @is_at(position + 1)
+  claim @has_the_job_of(old self)
+  claim every measure: Measure { (old self).carries_on(position, self, measure) }
+  claim every measure: Measure { (old self).accounts_for(position, self, measure) }
 
   kept = @keep(position)
   next_swap = @swap(position)
   @drop(position)
+  spec dropped = @fronts
   if kept is some(front) { @add(position + 1, front) }
+  spec joined = @fronts
   if replace(edit @mid_swap, next_swap) is some(front) { @add(position + 1, front) }
+
+  prove every measure: Measure {
+    (old self).carries_on(position, self, measure)
+      and (old self).accounts_for(position, self, measure)
+  } by {
+    marks_are_passed(old self, position, kept, dropped, joined, self, measure)
+  }
 }
 
 fn Sweep.keep(edit self, position: Size) -> Front? {
@@ -95,6 +126,8 @@ fn Sweep.keep(edit self, position: Size) -> Front? {
   claim (result is not none) == any front in @fronts {
     least_with(@routes, @history, front.last, position, :keep) == front.left
   }
+
+  claim every measure: Measure { @is_top_keep(position, result, measure) }
 
   left = try @outlooks[position].if_kept
   last = @history[position].point()
@@ -116,11 +149,23 @@ fn Sweep.swap(edit self, position: Size) -> Front? {
     least_with(@routes, @history, front.last, position, :swap) == front.left
   }
 
+  claim every measure: Measure { @is_top_swap(position, result, measure) }
+
   rest = try @outlooks[position].if_swapped
   (first, last) = swapped_pair(@history[position], @history[position + 1])
   var bundle = try @arrivals(position, first, rest)
   bundle.plans = with_step(bundle.plans, position, :swap, [first, last], edit @outlines)
+  spec arrived = bundle.tally
   bundle.tally.assume(assumed_statuses(@routes, first, last))
+  prove every measure: Measure {
+    bundle.tally.value(measure) == arrived.value(measure) + gap_value(@routes, first, last, measure)
+  }
+
+  prove every front in @fronts {
+    least_with(@routes, @history, front.last, position, :swap)
+      == both(@routes.bridge(front.last, first), rest)
+  }
+
   swap_cost = try @routes.costs.to_swap(@history[position], @history[position + 1])
   Front { last, left: rest - swap_cost - usual_route(@routes, first, last).cost, bundle }
 }
@@ -133,11 +178,19 @@ fn Sweep.arrivals(self, position: Size, to: Point, rest: Total) -> Bundle? {
   claim (result is not none)
     == any front in @fronts { both(@routes.bridge(front.last, to), rest) == front.left }
 
+  claim if result is some(bundle) {
+    every measure: Measure { @is_top_arrival(bundle, to, rest, @fronts.size, measure) }
+  }
+
   var arrived: Bundle? = none
   for done, front in @fronts {
     invariant if arrived is some(bundle) { @all_arrive(bundle, to, position, rest) }
     invariant (arrived is not none) == any earlier in @fronts[..done] {
       both(@routes.bridge(earlier.last, to), rest) == earlier.left
+    }
+
+    invariant if arrived is some(bundle) {
+      every measure: Measure { @is_top_arrival(bundle, to, rest, done, measure) }
     }
 
     if plus(@routes.cheapest(front.last, to)?.cost, rest) == front.left {
@@ -155,6 +208,7 @@ fn Sweep.drop(edit self, position: Size) {
   proved require @is_at(position) and position < @history.size
 
   claim @has_right_fronts(position + 1)
+  claim every measure: Measure { (old self).are_top_drops(position, @fronts, measure) }
   claim every front in old @fronts {
     if both(
       @routes.costs.to_drop(@history[position]),
@@ -182,6 +236,12 @@ fn Sweep.drop(edit self, position: Size) {
     invariant @fronts.size == kept.size
     invariant every i in done..kept.size { identical(@fronts[i], kept[i]) }
     invariant every i in 0..done { has_dropped(kept[i], @fronts[i], cost, position) }
+    invariant every i in 0..done {
+      every measure: Measure {
+        @fronts[i].mark(measure).value
+          == kept[i].mark(measure).value + drop_value(@routes, entry.status, measure)
+      }
+    }
 
     front.left -= cost
     if not is_noise { front.bundle.tally.drop(entry.status) }
@@ -200,6 +260,7 @@ fn Sweep.add(edit self, position: Size, take front: Front) {
   proved require is_live(@routes, @history, front, position)
 
   claim @has_right_fronts(position) and @has_live_front(position)
+  claim every measure: Measure { is_top_union(old @fronts, old front, @fronts, measure) }
 
   if @fronts.find_where(other => other.last == front.last and other.left == front.left) is some(i) {
     @fronts[i].bundle.add(front.bundle, @limit)
@@ -222,6 +283,10 @@ fn Bundle.add(edit self, more: Bundle, limit: Limit) {
     if (old @tally).is_within(entries) and more.tally.is_within(entries) {
       @tally.is_within(entries)
     }
+  }
+
+  claim every measure: Measure {
+    @tally.value(measure) == max((old @tally).value(measure), more.tally.value(measure))
   }
 
   @tally.widen(more.tally)

@@ -190,3 +190,10 @@ proof fn stays_right(
     }
   }
 }
+
+// Whether dropping what's left makes each plan a repair of this cost.
+spec fn are_complete(routes: Routes, history: [Entry], plans: Plans, cost: Int) -> Bool {
+  every _, plan in plans {
+    cost_with(routes, history, plan, history.size, :finish) == cost
+  }
+}
