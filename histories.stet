@@ -182,6 +182,14 @@ pub fn Checker.explain(self, history: [Entry], limit: Limit) -> Explanations fai
     }
   }
 
+  // Each end of a range is met by some explanation.
+  claim if succeeds {
+    every range in result.ranges {
+      @has_repair_missing(history, result.repairs[0].cost, range.status, range.fewest)
+        and @has_repair_missing(history, result.repairs[0].cost, range.status, range.most)
+    }
+  }
+
   // A refusal is the same as that of `repair`.
   claim succeeds == @can_repair(history)
   claim if fails NoRepair { position } {
@@ -209,4 +217,17 @@ pub spec fn Checker.can_repair(self, history: [Entry]) -> Bool {
 // The cost of some lines, or none if they aren't an allowed repair of the history.
 pub spec fn Checker.cost_of(self, history: [Entry], lines: [Line]) -> Int? {
   allowed.cost_of(@lifecycle(), @costs(), history, lines)
+}
+
+// Whether an allowed repair of this cost leaves a status unrecorded just so many times.
+spec fn Checker.has_repair_missing(
+  self,
+  history: [Entry],
+  cost: Int,
+  status: Text,
+  times: Int,
+) -> Bool {
+  any lines: search.Lines {
+    @cost_of(history, lines.all) == cost and times_missing(lines.all, status) == times
+  }
 }

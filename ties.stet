@@ -36,7 +36,7 @@ internal fn cheapest_repairs(
   }
 
   claim is_ranked(result.1)
-  claim has_all_within(routes, history, result.1)
+  claim has_all_within(routes, history, result.1) and has_ends_met(routes, history, result.1)
 
   outlooks = look_ahead(routes, history)
   first = best_choice(routes, history, outlooks, beginning(), 0)
@@ -59,7 +59,7 @@ fn bundle_all(
   proved require are_right(routes, history, outlooks, 0) and least_cost(routes, history) == cost
 
   claim are_complete(routes, history, result.plans, cost)
-  claim bounds_all(routes, history, result.tally)
+  claim bounds_all(routes, history, result.tally) and is_all_met(routes, history, result.tally)
 
   empty = Bundle { plans: Map.of_pairs([(0, none)]), tally: Tally() }
   start = Front { last: beginning(), left: cost, bundle: empty }

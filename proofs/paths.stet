@@ -386,3 +386,13 @@ proof fn finds_a_way_around(routes: Routes, from: Point, end: Stop, found: [Stop
     path_is_traced(routes, from, status, found, path.points, end.point, end)
   }
 }
+
+pub proof fn has_a_path(routes: Routes, from: Point, to: Point) {
+  claim if routes.bridge(from, to) is not none {
+    any path: Path { is_cheapest_path(routes, from, path.points, to) }
+  }
+
+  cost = routes.bridge(from, to) else return
+  path_to_is_cheapest(routes, from, to, cost)
+  prove is_cheapest_path(routes, from, Path { points: path_to(routes, from, to, cost) }.points, to)
+}
