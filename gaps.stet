@@ -4,9 +4,9 @@
 // the routes whether the rest can still be as cheap and fit, so that no step is wasted.
 import ./explanations { Limit }
 import ./lifecycle { Arrival, Point }
-import ./routes { Route, Routes, detour_is_no_cheaper, is_real, transition_is_free }
+import ./routes { Route, Routes, statuses_from, detour_is_no_cheaper, is_real, transition_is_free }
 
-part proofs/gaps, proofs/paths
+part proofs/gaps, proofs/paths, proofs/listing
 
 // An entry on a cheapest route, at the last time that it can happen. `cost` is that of the entries
 // that are assumed before it.
@@ -16,6 +16,7 @@ data Stop { point: Point, cost: u64 }
 fn stops_before(routes: Routes, from: Point, next: Stop) -> List<Stop> {
   claim every stop: Stop { result.has(stop) == is_just_before(routes, from, stop, next) }
   claim if routes.bridge(from, next.point) == next.cost { result.is_empty() == (next.cost == 0) }
+  claim result.all_distinct(stop => stop.point.status)
 
   proof has_a_last_stop(routes, from, next.point)
   status = next.point.status else return []
@@ -28,44 +29,50 @@ fn stops_before(routes: Routes, from: Point, next: Stop) -> List<Stop> {
   })
 }
 
+// A stop that's still to be traced back, and the route onward from it.
+type Pending = (Stop, Frozen<Route>?)
+
 // Lists the cheapest routes whose waits fit between two points. It stops at one more than the
 // limit, and a higher limit only adds to the end.
 fn cheapest_routes(routes: Routes, from: Point, to: Point, limit: Limit) -> List<Route> {
   claim every route in result { routes.is_cheapest(from, to, route) }
   claim result.is_empty() == (routes.bridge(from, to) is none)
+  claim result.all_distinct(route => statuses_from(route.rest))
+  claim every way: Way {
+    if result.size <= limit and is_a_cheapest_way(routes, from, way.statuses, to) {
+      any route in result { statuses_from(route.rest) == way.statuses }
+    }
+  }
 
   cost = routes.cheapest(from, to)?.cost else return []
-
-  // Each stop that's still to be traced back, with the route onward from it.
-  var pending: List<(Stop, Frozen<Route>?)> = [(Stop { point: to, cost }, none)]
-  var found = List<Route>()
+  var found = List<Route>(), pending: List<Pending> = [(Stop { point: to, cost }, none)]
   while found.size <= limit {
     invariant every route in found { routes.is_cheapest(from, to, route) }
     invariant every item in pending { is_on_route(routes, from, to, item.0, item.1) }
     invariant found.size + pending.size > 0
+    invariant are_apart(found, pending) and are_all_in_hand(routes, from, to, found, pending)
     decreases (limit + 1 - found.size, pending.last().map(item => item.0.cost) else 0)
 
+    spec was_found = found
+    spec was_pending = pending
     (stop, rest) = pending.pop() else break
     if stop.cost == 0 {
       first = routes.cheapest(from, stop.point) else panic("a route leads to every stop")
-      found.push(Route {
-        from: from.status,
-        cost,
-        wait: first.wait + (to.at - stop.point.at),
-        rest,
-      })
+      wait = first.wait + (to.at - stop.point.at)
+      found.push(Route { from: from.status, cost, wait, rest })
     }
 
     stops = stops_before(routes, from, stop)
-    spec waiting = pending.size
-    for done, earlier in stops {
-      invariant pending.size == waiting + done
-      invariant if done > 0 { pending[pending.size - 1].0.cost < stop.cost }
-
+    pending.append(stops.map(earlier => {
       wait = to.at - earlier.point.at
-      onward = Route { from: earlier.point.status, cost: cost - stop.cost, wait, rest }
-      pending.push((earlier, Frozen.of(onward)))
-    }
+      (
+        earlier,
+        some(Frozen.of(Route { from: earlier.point.status, cost: cost - stop.cost, wait, rest })),
+      )
+    }))
+
+    proof stay_apart(was_found, was_pending, stops, found, pending)
+    proof all_stay_in_hand(routes, from, to, was_found, was_pending, stops, found, pending)
   }
 
   found

@@ -106,13 +106,20 @@ pub type Graph {
     every way in ways { @lifecycle.lists(way, status) }
   }
   claim every status, _ in @arrivals { @lifecycle.leads_to(status) }
-  claim every _, ways in @arrivals { has_one_wait_each(ways) }
+  claim every _, ways in @arrivals { has_one_wait_each(ways) and has_each_transition_once(ways) }
   claim every status in @lifecycle.starts { has_way(@arrivals, none, status, 0s) }
   claim every t in @lifecycle.transitions { has_way(@arrivals, t.from, t.to, t.min_wait) }
 
 spec fn has_one_wait_each(ways: [Arrival]) -> Bool {
   every a in ways {
     every b in ways { a.from != b.from or a.min_wait == b.min_wait }
+  }
+}
+
+// A start may be listed twice.
+spec fn has_each_transition_once(ways: [Arrival]) -> Bool {
+  every i, way in ways {
+    every earlier in ways[..i] { way.from is none or earlier.from != way.from }
   }
 }
 
@@ -195,6 +202,7 @@ pub fn Graph.new(lifecycle: Lifecycle) -> Graph fails LifecycleError {
     invariant has_no_repeats(lifecycle.transitions[..done])
     invariant every to, _ in arrivals { lifecycle.leads_to(to) }
     invariant every _, ways in arrivals { has_one_wait_each(ways) }
+    invariant every _, ways in arrivals { has_each_transition_once(ways) }
     invariant every start in lifecycle.starts { has_way(arrivals, none, start, 0s) }
     invariant every t in lifecycle.transitions[..done] {
       has_way(arrivals, t.from, t.to, t.min_wait)
@@ -223,6 +231,7 @@ pub fn Graph.ways_to(self, status: Str) -> [Arrival] {
 
 // Claims call this and not ways_to, which an importer's proofs can't pass a text of any size.
 pub spec fn Graph.arrivals_at(self, status: Str) -> [Arrival] {
+  claim has_each_transition_once(result)
   claim every way in result { @lifecycle.lists(way, status) }
   claim every way in result { @lifecycle.waits(way.from, status, way.min_wait) }
   claim every way: Arrival {

@@ -153,3 +153,9 @@ pub spec fn is_real(graph: Graph, costs: Costs, destination: Str, route: Route) 
     }
   }
 }
+
+// The statuses that a route assumes, given its `rest`.
+pub spec fn statuses_from(rest: Frozen<Route>?) -> [Text?] {
+  onward = rest else return []
+  [onward.from] + statuses_from(onward.rest)
+}
