@@ -34,7 +34,7 @@ type Pending = (Stop, Frozen<Route>?)
 
 // Lists the cheapest routes whose waits fit between two points. It stops at one more than the
 // limit, and a higher limit only adds to the end.
-fn cheapest_routes(routes: Routes, from: Point, to: Point, limit: Limit) -> List<Route> {
+internal fn cheapest_routes(routes: Routes, from: Point, to: Point, limit: Limit) -> List<Route> {
   claim every route in result { routes.is_cheapest(from, to, route) }
   claim result.is_empty() == (routes.bridge(from, to) is none)
   claim result.all_distinct(route => statuses_from(route.rest))
@@ -76,47 +76,6 @@ fn cheapest_routes(routes: Routes, from: Point, to: Point, limit: Limit) -> List
   }
 
   found
-}
-
-// Picks a route across each gap of a repair. It reads a number as an odometer would, with one digit
-// for each gap, so counting up from 0 makes each choice of routes once.
-pub type Picker {
-  limit: Limit,
-  known: Map<(Point, Point), List<Route>> = Map(),
-  digits: Size = 0,
-
-  // Whether the next number would make a new choice for the gaps so far.
-  pub readonly has_more: Bool = false,
-}
-
-internal spec fn Picker.is_for(self, routes: Routes) -> Bool {
-  every gap, options in @known {
-    not options.is_empty() and every route in options { routes.is_cheapest(gap.0, gap.1, route) }
-  }
-}
-
-// No number may be over the limit, since a gap's later routes aren't listed.
-internal fn Picker.new(limit: Limit) -> Picker { Picker { limit } }
-
-internal fn Picker.start(edit self, number: Size) {
-  @digits = number
-  @has_more = false
-}
-
-internal fn Picker.pick(edit self, routes: Routes, from: Point, to: Point) -> Route {
-  proved require @is_for(routes) and routes.bridge(from, to) is not none
-
-  claim @is_for(routes) and routes.is_cheapest(from, to, result)
-
-  if not @known.has((from, to)) {
-    @known[(from, to)] = cheapest_routes(routes, from, to, @limit)
-  }
-
-  options = @known[(from, to)]
-  digit = @digits % options.size
-  @digits /= options.size
-  if digit + 1 < options.size { @has_more = true }
-  options[digit]
 }
 
 // The statuses that some cheapest route between two points assumes, each with whether all of them

@@ -6,8 +6,8 @@ import ./allowed { Progress, account_for, cost_of, replay }
 import ./draft { Draft, swapped_pair }
 import ./explanations { Limit }
 import ./gaps {
-  Picker, assumed_statuses, has_a_path, is_cheapest_path, may_assume, may_skip, Path, path_cost,
-  times_on, no_path_is_cheaper, path_is_within_bounds,
+  cheapest_routes, assumed_statuses, has_a_path, is_cheapest_path, may_assume, may_skip, Path,
+  path_cost, times_on, no_path_is_cheaper, path_is_within_bounds,
 }
 import ./lifecycle { Entry, Point, beginning }
 import ./ranges { Measure, StatusRange, Tally, fewest_of, is_ranked, most_of }
@@ -19,10 +19,11 @@ import ./windows { has_right_windows }
 part openings
 part ties
 part plans
+part scripts
 part proofs/search
 part proofs/cheapest
 part proofs/openings
-part proofs/ties
+part proofs/ties, proofs/scripts
 part proofs/marks, proofs/covered, proofs/met, proofs/exact
 
 // The search also prices repairs that it won't return, and those may cost more than an Int holds.

@@ -132,7 +132,7 @@ fn Sweep.keep(edit self, position: Size) -> Front? {
   left = try @outlooks[position].if_kept
   last = @history[position].point()
   var bundle = try @arrivals(position, last, left)
-  bundle.plans = with_step(bundle.plans, position, :keep, [last], edit @outlines)
+  bundle.plans = with_step(bundle.plans, position, false, [last], edit @outlines)
   Front { last, left, bundle }
 }
 
@@ -154,7 +154,7 @@ fn Sweep.swap(edit self, position: Size) -> Front? {
   rest = try @outlooks[position].if_swapped
   (first, last) = swapped_pair(@history[position], @history[position + 1])
   var bundle = try @arrivals(position, first, rest)
-  bundle.plans = with_step(bundle.plans, position, :swap, [first, last], edit @outlines)
+  bundle.plans = with_step(bundle.plans, position, true, [first, last], edit @outlines)
   spec arrived = bundle.tally
   bundle.tally.assume(assumed_statuses(@routes, first, last))
   prove every measure: Measure {

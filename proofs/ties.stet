@@ -1,12 +1,16 @@
 // What a plan costs, and what the sweep knows of its fronts.
 part of search
 
+spec fn Step.action(self) -> Action {
+  if @is_swap { :swap } else { :keep }
+}
+
 // Where a plan has got to, if it takes a cheapest route across each gap, or none if it can't.
 spec fn follow(routes: Routes, history: [Entry], plan: Plan) -> Progress? {
   claim if result is some(now) { 0 <= now.next <= history.size }
 
   step = plan else return Progress { last: beginning(), next: 0, is_mid_swap: false, cost: 0 }
-  advance(routes, history, try follow(routes, history, step.before), step.position, step.action)
+  advance(routes, history, try follow(routes, history, step.before), step.position, step.action())
 }
 
 spec fn advance(
@@ -49,12 +53,7 @@ spec fn advance(
 }
 
 spec fn after_step(routes: Routes, history: [Entry], step: Step) -> Progress? {
-  advance(routes, history, try follow(routes, history, step.before), step.position, step.action)
-}
-
-// Whether each step is the one that the step before it in the list goes on from.
-spec fn is_a_chain(steps: [Step]) -> Bool {
-  every i in 1..steps.size { steps[i - 1].before is some(step) and step.value == steps[i] }
+  advance(routes, history, try follow(routes, history, step.before), step.position, step.action())
 }
 
 // What a plan has cost once it has dropped the entries up to `position`, and taken the action.
@@ -131,27 +130,6 @@ spec fn Sweep.is_at(self, position: Int) -> Bool {
         and is_right(@routes, @history, @cost, front, position + 1)
         and is_live(@routes, @history, front, position + 1)
     }
-}
-
-// Where the steps from `i` on have got to, in a list that has the last step first.
-spec fn progress_by(routes: Routes, history: [Entry], steps: [Step], i: Int) -> Progress? {
-  if steps.get(i) is some(step) {
-    after_step(routes, history, step)
-  } else {
-    follow(routes, history, none)
-  }
-}
-
-proof fn steps_can_be_followed(routes: Routes, history: [Entry], steps: [Step]) {
-  require is_a_chain(steps)
-    and steps.first() is some(last)
-    and after_step(routes, history, last) is not none
-
-  claim every step in steps { after_step(routes, history, step) is not none }
-
-  if steps.size > 1 {
-    steps_can_be_followed(routes, history, steps[..steps.size - 1])
-  }
 }
 
 spec fn Sweep.all_arrive(self, bundle: Bundle, to: Point, position: Int, rest: Int) -> Bool {
