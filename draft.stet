@@ -2,7 +2,8 @@
 import ./allowed { Progress, replay }
 import ./lifecycle { Entry, Point, beginning }
 import ./repair { Assumed, Line, Recorded }
-import ./routes { Route, Routes, is_real }
+import ./routes { Route, Routes, is_real, statuses_from }
+import ./stories { Leg, Story, story_of }
 import ./windows { closes_on_time, first_chance, has_tight_windows, last_placed }
 
 // `last` is the latest recorded entry that was put in place, and `next` is the first position that
@@ -27,6 +28,12 @@ pub spec fn Draft.spent(self) -> Int? {
 
 spec fn Draft.last_placed(self) -> Line? { last_placed(@lines) }
 
+// The legs so far, or none if an entry has been assumed since the last of them.
+pub spec fn Draft.legs(self) -> List<Leg>? {
+  story = story_of(@lines)
+  if story.pending.is_empty() { story.legs } else { none }
+}
+
 spec fn Draft.is_tight(self) -> Bool { has_tight_windows(@routes.graph.lifecycle, @lines) }
 
 // Whether the windows so far are right, and no later line can change that.
@@ -50,7 +57,7 @@ pub fn swapped_pair(a: Entry, b: Entry) -> (Point, Point) {
 internal fn Draft.drop_next(edit self) {
   proved require @next < @history.size
 
-  claim @next == old @next + 1 and @last == old @last
+  claim @next == old @next + 1 and @last == old @last and @legs() == (old self).legs()
   claim if (old self).is_settled() { @is_settled() }
   claim if (old self).spent() is some(spent)
       and @routes.costs.to_drop(@history[old @next]) is some(cost) {
@@ -70,6 +77,10 @@ internal fn Draft.keep_next(edit self, route: Route) {
   claim if (old self).is_settled() { @is_settled() }
   claim if (old self).spent() is some(spent) and @routes.bridge(old @last, @last) is some(cost) {
     @spent() == spent + cost
+  }
+
+  claim if (old self).legs() is some(legs) {
+    @legs() == legs + [Leg { assumed: statuses_from(route.rest), to: @last }]
   }
 
   entry = @history[@next]
@@ -92,6 +103,14 @@ internal fn Draft.swap_next(edit self, to_first: Route, to_second: Route) {
     @spent() == spent + cost + before + between
   }
 
+  claim if (old self).legs() is some(legs) {
+    @legs()
+      == legs + [
+        Leg { assumed: statuses_from(to_first.rest), to: pair.0 },
+        Leg { assumed: statuses_from(to_second.rest), to: pair.1 },
+      ]
+  }
+
   a = @history[@next]
   b = @history[@next + 1]
   (first, second) = swapped_pair(a, b)
@@ -108,8 +127,10 @@ fn Draft.assume_up_to(edit self, to: Point, route: Route) {
   proved require @routes.is_cheapest(@last, to, route)
 
   spec start = (old self).progress()
+  spec told = story_of(old @lines)
 
   claim @last == to
+  claim story_of(@lines) == Story { ..told, pending: told.pending + statuses_from(route.rest) }
   claim if (old self).is_settled() {
     @is_tight() and closes_on_time(@routes.graph.lifecycle, @last_placed(), to)
   }
@@ -126,6 +147,9 @@ fn Draft.assume_up_to(edit self, to: Point, route: Route) {
   spec var left = route
   while rest is some(onward) {
     invariant rest == left.rest and left.wait <= route.wait
+    invariant story_of(@lines).legs == told.legs
+    invariant story_of(@lines).pending + statuses_from(rest)
+      == told.pending + statuses_from(route.rest)
     invariant if (old self).is_settled() {
       @is_tight()
         and @last_placed()?.point().status == left.from

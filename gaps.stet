@@ -37,12 +37,7 @@ type Pending = (Stop, Frozen<Route>?)
 internal fn cheapest_routes(routes: Routes, from: Point, to: Point, limit: Limit) -> List<Route> {
   claim every route in result { routes.is_cheapest(from, to, route) }
   claim result.is_empty() == (routes.bridge(from, to) is none)
-  claim result.all_distinct(route => statuses_from(route.rest))
-  claim every way: Way {
-    if result.size <= limit and is_a_cheapest_way(routes, from, way.statuses, to) {
-      any route in result { statuses_from(route.rest) == way.statuses }
-    }
-  }
+  claim are_routes_for(routes, from, to, limit, result)
 
   cost = routes.cheapest(from, to)?.cost else return []
   var found = List<Route>(), pending: List<Pending> = [(Stop { point: to, cost }, none)]

@@ -14,16 +14,48 @@ data Step { before: Plan, position: Size, is_swap: Bool }
 type Plans = Map<Size, Plan>
 
 // Numbers each outline by the one that's an entry shorter, and that entry. The empty one is 0.
-type Outlines = Map<(Size, Point), Size>
+type Outlines {
+  numbers: Map<(Size, Point), Size> = Map(),
+  all: ProofOnly<List<Outline>> = proof_only([Outline { points: [] }]),
+}
+  claim @all.size == @numbers.size + 1 and @all.all_distinct(outline => outline.points)
+  claim every key, number in @numbers {
+    key.0 < number < @all.size and @all[number].points == @all[key.0].points + [key.1]
+  }
+  claim every number, outline in @all {
+    outline.points.is_empty() or any _, known in @numbers { known == number }
+  }
 
-// Adds a step to each plan. `placed` is the entries that it puts in place.
+fn Outlines.extend(edit self, shorter: Size, point: Point) -> Size {
+  proved require shorter < @all.size
+
+  claim (old @all).is_prefix_of(@all) and result < @all.size
+  claim @all[result].points == @all[shorter].points + [point]
+
+  if @numbers.get((shorter, point)) is some(number) { return number }
+  @numbers[(shorter, point)] = @numbers.size + 1
+  @all = proof_only(@all + [Outline { points: @all[shorter].points + [point] }])
+  @numbers.size
+}
+
+// Adds a step to each plan.
 fn with_step(
+  history: [Entry],
   plans: Plans,
+  edit outlines: Outlines,
   position: Size,
   is_swap: Bool,
-  placed: [Point],
-  edit outlines: Outlines,
 ) -> Plans {
+  spec placed = placed_by(history, position, is_swap)
+
+  proved require position + Int(is_swap) < history.size and outlines.are_for(history, plans)
+
+  claim (old outlines.all).is_prefix_of(outlines.all) and outlines.are_for(history, result)
+  claim result.size == plans.size
+  claim every _, before in plans {
+    has_outline(history, result, outline_of(history, before) + placed)
+  }
+
   claim every _, plan in result {
     plan is some(step)
       and step.position == position
@@ -32,14 +64,38 @@ fn with_step(
   }
 
   var longer = Plans()
-  for shorter, before in plans {
-    var outline = shorter
-    for point in placed {
-      unused = outlines.size + 1
-      outline = outlines.get_or_insert((outline, point), unused)
+  entries = plans.entry_list()
+  for done, entry in entries {
+    invariant (old outlines.all).is_prefix_of(outlines.all) and outlines.are_for(history, longer)
+    invariant longer.size == done and every i, added in longer.entry_list() {
+      added.value is some(step)
+        and step.value == Step { before: entries[i].value, position, is_swap }
     }
 
-    longer[outline] = Frozen.of(Step { before, position, is_swap })
+    number = if is_swap {
+      (first, second) = swapped_pair(history[position], history[position + 1])
+      outlines.extend(outlines.extend(entry.key, first), second)
+    } else {
+      outlines.extend(entry.key, history[position].point())
+    }
+
+    prove outlines.all[number].points == outline_of(history, entry.value) + placed
+    prove every earlier in entries[..done] {
+      outline_of(history, earlier.value) != outline_of(history, entry.value)
+    }
+
+    prove every earlier in entries[..done] {
+      outline_of(history, earlier.value) + placed != outline_of(history, entry.value) + placed
+    } by {
+      same_before_the_same(
+        outline_of(history, earlier.value),
+        outline_of(history, entry.value),
+        placed,
+      )
+    }
+
+    prove not longer.has(number)
+    longer[number] = Frozen.of(Step { before: entry.value, position, is_swap })
   }
 
   longer

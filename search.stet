@@ -6,13 +6,15 @@ import ./allowed { Progress, account_for, cost_of, replay }
 import ./draft { Draft, swapped_pair }
 import ./explanations { Limit }
 import ./gaps {
-  cheapest_routes, assumed_statuses, has_a_path, is_cheapest_path, may_assume, may_skip, Path,
-  path_cost, times_on, no_path_is_cheaper, path_is_within_bounds,
+  Way, are_routes_for, is_a_cheapest_way, cheapest_routes, assumed_statuses, has_a_path,
+  is_cheapest_path, may_assume, may_skip, Path, path_cost, times_on, no_path_is_cheaper,
+  path_is_within_bounds,
 }
 import ./lifecycle { Entry, Point, beginning }
 import ./ranges { Measure, StatusRange, Tally, fewest_of, is_ranked, most_of }
 import ./repair { Assumed, Line, Recorded, Repair }
-import ./routes { Route, Routes, detour_is_no_cheaper, transition_is_free }
+import ./routes { Route, Routes, detour_is_no_cheaper, statuses_from, transition_is_free }
+import ./stories { Leg, Story, outline_in, story_of }
 import ./summary { times_assumed, times_dropped, times_missing }
 import ./windows { has_right_windows }
 
@@ -24,7 +26,7 @@ part proofs/search
 part proofs/cheapest
 part proofs/openings
 part proofs/ties, proofs/scripts
-part proofs/marks, proofs/covered, proofs/met, proofs/exact
+part proofs/marks, proofs/covered, proofs/met, proofs/exact, proofs/outlines
 
 // The search also prices repairs that it won't return, and those may cost more than an Int holds.
 type Total = i128

@@ -19,7 +19,7 @@ data Sweep {
   limit: Limit,
   fronts: List<Front>,
   mid_swap: Front? = none,
-  outlines: Outlines = Map(),
+  outlines: Outlines = Outlines {},
 }
 
 // Returns a cheapest repair for each explanation, and the ranges of them all. The repairs stop at
@@ -35,6 +35,7 @@ internal fn cheapest_repairs(
     repair.cost == least_cost(routes, history) and is_allowed(routes, history, repair)
   }
 
+  claim result.0.all_distinct(repair => story_of(repair.lines))
   claim is_ranked(result.1)
   claim has_all_within(routes, history, result.1) and has_ends_met(routes, history, result.1)
 
@@ -46,7 +47,7 @@ internal fn cheapest_repairs(
   all = bundle_all(routes, history, outlooks, cost, limit)
   ranges = all.tally.ranges()
   proof ranges_are_right(routes, history, all.tally, ranges)
-  (write_repairs(routes, history, all.plans, cost, limit), ranges)
+  (write_repairs(routes, history, all.plans.values(), cost, limit), ranges)
 }
 
 fn bundle_all(
@@ -59,6 +60,7 @@ fn bundle_all(
   proved require are_right(routes, history, outlooks, 0) and least_cost(routes, history) == cost
 
   claim are_complete(routes, history, result.plans, cost)
+  claim result.plans.values().all_distinct(plan => outline_of(history, plan))
   claim bounds_all(routes, history, result.tally) and is_all_met(routes, history, result.tally)
 
   empty = Bundle { plans: Map.of_pairs([(0, none)]), tally: Tally() }
@@ -79,6 +81,7 @@ fn bundle_all(
     invariant (all is none) == (done == 0)
     invariant if all is some(so_far) {
       are_complete(routes, history, so_far.plans, cost)
+        and sweep.outlines.are_for(history, so_far.plans)
         and is_top_of(sweep.fronts[..done], so_far.tally)
     }
 
@@ -128,11 +131,12 @@ fn Sweep.keep(edit self, position: Size) -> Front? {
   }
 
   claim every measure: Measure { @is_top_keep(position, result, measure) }
+  claim (old @outlines.all).is_prefix_of(@outlines.all) and @is_numbered(result)
 
   left = try @outlooks[position].if_kept
   last = @history[position].point()
   var bundle = try @arrivals(position, last, left)
-  bundle.plans = with_step(bundle.plans, position, false, [last], edit @outlines)
+  bundle.plans = with_step(@history, bundle.plans, edit @outlines, position, is_swap: false)
   Front { last, left, bundle }
 }
 
@@ -150,11 +154,12 @@ fn Sweep.swap(edit self, position: Size) -> Front? {
   }
 
   claim every measure: Measure { @is_top_swap(position, result, measure) }
+  claim (old @outlines.all).is_prefix_of(@outlines.all) and @is_numbered(result)
 
   rest = try @outlooks[position].if_swapped
   (first, last) = swapped_pair(@history[position], @history[position + 1])
   var bundle = try @arrivals(position, first, rest)
-  bundle.plans = with_step(bundle.plans, position, true, [first, last], edit @outlines)
+  bundle.plans = with_step(@history, bundle.plans, edit @outlines, position, is_swap: true)
   spec arrived = bundle.tally
   bundle.tally.assume(assumed_statuses(@routes, first, last))
   prove every measure: Measure {
@@ -257,7 +262,7 @@ fn Sweep.drop(edit self, position: Size) {
 // Copies of an entry share one front, which keeps a long run of them from being quadratic.
 fn Sweep.add(edit self, position: Size, take front: Front) {
   proved require @has_right_fronts(position) and is_right(@routes, @history, @cost, front, position)
-  proved require is_live(@routes, @history, front, position)
+  proved require is_live(@routes, @history, front, position) and @is_numbered(front)
 
   claim @has_right_fronts(position) and @has_live_front(position)
   claim every measure: Measure { is_top_union(old @fronts, old front, @fronts, measure) }

@@ -16,6 +16,21 @@ pub spec fn is_a_cheapest_way(routes: Routes, from: Point, statuses: [Text?], to
 // A claim's `every` would limit the size of a plain list.
 pub spec data Way { statuses: List<Text?> }
 
+// Whether a list of routes has no repeat, and misses no cheapest way unless it's over the limit.
+pub spec fn are_routes_for(
+  routes: Routes,
+  from: Point,
+  to: Point,
+  limit: Int,
+  found: [Route],
+) -> Bool {
+  found.all_distinct(route => statuses_from(route.rest)) and every way: Way {
+    if found.size <= limit and is_a_cheapest_way(routes, from, way.statuses, to) {
+      any route in found { statuses_from(route.rest) == way.statuses }
+    }
+  }
+}
+
 // Whether two lists differ somewhere, when they're lined up by their ends.
 spec fn end_apart(a: [Text?], b: [Text?]) -> Bool {
   any back in 1..=min(a.size, b.size) { a[a.size - back] != b[b.size - back] }

@@ -113,7 +113,9 @@ spec fn is_live(routes: Routes, history: [Entry], front: Front, position: Int) -
 }
 
 spec fn Sweep.has_right_fronts(self, position: Int) -> Bool {
-  every front in @fronts { is_right(@routes, @history, @cost, front, position) }
+  every front in @fronts {
+    is_right(@routes, @history, @cost, front, position) and @is_numbered(front)
+  }
 }
 
 spec fn Sweep.has_live_front(self, position: Int) -> Bool {
@@ -124,6 +126,7 @@ spec fn Sweep.is_at(self, position: Int) -> Bool {
   are_right(@routes, @history, @outlooks, 0)
     and 0 <= position <= @history.size
     and @has_right_fronts(position)
+    and @is_numbered(@mid_swap)
     and match @mid_swap {
       none => @has_live_front(position)
       some(front) => position < @history.size
@@ -133,9 +136,11 @@ spec fn Sweep.is_at(self, position: Int) -> Bool {
 }
 
 spec fn Sweep.all_arrive(self, bundle: Bundle, to: Point, position: Int, rest: Int) -> Bool {
-  bundle.tally.is_within(position + 1) and every _, plan in bundle.plans {
-    arrives(@routes, @history, plan, to, position, @cost - rest)
-  }
+  @outlines.are_for(@history, bundle.plans)
+    and bundle.tally.is_within(position + 1)
+    and every _, plan in bundle.plans {
+      arrives(@routes, @history, plan, to, position, @cost - rest)
+    }
 }
 
 // Whether a front is what another became, when it paid `cost` to drop the entry at `position`.
@@ -174,4 +179,18 @@ spec fn are_complete(routes: Routes, history: [Entry], plans: Plans, cost: Int) 
   every _, plan in plans {
     cost_with(routes, history, plan, history.size, :finish) == cost
   }
+}
+
+// The entries that a step puts in place.
+spec fn placed_by(history: [Entry], position: Int, is_swap: Bool) -> [Point] {
+  entry = history.get(position) else return []
+  if not is_swap { return [entry.point()] }
+  neighbor = history.get(position + 1) else return []
+  (first, second) = swapped_pair(entry, neighbor)
+  [first, second]
+}
+
+spec fn outline_of(history: [Entry], plan: Plan) -> [Point] {
+  step = plan else return []
+  outline_of(history, step.before) + placed_by(history, step.position, step.is_swap)
 }
