@@ -1,6 +1,7 @@
 // All that can be said about a history whose cheapest repair may not be the only one.
 import ./ranges { StatusRange }
 import ./repair { Line, Repair }
+import ./stories { stories_tell_explanations_apart, story_of, tells }
 
 // How many repairs to list at most.
 pub type Limit = Int where it >= 1
@@ -22,65 +23,48 @@ pub spec fn Explanations.fits(self, limit: Int) -> Bool {
     and @is_tied == (@is_cut_short or @repairs.size > 1)
 }
 
-// Whether two legal versions have the same statuses in the same order, the same ones are assumed,
-// and the others have the same times.
-pub spec fn is_same_explanation(a: [Line], b: [Line]) -> Bool {
-  a.size == b.size and every i in 0..a.size {
-    a[i].status() == b[i].status()
-      and (a[i] is :assumed(_)) == (b[i] is :assumed(_))
-      and (a[i] is :assumed(_) or a[i].point().at == b[i].point().at)
-  }
-}
-
-pub spec fn are_all_different(repairs: [Repair]) -> Bool {
-  every i, repair in repairs {
-    every earlier in repairs[..i] {
-      not is_same_explanation(earlier.legal_version(), repair.legal_version())
-    }
-  }
-}
-
-// Puts the usual repair first, and leaves out the other one that's the same explanation. `others`
-// has to go one past the limit if it can.
+// Puts the usual repair first, in place of the other one that's the same explanation. `others` has
+// to go one past the limit if it can.
 internal fn list_repairs(
   take usual: Repair,
   take others: List<Repair>,
   take ranges: List<StatusRange>,
   limit: Limit,
 ) -> Explanations {
+  proved require others.all_distinct(repair => story_of(repair.lines))
+
   claim result.repairs.first() == old usual
   claim every repair in result.repairs { repair == old usual or (old others).has(repair) }
-  claim are_all_different(result.repairs) and result.fits(limit)
+  claim result.repairs.all_distinct(repair => story_of(repair.lines)) and result.fits(limit)
+  claim result.is_cut_short or (old others).size <= limit
+  claim result.is_cut_short == any other in old others { not tells(result.repairs, other.lines) }
   claim result.ranges == old ranges
 
-  var seen = Set<List<Essence>>()
-  _ = seen.add(essence_of(usual))
-  var repairs: List<Repair> = [usual]
-  for repair in take others {
-    invariant repairs.first() == old usual and are_all_different(repairs)
-    invariant every listed in repairs { listed == old usual or (old others).has(listed) }
-    invariant every listed in repairs { seen.has(essence_of(listed)) }
-
-    prove every listed in repairs {
-      if is_same_explanation(listed.legal_version(), repair.legal_version()) {
-        essence_of(listed) == essence_of(repair)
-      }
-    }
-
-    if seen.add(essence_of(repair)) { repairs.push(repair) }
-  }
+  var repairs = others
+  if repairs.find_where(other => is_same(usual, other)) is some(i) { _ = repairs.remove(i) }
+  repairs.insert(0, usual)
+  spec all = repairs
+  prove all.all_distinct(repair => story_of(repair.lines))
+  prove every other in old others { tells(all, other.lines) }
 
   found = repairs.size
   repairs.truncate(limit)
+  prove if found > limit {
+    (old others).has(all[limit]) and not tells(repairs, all[limit].lines)
+  }
+
   Explanations { repairs, is_cut_short: found > limit, is_tied: found > 1, ranges }
 }
 
+fn is_same(a: Repair, b: Repair) -> Bool {
+  claim result == (story_of(a.lines) == story_of(b.lines))
+
+  proof stories_tell_explanations_apart(a.lines, b.lines)
+  a.legal_version().map(essence) == b.legal_version().map(essence)
+}
+
 // A line's status, and its time unless it's assumed. Nothing else sets two explanations apart.
-type Essence = (Text, Moment?)
-
-fn essence_of(repair: Repair) -> List<Essence> { repair.legal_version().map(essence) }
-
-fn essence(line: Line) -> Essence {
+fn essence(line: Line) -> (Text, Moment?) {
   match line {
     :kept(entry) | :dropped(entry) | :swapped(entry) => (entry.status, entry.at)
     :assumed(entry) => (entry.status, none)

@@ -5,13 +5,14 @@ pub module
 
 import ./allowed
 import ./costs
-import ./explanations { are_all_different }
+import ./explanations
 import ./lifecycle { Graph }
 import ./ranges { fewest_of, is_ranked, most_of }
 import ./reach
 import ./repair
 import ./routes { Routes }
 import ./search
+import ./stories { are_all_different, lists }
 import ./summary { times_missing }
 import ./windows { has_right_windows }
 
@@ -169,6 +170,13 @@ pub fn Checker.explain(self, history: [Entry], limit: Limit) -> Explanations fai
   claim if succeeds { are_all_different(result.repairs) }
   claim if succeeds { result.fits(limit) and is_ranked(result.ranges) }
 
+  // The answer says that it's cut short just when some explanation isn't listed.
+  claim if succeeds {
+    result.is_cut_short == any rival: List<Line> {
+      @cost_of(history, rival) == result.repairs[0].cost and not lists(result.repairs, rival)
+    }
+  }
+
   // No explanation, listed or not, falls outside a status's range.
   claim if succeeds {
     every rival: List<Line> {
@@ -201,7 +209,9 @@ pub fn Checker.explain(self, history: [Entry], limit: Limit) -> Explanations fai
   usual = @repair(history)
   prove usual.cost == search.least_cost(@routes, history)
   (others, unrecorded) = search.cheapest_repairs(@routes, history, limit)
-  explanations.list_repairs(usual, others, unrecorded, limit)
+  answer = explanations.list_repairs(usual, others, unrecorded, limit)
+  proof stories.stories_decide(answer.repairs)
+  answer
 }
 
 // The claims above are written in terms of these definitions, which are never compiled.

@@ -6,8 +6,8 @@ import ./allowed { Progress, account_for, cost_of, replay }
 import ./draft { Draft, swapped_pair }
 import ./explanations { Limit }
 import ./gaps {
-  Way, are_routes_for, is_a_cheapest_way, cheapest_routes, assumed_statuses, has_a_path,
-  is_cheapest_path, may_assume, may_skip, Path, path_cost, times_on, no_path_is_cheaper,
+  Way, statuses_on, are_routes_for, is_a_cheapest_way, cheapest_routes, assumed_statuses,
+  has_a_path, is_cheapest_path, may_assume, may_skip, Path, path_cost, times_on, no_path_is_cheaper,
   path_is_within_bounds,
 }
 import ./lifecycle { Entry, Point, beginning }
@@ -26,7 +26,7 @@ part proofs/search
 part proofs/cheapest
 part proofs/openings
 part proofs/ties, proofs/scripts
-part proofs/marks, proofs/covered, proofs/met, proofs/exact, proofs/outlines
+part proofs/marks, proofs/covered, proofs/met, proofs/exact, proofs/outlines, proofs/listed
 
 // The search also prices repairs that it won't return, and those may cost more than an Int holds.
 type Total = i128

@@ -36,6 +36,7 @@ internal fn cheapest_repairs(
   }
 
   claim result.0.all_distinct(repair => story_of(repair.lines))
+  claim result.0.size > limit or miss_none(routes, history, result.0)
   claim is_ranked(result.1)
   claim has_all_within(routes, history, result.1) and has_ends_met(routes, history, result.1)
 
@@ -45,9 +46,11 @@ internal fn cheapest_repairs(
   cost = stated_cost(first.cost)
 
   all = bundle_all(routes, history, outlooks, cost, limit)
+  repairs = write_repairs(routes, history, all.plans.values(), cost, limit)
   ranges = all.tally.ranges()
+  proof none_is_missed(routes, history, all.plans, limit, repairs)
   proof ranges_are_right(routes, history, all.tally, ranges)
-  (write_repairs(routes, history, all.plans.values(), cost, limit), ranges)
+  (repairs, ranges)
 }
 
 fn bundle_all(
@@ -60,6 +63,7 @@ fn bundle_all(
   proved require are_right(routes, history, outlooks, 0) and least_cost(routes, history) == cost
 
   claim are_complete(routes, history, result.plans, cost)
+  claim are_all_planned(routes, history, result.plans, limit)
   claim result.plans.values().all_distinct(plan => outline_of(history, plan))
   claim bounds_all(routes, history, result.tally) and is_all_met(routes, history, result.tally)
 
@@ -83,12 +87,16 @@ fn bundle_all(
       are_complete(routes, history, so_far.plans, cost)
         and sweep.outlines.are_for(history, so_far.plans)
         and is_top_of(sweep.fronts[..done], so_far.tally)
+        and every earlier in sweep.fronts[..done] {
+          has_numbers(so_far.plans, earlier.bundle.plans, limit)
+        }
     }
 
     merge(edit all, front.bundle, limit)
   }
 
   bundle = all else panic("a cheapest repair gets to the end")
+  proof all_are_planned(sweep, bundle.plans)
   proof ends_exact(sweep, bundle.tally)
   bundle
 }
@@ -98,7 +106,7 @@ fn Sweep.pass_entry(edit self, position: Size) {
   proved require @is_at(position) and position < @history.size
 
   claim @is_at(position + 1)
-  claim @has_the_job_of(old self)
+  claim @has_the_job_of(old self) and (old self).hands_all_on(position, self)
   claim every measure: Measure { (old self).carries_on(position, self, measure) }
   claim every measure: Measure { (old self).accounts_for(position, self, measure) }
 
@@ -110,6 +118,7 @@ fn Sweep.pass_entry(edit self, position: Size) {
   spec joined = @fronts
   if replace(edit @mid_swap, next_swap) is some(front) { @add(position + 1, front) }
 
+  proof outlines_are_passed(old self, position, kept, dropped, joined, self)
   prove every measure: Measure {
     (old self).carries_on(position, self, measure)
       and (old self).accounts_for(position, self, measure)
@@ -131,6 +140,7 @@ fn Sweep.keep(edit self, position: Size) -> Front? {
   }
 
   claim every measure: Measure { @is_top_keep(position, result, measure) }
+  claim @hands_on(position, false, as_list(result))
   claim (old @outlines.all).is_prefix_of(@outlines.all) and @is_numbered(result)
 
   left = try @outlooks[position].if_kept
@@ -154,25 +164,36 @@ fn Sweep.swap(edit self, position: Size) -> Front? {
   }
 
   claim every measure: Measure { @is_top_swap(position, result, measure) }
+  claim @hands_on(position, true, as_list(result))
   claim (old @outlines.all).is_prefix_of(@outlines.all) and @is_numbered(result)
 
   rest = try @outlooks[position].if_swapped
   (first, last) = swapped_pair(@history[position], @history[position + 1])
   var bundle = try @arrivals(position, first, rest)
   bundle.plans = with_step(@history, bundle.plans, edit @outlines, position, is_swap: true)
-  spec arrived = bundle.tally
-  bundle.tally.assume(assumed_statuses(@routes, first, last))
-  prove every measure: Measure {
-    bundle.tally.value(measure) == arrived.value(measure) + gap_value(@routes, first, last, measure)
-  }
-
+  cross(edit bundle.tally, @routes, first, last)
   prove every front in @fronts {
     least_with(@routes, @history, front.last, position, :swap)
       == both(@routes.bridge(front.last, first), rest)
   }
 
   swap_cost = try @routes.costs.to_swap(@history[position], @history[position + 1])
-  Front { last, left: rest - swap_cost - usual_route(@routes, first, last).cost, bundle }
+  left = rest - swap_cost - usual_route(@routes, first, last).cost
+  prove left == least(@routes, @history, last, position + 2)
+  prove placed_by(@history, position, true) == [first, last]
+  prove every front in @fronts {
+    if both(@routes.bridge(front.last, first), rest) == front.left {
+      takes_in(
+        @history,
+        @limit,
+        bundle.plans,
+        front.bundle.plans,
+        placed_by(@history, position, true),
+      )
+    }
+  }
+
+  Front { last, left, bundle }
 }
 
 // The repairs that are still cheapest if they go on to a point, after which they'll spend `rest`.
@@ -187,6 +208,14 @@ fn Sweep.arrivals(self, position: Size, to: Point, rest: Total) -> Bundle? {
     every measure: Measure { @is_top_arrival(bundle, to, rest, @fronts.size, measure) }
   }
 
+  claim if result is some(bundle) {
+    every front in @fronts {
+      if both(@routes.bridge(front.last, to), rest) == front.left {
+        takes_in(@history, @limit, bundle.plans, front.bundle.plans, [])
+      }
+    }
+  }
+
   var arrived: Bundle? = none
   for done, front in @fronts {
     invariant if arrived is some(bundle) { @all_arrive(bundle, to, position, rest) }
@@ -198,9 +227,17 @@ fn Sweep.arrivals(self, position: Size, to: Point, rest: Total) -> Bundle? {
       every measure: Measure { @is_top_arrival(bundle, to, rest, done, measure) }
     }
 
+    invariant if arrived is some(bundle) {
+      every earlier in @fronts[..done] {
+        if both(@routes.bridge(earlier.last, to), rest) == earlier.left {
+          has_numbers(bundle.plans, earlier.bundle.plans, @limit)
+        }
+      }
+    }
+
     if plus(@routes.cheapest(front.last, to)?.cost, rest) == front.left {
       var bundle = copy front.bundle
-      bundle.tally.assume(assumed_statuses(@routes, front.last, to))
+      cross(edit bundle.tally, @routes, front.last, to)
       merge(edit arrived, bundle, @limit)
     }
   }
@@ -212,7 +249,7 @@ fn Sweep.arrivals(self, position: Size, to: Point, rest: Total) -> Bundle? {
 fn Sweep.drop(edit self, position: Size) {
   proved require @is_at(position) and position < @history.size
 
-  claim @has_right_fronts(position + 1)
+  claim @has_right_fronts(position + 1) and (old self).hands_on_drops(position, @fronts)
   claim every measure: Measure { (old self).are_top_drops(position, @fronts, measure) }
   claim every front in old @fronts {
     if both(
@@ -265,6 +302,7 @@ fn Sweep.add(edit self, position: Size, take front: Front) {
   proved require is_live(@routes, @history, front, position) and @is_numbered(front)
 
   claim @has_right_fronts(position) and @has_live_front(position)
+  claim @absorbs(@fronts, old @fronts) and @absorbs(@fronts, as_list(old front))
   claim every measure: Measure { is_top_union(old @fronts, old front, @fronts, measure) }
 
   if @fronts.find_where(other => other.last == front.last and other.left == front.left) is some(i) {
@@ -272,6 +310,21 @@ fn Sweep.add(edit self, position: Size, take front: Front) {
   } else {
     @fronts.push(front)
   }
+}
+
+// Counts the entries that are assumed in a gap.
+fn cross(edit tally: Tally, routes: Routes, from: Point, to: Point) {
+  proved require tally.is_within(1 << 60) and routes.bridge(from, to) is not none
+
+  claim every entries: Int {
+    if (old tally).is_within(entries) { tally.is_within(entries + 1) }
+  }
+
+  claim every measure: Measure {
+    tally.value(measure) == (old tally).value(measure) + gap_value(routes, from, to, measure)
+  }
+
+  tally.assume(assumed_statuses(routes, from, to))
 }
 
 fn merge(edit into: Bundle?, more: Bundle, limit: Limit) {
@@ -284,6 +337,7 @@ fn Bundle.add(edit self, more: Bundle, limit: Limit) {
     (old @plans).get(outline) == some(plan) or more.plans.get(outline) == some(plan)
   }
 
+  claim has_numbers(@plans, old @plans, limit) and has_numbers(@plans, more.plans, limit)
   claim every entries: Int {
     if (old @tally).is_within(entries) and more.tally.is_within(entries) {
       @tally.is_within(entries)
@@ -298,5 +352,9 @@ fn Bundle.add(edit self, more: Bundle, limit: Limit) {
   for outline, plan in more.plans {
     if @plans.size > limit { break }
     if not @plans.has(outline) { @plans[outline] = plan }
+  }
+
+  proof if @plans.size <= limit {
+    pigeonhole(more.plans.keys(), number => number, @plans.keys())
   }
 }

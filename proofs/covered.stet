@@ -166,7 +166,10 @@ proof fn start_is_covered(sweep: Sweep, measure: Measure, lines: [Line]) {
 }
 
 spec fn Sweep.has_the_job_of(self, other: Sweep) -> Bool {
-  identical(@routes, other.routes) and @history == other.history and @cost == other.cost
+  identical(@routes, other.routes)
+    and @history == other.history
+    and @cost == other.cost
+    and @limit == other.limit
 }
 
 proof fn stays_covered(
@@ -262,6 +265,14 @@ proof fn keep_is_marked(
     and kept_mark(routes, history, now.next - 1, measure, high) is some(next)
     and is_as_high(next, reading(routes, history, total, measure, lines).mark)
 
+  claim progress_of(routes, history, lines) is some(now)
+    and is_cheapest_path(
+      routes,
+      high.last,
+      reading(routes, history, total, measure, lines[..lines.size - 1]).gap,
+      now.last,
+    )
+
   earlier = lines[..lines.size - 1]
   reading_is_right(routes, history, total, measure, earlier)
   now = progress_of(routes, history, lines) else return
@@ -285,6 +296,13 @@ proof fn swap_is_marked(
   claim progress_of(routes, history, lines) is some(now)
     and swapped_mark(routes, history, now.next - 2, measure, high) is some(next)
     and is_as_high(next, reading(routes, history, total, measure, lines).mark)
+
+  claim progress_of(routes, history, lines) is some(now)
+    and if placed_by(history, now.next - 2, true) is [first, last] {
+      before = reading(routes, history, total, measure, lines[..lines.size - 1])
+      is_cheapest_path(routes, high.last, before.first_gap, first)
+        and is_cheapest_path(routes, first, before.gap, last)
+    }
 
   earlier = lines[..lines.size - 1]
   reading_is_right(routes, history, total, measure, earlier)

@@ -1,8 +1,8 @@
-// Puts covered.stet and met.stet together for every measure, in the lemmas that the code calls.
+// Puts covered.stet, met.stet and listed.stet together, in the lemmas that the code calls.
 part of search
 
 spec fn Sweep.is_exact(self, position: Int) -> Bool {
-  every measure: Measure {
+  @lists_all(position) and every measure: Measure {
     @covers_all(position, measure) and @is_met(position, measure)
   }
 }
@@ -13,8 +13,12 @@ proof fn starts_exact(sweep: Sweep) {
     sweep.fronts[0].mark(measure) == Mark { last: beginning(), left: sweep.cost, value: 0 }
   }
 
+  require has_outline(sweep.history, sweep.fronts[0].bundle.plans, [])
+
   claim sweep.is_exact(0)
 
+  prove sweep.fronts[0].mark(any_measure()).last == beginning()
+  prove every lines: Lines { sweep.lists(0, lines.all) } by { start_is_listed(sweep, lines.all) }
   prove every measure: Measure { sweep.is_met(0, measure) } by {
     start_is_met(sweep.routes, sweep.history, sweep.cost, measure)
   }
@@ -31,9 +35,13 @@ proof fn stays_exact(before: Sweep, position: Int, after: Sweep) {
   require before.has_right_fronts(position) and before.is_exact(position) and position >= 0
   require every measure: Measure { before.carries_on(position, after, measure) }
   require every measure: Measure { before.accounts_for(position, after, measure) }
-  require before.history.size <= 1 << 56
+  require before.hands_all_on(position, after) and before.history.size <= 1 << 56
 
   claim after.is_exact(position + 1)
+
+  prove every lines: Lines { after.lists(position + 1, lines.all) } by {
+    stays_listed(before, position, after, lines.all)
+  }
 
   prove every measure: Measure { after.is_met(position + 1, measure) } by {
     stays_met(before, position, after, measure)
