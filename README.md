@@ -202,9 +202,9 @@ These hold for every lifecycle and history, unless memory runs out.
 
 **Explanations**
 - Each listed repair is allowed and as cheap as any, and keeps all the rules above. The first is what `repair` returns, and a refusal is the same as its refusal.
-- No two listed repairs are the same explanation. That's checked on every call, by leaving out a repeat.
-- A legal history has one listed repair.
-- At least one repair is listed, and no more than the limit. An answer is only cut short at the limit, and it's tied just when it's cut short or lists several. That it has found every explanation is only tested.
+- No two listed repairs are the same explanation. An answer is cut short just when some explanation isn't listed, and then it has as many repairs as the limit, which it never exceeds.
+- A history is reported as tied just when it has more than one explanation. A legal history isn't tied.
+- No explanation, listed or not, falls outside a status's range, and each end of a range is met by some explanation. A status that's left out goes unrecorded in none. So the ranges don't depend on the limit.
 - The ranges are in order, with no status twice and no most of 0.
 
 **The summaries**
@@ -218,9 +218,7 @@ These hold for every lifecycle and history, unless memory runs out.
 
 ## What's only tested
 - Which of several equally cheap repairs `repair` returns.
-- That `explain` misses no explanation unless it says so, and only says so if it does. So `is_tied` is only tested too.
-- That no explanation falls outside a range, and that each end is met by one.
-- That a higher limit only adds to the end of the list, and changes neither `is_tied` nor the ranges.
+- That a higher limit only adds to the end of the listed repairs.
 - Which error you get for a lifecycle and costs with several mistakes.
 - The wording of messages.
 - That a refusal is quick, and so are `explain` and checking that a start reaches every status.

@@ -13,6 +13,7 @@ import ./histories { Checker }
 import ./lifecycle { Entry, Lifecycle, Point, beginning, point_before }
 import ./ranges { RangeSummary, comes_before }
 import ./repair { Assumed, Line, Recorded, Repair }
+import ./stories { is_same_explanation, stories_tell_explanations_apart }
 import ./summary { StatusCount, Summary, times_assumed, times_dropped }
 import ./windows {
   closes_on_time, first_chance, has_right_windows, has_tight_windows, last_placed, opens_on_time,
@@ -211,7 +212,22 @@ spec fn keeps_the_rules(
     }
 }
 
-// A legal history is never refused, and its one listed repair leaves it as it was.
+// A history that isn't tied is safe to write back: each cheapest repair is the same explanation.
+pub proof fn untied_history_has_one_explanation(checker: Checker, history: [Entry], limit: Limit) {
+  claim if checker.explain(history, limit) returns answer {
+    usual = answer.repairs[0]
+    answer.is_tied == any rival: List<Line> {
+      checker.cost_of(history, rival) == usual.cost and not is_same_explanation(usual.lines, rival)
+    }
+  }
+
+  if checker.explain(history, limit) returns answer and answer.repairs.size > 1 {
+    prove not is_same_explanation(answer.repairs[0].lines, answer.repairs[1].lines)
+    prove checker.cost_of(history, answer.repairs[1].lines) == answer.repairs[0].cost
+  }
+}
+
+// A legal history is never refused or tied, and its one repair leaves it as it was.
 pub fn legal_history_has_one_explanation(
   checker: Checker,
   history: [Entry],
@@ -219,25 +235,21 @@ pub fn legal_history_has_one_explanation(
 ) -> Explanations {
   proved require checker.lifecycle().is_legal(history)
 
-  claim succeeds and result.repairs.size == 1 and result.repairs[0].lines.size == history.size
+  claim succeeds and not result.is_tied and result.repairs[0].lines.size == history.size
   claim succeeds
     and every i, line in result.repairs[0].lines { is_kept_as_it_was(history, i, line) }
 
   proof keeping_all_is_free(checker.lifecycle(), checker.costs(), history, history.size)
   answer = checker.explain(history, limit)
-  proof free_replay_keeps_all(
-    checker.lifecycle(),
-    checker.costs(),
-    history,
-    answer.repairs[0].lines,
-  )
-  if answer.repairs.size > 1 {
-    proof free_replay_keeps_all(
-      checker.lifecycle(),
-      checker.costs(),
-      history,
-      answer.repairs[1].lines,
-    )
+  spec usual = answer.repairs[0].lines
+  proof free_replay_keeps_all(checker.lifecycle(), checker.costs(), history, usual)
+  proof untied_history_has_one_explanation(checker, history, limit)
+  prove every rival: List<Line> {
+    if checker.cost_of(history, rival) == 0 { is_same_explanation(usual, rival) }
+  } by {
+    free_replay_keeps_all(checker.lifecycle(), checker.costs(), history, rival)
+    prove rival == usual
+    stories_tell_explanations_apart(usual, rival)
   }
 
   answer
