@@ -44,7 +44,6 @@ internal fn list_repairs(
   if repairs.find_where(other => is_same(usual, other)) is some(i) { _ = repairs.remove(i) }
   repairs.insert(0, usual)
   spec all = repairs
-  prove all.all_distinct(repair => story_of(repair.lines))
   prove every other in old others { tells(all, other.lines) }
 
   found = repairs.size

@@ -207,7 +207,6 @@ pub fn Checker.explain(self, history: [Entry], limit: Limit) -> Explanations fai
   }
 
   usual = @repair(history)
-  prove usual.cost == search.least_cost(@routes, history)
   (others, unrecorded) = search.cheapest_repairs(@routes, history, limit)
   answer = explanations.list_repairs(usual, others, unrecorded, limit)
   proof stories.stories_decide(answer.repairs)

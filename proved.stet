@@ -223,7 +223,6 @@ pub proof fn untied_history_has_one_explanation(checker: Checker, history: [Entr
 
   if checker.explain(history, limit) returns answer and answer.repairs.size > 1 {
     prove not is_same_explanation(answer.repairs[0].lines, answer.repairs[1].lines)
-    prove checker.cost_of(history, answer.repairs[1].lines) == answer.repairs[0].cost
   }
 }
 

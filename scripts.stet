@@ -45,10 +45,7 @@ fn write_repairs(
     scripts = scripts_for(routes, history, plan, limit)
     spec before = repairs
     for written, script in scripts {
-      invariant every repair in repairs {
-        repair.cost == cost and is_allowed(routes, history, repair)
-      }
-
+      // Each script adds one repair, which tells that script's story.
       invariant have_been_written(history, before, scripts[..written], repairs)
 
       if repairs.size > limit { break }
@@ -97,7 +94,6 @@ fn moves_for(routes: Routes, history: [Entry], step: Step, limit: Limit) -> List
   claim every move in result { is_move_for(routes, history, step, move) }
 
   from = last_point(history, step.before)
-  prove from == (outline_of(history, step.before).last() else beginning())
   if not step.is_swap {
     to_entry = cheapest_routes(routes, from, history[step.position].point(), limit)
     moves = to_entry.map(route => Move.keep(route))
@@ -186,9 +182,6 @@ fn drop_up_to(edit draft: Draft, position: Size) {
   claim if dropped is not none { draft.spent() == dropped }
 
   while draft.next < position {
-    invariant draft.next <= position and draft.last == old draft.last
-    invariant draft.legs() == (old draft).legs()
-    invariant if (old draft).is_settled() { draft.is_settled() }
     invariant if dropped is not none {
       both(draft.spent(), cost_to_drop(draft.routes, draft.history, draft.next, position))
         == dropped

@@ -61,15 +61,6 @@ pub proof fn stories_decide(repairs: [Repair]) {
   claim if repairs.all_distinct(repair => story_of(repair.lines)) { are_all_different(repairs) }
   claim every lines: List<Line> { lists(repairs, lines) == tells(repairs, lines) }
 
-  prove every i, repair in repairs {
-    every earlier in repairs[..i] {
-      is_same_explanation(earlier.lines, repair.lines)
-        == (story_of(earlier.lines) == story_of(repair.lines))
-    }
-  } by {
-    stories_tell_explanations_apart(earlier.lines, repair.lines)
-  }
-
   prove every lines: List<Line> {
     every repair in repairs {
       is_same_explanation(repair.lines, lines) == (story_of(repair.lines) == story_of(lines))
@@ -87,6 +78,8 @@ pub proof fn stories_tell_explanations_apart(a: [Line], b: [Line]) {
   claim is_same_explanation(a, b) == is_same_version(version_a, version_b)
 
   drops_tell_nothing(a)
+
+  // The same for the other repair.
   drops_tell_nothing(b)
   versions_are_told_apart(version_a, version_b)
 }

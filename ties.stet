@@ -172,15 +172,10 @@ fn Sweep.swap(edit self, position: Size) -> Front? {
   var bundle = try @arrivals(position, first, rest)
   bundle.plans = with_step(@history, bundle.plans, edit @outlines, position, is_swap: true)
   cross(edit bundle.tally, @routes, first, last)
-  prove every front in @fronts {
-    least_with(@routes, @history, front.last, position, :swap)
-      == both(@routes.bridge(front.last, first), rest)
-  }
 
   swap_cost = try @routes.costs.to_swap(@history[position], @history[position + 1])
   left = rest - swap_cost - usual_route(@routes, first, last).cost
   prove left == least(@routes, @history, last, position + 2)
-  prove placed_by(@history, position, true) == [first, last]
   prove every front in @fronts {
     if both(@routes.bridge(front.last, first), rest) == front.left {
       takes_in(

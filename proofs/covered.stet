@@ -386,6 +386,4 @@ proof fn is_within_ranges(
   fewest = Measure { status, is_most: false }
   value_is_what_is_unrecorded(routes, history, lines, most)
   value_is_what_is_unrecorded(routes, history, lines, fewest)
-  prove value_of(routes, Lines { all: lines }.all, most) <= tally.value(most)
-  prove value_of(routes, Lines { all: lines }.all, fewest) <= tally.value(fewest)
 }

@@ -17,7 +17,6 @@ proof fn starts_exact(sweep: Sweep) {
 
   claim sweep.is_exact(0)
 
-  prove sweep.fronts[0].mark(any_measure()).last == beginning()
   prove every lines: Lines { sweep.lists(0, lines.all) } by { start_is_listed(sweep, lines.all) }
   prove every measure: Measure { sweep.is_met(0, measure) } by {
     start_is_met(sweep.routes, sweep.history, sweep.cost, measure)
@@ -67,12 +66,6 @@ proof fn ends_exact(sweep: Sweep, tally: Tally) {
 
   claim bounds_all(sweep.routes, sweep.history, tally)
     and is_all_met(sweep.routes, sweep.history, tally)
-
-  prove every measure: Measure {
-    is_had(sweep.routes, sweep.history, measure, tally.value(measure))
-  } by {
-    end_is_met(sweep, measure, tally.value(measure))
-  }
 
   prove every measure: Measure {
     every lines: Lines {

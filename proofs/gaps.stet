@@ -105,7 +105,6 @@ proof fn one_more_is_no_cheaper(routes: Routes, from: Point, via: Point, to: Poi
     one_more_is_no_cheaper(routes, first, via, to, rest.value)
     detour_is_no_cheaper(routes, from, first, to)
   } else {
-    transition_is_free(routes, via, to)
     detour_is_no_cheaper(routes, from, via, to)
   }
 }

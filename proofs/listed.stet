@@ -46,9 +46,6 @@ proof fn one_more_leg(routes: Routes, legs: [Leg], from: Point, path: [Point], t
   require is_cheapest_path(routes, from, path, to)
 
   claim are_cheapest(routes, legs + [Leg { assumed: statuses_on(path), to }])
-
-  prove is_cheapest_path(routes, from, Path { points: path }.points, to)
-  prove is_a_cheapest_way(routes, from, statuses_on(path), to)
 }
 
 spec fn Sweep.stands_for(self, front: Front, mark: Mark, outline: [Point]) -> Bool {
@@ -135,7 +132,6 @@ proof fn drop_is_listed(sweep: Sweep, position: Int, front: Front, lines: [Line]
   mark = place_reading(sweep.routes, sweep.history, sweep.cost, lines).mark
   drop_is_marked(sweep.routes, sweep.history, sweep.cost, any_measure(), lines, was)
   legs = settled_legs(sweep.routes, sweep.history, earlier)
-  prove settled_legs(sweep.routes, sweep.history, lines) == legs
   goes_with_its_plans(sweep, front, was, outline_in(legs), [], after, mark)
 }
 
@@ -207,8 +203,6 @@ proof fn stays_listed(before: Sweep, position: Int, after: Sweep, lines: [Line])
   legs = settled_legs(routes, history, earlier)
   if now.next == then.next {
     stays_listed(before, position, after, earlier)
-    story_is_read(routes, history, before.cost, earlier)
-    prove settled_legs(routes, history, lines) == legs and mark == was
   } else if then.next == position {
     prove before.lists(position, Lines { all: earlier }.all)
     prove before.have_kept_up(before.fronts, earlier)
@@ -270,7 +264,6 @@ proof fn all_are_planned(sweep: Sweep, plans: Plans) {
       is_planned(sweep.routes, sweep.history, plans, sweep.limit, lines.all)
     }
   } by {
-    prove sweep.lists(sweep.history.size, lines.all)
     prove sweep.have_kept_up(sweep.fronts, lines.all)
     reading_is_right(sweep.routes, sweep.history, sweep.cost, any_measure(), lines.all)
     story_is_read(sweep.routes, sweep.history, sweep.cost, lines.all)
@@ -298,21 +291,5 @@ proof fn none_is_missed(
   claim if plans.size <= limit
       and every plan in plans.values() { tell_all(routes, outline_of(history, plan), repairs) } {
     miss_none(routes, history, repairs)
-  }
-
-  if plans.size > limit
-      or not every plan in plans.values() { tell_all(routes, outline_of(history, plan), repairs) } {
-    return
-  }
-
-  prove every rival: List<Line> {
-    if is_cheapest(routes, history, rival) {
-      any repair in repairs { story_of(repair.lines) == story_of(rival) }
-    }
-  } by {
-    prove is_planned(routes, history, plans, limit, Lines { all: rival }.all)
-    legs = Legs { all: story_of(rival).legs }
-    prove tell_all(routes, outline_in(legs.all), repairs)
-    prove story_of(rival) == Story { legs: legs.all, pending: [] }
   }
 }

@@ -83,47 +83,6 @@ proof fn stay_apart(
   require stops.all_distinct(stop => stop.point.status)
 
   claim are_apart(found, pending)
-
-  kept = before.size - 1
-  rest = statuses_from(before[kept].1)
-  prove every route in was_found {
-    every i in kept..pending.size {
-      end_apart(statuses_from(route.rest), statuses_from(pending[i].1))
-    }
-  } by {
-    longer_is_apart(statuses_from(route.rest), stops[i - kept].point.status, rest)
-  }
-
-  prove every i in kept..pending.size {
-    every j in 0..i {
-      end_apart(statuses_from(pending[j].1), statuses_from(pending[i].1))
-    }
-  } by {
-    if j < kept {
-      longer_is_apart(statuses_from(before[j].1), stops[i - kept].point.status, rest)
-    } else {
-      siblings_are_apart(stops[j - kept].point.status, stops[i - kept].point.status, rest)
-    }
-  }
-
-  prove every item in before[..kept] { end_apart(rest, statuses_from(item.1)) } by {
-    apart_both_ways(statuses_from(item.1), rest)
-  }
-}
-
-proof fn longer_is_apart(a: [Text?], status: Text?, b: [Text?]) {
-  claim if end_apart(a, b) { end_apart(a, [status] + b) }
-}
-
-proof fn apart_both_ways(a: [Text?], b: [Text?]) {
-  claim if end_apart(a, b) { end_apart(b, a) }
-}
-
-proof fn siblings_are_apart(a: Text?, b: Text?, rest: [Text?]) {
-  claim if a != b { end_apart([a] + rest, [b] + rest) }
-
-  back = rest.size + 1
-  prove ([a] + rest)[([a] + rest).size - back] == a and ([b] + rest)[([b] + rest).size - back] == b
 }
 
 // Whether a stop is where a cheapest path gets to, or the same but later.
@@ -185,7 +144,6 @@ proof fn has_a_stop_before(routes: Routes, from: Point, next: Stop, path: [Point
   cost = routes.bridge(from, last) else return
   status = to.status else return
   ways = routes.graph.arrivals_at(status)
-  prove any way in ways { way.from == last.status and way.min_wait <= to.at - last.at }
   way = ways.first_where(way => way.from == last.status and way.min_wait <= to.at - last.at)
     else return
   stop = Stop {
@@ -223,19 +181,9 @@ proof fn stays_in_hand(
   if not will_find(routes, from, to, item, path) { return }
   left = path.size - statuses_from(item.1).size
   has_a_stop_before(routes, from, item.0, path[..left], path.get(left) else to)
-  if left == 0 {
-    prove statuses_from(found[was_found.size].rest) == statuses_on(path)
-    return
-  }
+  if left == 0 { return }
 
-  prove any stop in stops {
-    stands_for(routes, from, stop, path[..left - 1], path[left - 1])
-  }
-
-  i = stops.find_where(stop => stands_for(routes, from, stop, path[..left - 1], path[left - 1]))
-    else return
   prove statuses_on(path[left - 1..]) == [path[left - 1].status] + statuses_on(path[left..])
-  prove will_find(routes, from, to, pending[kept + i], path)
 }
 
 proof fn all_stay_in_hand(

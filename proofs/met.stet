@@ -304,14 +304,6 @@ spec fn is_all_met(routes: Routes, history: [Entry], tally: Tally) -> Bool {
   every measure: Measure { is_had(routes, history, measure, tally.value(measure)) }
 }
 
-proof fn end_is_met(sweep: Sweep, measure: Measure, value: Int) {
-  require sweep.has_right_fronts(sweep.history.size) and sweep.is_met(sweep.history.size, measure)
-  require least_cost(sweep.routes, sweep.history) == sweep.cost
-  require any front in sweep.fronts { front.mark(measure).value == value }
-
-  claim is_had(sweep.routes, sweep.history, measure, value)
-}
-
 // Whether some cheapest repair leaves a status unrecorded just so many times.
 spec fn is_missed(routes: Routes, history: [Entry], status: Text, times: Int) -> Bool {
   any lines: Lines {

@@ -21,8 +21,6 @@ spec fn has_outline(history: [Entry], plans: Plans, outline: [Point]) -> Bool {
 
 proof fn same_before_the_same(a: [Point], b: [Point], end: [Point]) {
   claim if a + end == b + end { a == b }
-
-  prove (a + end)[..a.size] == a and (b + end)[..b.size] == b
 }
 
 spec fn has_numbers(after: Plans, before: Plans, limit: Int) -> Bool {
@@ -129,22 +127,6 @@ proof fn taking_carries_on(
   }
 }
 
-proof fn absorbing_carries_on(sweep: Sweep, first: [Front], second: [Front], third: [Front]) {
-  require sweep.absorbs(second, first) and sweep.absorbs(third, second)
-
-  claim sweep.absorbs(third, first)
-
-  prove every front in first {
-    sweep.one_takes(third, front.last, front.left, front.bundle.plans, [])
-  } by {
-    taking_carries_on(sweep, second, third, front.last, front.left, front.bundle.plans, [])
-  }
-}
-
-proof fn nothing_is_lost_in_place(sweep: Sweep, fronts: [Front]) {
-  claim sweep.absorbs(fronts, fronts)
-}
-
 proof fn outlines_are_passed(
   before: Sweep,
   position: Int,
@@ -170,10 +152,6 @@ proof fn outlines_are_passed(
 
   claim before.hands_all_on(position, after)
 
-  nothing_is_lost_in_place(before, dropped)
-  nothing_is_lost_in_place(before, joined)
-  absorbing_carries_on(before, dropped, joined, after.fronts)
-  absorbing_carries_on(before, as_list(kept), joined, after.fronts)
   placed = placed_by(before.history, position, false)
   last = placed.last() else return
   left = least(before.routes, before.history, last, position + 1)

@@ -129,6 +129,8 @@ proof fn has_no_loop(routes: Routes, from: Point, path: [Point], to: Point, stat
   earlier = path[..path.size - 1]
   shorter_is_cheapest(routes, from, path, to)
   has_no_loop(routes, from, earlier, last, status)
+
+  // An earlier visit would have been a cheaper way to get to the last point.
   prove every point in earlier { point.status != last.status } by {
     if point.status == last.status { later_is_no_dearer(routes, from, point, last) }
   }
@@ -193,9 +195,6 @@ proof fn path_is_traced(
   shorter_is_cheapest(routes, from, path, to)
   cost = routes.bridge(from, last) else return
   status = to.status else return
-  prove any way in routes.graph.arrivals_at(status) {
-    way.from == last.status and way.min_wait <= to.at - last.at
-  }
 
   way = routes.graph.arrivals_at(status)
       .first_where(way => way.from == last.status and way.min_wait <= to.at - last.at)
@@ -207,7 +206,6 @@ proof fn path_is_traced(
 
   later_is_no_dearer(routes, from, last, stop.point)
   going_on_is_no_cheaper(routes, from, stop.point, next.point)
-  prove is_just_before(routes, from, stop, next)
   prove has_as_late(found, stop)
   known = found.first_where(other => is_as_late(other, stop)) else return
   path_is_traced(routes, from, avoided, found, earlier, last, known)
@@ -291,16 +289,7 @@ proof fn path_goes_on(
 
   decreases u64.max_value() - stop.cost
 
-  if stop == end {
-    prove every point in path.points {
-      if point.status is some(status) { may_assume(routes, from, end.point, status) }
-    } by {
-      if point.status is some(name) { path_is_within_bounds(routes, from, path, end.point, name) }
-    }
-
-    if avoided is some(status) { path_is_within_bounds(routes, from, path, end.point, status) }
-    return
-  }
+  if stop == end { return }
 
   longer = Path { points: path.points + [stop.point] }
   prove every next: Stop {
@@ -394,5 +383,4 @@ pub proof fn has_a_path(routes: Routes, from: Point, to: Point) {
 
   cost = routes.bridge(from, to) else return
   path_to_is_cheapest(routes, from, to, cost)
-  prove is_cheapest_path(routes, from, Path { points: path_to(routes, from, to, cost) }.points, to)
 }

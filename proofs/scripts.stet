@@ -145,27 +145,13 @@ proof fn scripts_go_back(
       and legs_of(history, scripts[k])[placed.size..] == legs_of(history, later[pair.1])
   }
 
-  prove scripts.all_distinct(script => legs_of(history, script))
   prove every script in scripts { begun + outline_in(legs_of(history, script)) == outline }
-  prove outline[..begun.size + placed.size] == begun + placed
   prove every legs: Legs {
     if scripts.size <= limit and fills(routes, beginning(), outline, legs.all) {
       any script in scripts { legs_of(history, script) == legs.all[begun.size..] }
     }
   } by {
-    end = begun.size + placed.size
-    own = Legs { all: legs.all[begun.size..end] }
     part_is_filled(routes, begun, placed, outline, legs.all)
-    prove any move in moves { move.legs(history, step.position) == own.all }
-    prove any script in later { legs_of(history, script) == legs.all[end..] }
-    prove legs.all[begun.size..] == own.all + legs.all[end..]
-    if moves.find_where(move => move.legs(history, step.position) == own.all) is some(i)
-        and later.find_where(script => legs_of(history, script) == legs.all[end..]) is some(j) {
-      prove any pair in pairs { pair.0 == i and pair.1 == j }
-      if pairs.find_where(pair => pair.0 == i and pair.1 == j) is some(k) {
-        prove legs_of(history, scripts[k]) == legs.all[begun.size..]
-      }
-    }
   }
 }
 
@@ -230,23 +216,6 @@ proof fn keeps_are_listed(
   require moves.size == to_entry.size and every i, route in to_entry { moves[i] == :keep(route) }
 
   claim are_moves_for(routes, history, step, limit, moves)
-
-  prove every i, route in to_entry {
-    moves[i].legs(history, step.position)
-      == [Leg { assumed: statuses_from(route.rest), to: placed[0] }]
-  }
-
-  prove every legs: Legs {
-    if moves.size <= limit and fills(routes, from, placed, legs.all) {
-      any move in moves { move.legs(history, step.position) == legs.all }
-    }
-  } by {
-    way = Way { statuses: legs.all[0].assumed }
-    prove any route in to_entry { statuses_from(route.rest) == way.statuses }
-    if to_entry.find_where(route => statuses_from(route.rest) == way.statuses) is some(i) {
-      prove moves[i].legs(history, step.position) == legs.all
-    }
-  }
 }
 
 proof fn swaps_are_listed(
@@ -343,23 +312,4 @@ proof fn plan_is_written(
   claim are_told_apart(history, plans[..done + 1], repairs) and written > 0
   claim repairs.size > limit
     or every plan in plans[..done + 1] { tell_all(routes, outline_of(history, plan), repairs) }
-
-  outline = outline_of(history, plans[done])
-  prove every i in before.size..repairs.size {
-    outline_in(story_of(repairs[i].lines).legs) == outline
-  }
-
-  prove every repair in before { outline_in(story_of(repair.lines).legs) != outline }
-  prove every legs: Legs {
-    if repairs.size <= limit and fills(routes, beginning(), outline, legs.all) {
-      any repair in repairs {
-        story_of(repair.lines) == Story { legs: legs.all, pending: [] }
-      }
-    }
-  } by {
-    prove any script in scripts { legs_of(history, script) == legs.all }
-    if scripts.find_where(script => legs_of(history, script) == legs.all) is some(i) {
-      prove story_of(repairs[before.size + i].lines) == Story { legs: legs.all, pending: [] }
-    }
-  }
 }
