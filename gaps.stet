@@ -60,10 +60,8 @@ internal fn cheapest_routes(routes: Routes, from: Point, to: Point, limit: Limit
     stops = stops_before(routes, from, stop)
     pending.append(stops.map(earlier => {
       wait = to.at - earlier.point.at
-      (
-        earlier,
-        some(Frozen.of(Route { from: earlier.point.status, cost: cost - stop.cost, wait, rest })),
-      )
+      onward = Route { from: earlier.point.status, cost: cost - stop.cost, wait, rest }
+      (earlier, some(Frozen.of(onward)))
     }))
 
     proof stay_apart(was_found, was_pending, stops, found, pending)
@@ -171,6 +169,7 @@ fn trace_back(routes: Routes, from: Point, end: Stop, avoided: Text?) -> List<St
   found
 }
 
+// The stops that come just before any of these.
 fn layer_before(routes: Routes, from: Point, layer: [Stop], avoided: Text?) -> List<Stop> {
   claim every next in layer { is_traced(routes, from, avoided, result, next) }
   claim every stop in result {

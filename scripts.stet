@@ -10,7 +10,8 @@ data Cue { position: Size, move: Move, rest: Script }
 // A move has a route to each entry that it puts in place.
 type Move = keep(Route) | swap(Route, Route)
 
-// It stops at one more than the limit, and a higher limit only adds to the end.
+// Writes each plan in each way. It stops at one more than the limit, and a higher limit only adds
+// to the end.
 fn write_repairs(
   routes: Routes,
   history: [Entry],
@@ -58,6 +59,7 @@ fn write_repairs(
   repairs
 }
 
+// Goes back through a plan, and puts each way to make a step in front of each script for the rest.
 fn scripts_for(routes: Routes, history: [Entry], plan: Plan, limit: Limit) -> List<Script> {
   spec cost = cost_with(routes, history, plan, history.size, :finish)
   spec outline = outline_of(history, plan)
@@ -87,6 +89,7 @@ fn scripts_for(routes: Routes, history: [Entry], plan: Plan, limit: Limit) -> Li
   scripts
 }
 
+// The ways to make a step, which differ only in their routes.
 fn moves_for(routes: Routes, history: [Entry], step: Step, limit: Limit) -> List<Move> {
   proved require after_step(routes, history, step) is not none
 

@@ -6,9 +6,9 @@ import ./allowed { Progress, account_for, cost_of, replay }
 import ./draft { Draft, swapped_pair }
 import ./explanations { Limit }
 import ./gaps {
-  Way, statuses_on, are_routes_for, is_a_cheapest_way, cheapest_routes, assumed_statuses,
-  has_a_path, is_cheapest_path, may_assume, may_skip, Path, path_cost, times_on, no_path_is_cheaper,
-  path_is_within_bounds,
+  Path, Way, are_routes_for, assumed_statuses, cheapest_routes, has_a_path, is_a_cheapest_way,
+  is_cheapest_path, may_assume, may_skip, no_path_is_cheaper, path_cost, path_is_within_bounds,
+  statuses_on, times_on,
 }
 import ./lifecycle { Entry, Point, beginning }
 import ./ranges { Measure, StatusRange, Tally, fewest_of, is_ranked, most_of }
@@ -18,15 +18,12 @@ import ./stories { Leg, Story, outline_in, story_of }
 import ./summary { times_assumed, times_dropped, times_missing }
 import ./windows { has_right_windows }
 
-part openings
-part ties
-part plans
-part scripts
-part proofs/search
-part proofs/cheapest
-part proofs/openings
-part proofs/ties, proofs/scripts
-part proofs/marks, proofs/covered, proofs/met, proofs/exact, proofs/outlines, proofs/listed
+part openings, proofs/search, proofs/cheapest, proofs/openings
+
+// These find all of the cheapest repairs.
+part ties, plans, scripts
+part proofs/ties, proofs/scripts, proofs/outlines, proofs/listed
+part proofs/marks, proofs/covered, proofs/met, proofs/exact
 
 // The search also prices repairs that it won't return, and those may cost more than an Int holds.
 type Total = i128
@@ -193,6 +190,7 @@ internal fn cheapest_repair(routes: Routes, history: [Entry]) -> Repair {
   Repair { lines: draft.lines, cost }
 }
 
+// The quickest of the cheapest routes, which is the one that `cheapest_repair` takes.
 fn usual_route(routes: Routes, from: Point, to: Point) -> read Route {
   proved require routes.bridge(from, to) is not none
 

@@ -53,6 +53,7 @@ internal fn cheapest_repairs(
   (repairs, ranges)
 }
 
+// Sweeps the whole history, whose cheapest repairs have this cost.
 fn bundle_all(
   routes: Routes,
   history: [Entry],
@@ -127,6 +128,7 @@ fn Sweep.pass_entry(edit self, position: Size) {
   }
 }
 
+// The front that keeps the entry at `position`, if any cheapest repair does.
 fn Sweep.keep(edit self, position: Size) -> Front? {
   proved require @is_at(position) and position < @history.size
 
@@ -150,6 +152,7 @@ fn Sweep.keep(edit self, position: Size) -> Front? {
   Front { last, left, bundle }
 }
 
+// The front that swaps the entry at `position` with the next, if any cheapest repair does.
 fn Sweep.swap(edit self, position: Size) -> Front? {
   proved require @is_at(position) and position < @history.size
 

@@ -181,33 +181,16 @@ proof fn path_is_traced(
     is_priced(routes, from, stop) and is_traced(routes, from, avoided, found, stop)
   }
 
-  require is_priced(routes, from, next) and is_traced(routes, from, avoided, found, next)
-  require is_cheapest_path(routes, from, path, to) and times_on(path, avoided) == 0
-  require routes.bridge(from, to) == next.cost
-    and to.status == next.point.status
-    and to.at <= next.point.at
+  require stands_for(routes, from, next, path, to) and is_traced(routes, from, avoided, found, next)
+  require times_on(path, avoided) == 0
 
   claim shows(found, path)
   decreases path.size
 
   last = path.last() else return
   earlier = path[..path.size - 1]
-  shorter_is_cheapest(routes, from, path, to)
-  cost = routes.bridge(from, last) else return
-  status = to.status else return
-
-  way = routes.graph.arrivals_at(status)
-      .first_where(way => way.from == last.status and way.min_wait <= to.at - last.at)
-    else return
-  stop = Stop {
-    point: Point { status: last.status, at: next.point.at - way.min_wait },
-    cost: u64(cost),
-  }
-
-  later_is_no_dearer(routes, from, last, stop.point)
-  going_on_is_no_cheaper(routes, from, stop.point, next.point)
-  prove has_as_late(found, stop)
-  known = found.first_where(other => is_as_late(other, stop)) else return
+  has_a_stop_before(routes, from, next, path, to)
+  known = found.first_where(stop => stands_for(routes, from, stop, earlier, last)) else return
   path_is_traced(routes, from, avoided, found, earlier, last, known)
 }
 

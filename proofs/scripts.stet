@@ -1,4 +1,4 @@
-// What a script costs.
+// What a script costs, and why the scripts for a plan tell each of its stories just once.
 part of search
 
 spec fn Move.action(self) -> Action {
