@@ -174,8 +174,8 @@ Repairing a damaged history is quadratic at worst, since an entry may be compare
 |-|-|-|
 | 10,000 random histories of six entries, on ten statuses | 5 | 0.5 s |
 | One gap with 2^39 routes | 3 | 5 ms |
-| 100,000 gaps with two routes each | 3 | 1.2 s |
-| 16 such gaps, with all 65,536 explanations listed | The largest | 0.7 s |
+| 100,000 gaps with two routes each | 3 | 1.1 s |
+| 16 such gaps, with all 65,536 explanations listed | The largest | 0.5 s |
 | 1,000 identical copies of each of three entries | The largest | 50 ms |
 | Two statuses that were each recorded at 1,000 different times, with a gap between | 3 | 1.7 s |
 
@@ -214,7 +214,7 @@ These hold for every lifecycle and history, unless memory runs out.
 - A status goes unrecorded just as often as a history has too few entries of it for its legal version.
 - A `RangeSummary` counts its answers and the tied ones, and lists the exact sums of their ranges, in order, for just the statuses whose most isn't 0. The order in which answers are added makes no difference.
 
-`stet add` reports 9 calls of `panic`, 42 unproved guards and 4 loops that may not terminate, because it counts them without using the claims. The proofs rule out all but the two panics above.
+`stet add` reports 10 calls of `panic`, 50 unproved guards and 7 loops that may not terminate, because it counts them without using the claims. The proofs rule out all but the two panics above.
 
 ## What's only tested
 - Which of several equally cheap repairs `repair` returns.

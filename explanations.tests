@@ -45,17 +45,17 @@ test "a slower route doesn't count if it's a minute too slow" {
   expect spans(answer.ranges) == "courier 1..1"
 }
 
-test "a status's own cost breaks a tie" {
-  var costs = usual_costs()
-  if each(false, true) {
-    costs.lost_by_status["shipped"] = 1
-  } else {
-    costs.lost_by_status["courier"] = none
-  }
-
+test "a lost shipment that's cheaper breaks the tie" {
+  costs = Costs { ..usual_costs(), lost_by_status: Map.of_pairs([("shipped", 1)]) }
   answer = explain("paid@9 delivered@17", 10, costs)
-  cost = costs.to_assume("shipped") else 0
-  expect_all(answer, ["paid@9 +shipped@10..13 delivered@17 = {cost}"])
+  expect_all(answer, ["paid@9 +shipped@10..13 delivered@17 = 1"])
+  expect spans(answer.ranges) == "shipped 1..1"
+}
+
+test "a courier that's never lost breaks the tie" {
+  costs = Costs { ..usual_costs(), lost_by_status: Map.of_pairs([("courier", none)]) }
+  answer = explain("paid@9 delivered@17", 10, costs)
+  expect_all(answer, ["paid@9 +shipped@10..13 delivered@17 = 2"])
   expect spans(answer.ranges) == "shipped 1..1"
 }
 
