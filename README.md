@@ -168,7 +168,7 @@ Repairing a damaged history is quadratic at worst, since an entry may be compare
 | One entry is repeated, or the whole history was imported twice | 15 ms | 5 s |
 | The entries are newest first | 40 ms | 20 s |
 
-`explain` takes at least twice as long as `repair`, and its time grows with the number of repairs that it lists. It doesn't try the others one by one, or slow down for a limit that isn't reached. But it does look at each pair of entries that are next to each other in some explanation, and at the routes between them, as the last row shows.
+`explain` takes at least twice as long as `repair`, and its time and memory grow with the number of repairs that it lists, so keep the limit small for histories that you haven't seen. It doesn't try the others one by one, or slow down for a limit that isn't reached. But it does look at each pair of entries that are next to each other in some explanation, and at the routes between them, as the last row shows.
 
 | To explain | Limit | Time |
 |-|-|-|

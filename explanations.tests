@@ -149,7 +149,7 @@ test "100 gaps each have two routes" {
 }
 
 test "100 pairs of copies leave one explanation" {
-  answer = explain_days("paid@9 shipped@11 shipped@11 delivered@17", each(3, Int.max_value()))
+  answer = explain_days("paid@9 shipped@11 shipped@11 delivered@17", 3)
   expect answer.repairs.map(repair => repair.cost) == [500]
   expect not answer.is_cut_short and not answer.is_tied
   expect spans(answer.ranges) == ""

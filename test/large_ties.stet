@@ -105,6 +105,11 @@ fn main() {
   })
 
   no_losses = stages(1, 2, 0s, Costs { ..usual_costs(), lost: none, swapped: none })
+  timed("100 pairs of copies", "1 at 500", () => {
+    lap = ["first", "s0_0", "s0_0", "last"]
+    no_losses.explain(List.filled_by(400, i => entry(lap[i % 4], i / 4)), Int.max_value())
+  })
+
   timed("1,000 copies of each of three entries", "1 at 14985", () => {
     lap = ["first", "s0_0", "last"]
     no_losses.explain(List.filled_by(3_000, i => entry(lap[i / 1_000], i / 1_000)), Int.max_value())
