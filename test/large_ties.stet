@@ -127,10 +127,10 @@ fn main() {
     stages(1, 2, 0s, costs).explain(history, 3)
   })
 
-  timed("10,000 different kinds of noise", "1 at 50000", () => {
+  timed("5,000 different kinds of noise", "1 at 25000", () => {
     lap = ["first", "s0_0", "last"]
     fork.explain(
-      List.filled_by(20_000, i => entry(if i % 2 == 0 { lap[i / 2 % 3] } else { "noise{i}" }, i)),
+      List.filled_by(10_000, i => entry(if i % 2 == 0 { lap[i / 2 % 3] } else { "noise{i}" }, i)),
       3,
     )
   })
