@@ -1,10 +1,13 @@
 # Notes
 
+## Open question
+- May a verified repeat be dropped? The ticket for the repeat cost says that any repeat may, "even one that can't be dropped today", but it doesn't mention verified entries, and SPEC.md says that they're never dropped. Rule 4 wins for now. So a retry whose copies are both verified still gets a round trip assumed, or its history refused.
+
 ## Rules that must always hold
 1. A repaired history begins with a starting status, follows permitted transitions and respects every minimum wait.
 2. A legal history comes back untouched.
 3. No cheaper repair exists among the allowed edits, and a history is refused only if it has no repair at all.
-4. A verified entry is never dropped or moved, and its time never changes.
+4. A verified entry is never dropped or moved, even if it's a repeat, and its time never changes.
 5. Nothing is made up or lost in silence: an entry that wasn't recorded is labeled as assumed, and each recorded one is accounted for exactly once.
 6. An assumed entry's window holds every time at which it could have happened, and no other.
 7. The summary counts each assumed entry exactly once, as unrecorded or as misrecorded, and puts the most often unrecorded status first. The order in which repairs are added makes no difference.
@@ -17,10 +20,14 @@
 14. No explanation, listed or not, falls outside a status's range, and each end of the range is met by some explanation.
 15. A summary of ranges adds up the fewest and the most for each status. Neither the limits used nor the order of adding makes any difference.
 16. The time that `explain` takes doesn't grow with the number of explanations that it leaves out, with the number of ways to reach one, or with a limit that isn't reached.
+17. Setting a repeat cost never makes a history's repair dearer, and never gets a history refused that could be repaired without it.
+18. A history with no repeat gets the same answers, whatever the repeat cost.
 
 ## Other rules
 - In a swap, the entry that ends up first gets the earlier of the pair's two times, and the other gets the later. It costs the same however far apart the times are, so one wild timestamp can be handed to the neighbor.
 - An entry's neighbor is the one next to it in the history as it was given. An entry takes part in one swap at most, and a pair with a dropped entry between them can't be swapped.
+- A repeat has the same status and time as the entry just before it, in the history as given. It's still one if that entry is verified, dropped or swapped away, or if the lifecycle lacks their status.
+- A repeat that isn't verified is dropped at the lower of the repeat cost and its spurious cost, or at whichever of them isn't forbidden. The first of a run has only its spurious cost, even if a later copy is verified and has to stay.
 - A history may stop at any status, so a lost last entry is never noticed.
 - A cost is at least 1, so that a legal history is cheaper than any edited copy of it.
 - The summary counts by status, whichever transition led to it.
