@@ -42,7 +42,8 @@ pub spec fn account_for(costs: Costs, history: [Entry], now: Progress, line: Lin
     :dropped(shown) => {
       entry = try history.get(now.next)
       if now.is_mid_swap or not shows(shown, now.next, entry.status, entry.at) { return none }
-      Progress { ..now, next: now.next + 1, cost: now.cost + (try spurious_cost(costs, entry)) }
+      cost = try drop_cost(costs, history, now.next)
+      Progress { ..now, next: now.next + 1, cost: now.cost + cost }
     }
     :swapped(shown) => {
       a = try history.get(now.next)
@@ -77,6 +78,24 @@ pub spec fn spurious_cost(costs: Costs, entry: Entry) -> Int? {
   own = costs.spurious_by_status
   cost = try if own.has(entry.status) { own[entry.status] } else { costs.spurious }
   if entry.is_verified { none } else { cost }
+}
+
+pub spec fn is_repeat(history: [Entry], position: Int) -> Bool {
+  history.get(position) is some(entry)
+    and history.get(position - 1) is some(before)
+    and entry.status == before.status
+    and entry.at == before.at
+}
+
+// A drop costs the least that any reason for it does.
+pub spec fn drop_cost(costs: Costs, history: [Entry], position: Int) -> Int? {
+  entry = try history.get(position)
+  spurious = spurious_cost(costs, entry)
+  if is_repeat(history, position) and not entry.is_verified and costs.repeat is some(repeat) {
+    if spurious is some(cost) and cost < repeat { cost } else { repeat }
+  } else {
+    spurious
+  }
 }
 
 pub spec fn swapped_cost(costs: Costs, a: Entry, b: Entry) -> Int? {

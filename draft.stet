@@ -1,5 +1,5 @@
 // Writes a repair's lines from the start of a history, assuming entries wherever they're needed.
-import ./allowed { Progress, replay }
+import ./allowed { Progress, drop_cost, replay }
 import ./lifecycle { Entry, Point, beginning }
 import ./repair { Assumed, Line, Recorded }
 import ./routes { Route, Routes, is_real, statuses_from }
@@ -60,7 +60,7 @@ internal fn Draft.drop_next(edit self) {
   claim @next == old @next + 1 and @last == old @last and @legs() == (old self).legs()
   claim if (old self).is_settled() { @is_settled() }
   claim if (old self).spent() is some(spent)
-      and @routes.costs.to_drop(@history[old @next]) is some(cost) {
+      and drop_cost(@routes.costs, @history, old @next) is some(cost) {
     @spent() == spent + cost
   }
 

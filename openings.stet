@@ -57,7 +57,7 @@ fn Ends.pass_entry(edit self, routes: Routes, history: [Entry], position: Size) 
   can_keep = can_reach(routes, @points, kept)
   next_swap = end_of_swap(routes, history, @points, position)
 
-  if routes.costs.to_drop(history[position]) is none { @points.clear() }
+  if routes.costs.to_drop_at(history, position) is none { @points.clear() }
   if can_keep { add_end(edit @points, kept) }
   if replace(edit @mid_swap, next_swap) is some(swapped) { add_end(edit @points, swapped) }
 }

@@ -2,7 +2,7 @@
 //
 // Once an entry is in place, what came before it no longer matters. So one pass from the end works
 // out what the rest costs after each entry, and one from the start follows the cheapest choices.
-import ./allowed { Progress, account_for, cost_of, replay }
+import ./allowed { Progress, account_for, cost_of, drop_cost, replay }
 import ./draft { Draft, swapped_pair }
 import ./explanations { Limit }
 import ./gaps {
@@ -83,7 +83,7 @@ fn best_choice(
       consider(edit best, position, :swap, plus(dropped + rest, routes.cheapest(from, first)?.cost))
     }
 
-    dropped += routes.costs.to_drop(history[position]) else return best
+    dropped += routes.costs.to_drop_at(history, position) else return best
   }
 
   consider(edit best, history.size, :finish, dropped)
@@ -108,7 +108,7 @@ fn look_ahead(routes: Routes, history: [Entry]) -> List<Outlook> {
 
     if_kept = best_choice(routes, history, outlooks, entry.point(), position + 1)?.cost
     if_swapped = cost_if_swapped(routes, history, outlooks, position)
-    if_dropped = plus(routes.costs.to_drop(entry), outlooks[position + 1].floor)
+    if_dropped = plus(routes.costs.to_drop_at(history, position), outlooks[position + 1].floor)
     floor = cheaper(cheaper(if_kept, if_swapped), if_dropped)
     outlooks[position] = Outlook { if_kept, if_swapped, floor }
   }

@@ -251,7 +251,7 @@ fn Sweep.drop(edit self, position: Size) {
   claim every measure: Measure { (old self).are_top_drops(position, @fronts, measure) }
   claim every front in old @fronts {
     if both(
-      @routes.costs.to_drop(@history[position]),
+      drop_cost(@routes.costs, @history, position),
       least(@routes, @history, front.last, position + 1),
     ) == front.left {
       @has_live_front(position + 1)
@@ -265,7 +265,7 @@ fn Sweep.drop(edit self, position: Size) {
   }
 
   entry = @history[position]
-  cost = @routes.costs.to_drop(entry) else return @fronts.clear()
+  cost = @routes.costs.to_drop_at(@history, position) else return @fronts.clear()
   floor = @outlooks[position + 1].floor else return @fronts.clear()
   @fronts.retain(front => front.left >= cost + floor)
 

@@ -36,7 +36,7 @@ spec fn dropped_mark(
   mark: Mark,
 ) -> Mark? {
   entry = try history.get(position)
-  left = mark.left - (try routes.costs.to_drop(entry))
+  left = mark.left - (try drop_cost(routes.costs, history, position))
   if left < (try floor_at(routes, history, position + 1)) { return none }
   Mark { last: mark.last, left, value: mark.value + drop_value(routes, entry.status, measure) }
 }

@@ -34,8 +34,15 @@ spec fn has_as_early(ends: [Point], point: Point) -> Bool {
 }
 
 // Whether a repair can end at a point, once it has dealt with one more entry.
-spec fn is_next_end(routes: Routes, entry: Entry, ends: Ends, point: Point) -> Bool {
-  (ends.points.has(point) and routes.costs.to_drop(entry) is not none)
+spec fn is_next_end(
+  routes: Routes,
+  history: [Entry],
+  position: Int,
+  ends: Ends,
+  point: Point,
+) -> Bool {
+  entry = history.get(position) else return false
+  (ends.points.has(point) and drop_cost(routes.costs, history, position) is not none)
     or (point == entry.point() and reaches(routes, ends.points, point))
     or point == ends.mid_swap
 }
@@ -45,10 +52,10 @@ proof fn ends_carry_on(routes: Routes, history: [Entry], position: Int, were: En
   require position + 1 == history.size
     or ends.mid_swap == swap_end(routes, history, were.points, position)
   require every point: Point {
-    if is_next_end(routes, history[position], were, point) { has_as_early(ends.points, point) }
+    if is_next_end(routes, history, position, were, point) { has_as_early(ends.points, point) }
   }
 
-  require every end in ends.points { is_next_end(routes, history[position], were, end) }
+  require every end in ends.points { is_next_end(routes, history, position, were, end) }
 
   claim can_go_on(routes, history, were, position) == can_go_on(routes, history, ends, position + 1)
 

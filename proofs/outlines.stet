@@ -81,8 +81,7 @@ spec fn Sweep.hands_on(self, position: Int, is_swap: Bool, after: [Front]) -> Bo
 }
 
 spec fn Sweep.hands_on_drops(self, position: Int, after: [Front]) -> Bool {
-  entry = @history.get(position) else return true
-  cost = @routes.costs.to_drop(entry) else return true
+  cost = drop_cost(@routes.costs, @history, position) else return true
   floor = floor_at(@routes, @history, position + 1) else return true
   every front in @fronts {
     if front.left >= cost + floor {
@@ -163,7 +162,7 @@ proof fn outlines_are_passed(
     taking_carries_on(before, as_list(kept), after.fronts, last, left, front.bundle.plans, placed)
   }
 
-  cost = before.routes.costs.to_drop(before.history[position]) else return
+  cost = drop_cost(before.routes.costs, before.history, position) else return
   prove every front in before.fronts {
     if before.one_takes(dropped, front.last, front.left - cost, front.bundle.plans, []) {
       before.one_takes(after.fronts, front.last, front.left - cost, front.bundle.plans, [])

@@ -8,7 +8,8 @@ spec fn least(routes: Routes, history: [Entry], from: Point, position: Int) -> I
   decreases history.size - position
 
   entry = history.get(position) else return 0
-  if_dropped = both(routes.costs.to_drop(entry), least(routes, history, from, position + 1))
+  if_dropped =
+    both(drop_cost(routes.costs, history, position), least(routes, history, from, position + 1))
   if_kept =
     both(routes.bridge(from, entry.point()), least(routes, history, entry.point(), position + 1))
   neighbor = history.get(position + 1) else return either(if_dropped, if_kept)
@@ -74,10 +75,13 @@ spec fn floor_at(routes: Routes, history: [Entry], position: Int) -> Int? {
   claim is_bounded(result, history.size - position)
   decreases history.size - position
 
-  entry = history.get(position) else return 0
+  if history.get(position) is none { return 0 }
   placed =
     either(after_keeping(routes, history, position), after_swapping(routes, history, position))
-  either(placed, both(routes.costs.to_drop(entry), floor_at(routes, history, position + 1)))
+  either(
+    placed,
+    both(drop_cost(routes.costs, history, position), floor_at(routes, history, position + 1)),
+  )
 }
 
 spec fn cost_to_drop(routes: Routes, history: [Entry], start: Int, end: Int) -> Int? {
@@ -85,7 +89,7 @@ spec fn cost_to_drop(routes: Routes, history: [Entry], start: Int, end: Int) -> 
   decreases end - start
 
   if end <= start { return 0 }
-  both(routes.costs.to_drop(try history.get(start)), cost_to_drop(routes, history, start + 1, end))
+  both(drop_cost(routes.costs, history, start), cost_to_drop(routes, history, start + 1, end))
 }
 
 spec fn is_priced_right(
@@ -121,7 +125,7 @@ proof fn drop_one_more(routes: Routes, history: [Entry], start: Int, end: Int) {
   require 0 <= start <= end < history.size
 
   claim cost_to_drop(routes, history, start, end + 1)
-    == both(cost_to_drop(routes, history, start, end), routes.costs.to_drop(history[end]))
+    == both(cost_to_drop(routes, history, start, end), drop_cost(routes.costs, history, end))
   decreases end - start
 
   if start < end { drop_one_more(routes, history, start + 1, end) }

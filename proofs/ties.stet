@@ -160,7 +160,7 @@ proof fn stays_right(
   position: Int,
 ) {
   require 0 <= position < history.size and is_right(routes, history, cost, before, position)
-  require routes.costs.to_drop(history[position]) is some(paid)
+  require drop_cost(routes.costs, history, position) is some(paid)
     and has_dropped(before, after, paid, position)
 
   claim is_right(routes, history, cost, after, position + 1)
