@@ -1,7 +1,7 @@
 // Compares `explain` with a slow model, which writes out every allowed repair of a small history.
 import ./model {
   Case, Event, every_edit, expect_faithful, expect_legal_with_exact_windows, hour, hours, price,
-  random_case,
+  random_case, with_retries,
 }
 import histories {
   Checker, Cost, Costs, Entry, Explanations, Lifecycle, Repair, StatusRange, Transition,
@@ -157,6 +157,8 @@ test "the explanations and ranges are the model's, at every limit" (seed: u64) {
   var rng = random.new(seed)
   _ = expect_agreement(random_case(edit rng))
   _ = expect_agreement(tied_case(edit rng))
+  _ = expect_agreement(with_retries(random_case(edit rng), edit rng))
+  _ = expect_agreement(with_retries(tied_case(edit rng), edit rng))
 }
 
 test "a fixed run of cases agrees with the model, and has every kind of tie" {
@@ -171,4 +173,46 @@ test "a fixed run of cases agrees with the model, and has every kind of tie" {
   expect tied.count(answer => answer.ranges.any(range => 0 < range.fewest < range.most)) > 100
   expect tied.count(answer => answer.repairs.size > 5) > 100
   expect tied.count(answer => answer.repairs[1].lines.any(line => line is :swapped(_))) > 100
+}
+
+test "a fixed run of retries agrees with the model, and a repeat cost makes and breaks ties" {
+  set_time_limit(120s)
+  var rng = random.new(2), made = 0, broken = 0
+  for _ in 0..25_000 {
+    case = with_retries(tied_case(edit rng), edit rng)
+    (answer, _) = expect_agreement(case) else continue
+    without = answer_with(case, none) else continue
+    if answer.is_tied and not without.is_tied { made += 1 }
+    if without.is_tied and not answer.is_tied { broken += 1 }
+  }
+
+  expect made > 100 and broken > 100
+}
+
+fn answer_with(case: Case, repeat: Cost?) -> Explanations? {
+  checker = Checker(case.lifecycle, Costs { ..case.costs, repeat })
+  checker.explain(case.history, Int.max_value()) catch _ { none }
+}
+
+test "a history with no repeat gets the same answers, whatever the repeat cost" (
+  seed: u64,
+  repeat: Cost,
+) {
+  var rng = random.new(seed)
+  for drawn in [random_case(edit rng), tied_case(edit rng)] {
+    var entries = copy drawn.history
+    entries.dedup_by(entry => (entry.status, entry.at))
+    usual = Checker(drawn.lifecycle, drawn.costs)
+    checker = Checker(drawn.lifecycle, Costs { ..drawn.costs, repeat })
+    expect checker.violations(entries) == usual.violations(entries)
+
+    answer = usual.explain(entries, Int.max_value()) catch refusal {
+      expect checker.repair(entries) fails again and again == refusal
+      expect checker.explain(entries, 1) fails again and again == refusal
+      continue
+    }
+
+    expect checker.repair(entries) == usual.repair(entries)
+    expect checker.explain(entries, Int.max_value()) == answer
+  }
 }

@@ -54,6 +54,20 @@ pub fn random_case(edit rng: random.Rng) -> Case {
   Case { lifecycle: random_lifecycle(edit rng), costs, history }
 }
 
+// Sets a repeat cost, and records some entries again. Each copy is verified or not by itself.
+pub fn with_retries(case: Case, edit rng: random.Rng) -> Case {
+  var history = List<Entry>()
+  for entry in case.history {
+    history.push(entry)
+    while rng.chance(0.35) {
+      history.push(Entry { ..entry, is_verified: rng.chance(0.1) })
+    }
+  }
+
+  costs = Costs { ..case.costs, repeat: Cost(1 + rng.below(3)) }
+  Case { ..case, costs, history: history.first_items(6) }
+}
+
 // A status and its hour.
 pub type Event = (Text, Int)
 
@@ -74,14 +88,28 @@ pub type Fate = kept | swapped | dropped
 // The recorded entries that are left, after drops and swaps that cost this much.
 pub data Edited { events: List<Event>, fates: List<Fate>, cost: Int }
 
-pub fn every_edit(costs: Costs, history: [Entry]) -> List<Edited> {
+// The lowest of the costs at which an entry may be dropped, given the one recorded before it.
+fn drop_price(costs: Costs, before: Entry?, entry: Entry) -> Int? {
+  if entry.is_verified { return none }
+  var prices = List<Int>()
+  if price(costs.spurious_by_status, costs.spurious, entry.status) is some(cost) {
+    prices.push(cost)
+  }
+
+  if before?.status == entry.status and before?.at == entry.at and costs.repeat is some(cost) {
+    prices.push(cost)
+  }
+
+  prices.min()
+}
+
+pub fn every_edit(costs: Costs, history: [Entry], before: Entry? = none) -> List<Edited> {
   entry = history.first() else return [Edited { events: [], fates: [], cost: 0 }]
   var all = List<Edited>()
-  for rest in every_edit(costs, history[1..]) {
+  for rest in every_edit(costs, history[1..], entry) {
     events = [(entry.status, hours(entry.at))] + rest.events
     all.push(Edited { ..rest, events, fates: [Fate.kept] + rest.fates })
-    drop_cost = price(costs.spurious_by_status, costs.spurious, entry.status)
-    if drop_cost is some(cost) and not entry.is_verified {
+    if drop_price(costs, before, entry) is some(cost) {
       all.push(Edited { ..rest, fates: [Fate.dropped] + rest.fates, cost: rest.cost + cost })
     }
   }
@@ -91,7 +119,7 @@ pub fn every_edit(costs: Costs, history: [Entry]) -> List<Edited> {
   if entry.is_verified or neighbor.is_verified { return all }
   times = [hours(entry.at), hours(neighbor.at)].sorted()
   pair: List<Event> = [(neighbor.status, times[0]), (entry.status, times[1])]
-  for rest in every_edit(costs, history[2..]) {
+  for rest in every_edit(costs, history[2..], neighbor) {
     fates = [Fate.swapped, Fate.swapped] + rest.fates
     all.push(Edited { events: pair + rest.events, fates, cost: rest.cost + cost })
   }
@@ -261,7 +289,9 @@ fn expect_agreement(case: Case) -> Repair? {
 
 test "a repair is legal, faithful and as cheap as the model's" (seed: u64) {
   var rng = random.new(seed)
-  _ = expect_agreement(random_case(edit rng))
+  case = random_case(edit rng)
+  _ = expect_agreement(case)
+  _ = expect_agreement(with_retries(case, edit rng))
 }
 
 test "a fixed run of cases agrees with the model, and has every kind of outcome" {
@@ -279,4 +309,23 @@ test "a fixed run of cases agrees with the model, and has every kind of outcome"
   expect lines.count(line => line is :dropped(_)) > 100
   expect lines.count(line => line is :swapped(_)) > 100
   expect lines.count(line => line is :assumed(_)) > 100
+}
+
+test "a fixed run of retries agrees with the model, and a repeat cost never makes one worse" {
+  set_time_limit(120s)
+  var rng = random.new(2), cheaper = 0, rescued = 0, refused = 0
+  for _ in 0..1000 {
+    case = with_retries(random_case(edit rng), edit rng)
+    repair = expect_agreement(case)
+    checker = Checker(case.lifecycle, Costs { ..case.costs, repeat: none })
+    without = checker.repair(case.history) catch _ {
+      if repair is none { refused += 1 } else { rescued += 1 }
+      continue
+    }
+
+    expect repair is some(found) and found.cost <= without.cost
+    if repair?.cost != without.cost { cheaper += 1 }
+  }
+
+  expect cheaper > 100 and rescued > 10 and refused > 100
 }
