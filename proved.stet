@@ -19,7 +19,7 @@ import ./windows {
   closes_on_time, first_chance, has_right_windows, has_tight_windows, last_placed, opens_on_time,
 }
 
-part proofs/replay, proofs/timing
+part proofs/replay, proofs/timing, proofs/repeats
 
 // The legal version begins with a start, and goes on by permitted transitions, after their waits.
 pub proof fn repair_follows_the_lifecycle(checker: Checker, history: [Entry]) {
@@ -283,6 +283,53 @@ spec fn have_same_sums(a: RangeSummary, b: RangeSummary) -> Bool {
   every status: Text {
     a.fewest(status) == b.fewest(status) and a.most(status) == b.most(status)
   }
+}
+
+// Setting a repeat cost never makes a repair dearer, or gets a history refused that had one.
+pub fn repeat_cost_never_hurts(unset: Checker, set: Checker, history: [Entry]) -> (Repair, Repair) {
+  proved require differ_only_in_repeat_cost(unset, set) and unset.costs().repeat is none
+
+  claim succeeds == unset.can_repair(history)
+  claim if succeeds { result.1.cost <= result.0.cost }
+
+  without = unset.repair(history)
+  proof replay_is_no_dearer(unset.lifecycle(), unset.costs(), set.costs(), history, without.lines)
+  prove set.cost_of(history, without.lines) is some(cost) and cost <= without.cost
+  (without, set.repair(history))
+}
+
+// If a history has no repeat, the repeat cost changes neither which repairs it has nor their costs.
+pub proof fn only_repeats_are_repriced(a: Checker, b: Checker, history: [Entry], lines: [Line]) {
+  require differ_only_in_repeat_cost(a, b) and has_no_repeat(history)
+
+  claim a.cost_of(history, lines) == b.cost_of(history, lines)
+
+  replay_is_the_same(a.lifecycle(), a.costs(), b.costs(), history, lines)
+}
+
+// So if either checker repairs it, the other does too, and at the same cost. That goes for each of
+// its openings as well, which is all that a refusal's position depends on.
+pub fn cost_without_repeats_stays(a: Checker, b: Checker, history: [Entry]) -> (Repair, Repair) {
+  proved require differ_only_in_repeat_cost(a, b) and has_no_repeat(history)
+
+  claim succeeds == a.can_repair(history)
+  claim if succeeds { result.0.cost == result.1.cost }
+
+  first = a.repair(history)
+  proof only_repeats_are_repriced(a, b, history, first.lines)
+  second = b.repair(history)
+  proof only_repeats_are_repriced(a, b, history, second.lines)
+  (first, second)
+}
+
+spec fn differ_only_in_repeat_cost(a: Checker, b: Checker) -> Bool {
+  a.lifecycle() == b.lifecycle() and are_alike(a.costs(), b.costs())
+}
+
+spec fn are_alike(a: Costs, b: Costs) -> Bool { identical(Costs { ..a, repeat: b.repeat }, b) }
+
+spec fn has_no_repeat(history: [Entry]) -> Bool {
+  every i in 1..history.size { history[i].point() != history[i - 1].point() }
 }
 
 // Times are in microseconds here, and have no limit. A window with no earliest time includes the
