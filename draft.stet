@@ -147,6 +147,8 @@ fn Draft.assume_up_to(edit self, to: Point, route: Route) {
   spec var left = route
   while rest is some(onward) {
     invariant rest == left.rest and left.wait <= route.wait
+
+    // Assumed entries add no leg, and only lengthen what's pending.
     invariant story_of(@lines).legs == told.legs
     invariant story_of(@lines).pending + statuses_from(rest)
       == told.pending + statuses_from(route.rest)

@@ -294,7 +294,6 @@ pub fn repeat_cost_never_hurts(unset: Checker, set: Checker, history: [Entry]) -
 
   without = unset.repair(history)
   proof replay_is_no_dearer(unset.lifecycle(), unset.costs(), set.costs(), history, without.lines)
-  prove set.cost_of(history, without.lines) is some(cost) and cost <= without.cost
   (without, set.repair(history))
 }
 

@@ -69,6 +69,8 @@ fn best_choice(
     invariant cost_to_drop(routes, history, start, position) == dropped
     invariant least(routes, history, from, start)
       == either(best?.cost, both(dropped, least(routes, history, from, position)))
+
+    // The best choice so far really costs what it says.
     invariant if best is some(choice) { is_priced_right(routes, history, from, start, choice) }
 
     proof floor_is_a_floor(routes, history, from, position)

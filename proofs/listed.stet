@@ -129,10 +129,7 @@ proof fn drop_is_listed(sweep: Sweep, position: Int, front: Front, lines: [Line]
 
   earlier = lines[..lines.size - 1]
   was = place_reading(sweep.routes, sweep.history, sweep.cost, earlier).mark
-  mark = place_reading(sweep.routes, sweep.history, sweep.cost, lines).mark
   drop_is_marked(sweep.routes, sweep.history, sweep.cost, any_measure(), lines, was)
-  legs = settled_legs(sweep.routes, sweep.history, earlier)
-  goes_with_its_plans(sweep, front, was, outline_in(legs), [], after, mark)
 }
 
 proof fn keep_is_listed(sweep: Sweep, position: Int, front: Front, lines: [Line], after: [Front]) {

@@ -145,7 +145,6 @@ proof fn scripts_go_back(
       and legs_of(history, scripts[k])[placed.size..] == legs_of(history, later[pair.1])
   }
 
-  prove every script in scripts { begun + outline_in(legs_of(history, script)) == outline }
   prove every legs: Legs {
     if scripts.size <= limit and fills(routes, beginning(), outline, legs.all) {
       any script in scripts { legs_of(history, script) == legs.all[begun.size..] }
