@@ -32,7 +32,7 @@
 - A cost is at least 1, so that a legal history is cheaper than any edited copy of it.
 - The summary counts by status, whichever transition led to it.
 - If `card` and `cash` explain a gap equally well, one of them gets all of the blame in a `Summary`. Only `explain` and a `RangeSummary` show that there was a tie.
-- Among equally cheap repairs, `repair` reads from the start and keeps an entry if it can, and otherwise swaps it, and only then drops it. So of two copies of an entry, the second goes.
+- Among equally cheap repairs, `repair` reads from the start and keeps an entry if it can, and otherwise swaps it, and only then drops it. So of two copies of an entry, the second goes, unless it's verified.
 - Among equally cheap ways to fill a gap, `repair` assumes the one with the least total wait. Which one it assumes after that is unspecified.
 - If several repairs give the same explanation, which of them `explain` lists is unspecified, except for the first. It's the same every time.
 - An empty history is legal, so a repair may drop every entry if that's cheapest.

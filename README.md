@@ -82,10 +82,20 @@ So a retired loop is refused. Remove it, or list one of its statuses as a start.
 | `lost` | `:assumed` | The entry was never recorded. It falls between `earliest` and `latest`, ends included, and `earliest` is none if no recorded entry is left before it. Several in a row have to respect the waits between them too. |
 | `spurious` | `:dropped` | The entry was added by mistake. |
 | `swapped` | `:swapped`, twice | Two neighbors change places, for one cost. The first gets the earlier of their two times, and the second the later. An entry is swapped once at most. |
+| `repeat` | `:dropped` | The entry is a copy of the one just before it. This cost is optional. See Retries. |
 
 A cost is a whole number from 1 to 2^32 - 1, or `none` to forbid that edit. `lost_by_status` and `spurious_by_status` give a status its own cost, as in `lost_by_status: Map.of_pairs([("paid", none)])`. `spurious_by_status` may give a number to a status that isn't in the lifecycle, for known noise. So a misspelled key with a number is taken for noise, and isn't refused.
 
 Several repairs may be equally cheap. `repair` returns one of them with no warning, and its windows and the summary are about that one. To know whether it's a guess, call `explain`.
+
+## Retries
+When a sender retries, the same entry is recorded twice in a row. If the copy is as dear to drop as a real entry, a repair often assumes a round trip instead. So give it a lower cost, as in `Costs { lost: 2, spurious: 5, swapped: 1, repeat: 1 }`. If you leave `repeat` out, a copy costs what any entry does.
+
+An entry is a *repeat* if it has the same status and the same time as the entry just before it, in the history as given. The status needn't be in the lifecycle. In a run of copies, all but the first are repeats. **A retry that got a new time, or that arrived after another entry, isn't a repeat.**
+
+- A repeat may be dropped at the `repeat` cost, even if `spurious` or `spurious_by_status` forbids dropping its status. If its spurious cost is lower, that applies.
+- A verified entry is never dropped, even if it's a repeat. A copy of it that isn't verified may be.
+- Dropping a repeat is one more edit to weigh, so a repeat stays if that's cheaper. It shows as an ordinary dropped line, and the summaries count it like any other drop. `violations` ignores the cost.
 
 ## The summary
 | Count | Meaning |
@@ -177,6 +187,7 @@ Repairing a damaged history is quadratic at worst, since an entry may be compare
 | 100,000 gaps with two routes each | 3 | 1.1 s |
 | 16 such gaps, with all 65,536 explanations listed | The largest | 0.5 s |
 | 1,000 identical copies of each of three entries | The largest | 50 ms |
+| 1,000 identical copies of each of two entries, with a repeat cost | The largest | 0.2 s |
 | Two statuses that were each recorded at 1,000 different times, with a gap between | 3 | 1.7 s |
 
 A Checker holds the routes between every pair of statuses, which for a ring of 500 takes 55 ms and about 55 MB. Its time grows with the statuses times the transitions, so 300 statuses that all lead to each other take 3 s. It keeps each route that's cheaper or quicker than the others, so a lifecycle with many such trade-offs needs more: those 300 take two minutes if their waits and costs are random. It's exponential if nearly every path has a different cost.
@@ -194,11 +205,15 @@ These hold for every lifecycle and history, unless memory runs out.
 **Repairs**
 - A repaired history begins with a start, follows permitted transitions and respects their waits, with each assumed entry at the end of its window.
 - A legal history is never refused and comes back untouched, at no cost.
-- The stated cost is that of the repair's edits, no repair made of allowed edits is cheaper, and a history is refused only if there's no such repair. allowed.stet defines those edits and their costs, including a status's own cost or its `none`, without the lookups that the search uses.
+- The stated cost is that of the repair's edits, no repair made of allowed edits is cheaper, and a history is refused only if there's no such repair. allowed.stet defines those edits and their costs, including a status's own cost or its `none`, and what a repeat is and costs, without the lookups that the search uses.
 - The entries before a refusal's `position` can be repaired by themselves, and no longer opening can.
 - A verified entry is kept with its own time, and no recorded entry crosses from one side of it to the other.
 - Every line that isn't labeled as assumed shows an entry that was recorded, and every recorded entry has exactly one line. `legal_version` leaves out the dropped lines and no others.
 - No legal timing of a repaired history puts an assumed entry outside its window. Wherever inside its window one entry is put, the others can be timed to make that legal. If the window has no `earliest`, the entries before it may then have to precede the first `Moment`, some 18,000 years ago.
+
+**Retries**
+- Setting a repeat cost never makes a history's repair dearer, and never gets a history refused that could be repaired without it.
+- A history with no repeat has the same allowed repairs at the same costs, whatever the repeat cost. So it's repaired at the same cost, or refused either way.
 
 **Explanations**
 - Each listed repair is allowed and as cheap as any, and keeps all the rules above. The first is what `repair` returns, and a refusal is the same as its refusal.
@@ -214,14 +229,15 @@ These hold for every lifecycle and history, unless memory runs out.
 - A status goes unrecorded just as often as a history has too few entries of it for its legal version.
 - A `RangeSummary` counts its answers and the tied ones, and lists the exact sums of their ranges, in order, for just the statuses whose most isn't 0. The order in which answers are added makes no difference.
 
-`stet add` reports 10 calls of `panic`, 50 unproved guards and 7 loops that may not terminate, because it counts them without using the claims. The proofs rule out all but the two panics above.
+`stet add` reports 10 calls of `panic`, 51 unproved guards and 7 loops that may not terminate, because it counts them without using the claims. The proofs rule out all but the two panics above.
 
 ## What's only tested
 - Which of several equally cheap repairs `repair` returns.
 - That a higher limit only adds to the end of the listed repairs.
+- That a history with no repeat gets the very same answers whatever the repeat cost, down to which repair is returned and the order of those listed.
 - Which error you get for a lifecycle and costs with several mistakes.
 - The wording of messages.
 - That a refusal is quick, and so are `explain` and checking that a start reaches every status.
 - That another project can add the package, and release the examples above.
 
-tests/model.tests also compares costs, refusals, windows and ties with a brute-force search on small, random lifecycles, which checks the definitions that the proofs rely on. tests/explained.tests compares the explanations and ranges, at every limit, with a model that writes out every cheapest repair. Other speeds, and memory, are only measured.
+tests/model.tests also compares costs, refusals, windows and ties with a brute-force search on small, random lifecycles, which checks the definitions that the proofs rely on. tests/explained.tests compares the explanations and ranges, at every limit, with a model that writes out every cheapest repair. Both do so with and without retries. Other speeds, and memory, are only measured.
