@@ -203,20 +203,25 @@ These hold for every lifecycle and history, unless memory runs out.
 - `violations` lists each entry that can't follow the one before it, once, in order and with the true reason. It's empty exactly when a history is legal.
 
 **Repairs**
+
+A repair is *allowed* if it's legal and uses only the edits above that your costs don't forbid. So it never changes a time alone, and only swaps entries that are neighbors in the history as given, with not even a dropped repeat between them. The cheapest one needn't be what really happened.
+
 - A repaired history begins with a start, follows permitted transitions and respects their waits, with each assumed entry at the end of its window.
 - A legal history is never refused and comes back untouched, at no cost.
-- The stated cost is that of the repair's edits, no repair made of allowed edits is cheaper, and a history is refused only if there's no such repair. allowed.stet defines those edits and their costs, including a status's own cost or its `none`, and what a repeat is and costs, without the lookups that the search uses.
+- The repair is allowed, its stated cost is that of its edits, and no allowed repair is cheaper. That takes in each status's own costs and the repeat cost, as allowed.stet defines them.
+- A history is refused only if it has no allowed repair.
 - The entries before a refusal's `position` can be repaired by themselves, and no longer opening can.
 - A verified entry is kept with its own time, and no recorded entry crosses from one side of it to the other.
-- Every line that isn't labeled as assumed shows an entry that was recorded, and every recorded entry has exactly one line. `legal_version` leaves out the dropped lines and no others.
-- No legal timing of a repaired history puts an assumed entry outside its window. Wherever inside its window one entry is put, the others can be timed to make that legal. If the window has no `earliest`, the entries before it may then have to precede the first `Moment`, some 18,000 years ago.
+- Every line that isn't labeled as assumed shows an entry that was recorded, though a swapped one may have its neighbor's time. Every recorded entry has exactly one line.
+- `legal_version` leaves out the dropped lines and no others.
+- An assumed entry's window holds just the times at which it fits into that repair. Two windows can't be used independently: a time for one entry may narrow the other's. Where there's no `earliest`, fitting may put the entries before it earlier than any `Moment`.
 
 **Retries**
 - Setting a repeat cost never makes a history's repair dearer, and never gets a history refused that could be repaired without it.
 - A history with no repeat has the same allowed repairs at the same costs, whatever the repeat cost. So it's repaired at the same cost, or refused either way.
 
 **Explanations**
-- Each listed repair is allowed and as cheap as any, and keeps all the rules above. The first is what `repair` returns, and a refusal is the same as its refusal.
+- Each listed repair is allowed and as cheap as any, and keeps all the rules above. The first is what `repair` returns. `explain` refuses the same histories as `repair`, at the same position.
 - No two listed repairs are the same explanation. An answer is cut short just when some explanation isn't listed, and then it has as many repairs as the limit, which it never exceeds.
 - A history is reported as tied just when it has more than one explanation. A legal history isn't tied.
 - No explanation, listed or not, falls outside a status's range, and each end of a range is met by some explanation. A status that's left out goes unrecorded in none. So the ranges don't depend on the limit.
@@ -226,7 +231,7 @@ These hold for every lifecycle and history, unless memory runs out.
 - A `Summary` lists each status that was assumed exactly once, and no other, with the three counts above. The most often unrecorded comes first, and ties go by name.
 - Every assumed entry is counted exactly once, as unrecorded or as misrecorded.
 - The order in which repairs are added makes no difference.
-- A status goes unrecorded just as often as a history has too few entries of it for its legal version.
+- A status's `unrecorded` count for a repair is how many more entries of it the legal version has than the history, or 0 if it has no more. So a dropped repeat can hide a real loss of the same status.
 - A `RangeSummary` counts its answers and the tied ones, and lists the exact sums of their ranges, in order, for just the statuses whose most isn't 0. The order in which answers are added makes no difference.
 
 `stet add` reports 10 calls of `panic`, 51 unproved guards and 7 loops that may not terminate, because it counts them without using the claims. The proofs rule out all but the two panics above.
@@ -237,7 +242,7 @@ These hold for every lifecycle and history, unless memory runs out.
 - That a history with no repeat gets the very same answers whatever the repeat cost, down to which repair is returned and the order of those listed.
 - Which error you get for a lifecycle and costs with several mistakes.
 - The wording of messages.
-- That a refusal is quick, and so are `explain` and checking that a start reaches every status.
+- That a refusal is quick, and so are `explain` and checking that a start reaches every status. REVIEWS.md has a history on which `explain` takes minutes.
 - That another project can add the package, and release the examples above.
 
 tests/model.tests also compares costs, refusals, windows and ties with a brute-force search on small, random lifecycles, which checks the definitions that the proofs rely on. tests/explained.tests compares the explanations and ranges, at every limit, with a model that writes out every cheapest repair. Both do so with and without retries. Other speeds, and memory, are only measured.
