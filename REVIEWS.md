@@ -35,3 +35,44 @@ Each of these follows the rules as written, but could hurt a user. They use the 
 5. **A swap hands a wild time to a good entry.** On README.md's first lifecycle, take `paid` 09:00, `delivered` 17:00, and `shipped` eleven years later. For a cost of 1 and with no tie, the order is shipped at 17:00 and delivered eleven years later.
 6. **A history of unknown statuses is repaired to nothing.** `opne`, `Solved` succeeds at a cost of 10, with an empty legal version and nothing in either summary.
 7. **A storm of retries is quadratic,** as README.md says. `open` and then 50,000 copies of `solved` takes 18 s to repair and 37 s to explain.
+
+## 9 January 2027, where the last review didn't look
+I found no wrong answer or panic in the package, and a second case that's far too slow. The code hasn't changed since the last review, so its bug is still open too.
+
+### What I tried
+All of it went through other projects that had added the package.
+- 5,000 legal histories of 15 to 120 entries, most of them then damaged by known losses, swaps, retries and noise. They had up to 15 statuses with odd names. Every repair was legal, kept its verified entries, and cost no more than undoing the damage. About 1,900 were tied.
+- Each of those at six limits, and again with its statuses renamed, its transitions shuffled, and its costs and times scaled. A higher limit only added to the end, the first repair kept the rule for ties, and the costs, ranges and complete lists of explanations matched.
+- Callers built as JavaScript and as Wasm. They gave the native answers for 500 of those histories, and explained a legal one of 200,000 entries.
+- A release of a caller that uses every call but `legal_version` under `must only panic explicitly`, and 64 tasks that share one `Checker`. Both worked.
+- 600 histories of about 1,500 entries, on nine shapes of lifecycle with 100 statuses: two orders mixed, sampled, with dates only, flapping, copied, imported many times, and with jittered clocks. All but three took under 3 s. I stopped the worst after 25 s. It alternates between the two ends of a chain, with lost 1 and spurious 1,000, and may be the last review's bug again.
+
+### Bug: `explain` takes minutes when the entry after one gap has many identical copies
+**Input.** The start is `first`. Then come 30 steps, where step i is either `slow{i}` or `fast{i}`, and then `last`, which makes 62 statuses. Each status leads to all of those in the next step. Leaving `slow{i}` takes i hours, and nothing else has a wait. The costs are `Costs { lost: 1, spurious: 1000, swapped: 1 }`, and `lost_by_status` has 1 + i for `fast{i}` and `none` for `first`. The history is `first`, and 240 hours later `last`, retried so that there are 3,000 identical copies. Call `explain(history, 1)`.
+
+**Right answer.** One repair that costs 2,999,255, tied and cut short, in well under a second. Keeping any of the copies gives the same explanations, and rule 16 in NOTES.md says that the time doesn't grow "with the number of ways to reach one". README.md's timing for 3,000 identical copies is 50 ms.
+
+**What it did.** It gave that answer after 160 s. If the first copy is verified, so that there's only one way, it gives the very same answer in 0.17 s. Unlike the last review's case, this history has only two different entries.
+
+| Copies of `last` | `explain` | With the first copy verified |
+|-|-|-|
+| 1 | 0.05 s | |
+| 100 | 5.2 s | |
+| 1,000 | 52 s | 0.06 s |
+| 3,000 | 160 s | 0.17 s |
+
+With 3,000 copies, `repair` takes 0.08 s, and `explain` with a repeat cost of 1 takes 0.19 s.
+
+It also happens with no tie, no waits and no costs by status. Take a chain from `s0` to `s99`, where each status but the last may also go back to any earlier one. At the same three costs, `s0` and then 3,000 copies of `s99` has one explanation. That takes 18 s, or 0.14 s with the first copy verified.
+
+### For the owner to decide
+Each of these follows the rules as written, but could hurt a user. Unless they say otherwise, the costs are README.md's: lost 2, spurious 5 and swapped 1. "The order" is README.md's first lifecycle, and the help desk is the one above. None of the first five is tied, and each leaves both summaries empty.
+
+1. **The worst gaps are missing from the summaries.** On a chain of `placed`, `paid`, `packed`, `shipped` and `delivered`, the history `placed`, `delivered` is repaired by dropping `delivered`, since three losses cost more than one drop. If `delivered` is verified, all three are counted.
+2. **A swap hides a loss, and changes the final status.** On the help desk, `open` 09:00, `open` 11:00, `pending` 12:00 has lost a `pending`. It's repaired to `open` 09:00, `pending` 11:00, `open` 12:00, though its times were in order. With `swapped` at 3, the loss is found.
+3. **Coarse times lose real entries.** If a source only records dates, an order that's `paid`, `shipped` and `delivered` on one day is repaired to `paid` alone.
+4. **A misspelled final status is accepted.** If the order's last transition leads to `deliverd`, then `paid` 09:00, `delivered` 17:00 drops the delivery as noise, and the lost shipment isn't counted. Only `violations` says that the status is unknown.
+5. **A misspelled high cost protects nothing,** as README.md says. With a spurious cost of 100 for `deliverd`, the order `paid` 09:00, `delivered` 10:00 loses its delivery for 5. Spelled rightly, the delivery stays.
+6. **A refusal may point away from the bad entry.** In the order, take a verified `paid` that's a year late, `shipped` 11:00 and a verified `delivered` 17:00. It's refused at position 2, and the message blames that entry.
+7. **`Checker` can be slow on a small, sparse lifecycle.** README.md warns of trade-offs, but its example has 300 statuses that all lead to each other. The 62 statuses of the bug above take 36 s and 275 MB, if i² replaces i in the waits and costs. I stopped three lifecycles of about 100 statuses after 100 s. Their lost costs ran from 1 to 1,000, and the cheaper a status was, the longer its wait.
+8. **A bad setting stops the caller.** A cost of 0, a limit of 0 or a negative wait that's read at run time panics in the caller's own line, with "The value doesn't meet its type's `where` clause". It isn't a `LifecycleError`, and README.md doesn't say to check such numbers first. A repeat cost of 0 is a likely thing to try.
