@@ -1,0 +1,75 @@
+// Explains long gaps that have thousands of entries around them. Each has to take under 10 seconds.
+import histories { Checker, Cost, Costs, Entry, Explanations, Lifecycle, Transition }
+import tasks
+
+fn costs_with(spurious: Cost) -> Costs { Costs { lost: 1, spurious, swapped: 1 } }
+
+fn entry(status: Str, after: Duration) -> Entry { Entry { status, at: Moment.epoch() + after } }
+
+// From "s0", each status leads to the next.
+fn chain(size: Size) -> Lifecycle {
+  transitions = List.filled_by(size - 1, i => Transition { from: "s{i}", to: "s{i + 1}" })
+  Lifecycle { starts: ["s0"], transitions }
+}
+
+// The statuses between the ends of a chain.
+fn inside_chain(size: Size) -> List<Text> { List.filled_by(size - 2, i => "s{i + 1}") }
+
+// The statuses that have a range, which is the same for all of them.
+data Ranges { statuses: List<Text>, fewest: Int, most: Int }
+
+// What matters of an answer that lists one repair.
+data Outcome { cost: Int, kept: List<Int>, is_tied: Bool, ranges: Ranges }
+
+fn Outcome.describes(self, answer: Explanations) -> Bool {
+  [repair] = answer.repairs else return false
+  kept =
+    repair.lines.filter_map(line => if line is :kept(entry) { some(entry.position) } else { none })
+  repair.cost == @cost
+    and kept == @kept
+    and answer.is_tied == @is_tied
+    and answer.is_cut_short == @is_tied
+    and answer.ranges.map(range => range.status) == @ranges.statuses.sorted()
+    and answer.ranges.all(range => range.fewest == @ranges.fewest and range.most == @ranges.most)
+}
+
+data WrongAnswer { title: Text }
+
+fn timed(title: Str, expected: Outcome, checker: Checker, history: [Entry]) {
+  start = Clock.monotonic()
+  answer =
+    tasks.isolated(limits: tasks.Limits { cpu: :total(10s) }, () => checker.explain(history, 1))
+  Console.print("{title}: {Clock.monotonic() - start}")
+  if not expected.describes(answer) { fail WrongAnswer { title } }
+}
+
+// A job recorded the current status again and again, and missed every step of a chain.
+fn polled_histories() {
+  short = Checker(chain(30), costs_with(30))
+  all_28 = Ranges { statuses: inside_chain(30), fewest: 1, most: 1 }
+  halves = Outcome { cost: 89_968, kept: [0, 1_500], is_tied: true, ranges: all_28 }
+  timed("3,000 polls of 30 statuses", halves, short, List.filled_by(3_000, p => {
+    entry(if p < 1_500 { "s0" } else { "s29" }, p * 1m)
+  }))
+
+  timed("3,000 polls that are unevenly spaced", halves, short, List.filled_by(3_000, p => {
+    entry(if p < 1_500 { "s0" } else { "s29" }, p * p * 1s)
+  }))
+
+  all_98 = Ranges { statuses: inside_chain(100), fewest: 1, most: 1 }
+  timed(
+    "1,000 polls of 100 statuses",
+    Outcome { cost: 99_898, kept: [0, 500], is_tied: true, ranges: all_98 },
+    Checker(chain(100), costs_with(100)),
+    List.filled_by(1_000, p => entry(if p < 500 { "s0" } else { "s99" }, p * 1m)),
+  )
+
+  timed(
+    "1,500 polls that alternate",
+    Outcome { cost: 1_498_098, kept: [0, 1], is_tied: true, ranges: all_98 },
+    Checker(chain(100), costs_with(1_000)),
+    List.filled_by(1_500, p => entry(if p % 2 == 0 { "s0" } else { "s99" }, p * 1m)),
+  )
+}
+
+fn main() { polled_histories() }
