@@ -125,6 +125,34 @@ test "a history with no repair is refused" {
   expect explain("paid@9 ping@10!") fails NoRepair { position: 1 }
 }
 
+test "two gaps between the same statuses may have different routes" {
+  lifecycle = Lifecycle {
+    starts: ["a"],
+    transitions: [
+      Transition { from: "a", to: "slow" },
+      Transition { from: "a", to: "fast" },
+      Transition { from: "slow", to: "z", min_wait: 2h },
+      Transition { from: "fast", to: "z" },
+    ],
+  }
+
+  checker = Checker(lifecycle, Costs { lost: 1, spurious: 10, swapped: 1 })
+  roomy = checker.explain(history("a@9 a@9:30 z@11"), 10)
+  expect_all(roomy, [
+    "a@9 -a@9:30 +fast@9..11 z@11 = 11",
+    "a@9 -a@9:30 +slow@9..9 z@11 = 11",
+    "-a@9 a@9:30 +fast@9:30..11 z@11 = 11",
+  ])
+  expect spans(roomy.ranges) == "fast 0..1, slow 0..1"
+
+  tight = checker.explain(history("a@9 a@9:30 z@10:30"), 10)
+  expect_all(tight, [
+    "a@9 -a@9:30 +fast@9..10:30 z@10:30 = 11",
+    "-a@9 a@9:30 +fast@9:30..10:30 z@10:30 = 11",
+  ])
+  expect spans(tight.ranges) == "fast 1..1"
+}
+
 // Explains 100 days in a row that each have the same entries.
 fn explain_days(day: Str, limit: Limit) -> Explanations {
   var lifecycle = couriers(), days = List<Entry>()

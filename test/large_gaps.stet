@@ -1,5 +1,5 @@
 // Explains long gaps that have thousands of entries around them. Each has to take under 10 seconds.
-import histories { Checker, Cost, Costs, Entry, Explanations, Lifecycle, Transition }
+import histories { Checker, Cost, Costs, Entry, Explanations, Lifecycle, Limit, Transition }
 import tasks
 
 fn costs_with(spurious: Cost) -> Costs { Costs { lost: 1, spurious, swapped: 1 } }
@@ -14,6 +14,44 @@ fn chain(size: Size) -> Lifecycle {
 
 // The statuses between the ends of a chain.
 fn inside_chain(size: Size) -> List<Text> { List.filled_by(size - 2, i => "s{i + 1}") }
+
+// Each status of a chain but the last may also go back to any earlier one.
+fn chain_with_returns(size: Size) -> Lifecycle {
+  var lifecycle = chain(size)
+  for i in 1..size - 1 {
+    lifecycle.transitions.extend(List.filled_by(i, j => Transition { from: "s{i}", to: "s{j}" }))
+  }
+
+  lifecycle
+}
+
+// From "first" to "last", step i is either slow{i}, which takes i hours, or fast{i}.
+fn slow_or_fast(steps: Size) -> Lifecycle {
+  var transitions = List<Transition>(), before: List<(Text, Duration)> = [("first", 0s)]
+  for i in 1..=steps + 1 {
+    step: List<(Text, Duration)> = if i > steps {
+      [("last", 0s)]
+    } else {
+      [("slow{i}", i * 1h), ("fast{i}", 0s)]
+    }
+
+    for (from, min_wait) in before {
+      transitions.extend(step.map(((to, _)) => Transition { from, to, min_wait }))
+    }
+
+    before = step
+  }
+
+  Lifecycle { starts: ["first"], transitions }
+}
+
+// Each hour that a fast step saves adds 1 to its cost.
+fn dear_if_fast(steps: Size) -> Costs {
+  var costs = costs_with(1_000)
+  costs.lost_by_status["first"] = none
+  for i in 1..=steps { costs.lost_by_status["fast{i}"] = Cost(1 + i) }
+  costs
+}
 
 // The statuses that have a range, which is the same for all of them.
 data Ranges { statuses: List<Text>, fewest: Int, most: Int }
@@ -35,10 +73,10 @@ fn Outcome.describes(self, answer: Explanations) -> Bool {
 
 data WrongAnswer { title: Text }
 
-fn timed(title: Str, expected: Outcome, checker: Checker, history: [Entry]) {
+fn timed(title: Str, expected: Outcome, checker: Checker, history: [Entry], limit: Limit = 1) {
   start = Clock.monotonic()
   answer =
-    tasks.isolated(limits: tasks.Limits { cpu: :total(10s) }, () => checker.explain(history, 1))
+    tasks.isolated(limits: tasks.Limits { cpu: :total(10s) }, () => checker.explain(history, limit))
   Console.print("{title}: {Clock.monotonic() - start}")
   if not expected.describes(answer) { fail WrongAnswer { title } }
 }
@@ -72,4 +110,30 @@ fn polled_histories() {
   )
 }
 
-fn main() { polled_histories() }
+// The entry after a gap was retried, so there are 3,000 ways to reach each explanation.
+fn copies_after_a_gap() {
+  steps = List.filled_by(30, i => "slow{i + 1}") + List.filled_by(30, i => "fast{i + 1}")
+  timed(
+    "3,000 copies after 30 slow or fast steps",
+    Outcome {
+      cost: 2_999_255,
+      kept: [0, 1],
+      is_tied: true,
+      ranges: Ranges { statuses: steps, fewest: 0, most: 1 },
+    },
+    Checker(slow_or_fast(30), dear_if_fast(30)),
+    [entry("first", 0s)] + List.filled(3_000, entry("last", 240h)),
+  )
+
+  checker = Checker(chain_with_returns(100), costs_with(1_000))
+  all_98 = Ranges { statuses: inside_chain(100), fewest: 1, most: 1 }
+  untied = Outcome { cost: 2_999_098, kept: [0, 1], is_tied: false, ranges: all_98 }
+  history = [entry("s0", 0s)] + List.filled(3_000, entry("s99", 240h))
+  timed("3,000 copies with one explanation", untied, checker, history)
+  timed("the same at the largest limit", untied, checker, history, Int.max_value())
+}
+
+fn main() {
+  copies_after_a_gap()
+  polled_histories()
+}
