@@ -1,5 +1,6 @@
 // Explains long gaps that have thousands of entries around them. Each has to take under 10 seconds.
 import histories { Checker, Cost, Costs, Entry, Explanations, Lifecycle, Limit, Transition }
+import random
 import tasks
 
 fn costs_with(spurious: Cost) -> Costs { Costs { lost: 1, spurious, swapped: 1 } }
@@ -25,14 +26,14 @@ fn chain_with_returns(size: Size) -> Lifecycle {
   lifecycle
 }
 
-// From "first" to "last", step i is either slow{i}, which takes i hours, or fast{i}.
-fn slow_or_fast(steps: Size) -> Lifecycle {
+// From "first" to "last", step i is either slow{i}, which has a wait, or fast{i}.
+fn slow_or_fast(steps: Size, wait_of: fn(Int) -> Duration) -> Lifecycle {
   var transitions = List<Transition>(), before: List<(Text, Duration)> = [("first", 0s)]
   for i in 1..=steps + 1 {
     step: List<(Text, Duration)> = if i > steps {
       [("last", 0s)]
     } else {
-      [("slow{i}", i * 1h), ("fast{i}", 0s)]
+      [("slow{i}", wait_of(i)), ("fast{i}", 0s)]
     }
 
     for (from, min_wait) in before {
@@ -73,12 +74,18 @@ fn Outcome.describes(self, answer: Explanations) -> Bool {
 
 data WrongAnswer { title: Text }
 
-fn timed(title: Str, expected: Outcome, checker: Checker, history: [Entry], limit: Limit = 1) {
+fn explained_in_time(title: Str, checker: Checker, history: [Entry], limit: Limit) -> Explanations {
   start = Clock.monotonic()
   answer =
     tasks.isolated(limits: tasks.Limits { cpu: :total(10s) }, () => checker.explain(history, limit))
   Console.print("{title}: {Clock.monotonic() - start}")
-  if not expected.describes(answer) { fail WrongAnswer { title } }
+  answer
+}
+
+fn timed(title: Str, expected: Outcome, checker: Checker, history: [Entry], limit: Limit = 1) {
+  if not expected.describes(explained_in_time(title, checker, history, limit)) {
+    fail WrongAnswer { title }
+  }
 }
 
 // A job recorded the current status again and again, and missed every step of a chain.
@@ -121,7 +128,7 @@ fn copies_after_a_gap() {
       is_tied: true,
       ranges: Ranges { statuses: steps, fewest: 0, most: 1 },
     },
-    Checker(slow_or_fast(30), dear_if_fast(30)),
+    Checker(slow_or_fast(30, i => i * 1h), dear_if_fast(30)),
     [entry("first", 0s)] + List.filled(3_000, entry("last", 240h)),
   )
 
@@ -133,7 +140,83 @@ fn copies_after_a_gap() {
   timed("the same at the largest limit", untied, checker, history, Int.max_value())
 }
 
+// A lifecycle, and some statuses to record in order, with a long gap somewhere between them.
+data Shape { title: Text, checker: Checker, statuses: List<Text> }
+
+fn shapes() -> List<Shape> {
+  var ring = chain(100)
+  ring.transitions.push(Transition { from: "s99", to: "s0" })
+  dear_drops = costs_with(1_000)
+  [
+    Shape {
+      title: "a gap and then a step",
+      checker: Checker(chain(100), dear_drops),
+      statuses: ["s0", "s98", "s99"],
+    },
+    Shape {
+      title: "a chain with returns",
+      checker: Checker(chain_with_returns(100), Costs {
+        ..dear_drops,
+        lost_by_status: Map.of_pairs([("s0", none)]),
+      }),
+      statuses: ["s0", "s99"],
+    },
+    Shape {
+      title: "laps that tie with drops",
+      checker: Checker(ring, costs_with(99)),
+      statuses: ["s0", "s50"],
+    },
+    Shape {
+      title: "routes that trade cost against time",
+      checker: Checker(slow_or_fast(30, i => i * 1h), dear_if_fast(30)),
+      statuses: ["first", "last"],
+    },
+    Shape {
+      title: "equally cheap routes that fit one by one",
+      checker: Checker(slow_or_fast(49, i => 240h + i * 1m), dear_drops),
+      statuses: ["first", "last"],
+    },
+  ]
+}
+
+type Spacing = copies | even | uneven | newest_first | shuffled
+
+// 3,000 entries, in a run for each status. The runs begin 240 hours apart, and last under an hour.
+fn drawn_runs(edit rng: random.Rng, statuses: [Text], spacing: Spacing) -> List<Entry> {
+  var history = List<Entry>()
+  for run, status in statuses {
+    size = if run + 1 == statuses.size { 3_000 - history.size } else { 1 + rng.below(1_499) }
+    for i in 0..size {
+      offset = match spacing {
+        :copies => 0s
+        :even => i * 1s
+        :uneven => i * i * 300us
+        :newest_first => (size - i) * 1s
+        :shuffled => rng.below(3_000_000) * 1ms
+      }
+
+      history.push(entry(status, run * 240h + offset))
+    }
+  }
+
+  history
+}
+
+// The time mustn't be that of one gap for each pair of entries, whatever the routes and the times.
+fn drawn_histories() {
+  var rng = random.new(1)
+  for shape in shapes() {
+    for spacing in Spacing.all {
+      title = "{shape.title}, {spacing}"
+      history = drawn_runs(edit rng, shape.statuses, spacing)
+      answer = explained_in_time(title, shape.checker, history, 1 + rng.below(5))
+      if answer.repairs[0] != shape.checker.repair(history) { fail WrongAnswer { title } }
+    }
+  }
+}
+
 fn main() {
+  drawn_histories()
   copies_after_a_gap()
   polled_histories()
 }
