@@ -71,56 +71,58 @@ internal fn cheapest_routes(routes: Routes, from: Point, to: Point, limit: Limit
   found
 }
 
-// The statuses that some cheapest route between two points assumes, each with whether all of them
-// do. No cheapest route assumes a status twice, since leaving out the loop would cost less.
-internal fn assumed_statuses(routes: Routes, from: Point, to: Point) -> Map<Text, Bool> {
-  proved require routes.bridge(from, to) is not none
+// How long a gap has to be for some cheapest route to assume a status, and for one to skip it.
+pub data Needs { to_assume: Duration, to_skip: Duration? }
 
-  claim every status: Text { result.has(status) == may_assume(routes, from, to, status) }
-  claim every status: Text {
-    (result.get(status) == true) == not may_skip(routes, from, to, status)
-  }
+// Whether every cheapest route across a gap of this length assumes the status.
+pub fn Needs.is_certain(self, gap: Duration) -> Bool {
+  not (@to_skip is some(least) and least <= gap)
+}
+
+// The statuses that some cheapest route between two points assumes. Their needs also hold for each
+// shorter gap that costs the same, since its cheapest routes are just those of these that fit.
+//
+// No cheapest route assumes a status twice, since leaving out the loop would cost less.
+internal fn assumed_statuses(routes: Routes, from: Point, to: Point) -> Map<Text, Needs> {
+  proved require routes.bridge(from, to) is not none
 
   route = routes.cheapest(from, to) else panic("an entry is only placed if a route fits")
   end = Stop { point: to, cost: route.cost }
-  stops = trace_back(routes, from, end, avoided: none)
-  var statuses = Map<Text, Bool>()
-  for done, stop in stops {
-    invariant every _, is_certain in statuses { not is_certain }
-    invariant every name: Text { statuses.has(name) == has_status(stops[..done], name) }
-
-    if stop.point.status is some(status) { statuses[status] = false }
+  shortest = gap_through(routes, from, end, end)
+  var statuses = Map<Text, Needs>()
+  for stop in trace_back(routes, from, end, avoided: none) {
+    if stop.point.status is some(status) {
+      gap = gap_through(routes, from, stop, end)
+      edit needs = statuses.get_or_insert(status, Needs { to_assume: gap, to_skip: shortest })
+      needs.to_assume = min(needs.to_assume, gap)
+    }
   }
 
-  // A status that all routes assume has to be on any one of them.
-  var next = end
+  // The quickest route fits in all of those gaps, so only its statuses can ever be certain.
+  var next = Stop { point: Point { status: to.status, at: from.at + shortest }, cost: end.cost }
   while next.cost > 0 {
-    invariant is_priced(routes, from, next) and leads_on(routes, from, end, none, next)
-    invariant every name: Text { statuses.has(name) == may_assume(routes, from, to, name) }
-    invariant every name: Text {
-      if statuses.get(name) == true {
-        not may_skip(routes, from, to, name)
-      } else {
-        may_skip(routes, from, to, name) or leads_on(routes, from, end, name, next)
-      }
-    }
-
     decreases next.cost
 
     next = stops_before(routes, from, next)[0]
-    proof is_on_a_path(routes, from, end, none, next)
     if next.point.status is some(status) {
-      statuses[status] = trace_back(routes, from, end, avoided: status).all(stop => stop.cost > 0)
+      statuses[status].to_skip = gap_around(routes, from, end, status)
     }
   }
 
-  prove every name: Text {
-    if leads_on(routes, from, end, name, next) { may_skip(routes, from, to, name) }
-  } by {
-    is_on_a_path(routes, from, end, name, next)
-  }
-
   statuses
+}
+
+// The shortest gap that has room for a cheapest route through a stop.
+fn gap_through(routes: Routes, from: Point, stop: Stop, end: Stop) -> Duration {
+  before = routes.shortest_gap(from.status, stop.point.status, stop.cost)
+    else panic("a route leads to every stop")
+  before + (end.point.at - stop.point.at)
+}
+
+// The shortest gap that has room for a cheapest route without a status, if this one has.
+fn gap_around(routes: Routes, from: Point, end: Stop, status: Text) -> Duration? {
+  firsts = trace_back(routes, from, end, avoided: status).filter(stop => stop.cost == 0)
+  firsts.map(stop => gap_through(routes, from, stop, end)).min()
 }
 
 // The stops on the way back from `end` that don't pass the avoided status. A route gets through if

@@ -1,5 +1,6 @@
 // How often each status goes unrecorded, when that depends on the explanation.
 import ./explanations { Explanations }
+import ./gaps { Needs }
 
 // The fewest and the most times that a status goes unrecorded.
 pub data StatusRange { status: Text, fewest: Int, most: Int } where 0 <= fewest <= most
@@ -21,6 +22,12 @@ internal spec fn Measure.signed(self, count: Int) -> Int {
   if @is_most { count } else { -count }
 }
 
+// What a gap of this length adds, if these are the needs of the status.
+internal spec fn Measure.added_by(self, needs: Needs?, gap: Duration) -> Int {
+  known = needs else return 0
+  if known.to_assume > gap { 0 } else if @is_most { 1 } else { -Int(known.is_certain(gap)) }
+}
+
 internal spec fn Tally.value(self, measure: Measure) -> Int {
   bounds = @bounds(measure.status)
   if measure.is_most { bounds.most } else { -bounds.fewest }
@@ -31,8 +38,8 @@ internal spec fn Tally.is_within(self, entries: Int) -> Bool {
   entries >= 0 and every _, bounds in @net { -entries <= bounds.fewest and bounds.most <= entries }
 }
 
-// Counts one entry of each status, which some of the repairs assume, or all if it's certain.
-internal fn Tally.assume(edit self, statuses: Map<Text, Bool>) {
+// Counts one entry of each status that some of the repairs assume in a gap of this length.
+internal fn Tally.assume(edit self, statuses: Map<Text, Needs>, gap: Duration) {
   proved require @is_within(1 << 60)
 
   claim every entries: Int {
@@ -40,29 +47,14 @@ internal fn Tally.assume(edit self, statuses: Map<Text, Bool>) {
   }
 
   claim every measure: Measure {
-    @value(measure) - (old self).value(measure)
-      == if measure.is_most {
-        Int(statuses.has(measure.status))
-      } else {
-        -Int(statuses.get(measure.status) == true)
-      }
+    @value(measure)
+      == (old self).value(measure) + measure.added_by(statuses.get(measure.status), gap)
   }
 
-  for status, is_certain in statuses {
-    invariant every name: Text {
-      was = (old self).bounds(name)
-      now = @bounds(name)
-      if _rest.has(name) {
-        now == was
-      } else {
-        now.fewest == was.fewest + Int(statuses.get(name) == true)
-          and now.most == was.most + Int(statuses.has(name))
-      }
-    }
-
-    prove @bounds(status) == (old self).bounds(status)
+  for status, needs in statuses {
+    if needs.to_assume > gap { continue }
     edit bounds = @net.get_or_insert(status, Bounds {})
-    bounds = Bounds { fewest: bounds.fewest + Int(is_certain), most: bounds.most + 1 }
+    bounds = Bounds { fewest: bounds.fewest + Int(needs.is_certain(gap)), most: bounds.most + 1 }
   }
 }
 

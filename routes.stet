@@ -114,6 +114,22 @@ pub fn Routes.cheapest(self, from: Point, to: Point) -> read Route? {
   if best.wait <= gap { best.value } else { none }
 }
 
+// The shortest gap between two statuses that can be filled for this cost or less.
+pub fn Routes.shortest_gap(self, from: Text?, to: Text?, cost: i128) -> Wait? {
+  claim every a: Point {
+    every b: Point {
+      if a.status == from and b.status == to {
+        (@bridge(a, b) is some(least) and least <= cost)
+          == (result is some(gap) and gap <= b.at - a.at)
+      }
+    }
+  }
+
+  known = try (try @toward.get(try to)).get(from)
+  best = try known.min_by(route => (route.cost > cost, route.wait))
+  if best.cost <= cost { best.wait } else { none }
+}
+
 // Whether a route is one of the cheapest whose waits fit between two points.
 pub spec fn Routes.is_cheapest(self, from: Point, to: Point, route: Route) -> Bool {
   route.from == from.status

@@ -21,6 +21,20 @@ test parcel_cost {
   "sunk", "sent", 99    => none
 }
 
+fn parcel_hours(from: Text, to: Text, cost: Int) -> Int? {
+  Routes(Graph(parcels()), each_costs_one()).shortest_gap(from, to, cost).map(gap => gap / 1h)
+}
+
+test parcel_hours {
+  "sent", "van", 0     => 0
+  "sent", "van", -1    => none
+  "sent", "arrived", 0 => none
+  "sent", "arrived", 1 => 10
+  "sent", "arrived", 2 => 3
+  "sent", "arrived", 9 => 3
+  "sent", "sunk", 9    => none
+}
+
 test "a route goes around a status that's never lost" {
   costs = Costs { ..each_costs_one(), lost_by_status: Map.of_pairs([("barge", none)]) }
   routes = Routes(Graph(parcels()), costs)

@@ -322,7 +322,7 @@ fn cross(edit tally: Tally, routes: Routes, from: Point, to: Point) {
     tally.value(measure) == (old tally).value(measure) + gap_value(routes, from, to, measure)
   }
 
-  tally.assume(assumed_statuses(routes, from, to))
+  tally.assume(assumed_statuses(routes, from, to), to.at - from.at)
 }
 
 fn merge(edit into: Bundle?, more: Bundle, limit: Limit) {
