@@ -8,7 +8,7 @@ import ./lifecycle { Graph, Point, Wait }
 part proofs/routes, proofs/ending, proofs/lengths
 
 // The longest time between two Moments.
-const longest_gap = (1 << 60) * 1us
+pub const longest_gap = (1 << 60) * 1us
 
 // A path from a status, or from the beginning of a history, to a destination. `rest` is the route
 // onward from the first assumed status, and is none if a single transition gets there.

@@ -3,12 +3,12 @@
 // Once an entry is in place, what came before it no longer matters. So one pass from the end works
 // out what the rest costs after each entry, and one from the start follows the cheapest choices.
 import ./allowed { Progress, account_for, cost_of, drop_cost, replay }
+import ./counter { Counter }
 import ./draft { Draft, swapped_pair }
 import ./explanations { Limit }
 import ./gaps {
-  Path, Way, are_routes_for, assumed_statuses, cheapest_routes, has_a_path, is_a_cheapest_way,
-  is_cheapest_path, may_assume, may_skip, no_path_is_cheaper, path_cost, path_is_within_bounds,
-  statuses_on, times_on,
+  Path, Way, are_routes_for, cheapest_routes, has_a_path, is_a_cheapest_way, is_cheapest_path,
+  may_assume, may_skip, no_path_is_cheaper, path_cost, path_is_within_bounds, statuses_on, times_on,
 }
 import ./lifecycle { Entry, Point, beginning }
 import ./ranges { Measure, StatusRange, Tally, fewest_of, is_ranked, most_of }

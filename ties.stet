@@ -17,6 +17,7 @@ data Sweep {
   outlooks: [Outlook],
   cost: Int,
   limit: Limit,
+  counter: Counter,
   fronts: List<Front>,
   mid_swap: Front? = none,
   outlines: Outlines = Outlines {},
@@ -70,7 +71,16 @@ fn bundle_all(
 
   empty = Bundle { plans: Map.of_pairs([(0, none)]), tally: Tally() }
   start = Front { last: beginning(), left: cost, bundle: empty }
-  var sweep = Sweep { routes, history, outlooks, cost, limit, fronts: [start] }
+  var sweep = Sweep {
+    routes,
+    history,
+    outlooks,
+    cost,
+    limit,
+    counter: Counter(routes),
+    fronts: [start],
+  }
+
   spec at_first = sweep
   proof starts_exact(sweep)
   for position in 0..history.size {
@@ -174,10 +184,11 @@ fn Sweep.swap(edit self, position: Size) -> Front? {
   (first, last) = swapped_pair(@history[position], @history[position + 1])
   var bundle = try @arrivals(position, first, rest)
   bundle.plans = with_step(@history, bundle.plans, edit @outlines, position, is_swap: true)
-  cross(edit bundle.tally, @routes, first, last)
+  between = usual_route(@routes, first, last).cost
+  @counter.cross(edit bundle.tally, first, last, between)
 
   swap_cost = try @routes.costs.to_swap(@history[position], @history[position + 1])
-  left = rest - swap_cost - usual_route(@routes, first, last).cost
+  left = rest - swap_cost - between
   prove left == least(@routes, @history, last, position + 2)
   prove every front in @fronts {
     if both(@routes.bridge(front.last, first), rest) == front.left {
@@ -195,7 +206,7 @@ fn Sweep.swap(edit self, position: Size) -> Front? {
 }
 
 // The repairs that are still cheapest if they go on to a point, after which they'll spend `rest`.
-fn Sweep.arrivals(self, position: Size, to: Point, rest: Total) -> Bundle? {
+fn Sweep.arrivals(edit self, position: Size, to: Point, rest: Total) -> Bundle? {
   proved require @has_right_fronts(position) and is_bounded(rest, @history.size)
 
   claim if result is some(bundle) { @all_arrive(bundle, to, position, rest) }
@@ -233,9 +244,9 @@ fn Sweep.arrivals(self, position: Size, to: Point, rest: Total) -> Bundle? {
       }
     }
 
-    if plus(@routes.cheapest(front.last, to)?.cost, rest) == front.left {
+    if @routes.cheapest(front.last, to)?.cost is some(cost) and rest + cost == front.left {
       var bundle = copy front.bundle
-      cross(edit bundle.tally, @routes, front.last, to)
+      @counter.cross(edit bundle.tally, front.last, to, cost)
       merge(edit arrived, bundle, @limit)
     }
   }
@@ -308,21 +319,6 @@ fn Sweep.add(edit self, position: Size, take front: Front) {
   } else {
     @fronts.push(front)
   }
-}
-
-// Counts the entries that are assumed in a gap.
-fn cross(edit tally: Tally, routes: Routes, from: Point, to: Point) {
-  proved require tally.is_within(1 << 60) and routes.bridge(from, to) is not none
-
-  claim every entries: Int {
-    if (old tally).is_within(entries) { tally.is_within(entries + 1) }
-  }
-
-  claim every measure: Measure {
-    tally.value(measure) == (old tally).value(measure) + gap_value(routes, from, to, measure)
-  }
-
-  tally.assume(assumed_statuses(routes, from, to), to.at - from.at)
 }
 
 fn merge(edit into: Bundle?, more: Bundle, limit: Limit) {

@@ -1,0 +1,47 @@
+// Counts the entries that a history's gaps assume.
+//
+// Millions of pairs of entries may have a gap between them, and tracing a gap's routes is slow. But
+// gaps between the same two statuses that cost the same can all share one trace.
+import ./gaps { Needs, assumed_statuses }
+import ./lifecycle { Point, beginning }
+import ./ranges { Tally }
+import ./routes { Routes, longest_gap }
+
+// The gaps from one status to another that cost this much to fill.
+data Kind { from: Text?, to: Text?, cost: u64 }
+
+// What the gaps of one kind assume, if they're no longer than this.
+data Trace { longest: Duration, statuses: Map<Text, Needs> }
+
+pub type Counter { routes: read Routes, traces: Map<Kind, Trace> }
+
+pub fn Counter.new(routes: Routes) -> Counter { Counter { routes, traces: Map() } }
+
+// Adds to a tally the entries that are assumed between two points, which cost this much to join.
+internal fn Counter.cross(edit self, edit tally: Tally, from: Point, to: Point, cost: u64) {
+  proved require tally.is_within(1 << 60) and @routes.bridge(from, to) == cost
+
+  if cost == 0 { return }
+  kind = Kind { from: from.status, to: to.status, cost }
+  gap = to.at - from.at
+  known: read Trace? = @traces.get(kind)
+  if known is some(trace) and gap <= trace.longest { return tally.assume(trace.statuses, gap) }
+
+  // A tight gap is the quicker to trace, and most kinds come up once. But gaps may keep growing, so
+  // the second trace covers them all.
+  trace = @trace(kind, if known is none { gap } else { @longest_of(kind) })
+  tally.assume(trace.statuses, gap)
+  @traces[kind] = trace
+}
+
+// Any longer gap has room for a cheaper route.
+fn Counter.longest_of(self, kind: Kind) -> Duration {
+  cheaper = @routes.shortest_gap(kind.from, kind.to, i128(kind.cost) - 1) else return longest_gap
+  min(cheaper - 1us, longest_gap)
+}
+
+fn Counter.trace(self, kind: Kind, longest: Duration) -> Trace {
+  from = Point { status: kind.from, at: beginning().at }
+  to = Point { status: kind.to, at: from.at + longest }
+  Trace { longest, statuses: assumed_statuses(@routes, from, to) }
+}
