@@ -4,18 +4,22 @@
 // gaps between the same two statuses that cost the same can all share one trace.
 import ./gaps { Needs, assumed_statuses }
 import ./lifecycle { Point, beginning }
-import ./ranges { Tally }
+import ./ranges { Numbers, Tally }
 import ./routes { Routes, longest_gap }
 
 // The gaps from one status to another that cost this much to fill.
 data Kind { from: Text?, to: Text?, cost: u64 }
 
-// What the gaps of one kind assume, if they're no longer than this.
-data Trace { longest: Duration, statuses: Map<Text, Needs> }
+// What the gaps of one kind assume, if they're no longer than this. The statuses are by number.
+data Trace { longest: Duration, statuses: Map<Size, Needs> }
 
-pub type Counter { routes: read Routes, traces: Map<Kind, Trace> }
+pub type Counter { routes: read Routes, pub readonly numbers: Numbers, traces: Map<Kind, Trace> }
 
-pub fn Counter.new(routes: Routes) -> Counter { Counter { routes, traces: Map() } }
+pub fn Counter.new(routes: Routes) -> Counter {
+  Counter { routes, numbers: Numbers(), traces: Map() }
+}
+
+internal fn Counter.number(edit self, status: Str) -> Size { @numbers.add(status) }
 
 // Adds to a tally the entries that are assumed between two points, which cost this much to join.
 internal fn Counter.cross(edit self, edit tally: Tally, from: Point, to: Point, cost: u64) {
@@ -25,12 +29,14 @@ internal fn Counter.cross(edit self, edit tally: Tally, from: Point, to: Point, 
   kind = Kind { from: from.status, to: to.status, cost }
   gap = to.at - from.at
   known: read Trace? = @traces.get(kind)
-  if known is some(trace) and gap <= trace.longest { return tally.assume(trace.statuses, gap) }
+  if known is some(trace) and gap <= trace.longest {
+    return tally.assume(@numbers, trace.statuses, gap)
+  }
 
   // A tight gap is the quicker to trace, and most kinds come up once. But gaps may keep growing, so
   // the second trace covers them all.
   trace = @trace(kind, if known is none { gap } else { @longest_of(kind) })
-  tally.assume(trace.statuses, gap)
+  tally.assume(@numbers, trace.statuses, gap)
   @traces[kind] = trace
 }
 
@@ -40,8 +46,13 @@ fn Counter.longest_of(self, kind: Kind) -> Duration {
   min(cheaper - 1us, longest_gap)
 }
 
-fn Counter.trace(self, kind: Kind, longest: Duration) -> Trace {
+fn Counter.trace(edit self, kind: Kind, longest: Duration) -> Trace {
   from = Point { status: kind.from, at: beginning().at }
   to = Point { status: kind.to, at: from.at + longest }
-  Trace { longest, statuses: assumed_statuses(@routes, from, to) }
+  var statuses = Map<Size, Needs>()
+  for status, needs in assumed_statuses(@routes, from, to) {
+    statuses[@numbers.add(status)] = needs
+  }
+
+  Trace { longest, statuses }
 }

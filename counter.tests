@@ -40,6 +40,6 @@ test "a gap is counted the same whatever gaps came before it" (seed: u64) {
     var tally = Tally(), alone = Tally(), fresh = Counter(routes)
     counter.cross(edit tally, from, to, cost)
     fresh.cross(edit alone, from, to, cost)
-    expect tally.ranges() == alone.ranges()
+    expect tally.ranges(counter.numbers) == alone.ranges(fresh.numbers)
   }
 }

@@ -9,11 +9,42 @@ data Bounds { fewest: Int = 0, most: Int = 0 } where fewest <= most
 
 // For some repairs, the bounds on how many more entries of each status one assumes than it drops.
 // That's how often the status goes unrecorded, once the repair is complete, unless it's negative.
-pub type Tally { net: Map<Text, Bounds> = Map() }
+//
+// A tally is copied and merged for each pair of entries that some explanation joins, and there may
+// be millions. So it's a plain list, by the numbers of the statuses.
+pub type Tally { net: List<Bounds> = [], numbers: ProofOnly<Numbers> = proof_only(Numbers {}) }
+
+// Numbers the statuses as they come up, so that a tally isn't as long as the lifecycle.
+pub type Numbers { statuses: Set<Text> = Set() }
+
+internal fn Numbers.new() -> Numbers { Numbers {} }
+
+internal spec fn Numbers.of(self, status: Text) -> Int? { @statuses.position(status) }
+
+// Whether each status that had a number still has it.
+internal spec fn Numbers.go_on_from(self, earlier: Numbers) -> Bool {
+  earlier.statuses.size <= @statuses.size and every status: Text {
+    earlier.of(status)
+      == if @of(status) is some(n) and n < earlier.statuses.size { some(n) } else { none }
+  }
+}
+
+internal fn Numbers.add(edit self, status: Str) -> Size {
+  claim @go_on_from(old self) and @of(status) == result
+
+  @statuses.add(status)
+  @statuses.position(status) else panic("the status has just been added")
+}
 
 internal fn Tally.new() -> Tally { Tally {} }
 
-spec fn Tally.bounds(self, status: Text) -> Bounds { @net.get(status) else Bounds {} }
+spec fn Tally.at(self, number: Int?) -> Bounds { @net.get(number else -1) else Bounds {} }
+
+spec fn Tally.bounds(self, status: Text) -> Bounds { @at(@numbers.of(status)) }
+
+internal spec fn Tally.goes_by(self, numbers: Numbers) -> Bool {
+  @net.size <= @numbers.statuses.size and numbers.go_on_from(@numbers)
+}
 
 // One end of one status's range. The fewest has its sign changed, so that either end is a maximum.
 pub spec data Measure { status: Text, is_most: Bool }
@@ -35,46 +66,39 @@ internal spec fn Tally.value(self, measure: Measure) -> Int {
 
 // Why a tally never overflows: each entry of a history moves a count by one at most.
 internal spec fn Tally.is_within(self, entries: Int) -> Bool {
-  entries >= 0 and every _, bounds in @net { -entries <= bounds.fewest and bounds.most <= entries }
+  entries >= 0 and every bounds in @net { -entries <= bounds.fewest and bounds.most <= entries }
 }
 
 // Counts one entry of each status that some of the repairs assume in a gap of this length.
-internal fn Tally.assume(edit self, statuses: Map<Text, Needs>, gap: Duration) {
+internal fn Tally.assume(edit self, numbers: Numbers, statuses: Map<Size, Needs>, gap: Duration) {
   proved require @is_within(1 << 60)
 
   claim every entries: Int {
     if (old self).is_within(entries) { @is_within(entries + 1) }
   }
 
-  claim every measure: Measure {
-    @value(measure)
-      == (old self).value(measure) + measure.added_by(statuses.get(measure.status), gap)
-  }
-
-  for status, needs in statuses {
+  @catch_up(numbers)
+  for number, needs in statuses {
     if needs.to_assume > gap { continue }
-    edit bounds = @net.get_or_insert(status, Bounds {})
+    edit bounds = @net[number]
     bounds = Bounds { fewest: bounds.fewest + Int(needs.is_certain(gap)), most: bounds.most + 1 }
   }
 }
 
-internal fn Tally.drop(edit self, status: Str) {
+internal fn Tally.drop(edit self, numbers: Numbers, number: Size) {
   proved require @is_within(1 << 60)
 
   claim every entries: Int {
     if (old self).is_within(entries) { @is_within(entries + 1) }
   }
 
-  claim every measure: Measure {
-    @value(measure) == (old self).value(measure) - measure.signed(Int(status == measure.status))
-  }
-
-  edit bounds = @net.get_or_insert(status, Bounds {})
+  @catch_up(numbers)
+  edit bounds = @net[number]
   bounds = Bounds { fewest: bounds.fewest - 1, most: bounds.most - 1 }
 }
 
 // Covers another tally's repairs too.
-internal fn Tally.widen(edit self, other: Tally) {
+internal fn Tally.widen(edit self, numbers: Numbers, other: Tally) {
   claim every entries: Int {
     if (old self).is_within(entries) and other.is_within(entries) { @is_within(entries) }
   }
@@ -83,23 +107,25 @@ internal fn Tally.widen(edit self, other: Tally) {
     @value(measure) == max((old self).value(measure), other.value(measure))
   }
 
-  for status, _ in other.net {
-    invariant every name: Text { @bounds(name) == (old self).bounds(name) }
-    invariant every name, _ in other.net { _rest.has(name) or @net.has(name) }
-
-    _ = @net.get_or_insert(status, Bounds {})
-  }
-
-  for status, edit bounds in @net {
-    more = other.net.get(status) else Bounds {}
+  @catch_up(numbers)
+  for number, edit bounds in @net {
+    more = other.net.get(number) else Bounds {}
     bounds = Bounds { fewest: min(bounds.fewest, more.fewest), most: max(bounds.most, more.most) }
   }
 }
 
-internal fn Tally.ranges(self) -> List<StatusRange> {
+// Makes room for the statuses that have been numbered since the tally last changed.
+fn Tally.catch_up(edit self, numbers: Numbers) {
+  @net.grow_to(numbers.statuses.size, Bounds {})
+  @numbers = proof_only(numbers)
+}
+
+internal fn Tally.ranges(self, numbers: Numbers) -> List<StatusRange> {
   claim is_ranked(result) and @has_ranges(result)
 
-  ranked(@net)
+  var counts = Map<Text, Bounds>()
+  for number, bounds in @net { counts[numbers.statuses.key_at(number)] = bounds }
+  ranked(counts)
 }
 
 internal spec fn Tally.has_ranges(self, ranges: [StatusRange]) -> Bool {

@@ -11,7 +11,7 @@ import ./gaps {
   may_assume, may_skip, no_path_is_cheaper, path_cost, path_is_within_bounds, statuses_on, times_on,
 }
 import ./lifecycle { Entry, Point, beginning }
-import ./ranges { Measure, StatusRange, Tally, fewest_of, is_ranked, most_of }
+import ./ranges { Measure, Numbers, StatusRange, Tally, fewest_of, is_ranked, most_of }
 import ./repair { Assumed, Line, Recorded, Repair }
 import ./routes { Route, Routes, detour_is_no_cheaper, statuses_from, transition_is_free }
 import ./stories { Leg, Story, outline_in, story_of }

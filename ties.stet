@@ -46,9 +46,9 @@ internal fn cheapest_repairs(
     else panic("only a history that has a repair is searched")
   cost = stated_cost(first.cost)
 
-  all = bundle_all(routes, history, outlooks, cost, limit)
+  (all, numbers) = bundle_all(routes, history, outlooks, cost, limit)
   repairs = write_repairs(routes, history, all.plans.values(), cost, limit)
-  ranges = all.tally.ranges()
+  ranges = all.tally.ranges(numbers)
   proof none_is_missed(routes, history, all.plans, limit, repairs)
   proof ranges_are_right(routes, history, all.tally, ranges)
   (repairs, ranges)
@@ -61,13 +61,13 @@ fn bundle_all(
   outlooks: [Outlook],
   cost: Int,
   limit: Limit,
-) -> Bundle {
+) -> (Bundle, Numbers) {
   proved require are_right(routes, history, outlooks, 0) and least_cost(routes, history) == cost
 
-  claim are_complete(routes, history, result.plans, cost)
-  claim are_all_planned(routes, history, result.plans, limit)
-  claim result.plans.values().all_distinct(plan => outline_of(history, plan))
-  claim bounds_all(routes, history, result.tally) and is_all_met(routes, history, result.tally)
+  claim are_complete(routes, history, result.0.plans, cost)
+  claim are_all_planned(routes, history, result.0.plans, limit)
+  claim result.0.plans.values().all_distinct(plan => outline_of(history, plan))
+  claim bounds_all(routes, history, result.0.tally) and is_all_met(routes, history, result.0.tally)
 
   empty = Bundle { plans: Map.of_pairs([(0, none)]), tally: Tally() }
   start = Front { last: beginning(), left: cost, bundle: empty }
@@ -103,13 +103,13 @@ fn bundle_all(
         }
     }
 
-    merge(edit all, front.bundle, limit)
+    sweep.merge(edit all, front.bundle.plans, front.bundle.tally)
   }
 
   bundle = all else panic("a cheapest repair gets to the end")
   proof all_are_planned(sweep, bundle.plans)
   proof ends_exact(sweep, bundle.tally)
-  bundle
+  (bundle, sweep.counter.numbers)
 }
 
 // Moves on by one entry, which may be dropped, kept, or swapped with either neighbor.
@@ -245,9 +245,9 @@ fn Sweep.arrivals(edit self, position: Size, to: Point, rest: Total) -> Bundle? 
     }
 
     if @routes.cheapest(front.last, to)?.cost is some(cost) and rest + cost == front.left {
-      var bundle = copy front.bundle
-      @counter.cross(edit bundle.tally, front.last, to, cost)
-      merge(edit arrived, bundle, @limit)
+      var tally = copy front.bundle.tally
+      @counter.cross(edit tally, front.last, to, cost)
+      @merge(edit arrived, front.bundle.plans, tally)
     }
   }
 
@@ -282,6 +282,7 @@ fn Sweep.drop(edit self, position: Size) {
 
   // Noise is never assumed, and there may be so many kinds that tallying it would be slow.
   is_noise = not @routes.graph.arrivals.has(entry.status)
+  number = if is_noise or @fronts.is_empty() { none } else { some(@counter.number(entry.status)) }
   spec kept = @fronts
   for done, edit front in @fronts {
     invariant @fronts.size == kept.size
@@ -295,7 +296,7 @@ fn Sweep.drop(edit self, position: Size) {
     }
 
     front.left -= cost
-    if not is_noise { front.bundle.tally.drop(entry.status) }
+    if number is some(n) { front.bundle.tally.drop(@counter.numbers, n) }
   }
 
   prove every i in 0..kept.size {
@@ -315,40 +316,40 @@ fn Sweep.add(edit self, position: Size, take front: Front) {
   claim every measure: Measure { is_top_union(old @fronts, old front, @fronts, measure) }
 
   if @fronts.find_where(other => other.last == front.last and other.left == front.left) is some(i) {
-    @fronts[i].bundle.add(front.bundle, @limit)
+    @fronts[i].bundle.add(front.bundle.plans, front.bundle.tally, @counter.numbers, @limit)
   } else {
     @fronts.push(front)
   }
 }
 
-fn merge(edit into: Bundle?, more: Bundle, limit: Limit) {
-  if edit into is some(bundle) { bundle.add(more, limit) } else { into = more }
+fn Sweep.merge(self, edit into: Bundle?, plans: Plans, tally: Tally) {
+  if edit into is some(bundle) {
+    bundle.add(plans, tally, @counter.numbers, @limit)
+  } else {
+    into = Bundle { plans, tally }
+  }
 }
 
 // Of two plans with the same outline, the first is kept.
-fn Bundle.add(edit self, more: Bundle, limit: Limit) {
+fn Bundle.add(edit self, plans: Plans, tally: Tally, numbers: Numbers, limit: Limit) {
   claim every outline, plan in @plans {
-    (old @plans).get(outline) == some(plan) or more.plans.get(outline) == some(plan)
+    (old @plans).get(outline) == some(plan) or plans.get(outline) == some(plan)
   }
 
-  claim has_numbers(@plans, old @plans, limit) and has_numbers(@plans, more.plans, limit)
+  claim has_numbers(@plans, old @plans, limit) and has_numbers(@plans, plans, limit)
   claim every entries: Int {
-    if (old @tally).is_within(entries) and more.tally.is_within(entries) {
-      @tally.is_within(entries)
-    }
+    if (old @tally).is_within(entries) and tally.is_within(entries) { @tally.is_within(entries) }
   }
 
   claim every measure: Measure {
-    @tally.value(measure) == max((old @tally).value(measure), more.tally.value(measure))
+    @tally.value(measure) == max((old @tally).value(measure), tally.value(measure))
   }
 
-  @tally.widen(more.tally)
-  for outline, plan in more.plans {
+  @tally.widen(numbers, tally)
+  for outline, plan in plans {
     if @plans.size > limit { break }
     if not @plans.has(outline) { @plans[outline] = plan }
   }
 
-  proof if @plans.size <= limit {
-    pigeonhole(more.plans.keys(), number => number, @plans.keys())
-  }
+  proof if @plans.size <= limit { pigeonhole(plans.keys(), number => number, @plans.keys()) }
 }
