@@ -14,7 +14,7 @@ pub const longest_gap = (1 << 60) * 1us
 // onward from the first assumed status, and is none if a single transition gets there.
 pub data Route { from: Text?, cost: u64, wait: Wait, rest: Frozen<Route>? }
 
-// The routes to one destination, by where they're from.
+// The routes to one destination, by where they're from. Each list goes from cheapest to quickest.
 type Approaches = Map<Text?, List<Frozen<Route>>>
 
 pub type Routes {
@@ -110,8 +110,7 @@ pub fn Routes.cheapest(self, from: Point, to: Point) -> read Route? {
 
   known = try (try @toward.get(try to.status)).get(from.status)
   gap = to.at - from.at
-  best = try known.min_by(route => (route.wait > gap, route.cost))
-  if best.wait <= gap { best.value } else { none }
+  (try known.get(known.partition_point(route => route.wait > gap))).value
 }
 
 // The shortest gap between two statuses that can be filled for this cost or less.
@@ -126,8 +125,7 @@ pub fn Routes.shortest_gap(self, from: Text?, to: Text?, cost: i128) -> Wait? {
   }
 
   known = try (try @toward.get(try to)).get(from)
-  best = try known.min_by(route => (route.cost > cost, route.wait))
-  if best.cost <= cost { best.wait } else { none }
+  known.get(known.partition_point(route => route.cost <= cost) - 1)?.wait
 }
 
 // Whether a route is one of the cheapest whose waits fit between two points.

@@ -46,12 +46,12 @@ fn slow_or_fast(steps: Size, wait_of: fn(Int) -> Duration) -> Lifecycle {
   Lifecycle { starts: ["first"], transitions }
 }
 
-// Each hour that a fast step saves adds 1 to its cost.
-fn dear_if_fast(steps: Size) -> Costs {
-  var costs = costs_with(1_000)
+// Slow step i takes hours_of(i) hours, and each hour that the fast one saves adds 1 to its cost.
+fn trade_offs(steps: Size, spurious: Cost, hours_of: fn(Int) -> Int) -> Checker {
+  var costs = costs_with(spurious)
   costs.lost_by_status["first"] = none
-  for i in 1..=steps { costs.lost_by_status["fast{i}"] = Cost(1 + i) }
-  costs
+  for i in 1..=steps { costs.lost_by_status["fast{i}"] = Cost(1 + hours_of(i)) }
+  Checker(slow_or_fast(steps, i => hours_of(i) * 1h), costs)
 }
 
 // The statuses that have a range, which is the same for all of them.
@@ -128,7 +128,7 @@ fn copies_after_a_gap() {
       is_tied: true,
       ranges: Ranges { statuses: steps, fewest: 0, most: 1 },
     },
-    Checker(slow_or_fast(30, i => i * 1h), dear_if_fast(30)),
+    trade_offs(30, 1_000, i => i),
     [entry("first", 0s)] + List.filled(3_000, entry("last", 240h)),
   )
 
@@ -168,7 +168,12 @@ fn shapes() -> List<Shape> {
     },
     Shape {
       title: "routes that trade cost against time",
-      checker: Checker(slow_or_fast(30, i => i * 1h), dear_if_fast(30)),
+      checker: trade_offs(30, 1_000, i => i),
+      statuses: ["first", "last"],
+    },
+    Shape {
+      title: "thousands of such routes",
+      checker: trade_offs(12, 10_000, i => 1 << (i - 1)),
       statuses: ["first", "last"],
     },
     Shape {
