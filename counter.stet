@@ -33,17 +33,19 @@ internal fn Counter.cross(edit self, edit tally: Tally, from: Point, to: Point, 
     return tally.assume(@numbers, trace.statuses, gap)
   }
 
-  // A tight gap is the quicker to trace, and most kinds come up once. But gaps may keep growing, so
-  // the second trace covers them all.
-  trace = @trace(kind, if known is none { gap } else { @longest_of(kind) })
+  // Most kinds only come up once, and a tight gap is the quicker to trace.
+  trace = @trace(kind, if known is none { gap } else { @roomier(kind, gap) })
   tally.assume(@numbers, trace.statuses, gap)
   @traces[kind] = trace
 }
 
-// Any longer gap has room for a cheaper route.
-fn Counter.longest_of(self, kind: Kind) -> Duration {
-  cheaper = @routes.shortest_gap(kind.from, kind.to, i128(kind.cost) - 1) else return longest_gap
-  min(cheaper - 1us, longest_gap)
+// The longest gap of a kind that has up to twice as much time to spare as this one. So gaps that
+// keep growing only need a few traces.
+fn Counter.roomier(self, kind: Kind, gap: Duration) -> Duration {
+  shortest = @routes.shortest_gap(kind.from, kind.to, kind.cost) else panic("a route fits the gap")
+  doubled = gap + min(gap - shortest, longest_gap - gap)
+  cheaper = @routes.shortest_gap(kind.from, kind.to, i128(kind.cost) - 1) else return doubled
+  min(doubled, cheaper - 1us)
 }
 
 fn Counter.trace(edit self, kind: Kind, longest: Duration) -> Trace {
