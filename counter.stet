@@ -2,10 +2,12 @@
 //
 // Millions of pairs of entries may have a gap between them, and tracing a gap's routes is slow. But
 // gaps between the same two statuses that cost the same can all share one trace.
-import ./gaps { Needs, assumed_statuses }
+import ./gaps { Gap, Needs, assumed_statuses, is_assumed_or_skipped, may_assume, may_skip }
 import ./lifecycle { Point, beginning }
-import ./ranges { Numbers, Tally }
-import ./routes { Routes, longest_gap }
+import ./ranges { Measure, Numbers, Tally }
+import ./routes { Routes }
+
+part proofs/counter
 
 // The gaps from one status to another that cost this much to fill.
 data Kind { from: Text?, to: Text?, cost: u64 }
@@ -13,20 +15,51 @@ data Kind { from: Text?, to: Text?, cost: u64 }
 // What the gaps of one kind assume, if they're no longer than this. The statuses are by number.
 data Trace { longest: Duration, statuses: Map<Size, Needs> }
 
-pub type Counter { routes: read Routes, pub readonly numbers: Numbers, traces: Map<Kind, Trace> }
+pub type Counter {
+  pub readonly routes: read Routes,
+  pub readonly numbers: Numbers,
+  traces: Map<Kind, Trace>,
+}
+  claim every kind, trace in @traces { is_right(@routes, @numbers, kind, trace) }
 
 pub fn Counter.new(routes: Routes) -> Counter {
   Counter { routes, numbers: Numbers(), traces: Map() }
 }
 
-internal fn Counter.number(edit self, status: Str) -> Size { @numbers.add(status) }
+internal fn Counter.number(edit self, status: Text) -> Size {
+  claim @numbers.go_on_from(old @numbers) and @numbers.of(status) == result
+
+  @numbers.add(status)
+}
 
 // Adds to a tally the entries that are assumed between two points, which cost this much to join.
 internal fn Counter.cross(edit self, edit tally: Tally, from: Point, to: Point, cost: u64) {
-  proved require tally.is_within(1 << 60) and @routes.bridge(from, to) == cost
+  proved require tally.is_within(1 << 60)
+    and tally.goes_by(@numbers)
+    and @routes.bridge(from, to) == cost
+
+  claim @numbers.go_on_from(old @numbers) and tally.goes_by(@numbers)
+  claim every entries: Int {
+    if (old tally).is_within(entries) { tally.is_within(entries + 1) }
+  }
+
+  claim every measure: Measure {
+    tally.value(measure) == (old tally).value(measure) + gap_value(@routes, from, to, measure)
+  }
+
+  prove every status: Text {
+    if may_assume(@routes, from, to, status) {
+      cost > 0
+    } else {
+      may_skip(@routes, from, to, status)
+    }
+  } by {
+    is_assumed_or_skipped(@routes, from, to, status)
+  }
 
   if cost == 0 { return }
   kind = Kind { from: from.status, to: to.status, cost }
+  prove kind.has(@routes, Gap { from, to })
   gap = to.at - from.at
   known: read Trace? = @traces.get(kind)
   if known is some(trace) and gap <= trace.longest {
@@ -42,17 +75,33 @@ internal fn Counter.cross(edit self, edit tally: Tally, from: Point, to: Point, 
 // The longest gap of a kind that has up to twice as much time to spare as this one. So gaps that
 // keep growing only need a few traces.
 fn Counter.roomier(self, kind: Kind, gap: Duration) -> Duration {
+  proved require kind.has_length(@routes, gap)
+
+  claim result >= gap and kind.has_length(@routes, result)
+
   shortest = @routes.shortest_gap(kind.from, kind.to, kind.cost) else panic("a route fits the gap")
-  doubled = gap + min(gap - shortest, longest_gap - gap)
+  doubled = gap + (gap - shortest)
   cheaper = @routes.shortest_gap(kind.from, kind.to, i128(kind.cost) - 1) else return doubled
   min(doubled, cheaper - 1us)
 }
 
 fn Counter.trace(edit self, kind: Kind, longest: Duration) -> Trace {
+  proved require kind.has_length(@routes, longest)
+
+  claim @numbers.go_on_from(old @numbers) and identical(@traces, old @traces)
+  claim result.longest == longest and is_right(@routes, @numbers, kind, result)
+
   from = Point { status: kind.from, at: beginning().at }
   to = Point { status: kind.to, at: from.at + longest }
+  named = assumed_statuses(@routes, from, to)
   var statuses = Map<Size, Needs>()
-  for status, needs in assumed_statuses(@routes, from, to) {
+  for status, needs in named {
+    invariant @numbers.go_on_from(old @numbers)
+    invariant every number, _ in statuses { number < @numbers.size() }
+    invariant every name: Text {
+      @numbers.look_up(statuses, name) == if _rest.has(name) { none } else { named.get(name) }
+    }
+
     statuses[@numbers.add(status)] = needs
   }
 

@@ -6,7 +6,7 @@ import ./explanations { Limit }
 import ./lifecycle { Arrival, Point }
 import ./routes { Route, Routes, statuses_from, detour_is_no_cheaper, is_real, transition_is_free }
 
-part proofs/gaps, proofs/paths, proofs/listing
+part proofs/gaps, proofs/paths, proofs/listing, proofs/needs
 
 // An entry on a cheapest route, at the last time that it can happen. `cost` is that of the entries
 // that are assumed before it.
@@ -86,11 +86,92 @@ pub fn Needs.is_certain(self, gap: Duration) -> Bool {
 internal fn assumed_statuses(routes: Routes, from: Point, to: Point) -> Map<Text, Needs> {
   proved require routes.bridge(from, to) is not none
 
+  claim every gap: Gap {
+    if gap.is_within(routes, from, to) {
+      every status: Text { gap.has_needs(routes, status, result.get(status)) }
+    }
+  }
+
   route = routes.cheapest(from, to) else panic("an entry is only placed if a route fits")
   end = Stop { point: to, cost: route.cost }
   shortest = gap_through(routes, from, end, end)
+  var statuses = possible_statuses(routes, from, end, shortest)
+
+  // The quickest route fits in all of those gaps, so only its statuses can ever be certain.
+  var next = Stop { point: Point { status: to.status, at: from.at + shortest }, cost: end.cost }
+  spec soonest = next
+  spec at_first = statuses
+  prove Gap { from, to: soonest.point }.is_within(routes, from, to)
+  while next.cost > 0 {
+    invariant is_priced(routes, from, next) and leads_on(routes, from, soonest, none, next)
+    invariant every name: Text {
+      statuses.get(name)?.to_assume == at_first.get(name)?.to_assume
+    }
+
+    invariant every name, needs in statuses {
+      is_skipped_from(routes, from, to, name, needs.to_skip)
+        or (needs.to_skip == shortest and leads_on(routes, from, soonest, name, next))
+    }
+
+    decreases next.cost
+
+    spec later = next
+    next = stops_before(routes, from, next)[0]
+    prove is_just_before(routes, from, next, later) and next.cost < later.cost
+    prove every name: Text {
+      if leads_on(routes, from, soonest, name, later) and next.point.status != name {
+        leads_on(routes, from, soonest, name, next)
+      }
+    }
+
+    proof is_on_a_path(routes, from, soonest, none, next)
+    if next.point.status is some(status) {
+      statuses[status].to_skip = gap_around(routes, from, end, status)
+    }
+  }
+
+  prove every name: Text {
+    if leads_on(routes, from, soonest, name, next) {
+      is_skipped_from(routes, from, to, name, shortest)
+    }
+  } by {
+    quickest_always_fits(routes, from, to, soonest, name, next)
+  }
+
+  statuses
+}
+
+// The same, but with each status taken to be skipped from the shortest gap on.
+fn possible_statuses(
+  routes: Routes,
+  from: Point,
+  end: Stop,
+  shortest: Duration,
+) -> Map<Text, Needs> {
+  proved require is_priced(routes, from, end)
+
+  claim every _, needs in result { needs.to_skip == shortest }
+  claim every gap: Gap {
+    every name: Text {
+      if gap.is_within(routes, from, end.point) {
+        may_assume(routes, gap.from, gap.to, name)
+          == is_met(result.get(name)?.to_assume, gap.length())
+      }
+    }
+  }
+
   var statuses = Map<Text, Needs>()
-  for stop in trace_back(routes, from, end, avoided: none) {
+  stops = trace_back(routes, from, end, avoided: none)
+  for done, stop in stops {
+    invariant every _, needs in statuses { needs.to_skip == shortest }
+    invariant every name: Text {
+      every length: Duration {
+        is_met(statuses.get(name)?.to_assume, length) == any earlier in stops[..done] {
+          earlier.point.status == name and has_room(routes, from, earlier, end, length)
+        }
+      }
+    }
+
     if stop.point.status is some(status) {
       gap = gap_through(routes, from, stop, end)
       edit needs = statuses.get_or_insert(status, Needs { to_assume: gap, to_skip: shortest })
@@ -98,14 +179,16 @@ internal fn assumed_statuses(routes: Routes, from: Point, to: Point) -> Map<Text
     }
   }
 
-  // The quickest route fits in all of those gaps, so only its statuses can ever be certain.
-  var next = Stop { point: Point { status: to.status, at: from.at + shortest }, cost: end.cost }
-  while next.cost > 0 {
-    decreases next.cost
-
-    next = stops_before(routes, from, next)[0]
-    if next.point.status is some(status) {
-      statuses[status].to_skip = gap_around(routes, from, end, status)
+  prove every gap: Gap {
+    every name: Text {
+      if gap.is_within(routes, from, end.point) {
+        may_assume(routes, gap.from, gap.to, name)
+          == is_met(statuses.get(name)?.to_assume, gap.length())
+      }
+    }
+  } by {
+    if gap.is_within(routes, from, end.point) {
+      finds_each_status(routes, from, end, stops, gap, name)
     }
   }
 
@@ -114,6 +197,12 @@ internal fn assumed_statuses(routes: Routes, from: Point, to: Point) -> Map<Text
 
 // The shortest gap that has room for a cheapest route through a stop.
 fn gap_through(routes: Routes, from: Point, stop: Stop, end: Stop) -> Duration {
+  proved require is_priced(routes, from, stop) and stop.point.at <= end.point.at
+
+  claim every length: Duration {
+    has_room(routes, from, stop, end, length) == (result <= length)
+  }
+
   before = routes.shortest_gap(from.status, stop.point.status, stop.cost)
     else panic("a route leads to every stop")
   before + (end.point.at - stop.point.at)
@@ -121,8 +210,22 @@ fn gap_through(routes: Routes, from: Point, stop: Stop, end: Stop) -> Duration {
 
 // The shortest gap that has room for a cheapest route without a status, if this one has.
 fn gap_around(routes: Routes, from: Point, end: Stop, status: Text) -> Duration? {
-  firsts = trace_back(routes, from, end, avoided: status).filter(stop => stop.cost == 0)
-  firsts.map(stop => gap_through(routes, from, stop, end)).min()
+  proved require is_priced(routes, from, end) and end.cost > 0
+
+  claim is_skipped_from(routes, from, end.point, status, result)
+
+  stops = trace_back(routes, from, end, avoided: status)
+  prove every gap: Gap {
+    if gap.is_within(routes, from, end.point) {
+      may_skip(routes, gap.from, gap.to, status) == any stop in stops {
+        stop.cost == 0 and has_room(routes, from, stop, end, gap.length())
+      }
+    }
+  } by {
+    finds_a_way_around(routes, from, end, stops, gap, status)
+  }
+
+  stops.filter(stop => stop.cost == 0).map(stop => gap_through(routes, from, stop, end)).min()
 }
 
 // The stops on the way back from `end` that don't pass the avoided status. A route gets through if
@@ -130,19 +233,7 @@ fn gap_around(routes: Routes, from: Point, end: Stop, status: Text) -> Duration?
 fn trace_back(routes: Routes, from: Point, end: Stop, avoided: Text?) -> List<Stop> {
   proved require is_priced(routes, from, end)
 
-  claim every status: Text {
-    if avoided is none {
-      has_status(result, status) == may_assume(routes, from, end.point, status)
-    }
-  } by {
-    finds_each_status(routes, from, end, result, status)
-  }
-
-  claim if avoided is some(status) and end.cost > 0 {
-    (any stop in result { stop.cost == 0 }) == may_skip(routes, from, end.point, status)
-  } by {
-    if avoided is some(name) { finds_a_way_around(routes, from, end, result, name) }
-  }
+  claim is_all_traced(routes, from, end, avoided, result)
 
   var found = List<Stop>(), layer: List<Stop> = [end]
   spec var dearest = Int(end.cost)

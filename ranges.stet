@@ -19,7 +19,13 @@ pub type Numbers { statuses: Set<Text> = Set() }
 
 internal fn Numbers.new() -> Numbers { Numbers {} }
 
+internal spec fn Numbers.size(self) -> Int { @statuses.size }
+
 internal spec fn Numbers.of(self, status: Text) -> Int? { @statuses.position(status) }
+
+internal spec fn Numbers.look_up(self, statuses: Map<Size, Needs>, status: Text) -> Needs? {
+  statuses.get(try @of(status))
+}
 
 // Whether each status that had a number still has it.
 internal spec fn Numbers.go_on_from(self, earlier: Numbers) -> Bool {
@@ -29,7 +35,7 @@ internal spec fn Numbers.go_on_from(self, earlier: Numbers) -> Bool {
   }
 }
 
-internal fn Numbers.add(edit self, status: Str) -> Size {
+internal fn Numbers.add(edit self, status: Text) -> Size {
   claim @go_on_from(old self) and @of(status) == result
 
   @statuses.add(status)
@@ -38,12 +44,13 @@ internal fn Numbers.add(edit self, status: Str) -> Size {
 
 internal fn Tally.new() -> Tally { Tally {} }
 
-spec fn Tally.at(self, number: Int?) -> Bounds { @net.get(number else -1) else Bounds {} }
-
-spec fn Tally.bounds(self, status: Text) -> Bounds { @at(@numbers.of(status)) }
+spec fn Tally.bounds(self, status: Text) -> Bounds {
+  number = @numbers.of(status) else return Bounds {}
+  @net.get(number) else Bounds {}
+}
 
 internal spec fn Tally.goes_by(self, numbers: Numbers) -> Bool {
-  @net.size <= @numbers.statuses.size and numbers.go_on_from(@numbers)
+  @net.size == @numbers.size() and numbers.go_on_from(@numbers)
 }
 
 // One end of one status's range. The fewest has its sign changed, so that either end is a maximum.
@@ -71,14 +78,30 @@ internal spec fn Tally.is_within(self, entries: Int) -> Bool {
 
 // Counts one entry of each status that some of the repairs assume in a gap of this length.
 internal fn Tally.assume(edit self, numbers: Numbers, statuses: Map<Size, Needs>, gap: Duration) {
-  proved require @is_within(1 << 60)
+  proved require @is_within(1 << 60) and @goes_by(numbers)
+  proved require every number, _ in statuses { number < numbers.size() }
+
+  claim @goes_by(numbers)
+  claim every measure: Measure {
+    @value(measure) - (old self).value(measure)
+      == measure.added_by(numbers.look_up(statuses, measure.status), gap)
+  }
 
   claim every entries: Int {
     if (old self).is_within(entries) { @is_within(entries + 1) }
   }
 
   @catch_up(numbers)
+  spec before = @net
   for number, needs in statuses {
+    invariant @net.size == before.size and every n, was in before {
+      if not _rest.has(n) and statuses.get(n) is some(known) and known.to_assume <= gap {
+        @net[n].fewest == was.fewest + Int(known.is_certain(gap)) and @net[n].most == was.most + 1
+      } else {
+        @net[n] == was
+      }
+    }
+
     if needs.to_assume > gap { continue }
     edit bounds = @net[number]
     bounds = Bounds { fewest: bounds.fewest + Int(needs.is_certain(gap)), most: bounds.most + 1 }
@@ -86,7 +109,13 @@ internal fn Tally.assume(edit self, numbers: Numbers, statuses: Map<Size, Needs>
 }
 
 internal fn Tally.drop(edit self, numbers: Numbers, number: Size) {
-  proved require @is_within(1 << 60)
+  proved require @is_within(1 << 60) and @goes_by(numbers) and number < numbers.size()
+
+  claim @goes_by(numbers)
+  claim every measure: Measure {
+    @value(measure)
+      == (old self).value(measure) - measure.signed(Int(numbers.of(measure.status) == number))
+  }
 
   claim every entries: Int {
     if (old self).is_within(entries) { @is_within(entries + 1) }
@@ -99,6 +128,9 @@ internal fn Tally.drop(edit self, numbers: Numbers, number: Size) {
 
 // Covers another tally's repairs too.
 internal fn Tally.widen(edit self, numbers: Numbers, other: Tally) {
+  proved require @goes_by(numbers) and other.goes_by(numbers)
+
+  claim @goes_by(numbers)
   claim every entries: Int {
     if (old self).is_within(entries) and other.is_within(entries) { @is_within(entries) }
   }
@@ -121,10 +153,20 @@ fn Tally.catch_up(edit self, numbers: Numbers) {
 }
 
 internal fn Tally.ranges(self, numbers: Numbers) -> List<StatusRange> {
+  proved require @goes_by(numbers)
+
   claim is_ranked(result) and @has_ranges(result)
 
   var counts = Map<Text, Bounds>()
-  for number, bounds in @net { counts[numbers.statuses.key_at(number)] = bounds }
+  for number, bounds in @net {
+    invariant every status: Text {
+      counts.get(status)
+        == if numbers.of(status) is some(n) and n < number { @net.get(n) } else { none }
+    }
+
+    counts[numbers.statuses.key_at(number)] = bounds
+  }
+
   ranked(counts)
 }
 

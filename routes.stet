@@ -8,7 +8,7 @@ import ./lifecycle { Graph, Point, Wait }
 part proofs/routes, proofs/ending, proofs/lengths
 
 // The longest time between two Moments.
-pub const longest_gap = (1 << 60) * 1us
+const longest_gap = (1 << 60) * 1us
 
 // A path from a status, or from the beginning of a history, to a destination. `rest` is the route
 // onward from the first assumed status, and is none if a single transition gets there.
@@ -27,6 +27,7 @@ pub type Routes {
     are_real(@graph, @costs, destination, found)
       and are_complete(@graph, @costs, destination, found, [])
   }
+  claim every _, found in @toward { are_in_order(found) }
 
 pub fn Routes.new(graph: Graph, costs: Costs) -> Routes {
   claim identical(result.graph, graph) and identical(result.costs, costs)
@@ -43,11 +44,13 @@ pub fn Routes.new(graph: Graph, costs: Costs) -> Routes {
 fn approaches(graph: Graph, costs: Costs, destination: Str) -> Approaches {
   claim are_real(graph, costs, destination, result)
   claim are_complete(graph, costs, destination, result, [])
+  claim are_in_order(result)
 
   var found = Approaches(), queue = Heap<Route>()
   for done, way in graph.ways_to(destination) {
     invariant every route in queue.items() { is_real(graph, costs, destination, route) }
     invariant every route in queue.items() { route.rest is none and route.cost == 0 }
+    invariant is_heap(queue.items(), is_better)
     invariant every earlier in graph.arrivals_at(destination)[..done] {
       has_as_good(queue.items(), earlier.from, 0, earlier.min_wait)
     }
@@ -59,6 +62,8 @@ fn approaches(graph: Graph, costs: Costs, destination: Str) -> Approaches {
     invariant every route in queue.items() { is_real(graph, costs, destination, route) }
     invariant are_complete(graph, costs, destination, found, queue.items())
     invariant every route in queue.items() { has_no_loop(found, route) }
+    invariant is_heap(queue.items(), is_better)
+    invariant are_in_order(found) and are_no_dearer(found, queue.items())
     decreases (room_to_improve(graph, found), queue.size)
 
     spec was_found = found
@@ -89,6 +94,7 @@ fn queue_extensions(graph: Graph, costs: Costs, route: Frozen<Route>, edit queue
   }
 
   claim is_extended(graph, costs, route.value, Approaches(), queue.items())
+  claim if is_heap((old queue).items(), is_better) { is_heap(queue.items(), is_better) }
 
   status = route.from else return
   cost = route.cost + (costs.to_assume(status) else return)
@@ -115,13 +121,8 @@ pub fn Routes.cheapest(self, from: Point, to: Point) -> read Route? {
 
 // The shortest gap between two statuses that can be filled for this cost or less.
 pub fn Routes.shortest_gap(self, from: Text?, to: Text?, cost: i128) -> Wait? {
-  claim every a: Point {
-    every b: Point {
-      if a.status == from and b.status == to {
-        (@bridge(a, b) is some(least) and least <= cost)
-          == (result is some(gap) and gap <= b.at - a.at)
-      }
-    }
+  claim every gap: Duration {
+    @can_fill(from, to, gap, cost) == (result is some(least) and least <= gap)
   }
 
   known = try (try @toward.get(try to)).get(from)
@@ -143,6 +144,14 @@ pub spec fn Routes.bridge(self, from: Point, to: Point) -> Int? {
 
   known = try (try @toward.get(try to.status)).get(from.status)
   least_that_fits(known, to.at - from.at)
+}
+
+// Whether a gap between two statuses can be filled for this cost or less.
+pub spec fn Routes.can_fill(self, from: Text?, to: Text?, gap: Duration, cost: Int) -> Bool {
+  destination = to else return false
+  found = @toward.get(destination) else return false
+  known = found.get(from) else return false
+  least_that_fits(known, gap) is some(least) and least <= cost
 }
 
 // Whether a route is another with one more transition in front.

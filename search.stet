@@ -3,7 +3,7 @@
 // Once an entry is in place, what came before it no longer matters. So one pass from the end works
 // out what the rest costs after each entry, and one from the start follows the cheapest choices.
 import ./allowed { Progress, account_for, cost_of, drop_cost, replay }
-import ./counter { Counter }
+import ./counter { Counter, gap_value }
 import ./draft { Draft, swapped_pair }
 import ./explanations { Limit }
 import ./gaps {

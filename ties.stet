@@ -65,6 +65,7 @@ fn bundle_all(
   proved require are_right(routes, history, outlooks, 0) and least_cost(routes, history) == cost
 
   claim are_complete(routes, history, result.0.plans, cost)
+  claim result.0.tally.goes_by(result.1)
   claim are_all_planned(routes, history, result.0.plans, limit)
   claim result.0.plans.values().all_distinct(plan => outline_of(history, plan))
   claim bounds_all(routes, history, result.0.tally) and is_all_met(routes, history, result.0.tally)
@@ -97,6 +98,7 @@ fn bundle_all(
     invariant if all is some(so_far) {
       are_complete(routes, history, so_far.plans, cost)
         and sweep.outlines.are_for(history, so_far.plans)
+        and so_far.tally.goes_by(sweep.counter.numbers)
         and is_top_of(sweep.fronts[..done], so_far.tally)
         and every earlier in sweep.fronts[..done] {
           has_numbers(so_far.plans, earlier.bundle.plans, limit)
@@ -154,6 +156,7 @@ fn Sweep.keep(edit self, position: Size) -> Front? {
   claim every measure: Measure { @is_top_keep(position, result, measure) }
   claim @hands_on(position, false, as_list(result))
   claim (old @outlines.all).is_prefix_of(@outlines.all) and @is_numbered(result)
+  claim @counts_on_from(old self)
 
   left = try @outlooks[position].if_kept
   last = @history[position].point()
@@ -179,6 +182,7 @@ fn Sweep.swap(edit self, position: Size) -> Front? {
   claim every measure: Measure { @is_top_swap(position, result, measure) }
   claim @hands_on(position, true, as_list(result))
   claim (old @outlines.all).is_prefix_of(@outlines.all) and @is_numbered(result)
+  claim @counts_on_from(old self)
 
   rest = try @outlooks[position].if_swapped
   (first, last) = swapped_pair(@history[position], @history[position + 1])
@@ -208,7 +212,9 @@ fn Sweep.swap(edit self, position: Size) -> Front? {
 // The repairs that are still cheapest if they go on to a point, after which they'll spend `rest`.
 fn Sweep.arrivals(edit self, position: Size, to: Point, rest: Total) -> Bundle? {
   proved require @has_right_fronts(position) and is_bounded(rest, @history.size)
+  proved require identical(@counter.routes, @routes)
 
+  claim @counts_on_from(old self)
   claim if result is some(bundle) { @all_arrive(bundle, to, position, rest) }
   claim (result is not none)
     == any front in @fronts { both(@routes.bridge(front.last, to), rest) == front.left }
@@ -227,6 +233,7 @@ fn Sweep.arrivals(edit self, position: Size, to: Point, rest: Total) -> Bundle? 
 
   var arrived: Bundle? = none
   for done, front in @fronts {
+    invariant @counts_on_from(old self)
     invariant if arrived is some(bundle) { @all_arrive(bundle, to, position, rest) }
     invariant (arrived is not none) == any earlier in @fronts[..done] {
       both(@routes.bridge(earlier.last, to), rest) == earlier.left
@@ -258,6 +265,7 @@ fn Sweep.arrivals(edit self, position: Size, to: Point, rest: Total) -> Bundle? 
 fn Sweep.drop(edit self, position: Size) {
   proved require @is_at(position) and position < @history.size
 
+  claim @counts_on_from(old self)
   claim @has_right_fronts(position + 1) and (old self).hands_on_drops(position, @fronts)
   claim every measure: Measure { (old self).are_top_drops(position, @fronts, measure) }
   claim every front in old @fronts {
@@ -287,6 +295,7 @@ fn Sweep.drop(edit self, position: Size) {
   for done, edit front in @fronts {
     invariant @fronts.size == kept.size
     invariant every i in done..kept.size { identical(@fronts[i], kept[i]) }
+    invariant every i in 0..done { @fronts[i].bundle.tally.goes_by(@counter.numbers) }
     invariant every i in 0..done { has_dropped(kept[i], @fronts[i], cost, position) }
     invariant every i in 0..done {
       every measure: Measure {
@@ -323,6 +332,9 @@ fn Sweep.add(edit self, position: Size, take front: Front) {
 }
 
 fn Sweep.merge(self, edit into: Bundle?, plans: Plans, tally: Tally) {
+  proved require tally.goes_by(@counter.numbers)
+  proved require if into is some(bundle) { bundle.tally.goes_by(@counter.numbers) }
+
   if edit into is some(bundle) {
     bundle.add(plans, tally, @counter.numbers, @limit)
   } else {
@@ -332,6 +344,9 @@ fn Sweep.merge(self, edit into: Bundle?, plans: Plans, tally: Tally) {
 
 // Of two plans with the same outline, the first is kept.
 fn Bundle.add(edit self, plans: Plans, tally: Tally, numbers: Numbers, limit: Limit) {
+  proved require @tally.goes_by(numbers) and tally.goes_by(numbers)
+
+  claim @tally.goes_by(numbers)
   claim every outline, plan in @plans {
     (old @plans).get(outline) == some(plan) or plans.get(outline) == some(plan)
   }

@@ -13,15 +13,6 @@ spec fn is_as_high(a: Mark, b: Mark) -> Bool {
   a.last == b.last and a.left == b.left and a.value >= b.value
 }
 
-// The highest value that a cheapest path between two points adds.
-spec fn gap_value(routes: Routes, from: Point, to: Point, measure: Measure) -> Int {
-  if measure.is_most {
-    Int(may_assume(routes, from, to, measure.status))
-  } else {
-    -Int(not may_skip(routes, from, to, measure.status))
-  }
-}
-
 spec fn drop_value(routes: Routes, status: Text, measure: Measure) -> Int {
   measure.signed(-Int(status == measure.status and routes.graph.arrivals.has(status)))
 }

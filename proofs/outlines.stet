@@ -12,7 +12,8 @@ spec fn Outlines.are_for(self, history: [Entry], plans: Plans) -> Bool {
 }
 
 spec fn Sweep.is_numbered(self, front: Front?) -> Bool {
-  if front is some(known) { @outlines.are_for(@history, known.bundle.plans) } else { true }
+  known = front else return true
+  @outlines.are_for(@history, known.bundle.plans) and known.bundle.tally.goes_by(@counter.numbers)
 }
 
 spec fn has_outline(history: [Entry], plans: Plans, outline: [Point]) -> Bool {

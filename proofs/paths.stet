@@ -157,47 +157,11 @@ spec fn is_priced(routes: Routes, from: Point, stop: Stop) -> Bool {
   routes.bridge(from, stop.point) == stop.cost
 }
 
-spec fn has_status(stops: [Stop], status: Text?) -> Bool {
-  any stop in stops { stop.point.status == status }
-}
-
-// Whether the stops have each status of a path, and show that it gets through.
-spec fn shows(found: [Stop], path: [Point]) -> Bool {
-  (every point in path {
-    any stop in found { stop.point.status == point.status }
-  }) and (path.is_empty() or any stop in found { stop.cost == 0 })
-}
-
-proof fn path_is_traced(
-  routes: Routes,
-  from: Point,
-  avoided: Text?,
-  found: [Stop],
-  path: [Point],
-  to: Point,
-  next: Stop,
-) {
-  require every stop in found {
-    is_priced(routes, from, stop) and is_traced(routes, from, avoided, found, stop)
-  }
-
-  require stands_for(routes, from, next, path, to) and is_traced(routes, from, avoided, found, next)
-  require times_on(path, avoided) == 0
-
-  claim shows(found, path)
-  decreases path.size
-
-  last = path.last() else return
-  earlier = path[..path.size - 1]
-  has_a_stop_before(routes, from, next, path, to)
-  known = found.first_where(stop => stands_for(routes, from, stop, earlier, last)) else return
-  path_is_traced(routes, from, avoided, found, earlier, last, known)
-}
-
 // Whether a cheapest route can go on from a stop to the end, without the avoided status.
 spec fn leads_on(routes: Routes, from: Point, end: Stop, avoided: Text?, stop: Stop) -> Bool {
   claim if result {
-    stop == end or (stop.cost < end.cost and is_priced(routes, from, stop))
+    stop == end
+      or (stop.cost < end.cost and stop.point.at <= end.point.at and is_priced(routes, from, stop))
   }
 
   decreases u64.max_value() - stop.cost
@@ -321,44 +285,6 @@ spec fn is_all_traced(
     }
 }
 
-proof fn finds_each_status(routes: Routes, from: Point, end: Stop, found: [Stop], status: Text) {
-  require is_all_traced(routes, from, end, none, found)
-
-  claim has_status(found, status) == may_assume(routes, from, end.point, status)
-
-  if found.first_where(stop => stop.point.status == status) is some(stop) {
-    is_on_a_path(routes, from, end, none, stop)
-  }
-
-  prove every path: Path {
-    if is_cheapest_path(routes, from, path.points, end.point)
-        and times_on(path.points, status) > 0 {
-      has_status(found, status)
-    }
-  } by {
-    path_is_traced(routes, from, none, found, path.points, end.point, end)
-  }
-}
-
-proof fn finds_a_way_around(routes: Routes, from: Point, end: Stop, found: [Stop], status: Text) {
-  require is_all_traced(routes, from, end, status, found) and end.cost > 0
-
-  claim (any stop in found { stop.cost == 0 }) == may_skip(routes, from, end.point, status)
-
-  if found.first_where(stop => stop.cost == 0) is some(stop) {
-    is_on_a_path(routes, from, end, status, stop)
-  }
-
-  prove every path: Path {
-    if is_cheapest_path(routes, from, path.points, end.point)
-        and times_on(path.points, status) == 0 {
-      any stop in found { stop.cost == 0 }
-    }
-  } by {
-    path_is_traced(routes, from, status, found, path.points, end.point, end)
-  }
-}
-
 pub proof fn has_a_path(routes: Routes, from: Point, to: Point) {
   claim if routes.bridge(from, to) is not none {
     any path: Path { is_cheapest_path(routes, from, path.points, to) }
@@ -366,4 +292,16 @@ pub proof fn has_a_path(routes: Routes, from: Point, to: Point) {
 
   cost = routes.bridge(from, to) else return
   path_to_is_cheapest(routes, from, to, cost)
+}
+
+pub proof fn is_assumed_or_skipped(routes: Routes, from: Point, to: Point, status: Text) {
+  require routes.bridge(from, to) is not none
+
+  claim if may_assume(routes, from, to, status) {
+    routes.bridge(from, to) != 0
+  } else {
+    may_skip(routes, from, to, status)
+  }
+
+  has_a_path(routes, from, to)
 }

@@ -56,6 +56,23 @@ spec fn are_real(graph: Graph, costs: Costs, destination: Str, found: Approaches
   }
 }
 
+// Whether each route is quicker than those before it, and no cheaper.
+spec fn are_in_order(found: Approaches) -> Bool {
+  every _, known in found {
+    every i, route in known {
+      every earlier in known[..i] { earlier.cost <= route.cost and earlier.wait > route.wait }
+    }
+  }
+}
+
+spec fn are_no_dearer(found: Approaches, queued: [Route]) -> Bool {
+  every _, known in found {
+    every route in known {
+      every later in queued { route.cost <= later.cost }
+    }
+  }
+}
+
 spec fn has_as_good(routes: [Route], from: Text?, cost: Int, wait: Duration) -> Bool {
   any route in routes {
     route.from == from and route.cost <= cost and route.wait <= wait

@@ -124,6 +124,7 @@ spec fn Sweep.has_live_front(self, position: Int) -> Bool {
 
 spec fn Sweep.is_at(self, position: Int) -> Bool {
   are_right(@routes, @history, @outlooks, 0)
+    and identical(@counter.routes, @routes)
     and 0 <= position <= @history.size
     and @has_right_fronts(position)
     and @is_numbered(@mid_swap)
@@ -135,8 +136,15 @@ spec fn Sweep.is_at(self, position: Int) -> Bool {
     }
 }
 
+// Whether the counter is the same but for what it has numbered and traced since.
+spec fn Sweep.counts_on_from(self, earlier: Sweep) -> Bool {
+  identical(@counter.routes, earlier.counter.routes)
+    and @counter.numbers.go_on_from(earlier.counter.numbers)
+}
+
 spec fn Sweep.all_arrive(self, bundle: Bundle, to: Point, position: Int, rest: Int) -> Bool {
   @outlines.are_for(@history, bundle.plans)
+    and bundle.tally.goes_by(@counter.numbers)
     and bundle.tally.is_within(position + 1)
     and every _, plan in bundle.plans {
       arrives(@routes, @history, plan, to, position, @cost - rest)
