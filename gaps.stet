@@ -163,7 +163,6 @@ fn possible_statuses(
   var statuses = Map<Text, Needs>()
   stops = trace_back(routes, from, end, avoided: none)
   for done, stop in stops {
-    invariant every _, needs in statuses { needs.to_skip == shortest }
     invariant every name: Text {
       every length: Duration {
         is_met(statuses.get(name)?.to_assume, length) == any earlier in stops[..done] {

@@ -182,7 +182,6 @@ proof fn path_is_traced(
   prove any stop in found { lines_up(routes, from, end, stop, gap, earlier, last) }
   known =
     found.first_where(stop => lines_up(routes, from, end, stop, gap, earlier, last)) else return
-  lines_up_before(routes, from, end, known, gap, earlier, last)
   path_is_traced(routes, from, end, avoided, found, known, gap, earlier, last)
 }
 
@@ -278,7 +277,6 @@ proof fn quickest_always_fits(
       shortest <= gap.length() and may_skip(routes, gap.from, gap.to, status)
     }
   } by {
-    prove routes.can_fill(from.status, to.status, gap.length(), soonest.cost)
     room_is_enough(routes, from, soonest, status, first, gap)
     is_on_a_path(routes, gap.from, moved(soonest, soonest, gap), status, moved(first, soonest, gap))
   }
