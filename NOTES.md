@@ -22,6 +22,7 @@
 16. The time that `explain` takes doesn't grow with the number of explanations that it leaves out, with the number of ways to reach one, or with a limit that isn't reached.
 17. Setting a repeat cost never makes a history's repair dearer, and never gets a history refused that could be repaired without it.
 18. A history with no repeat gets the same answers, whatever the repeat cost.
+19. A long gap with a few thousand entries around it is explained in seconds, whether they're copies or not, and however their times are spaced. README.md gives the limits that are left.
 
 ## Other rules
 - In a swap, the entry that ends up first gets the earlier of the pair's two times, and the other gets the later. It costs the same however far apart the times are, so one wild timestamp can be handed to the neighbor.

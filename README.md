@@ -178,17 +178,21 @@ Repairing a damaged history is quadratic at worst, since an entry may be compare
 | One entry is repeated, or the whole history was imported twice | 15 ms | 5 s |
 | The entries are newest first | 40 ms | 20 s |
 
-`explain` takes at least twice as long as `repair`, and its time and memory grow with the number of repairs that it lists, so keep the limit small for histories that you haven't seen. It doesn't try the others one by one, or slow down for a limit that isn't reached. But it does look at each pair of entries that are next to each other in some explanation, and at the routes between them, as the last row shows.
+`explain` takes at least twice as long as `repair`, and its time and memory grow with the number of repairs that it lists, so keep the limit small for histories that you haven't seen. It doesn't try the others one by one, or slow down for a limit that isn't reached. A long gap with a few thousand entries around it takes a second or two at most, whether they're copies or not and however their times are spaced, apart from the two limits below.
 
 | To explain | Limit | Time |
 |-|-|-|
-| 10,000 random histories of six entries, on ten statuses | 5 | 0.5 s |
-| One gap with 2^39 routes | 3 | 5 ms |
-| 100,000 gaps with two routes each | 3 | 1.1 s |
-| 16 such gaps, with all 65,536 explanations listed | The largest | 0.5 s |
-| 1,000 identical copies of each of three entries | The largest | 50 ms |
-| 1,000 identical copies of each of two entries, with a repeat cost | The largest | 0.2 s |
-| Two statuses that were each recorded at 1,000 different times, with a gap between | 3 | 1.7 s |
+| 10,000 random histories of six entries, on ten statuses | 5 | 0.2 s |
+| One gap with 2^39 routes | 3 | 2 ms |
+| 100,000 gaps with two routes each | 3 | 0.4 s |
+| 16 such gaps, with all 65,536 explanations listed | The largest | 0.3 s |
+| 1,000 identical copies of each of three entries | The largest | 30 ms |
+| 3,000 identical copies after a gap of 98 steps | The largest | 0.15 s |
+| Two statuses that were each recorded at 1,500 different times, with 28 steps lost between | 1 | 0.4 s |
+
+Two things can still make it slow:
+- **Far more entries.** It looks at each pair of entries that are next to each other in some explanation, and at each status that's been assumed or dropped so far. So it's quadratic: two statuses with 98 steps lost between them take 0.7 s at 3,000 entries in all, 8 s at 10,000 and 40 s at 20,000.
+- **Many different gaps that each have many routes.** Gaps between the same two statuses that cost the same share their work, but others don't. Each takes under 1 ms on a chain of 30, but about 50 ms across 30 steps that are either cheap and slow or dear and fast. If any of 20 statuses is recorded before those steps and any of 20 after, that makes 400 gaps, and 3,000 entries take 19 s.
 
 A Checker holds the routes between every pair of statuses, which for a ring of 500 takes 55 ms and about 55 MB. Its time grows with the statuses times the transitions, so 300 statuses that all lead to each other take 3 s. It keeps each route that's cheaper or quicker than the others, so a lifecycle with many such trade-offs needs more: those 300 take two minutes if their waits and costs are random. It's exponential if nearly every path has a different cost.
 
@@ -234,7 +238,7 @@ A repair is *allowed* if it's legal and uses only the edits above that your cost
 - A status's `unrecorded` count for a repair is how many more entries of it the legal version has than the history, or 0 if it has no more. So a dropped repeat can hide a real loss of the same status.
 - A `RangeSummary` counts its answers and the tied ones, and lists the exact sums of their ranges, in order, for just the statuses whose most isn't 0. The order in which answers are added makes no difference.
 
-`stet add` reports 10 calls of `panic`, 51 unproved guards and 7 loops that may not terminate, because it counts them without using the claims. The proofs rule out all but the two panics above.
+`stet add` reports 13 calls of `panic`, 58 unproved guards and 7 loops that may not terminate, because it counts them without using the claims. The proofs rule out all but the two panics above.
 
 ## What's only tested
 - Which of several equally cheap repairs `repair` returns.
@@ -242,7 +246,7 @@ A repair is *allowed* if it's legal and uses only the edits above that your cost
 - That a history with no repeat gets the very same answers whatever the repeat cost, down to which repair is returned and the order of those listed.
 - Which error you get for a lifecycle and costs with several mistakes.
 - The wording of messages.
-- That a refusal is quick, and so are `explain` and checking that a start reaches every status. REVIEWS.md has a history on which `explain` takes minutes.
+- That a refusal is quick, and so are `explain` and checking that a start reaches every status.
 - That another project can add the package, and release the examples above.
 
 tests/model.tests also compares costs, refusals, windows and ties with a brute-force search on small, random lifecycles, which checks the definitions that the proofs rely on. tests/explained.tests compares the explanations and ranges, at every limit, with a model that writes out every cheapest repair. Both do so with and without retries. Other speeds, and memory, are only measured.
