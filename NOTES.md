@@ -1,8 +1,5 @@
 # Notes
 
-## Open question
-- May a verified repeat be dropped? The ticket for the repeat cost says that any repeat may, "even one that can't be dropped today", but it doesn't mention verified entries, and SPEC.md says that they're never dropped. Rule 4 wins for now. So a retry whose copies are both verified still gets a round trip assumed, or its history refused.
-
 ## Rules that must always hold
 1. A repaired history begins with a starting status, follows permitted transitions and respects every minimum wait.
 2. A legal history comes back untouched.

@@ -15,7 +15,7 @@ fn main() {
     ],
   }
 
-  checker = Checker(lifecycle, Costs { lost: 2, spurious: 5, swapped: 1 })
+  checker = Checker(lifecycle, Costs { lost: 2, spurious: 5, swapped: 3 })
 
   nine = Moment.from_seconds(1_799_053_200)  // 09:00 UTC on 4 January 2027
   repair = checker.repair([
@@ -88,13 +88,19 @@ A cost is a whole number from 1 to 2^32 - 1, or `none` to forbid that edit. `los
 
 Several repairs may be equally cheap. `repair` returns one of them with no warning, and its windows and the summary are about that one. To know whether it's a guess, call `explain`.
 
+## Choosing costs
+The cheapest repair wins even if it never happened, and only an exact tie warns you. So weigh the edits against each other:
+- **A swap against a loss.** Keep `swapped` above `lost`. If `open` and `pending` lead to each other, then `open`, `open`, `pending` is explained by one lost `pending` or by one swap. A cheaper swap hides the loss, and changes the final status. The price is that a real swap there is taken for a loss.
+- **A swap against two repeats.** Keep `swapped` above twice `repeat`. Otherwise `open`, `open`, `pending`, `pending` may be swapped into a round trip, when both entries were only retried. Keep it below `spurious` too, or a pair that's out of order may just lose an entry.
+- **A drop against a long gap.** Keep `spurious` above the total `lost` cost of the longest gap that you want counted. With `lost` at 2 and `spurious` at 5, a last entry that follows three lost steps is dropped, and the gap never reaches the summaries. At 7, all three are counted. Marking that entry as verified also keeps it.
+
 ## Retries
-When a sender retries, the same entry is recorded twice in a row. If the copy is as dear to drop as a real entry, a repair often assumes a round trip instead. So give it a lower cost, as in `Costs { lost: 2, spurious: 5, swapped: 1, repeat: 1 }`. If you leave `repeat` out, a copy costs what any entry does.
+When a sender retries, the same entry is recorded twice in a row. If the copy is as dear to drop as a real entry, a repair often assumes a round trip instead. So give it a lower cost, as in `Costs { lost: 2, spurious: 5, swapped: 3, repeat: 1 }`. If you leave `repeat` out, a copy costs what any entry does.
 
 An entry is a *repeat* if it has the same status and the same time as the entry just before it, in the history as given. The status needn't be in the lifecycle. In a run of copies, all but the first are repeats. **A retry that got a new time, or that arrived after another entry, isn't a repeat.**
 
 - A repeat may be dropped at the `repeat` cost, even if `spurious` or `spurious_by_status` forbids dropping its status. If its spurious cost is lower, that applies.
-- A verified entry is never dropped, even if it's a repeat. A copy of it that isn't verified may be.
+- A verified entry is never dropped, even if it's a repeat. A copy of it that isn't verified may be, but it only gets the repeat cost if it comes after a copy. If it's the first of the run, it has only its spurious cost.
 - Dropping a repeat is one more edit to weigh, so a repeat stays if that's cheaper. It shows as an ordinary dropped line, and the summaries count it like any other drop. `violations` ignores the cost.
 
 ## The summary
@@ -123,7 +129,7 @@ fn main() {
     ],
   }
 
-  checker = Checker(lifecycle, Costs { lost: 2, spurious: 5, swapped: 1 })
+  checker = Checker(lifecycle, Costs { lost: 2, spurious: 5, swapped: 3 })
 
   five = Moment.from_seconds(1_799_082_000)  // 17:00 UTC on 4 January 2027
   answer = checker.explain([Entry { status: "delivered", at: five }], 5)

@@ -1,7 +1,7 @@
 import ./histories { Checker, Costs }
 import ./lifecycle { Lifecycle, Transition }
 import ./repair { Assumed, Line, Recorded }
-import ./samples { deliveries, history, hour, orders, parcels }
+import ./samples { deliveries, history, hour, orders, parcels, sketch }
 
 fn usual_costs() -> Costs { Costs { lost: 2, spurious: 5, swapped: 1 } }
 
@@ -125,4 +125,23 @@ test "the summary agrees with counting by hand" (repairs: List<List<(Kind, Name)
   expect Set.of(counts)
     == Set.of(expected.filter(count => count.unrecorded + count.misrecorded > 0))
   expect counts.map(count => -count.unrecorded).is_sorted()
+}
+
+test "a long gap before the last entry is only counted if dropping that entry is dearer" {
+  steps = ["placed", "paid", "packed", "shipped", "delivered"]
+  transitions = List.filled_by(4, i => Transition { from: steps[i], to: steps[i + 1] })
+  lifecycle = Lifecycle { starts: ["placed"], transitions }
+  entries = history("placed@9 delivered@17")
+  var summary = Summary()
+
+  dropped = Checker(lifecycle, usual_costs()).repair(entries)
+  summary.add(dropped)
+  expect sketch(dropped) == "placed@9 -delivered@17 = 5"
+  expect summary.most_unrecorded().is_empty()
+
+  kept = Checker(lifecycle, Costs { ..usual_costs(), spurious: 7 }).repair(entries)
+  summary.add(kept)
+  expect kept.cost == 6
+  expect summary.most_unrecorded().map(count => "{count.status} {count.unrecorded}")
+    == ["packed 1", "paid 1", "shipped 1"]
 }

@@ -111,6 +111,33 @@ test "a copy of a verified entry is a repeat" {
   expect repaired("open@9 solved@11! solved@11") == "open@9 solved@11 -solved@11 = 1"
 }
 
+test "an unverified copy only gets the repeat cost if it comes after a copy" {
+  costs = Costs { ..usual_costs(), swapped: 3 }
+  repair = help_desk(costs).repair(history("open@9! open@9 solved@11"))
+  expect repair.cost == 1 and dropped_positions(repair) == [1]
+  expect repaired("open@9 open@9! solved@11", costs) == "open@9 +pending@9..9 open@9 solved@11 = 2"
+  expect repaired("open@9 solved@11! solved@11!", costs) fails NoRepair { position: 2 }
+}
+
+// The history's one explanation.
+fn explained(text: Str, swapped: Cost) -> Repair {
+  answer = help_desk(Costs { ..usual_costs(), swapped }).explain(history(text), 10)
+  expect not answer.is_tied
+  answer.repairs[0]
+}
+
+test "two retries in a row are dropped, unless a swap is cheaper" {
+  text = "open@9 open@9 pending@10 pending@10"
+  expect explained(text, 3).cost == 2 and dropped_positions(explained(text, 3)) == [1, 3]
+  expect sketch(explained(text, 1)) == "open@9 ~pending@9 ~open@10 pending@10 = 1"
+}
+
+test "a loss is found, unless a swap is cheaper" {
+  text = "open@9 open@11 pending@12"
+  expect sketch(explained(text, 3)) == "open@9 +pending@9..11 open@11 pending@12 = 2"
+  expect sketch(explained(text, 1)) == "open@9 ~pending@11 ~open@12 = 1"
+}
+
 test "a repeat that the lifecycle permits is left alone" {
   lifecycle = Lifecycle { starts: ["open"], transitions: [Transition { from: "open", to: "open" }] }
   answer = Checker(lifecycle, usual_costs()).explain(history("open@9 open@9"), 10)
