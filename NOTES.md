@@ -9,7 +9,7 @@
 6. An assumed entry's window holds every time at which it could have happened, and no other.
 7. The summary counts each assumed entry exactly once, as unrecorded or as misrecorded, and puts the most often unrecorded status first. The order in which repairs are added makes no difference.
 8. A refusal's position is the size of the longest opening that can be repaired.
-9. Every call ends, and none panics unless a number that it has to report doesn't fit in an Int.
+9. Every call ends, and none panics unless a number that it has to report doesn't fit in an Int. Keeping a cost, a limit or a wait within its type's bounds is the caller's job.
 10. Every status of an accepted lifecycle can be reached from a start.
 11. A lifecycle and its costs are refused only for a mistake that they really have, and the error names it.
 12. Every repair that `explain` lists keeps rules 1 to 6, and the first is the one that `repair` returns.

@@ -76,6 +76,42 @@ If there are several, the error is for the first of these that applies.
 
 So a retired loop is refused. Remove it, or list one of its statuses as a start.
 
+## Numbers that are yours to check
+A `Cost` is from 1 to 2^32 - 1, a `Limit` is 1 or more, and a `Wait` isn't negative. These bounds are part of the types, so a number outside them isn't refused with an error: **your program panics** where it puts the number in a `Costs`, a `Transition` or a call. Check one that you read at run time with the type's `of`, which returns none if it's out of bounds.
+
+```stet
+import acme/histories { Cost, Limit, Wait }
+
+data Settings { lost: Cost, limit: Limit, min_wait: Wait }
+data BadSetting { name: Text, value: Int }
+
+fn check_settings(lost: Int, limit: Int, hours: Int) -> Settings {
+  Settings {
+    lost: Cost.of(lost) else fail BadSetting { name: "lost", value: lost },
+    limit: Limit.of(limit) else fail BadSetting { name: "limit", value: limit },
+    min_wait: Wait.of(hours * 1h) else fail BadSetting { name: "hours", value: hours },
+  }
+}
+
+fn main() {
+  for (lost, limit, hours) in [(0, 5, 1), (2, 0, 1), (2, 5, -1), (2, 5, 1)] {
+    settings = check_settings(lost, limit, hours) catch bad {
+      Console.print("{bad.name} can't be {bad.value}")
+      continue
+    }
+
+    Console.print("lost {settings.lost}, limit {settings.limit}, wait {settings.min_wait}")
+  }
+}
+```
+```text
+lost can't be 0
+limit can't be 0
+hours can't be -1
+lost 2, limit 5, wait 3600s
+```
+Don't put `Cost.of(n)` straight into a `Costs`. There, none forbids the edit, so a bad number would go unnoticed.
+
 ## Edits
 | Cost | Line | Meaning |
 |-|-|-|
@@ -207,7 +243,7 @@ These hold for every lifecycle and history, unless memory runs out.
 
 **Calls**
 - Every call ends. That says nothing about how soon.
-- Only two things can cause a panic: a cheapest repair that costs 2^63 or more, which takes over two billion edits, and a summary in which a count reaches 2^63.
+- Once your numbers are within their bounds, only two things can cause a panic: a cheapest repair that costs 2^63 or more, which takes over two billion edits, and a summary in which a count reaches 2^63.
 - `Checker` refuses just the lifecycles and costs that have one of the mistakes above, and its error names a real one.
 - Every status of an accepted lifecycle can be reached from a start.
 - `violations` lists each entry that can't follow the one before it, once, in order and with the true reason. It's empty exactly when a history is legal.

@@ -21,7 +21,7 @@ stet new importer tool empty
 cd importer
 stet add "$package" acme/histories
 rm -f src/main.tests
-for example in 1 2; do
+for example in 1 2 3; do
   readme_block stet "$example" > src/main.stet
   stet release
   out/main > printed.txt
