@@ -40,5 +40,6 @@
 - An entry whose status isn't in the lifecycle can only be dropped.
 - No edit changes a time alone. An entry with an impossible time is dropped, and may then be assumed again, which the summary counts as misrecorded.
 - A verified entry's neighbor can't swap with it, but entries may be assumed or dropped on either side of it.
-- The search suits histories of up to a few thousand entries, and lifecycles of up to about a hundred statuses, or more if they're sparse. Larger ones aren't refused, and README.md has their timings.
+- The search suits histories of up to a few thousand entries, and lifecycles of up to about a hundred statuses, or more if they're sparse, so long as lost costs don't trade off much against waits. Larger ones aren't refused, and README.md has their timings.
+- Preparing a lifecycle is slow if a pair of statuses has thousands of routes that are each cheaper or quicker than the others, however small and sparse it is. Each fork where the cheaper way is the slower can double them, so 62 statuses can take 14 s, and 38 over 100 s. It isn't refused, and README.md says how to tell.
 - If the cheapest repair costs 2^63 or more, the call panics, since a refusal would wrongly say that there's no repair.

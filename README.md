@@ -236,7 +236,23 @@ Two things can still make it slow:
 - **Far more entries.** It looks at each pair of entries that are next to each other in some explanation, and at each status that's been assumed or dropped so far. So it's quadratic: two statuses with 98 steps lost between them take 0.7 s at 3,000 entries in all, 8 s at 10,000 and 40 s at 20,000.
 - **Many different gaps that each have many routes.** Gaps between the same two statuses that cost the same share their work, but others don't. Each takes under 1 ms on a chain of 30, but about 50 ms across 30 steps that are either cheap and slow or dear and fast. If any of 20 statuses is recorded before those steps and any of 20 after, that makes 400 gaps, and 3,000 entries take 19 s.
 
-A Checker holds the routes between every pair of statuses, which for a ring of 500 takes 55 ms and about 55 MB. Its time grows with the statuses times the transitions, so 300 statuses that all lead to each other take 3 s. It keeps each route that's cheaper or quicker than the others, so a lifecycle with many such trade-offs needs more: those 300 take two minutes if their waits and costs are random. It's exponential if nearly every path has a different cost.
+### Preparing a lifecycle
+**Even a small, sparse lifecycle can take minutes to prepare, if its lost costs trade off against its waits.** For every pair of statuses, a Checker keeps each route that no other beats on both its lost costs and its waits. Memory grows with the number of those routes, and time with the statuses, the transitions and up to the square of that number.
+
+To tell whether yours is at risk, look for forks where the cheaper way is the slower one. With none, a pair keeps one route. Otherwise each such fork along the way can double the number, up to the number of different totals that the lost costs can add up to, or that the waits can. In a sparse lifecycle, a few hundred routes for a pair are fine, and about 10,000 can take seconds. So with small lost costs, such as 1 to 10, about a hundred statuses take 0.1 s if they're sparse, and seconds if all lead to each other. If you have more than a dozen such forks in a row and larger costs, time `Checker` first, since nothing refuses a lifecycle for being slow.
+
+In the last five rows, each step is a fork: wait n hours, or pay n more to skip the wait.
+
+| Lifecycle | Statuses | Routes for a pair | Time | Memory |
+|-|-|-|-|-|
+| A ring | 500 | 1 | 35 ms | 55 MB |
+| All lead to each other, with no waits | 300 | 1 | 3 s | 60 MB |
+| All lead to each other, with lost costs of 1 to 10, and longer waits for longer jumps | 100 | Up to 1,000 | 11 s | 70 MB |
+| 30 steps, where n is 1, 2, 3 and so on | 62 | Up to 466 | 0.1 s | 20 MB |
+| 30 steps, where n is 1, 4, 9 and so on | 62 | Up to 9,456 | 14 s | 260 MB |
+| 12 steps, where n is 1, 2, 4 and so on | 26 | Up to 4,096 | 20 ms | 15 MB |
+| 16 such steps | 34 | Up to 65,536 | 7 s | 50 MB |
+| 18 such steps | 38 | Up to 262,144 | Over 100 s | 175 MB |
 
 ## What's proved
 These hold for every lifecycle and history, unless memory runs out.
