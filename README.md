@@ -229,6 +229,7 @@ Repairing a damaged history is quadratic at worst, since an entry may be compare
 | 100,000 gaps with two routes each | 3 | 0.4 s |
 | 16 such gaps, with all 65,536 explanations listed | The largest | 0.3 s |
 | 1,000 identical copies of each of three entries | The largest | 30 ms |
+| 1,000 identical copies of each of two entries, with a repeat cost | The largest | 70 ms |
 | 3,000 identical copies after a gap of 98 steps | The largest | 0.15 s |
 | Two statuses that were each recorded at 1,500 different times, with 28 steps lost between | 1 | 0.4 s |
 
@@ -239,7 +240,7 @@ Two things can still make it slow:
 ### Preparing a lifecycle
 **Even a small, sparse lifecycle can take minutes to prepare, if its lost costs trade off against its waits.** For every pair of statuses, a Checker keeps each route that no other beats on both its lost costs and its waits. Memory grows with the number of those routes, and time with the statuses, the transitions and up to the square of that number.
 
-To tell whether yours is at risk, look for forks where the cheaper way is the slower one. With none, a pair keeps one route. Otherwise each such fork along the way can double the number, up to the number of different totals that the lost costs can add up to, or that the waits can. In a sparse lifecycle, a few hundred routes for a pair are fine, and about 10,000 can take seconds. So with small lost costs, such as 1 to 10, about a hundred statuses take 0.1 s if they're sparse, and seconds if all lead to each other. If you have more than a dozen such forks in a row and larger costs, time `Checker` first, since nothing refuses a lifecycle for being slow.
+To tell whether yours is at risk, look for forks where the cheaper way is the slower one. With none, a pair keeps one route. Otherwise each such fork along the way can double the number, up to the number of different totals that the lost costs can add up to, or that the waits can. In a sparse lifecycle, a few hundred routes for a pair are fine, and about 10,000 can take seconds. So with small lost costs, such as 1 to 10, about a hundred statuses take 0.1 s if they're sparse, and seconds if all lead to each other. 300 that all lead to each other take two minutes if their waits and costs are random. If you have more than a dozen such forks in a row and larger costs, time `Checker` first, since nothing refuses a lifecycle for being slow.
 
 In the last five rows, each step is a fork: wait n hours, or pay n more to skip the wait.
 
@@ -252,7 +253,7 @@ In the last five rows, each step is a fork: wait n hours, or pay n more to skip 
 | 30 steps, where n is 1, 4, 9 and so on | 62 | Up to 9,456 | 14 s | 260 MB |
 | 12 steps, where n is 1, 2, 4 and so on | 26 | Up to 4,096 | 20 ms | 15 MB |
 | 16 such steps | 34 | Up to 65,536 | 7 s | 50 MB |
-| 18 such steps | 38 | Up to 262,144 | Over 100 s | 175 MB |
+| 18 such steps | 38 | Up to 262,144 | Over 100 s | Over 175 MB |
 
 ## What's proved
 These hold for every lifecycle and history, unless memory runs out.
