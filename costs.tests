@@ -1,4 +1,4 @@
-import ./samples { history }
+import ./tests/notation { history }
 
 test "a status can have its own cost, or be forbidden" {
   own = Map<Text, Cost?>.of_pairs([("paid", none), ("shipped", 7)])

@@ -1,12 +1,11 @@
 import random
-import ./costs { Costs }
 import ./lifecycle { Graph, Lifecycle, Transition }
-import ./samples { hour }
+import ./tests/samples { each_costs_one, hour }
 
 // Four steps of two statuses each, with drawn waits and costs, so that routes tie and trade off.
 fn drawn_routes(edit rng: random.Rng) -> Routes {
   var transitions = List<Transition>(), before: List<Text> = ["first"]
-  var costs = Costs { lost: 1, spurious: 1, swapped: 1 }
+  var costs = each_costs_one()
   for n in 1..=5 {
     step: List<Text> = if n == 5 { ["last"] } else { ["a{n}", "b{n}"] }
     for from in before {

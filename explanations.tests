@@ -1,7 +1,6 @@
 import ./histories { Checker, Costs, Entry, Lifecycle, NoRepair, Transition }
-import ./samples { couriers, history, hour, sketch, spans, stages }
-
-fn usual_costs() -> Costs { Costs { lost: 2, spurious: 5, swapped: 1 } }
+import ./tests/notation { history, sketch, spans }
+import ./tests/samples { couriers, stages, usual_costs }
 
 fn explain(text: Str, limit: Limit = 10, costs: Costs = usual_costs()) -> Explanations {
   Checker(couriers(), costs).explain(history(text), limit)

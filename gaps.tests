@@ -1,12 +1,8 @@
-import ./costs { Costs }
 import ./lifecycle { Graph, Lifecycle, beginning }
-import ./samples { couriers, hour, parcels, stages }
+import ./tests/notation { point }
+import ./tests/samples { couriers, each_costs_one, parcels, stages }
 
-fn routes_of(lifecycle: Lifecycle) -> Routes {
-  Routes(Graph(lifecycle), Costs { lost: 1, spurious: 1, swapped: 1 })
-}
-
-fn point(status: Str, n: Int) -> Point { Point { status, at: hour(n) } }
+fn routes_of(lifecycle: Lifecycle) -> Routes { Routes(Graph(lifecycle), each_costs_one()) }
 
 // Writes "van plane 3h" for a route that assumes those two, and whose waits add up to 3 hours.
 fn sketch(route: Route) -> Text {

@@ -1,6 +1,5 @@
-import ./samples { deliveries, history, hour, orders, parcels, sketch }
-
-fn usual_costs() -> Costs { Costs { lost: 2, spurious: 5, swapped: 1 } }
+import ./tests/notation { history, sketch }
+import ./tests/samples { deliveries, each_costs_one, hour, orders, parcels, usual_costs }
 
 fn order(text: Str, costs: Costs = usual_costs()) -> Text {
   sketch(Checker(orders(), costs).repair(history(text)))
@@ -116,7 +115,7 @@ test "a cost for losing a status that doesn't exist is refused" {
 }
 
 test "ties go to keeping an entry, then to swapping it, and only then to dropping it" {
-  even = Costs { lost: 1, spurious: 1, swapped: 1 }
+  even = each_costs_one()
   expect order("placed@0 shipped@2", even) == "placed@0 +paid@0..1 shipped@2 = 1"
   expect order("paid@0 placed@1", even) == "~placed@0 ~paid@1 = 1"
 }
@@ -135,7 +134,7 @@ test "an entry is kept if swapping it would cost the same" {
     transitions: [Transition { from: "a", to: "b" }, Transition { from: "b", to: "a" }],
   }
 
-  checker = Checker(lifecycle, Costs { lost: 1, spurious: 1, swapped: 1 })
+  checker = Checker(lifecycle, each_costs_one())
   expect sketch(checker.repair(history("b@0 a@1"))) == "+a@..0 b@0 a@1 = 1"
 }
 

@@ -1,4 +1,5 @@
-import ./samples { history, orders }
+import ./tests/notation { history }
+import ./tests/samples { orders }
 
 fn faults(text: Str) -> List<(Int, Fault)> {
   Graph(orders()).violations(history(text)).map(found => (Int(found.position), found.fault))

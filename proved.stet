@@ -10,7 +10,7 @@ import ./allowed { Progress, replay }
 import ./costs { Costs }
 import ./explanations { Explanations, Limit }
 import ./histories { Checker }
-import ./lifecycle { Entry, Lifecycle, Point, beginning, point_before }
+import ./lifecycle { Entry, Lifecycle, beginning, point_before }
 import ./ranges { RangeSummary, comes_before }
 import ./repair { Assumed, Line, Recorded, Repair }
 import ./stories { is_same_explanation, stories_tell_explanations_apart }

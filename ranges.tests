@@ -1,5 +1,6 @@
-import ./histories { Checker, Costs }
-import ./samples { couriers, history, spans }
+import ./histories { Checker }
+import ./tests/notation { history, spans }
+import ./tests/samples { couriers, usual_costs }
 
 test "a new summary has nothing in it" {
   summary = RangeSummary()
@@ -7,7 +8,7 @@ test "a new summary has nothing in it" {
 }
 
 test "a summary adds up the ranges, in any order and at any limit" {
-  checker = Checker(couriers(), Costs { lost: 2, spurious: 5, swapped: 1 })
+  checker = Checker(couriers(), usual_costs())
   var texts: List<Text> = [
     "delivered@17",
     "paid@9 delivered@17",

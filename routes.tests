@@ -1,9 +1,6 @@
 import ./lifecycle { Lifecycle, Transition, beginning }
-import ./samples { hour, parcels }
-
-fn each_costs_one() -> Costs { Costs { lost: 1, spurious: 1, swapped: 1 } }
-
-fn point(status: Str, n: Int) -> Point { Point { status, at: hour(n) } }
+import ./tests/notation { point }
+import ./tests/samples { each_costs_one, parcels }
 
 fn parcel_cost(from: Str, to: Str, hours: Int) -> u64? {
   Routes(Graph(parcels()), each_costs_one()).cheapest(point(from, 0), point(to, hours))?.cost

@@ -1,9 +1,8 @@
 import ./histories { Checker, Costs }
 import ./lifecycle { Lifecycle, Transition }
 import ./repair { Assumed, Line, Recorded }
-import ./samples { deliveries, history, hour, orders, parcels, sketch }
-
-fn usual_costs() -> Costs { Costs { lost: 2, spurious: 5, swapped: 1 } }
+import ./tests/notation { history, sketch }
+import ./tests/samples { deliveries, hour, orders, parcels, usual_costs }
 
 fn ranking(texts: [Str], lifecycle: Lifecycle = orders()) -> List<StatusCount> {
   checker = Checker(lifecycle, usual_costs())

@@ -2,13 +2,10 @@
 import histories { Checker, Cost, Costs, Entry, Lifecycle, Summary, Transition, Wait }
 import random
 import tasks
+import ../tests/samples { usual_costs }
 
 // Statuses in a ring, each at least min_wait after the last.
-fn ring(
-  size: Size,
-  min_wait: Wait = 1h,
-  costs: Costs = Costs { lost: 2, spurious: 5, swapped: 1 },
-) -> Checker {
+fn ring(size: Size, min_wait: Wait = 1h, costs: Costs = usual_costs()) -> Checker {
   transitions = List.filled_by(size, i => {
     Transition { from: "s{i}", to: "s{(i + 1) % size}", min_wait }
   })

@@ -1,22 +1,10 @@
 // Repairs and explains long runs of retries. The limits on time are far above what each needs.
-import histories { Checker, Costs, Entry, Lifecycle, Transition }
+import histories { Checker, Costs, Entry }
 import tasks
+import ../tests/samples { help_desk, hour, retry_costs }
 
-fn help_desk(costs: Costs) -> Checker {
-  lifecycle = Lifecycle {
-    starts: ["open"],
-    transitions: [
-      Transition { from: "open", to: "pending" },
-      Transition { from: "open", to: "solved", min_wait: 1h },
-      Transition { from: "pending", to: "open" },
-    ],
-  }
-
-  Checker(lifecycle, costs)
-}
-
-fn copies(count: Size, status: Str, hour: Int) -> List<Entry> {
-  List.filled(count, Entry { status, at: Moment.epoch() + hour * 1h })
+fn copies(count: Size, status: Str, n: Int) -> List<Entry> {
+  List.filled(count, Entry { status, at: hour(n) })
 }
 
 data WrongAnswer { title: Text, found: Text }
@@ -44,20 +32,20 @@ fn explained(checker: Checker, history: [Entry]) -> Text {
 }
 
 fn main() {
-  costs = Costs { lost: 2, spurious: 5, swapped: 1, repeat: 1 }
+  costs = retry_costs()
   timed("1,000 copies of each of two entries", "1 at 1998, keeps 0 1000", () => {
-    explained(help_desk(costs), copies(1_000, "open", 9) + copies(1_000, "solved", 11))
+    explained(Checker(help_desk(), costs), copies(1_000, "open", 9) + copies(1_000, "solved", 11))
   })
 
   // Each repeat is dropped or follows a round trip, so 2^299 repairs share 300 explanations.
   timed("300 copies that tie with round trips", "300 at 598, pending 0..299", () => {
-    explained(help_desk(Costs { ..costs, repeat: 2 }), copies(300, "open", 9))
+    explained(Checker(help_desk(), Costs { ..costs, repeat: 2 }), copies(300, "open", 9))
   })
 
   // This would take minutes if its work were quadratic.
   timed("a refusal after 200,000 repeats", "200002", () => {
     history = copies(1, "open", 9) + copies(200_001, "solved", 11) + copies(1, "ping", 12)
-    checker = help_desk(Costs { ..costs, spurious: none })
+    checker = Checker(help_desk(), Costs { ..costs, spurious: none })
     _ = checker.repair(history) catch refusal { return "{refusal.position}" }
 
     "repaired"

@@ -1,10 +1,9 @@
 // Explains histories that have astronomically many explanations, or ways to reach one. Each has a
 // limit on its time that's far above what it needs, and far below what trying them all would take.
-import histories { Checker, Cost, Costs, Entry, Explanations, Lifecycle, RangeSummary, Transition }
+import histories { Checker, Costs, Entry, Explanations, Lifecycle, RangeSummary, Transition }
 import random
 import tasks
-
-fn usual_costs() -> Costs { Costs { lost: 2, spurious: 5, swapped: 1 } }
+import ../tests/samples { usual_costs }
 
 fn entry(status: Str, minutes: Int) -> Entry { Entry { status, at: Moment.epoch() + minutes * 1m } }
 

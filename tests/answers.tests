@@ -1,9 +1,9 @@
 // Pins down whole answers, including the order of the listed repairs, which no claim decides.
-import ../samples { couriers, deliveries, history, hour, sketch, spans }
 import histories {
-  Checker, Costs, Entry, Explanations, Lifecycle, NoRepair, StatusCount, Summary, Transition,
-  Violation,
+  Checker, Costs, Explanations, Lifecycle, NoRepair, StatusCount, Summary, Transition, Violation,
 }
+import ./notation { history, sketch, spans }
+import ./samples { couriers, deliveries }
 
 fn advised_costs() -> Costs { Costs { lost: 2, spurious: 5, swapped: 3 } }
 

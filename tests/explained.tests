@@ -1,8 +1,9 @@
 // Compares `explain` with a slow model, which writes out every allowed repair of a small history.
 import ./model {
-  Case, Event, every_edit, expect_faithful, expect_legal_with_exact_windows, hour, hours, price,
+  Case, Event, every_edit, expect_faithful, expect_legal_with_exact_windows, hours, price,
   random_case, with_retries,
 }
+import ./samples { hour }
 import histories {
   Checker, Cost, Costs, Entry, Explanations, Lifecycle, Repair, StatusRange, Transition,
 }

@@ -2,13 +2,12 @@
 // keeping, dropping and swapping entries, and every whole hour for each assumed one.
 import histories { Checker, Cost, Costs, Entry, Lifecycle, Line, Repair, Transition }
 import random
+import ./samples { hour }
 
 const statuses: List<Text> = ["a", "b", "c", "d"]
 
 // Entries fall in hours 0 to 11. Four statuses with waits of up to 3 hours all fit after this one.
 const first_hour = -12
-
-pub fn hour(n: Int) -> Moment { Moment.epoch() + n * 1h }
 
 pub fn hours(at: Moment) -> Int { (at - Moment.epoch()) / 1h }
 

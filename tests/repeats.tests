@@ -1,27 +1,15 @@
 // A help desk whose senders retry, so that an entry may be recorded twice in a row.
-import ../samples { history, sketch, spans }
+import ./notation { history, sketch, spans }
+import ./samples { help_desk, retry_costs, usual_costs }
 import histories {
   Checker, Cost, Costs, Lifecycle, NoRepair, RangeSummary, Repair, StatusCount, Summary, Transition,
   Violation,
 }
 
-fn usual_costs() -> Costs { Costs { lost: 2, spurious: 5, swapped: 1, repeat: 1 } }
+fn desk(costs: Costs = retry_costs()) -> Checker { Checker(help_desk(), costs) }
 
-fn help_desk(costs: Costs = usual_costs()) -> Checker {
-  lifecycle = Lifecycle {
-    starts: ["open"],
-    transitions: [
-      Transition { from: "open", to: "pending" },
-      Transition { from: "open", to: "solved", min_wait: 1h },
-      Transition { from: "pending", to: "open" },
-    ],
-  }
-
-  Checker(lifecycle, costs)
-}
-
-fn repaired(text: Str, costs: Costs = usual_costs()) -> Text {
-  sketch(help_desk(costs).repair(history(text)))
+fn repaired(text: Str, costs: Costs = retry_costs()) -> Text {
+  sketch(desk(costs).repair(history(text)))
 }
 
 fn dropped_positions(repair: Repair) -> List<Int> {
@@ -29,30 +17,30 @@ fn dropped_positions(repair: Repair) -> List<Int> {
 }
 
 fn with_own_spurious(status: Str, cost: Cost?) -> Costs {
-  Costs { ..usual_costs(), spurious_by_status: Map.of_pairs([(status, cost)]) }
+  Costs { ..retry_costs(), spurious_by_status: Map.of_pairs([(status, cost)]) }
 }
 
 test "a retry is dropped, and leaves no tie, range or count" {
   retried = history("open@9 open@9 solved@11")
-  answer = help_desk().explain(retried, 10)
+  answer = desk().explain(retried, 10)
   expect answer.repairs.map(sketch) == ["open@9 -open@9 solved@11 = 1"]
   expect dropped_positions(answer.repairs[0]) == [1]
   expect not answer.is_tied and answer.ranges.is_empty()
-  expect help_desk().violations(retried) == [Violation { position: 1, fault: :not_permitted }]
+  expect desk().violations(retried) == [Violation { position: 1, fault: :not_permitted }]
 
   var summary = Summary(), sums = RangeSummary()
-  summary.add(help_desk().repair(retried))
+  summary.add(desk().repair(retried))
   sums.add(answer)
   expect summary.most_unrecorded().is_empty() and sums.ranges().is_empty()
 }
 
 test "a round trip is assumed if there's no repeat cost, or it's dearer" {
-  costs = each(Costs { lost: 2, spurious: 5, swapped: 1 }, Costs { ..usual_costs(), repeat: 3 })
+  costs = each(usual_costs(), Costs { ..retry_costs(), repeat: 3 })
   expect repaired("open@9 open@9 solved@11", costs) == "open@9 +pending@9..9 open@9 solved@11 = 2"
 }
 
 test "dropping a repeat can tie with a round trip" {
-  checker = help_desk(Costs { ..usual_costs(), repeat: 2 })
+  checker = desk(Costs { ..retry_costs(), repeat: 2 })
   answer = checker.explain(history("open@9 open@9 solved@11"), 10)
   expect answer.repairs.map(sketch)
     == ["open@9 +pending@9..9 open@9 solved@11 = 2", "open@9 -open@9 solved@11 = 2"]
@@ -67,17 +55,17 @@ test "a retry that got a new time, or came after another entry, isn't a repeat" 
 }
 
 test "a repeat may be dropped even if spurious entries are forbidden" {
-  costs = each(Costs { ..usual_costs(), spurious: none }, with_own_spurious("solved", none))
+  costs = each(Costs { ..retry_costs(), spurious: none }, with_own_spurious("solved", none))
   text = "open@9 solved@11 solved@11"
   expect repaired(text, Costs { ..costs, repeat: none }) fails NoRepair { position: 2 }
 
-  repair = help_desk(costs).repair(history(text))
+  repair = desk(costs).repair(history(text))
   expect sketch(repair) == "open@9 solved@11 -solved@11 = 1"
   expect dropped_positions(repair) == [2]
 }
 
 test "a refusal's position is past the repeats that can be dropped" {
-  checker = help_desk(Costs { ..usual_costs(), spurious: none })
+  checker = desk(Costs { ..retry_costs(), spurious: none })
   entries = history("open@9 solved@11 solved@11 ping@12")
   expect checker.repair(entries) fails NoRepair { position: 3 }
   expect checker.explain(entries, 1) fails NoRepair { position: 3 }
@@ -88,7 +76,7 @@ test "noise can be a repeat too, and is dropped at the lower of its costs" {
   expect repaired(text) == "open@9 -ping@10 -ping@10 = 6"
   expect repaired(text, Costs { ..with_own_spurious("ping", 1), repeat: 3 })
     == "open@9 -ping@10 -ping@10 = 2"
-  expect repaired(text, Costs { ..usual_costs(), spurious: none }) fails NoRepair { position: 1 }
+  expect repaired(text, Costs { ..retry_costs(), spurious: none }) fails NoRepair { position: 1 }
 }
 
 test "the first of a run costs as much as any spurious entry" {
@@ -96,7 +84,7 @@ test "the first of a run costs as much as any spurious entry" {
 }
 
 test "an entry is still a repeat once the one before it is swapped away" {
-  repair = help_desk().repair(history("solved@9 open@11 open@11"))
+  repair = desk().repair(history("solved@9 open@11 open@11"))
   expect sketch(repair) == "~open@9 ~solved@11 -open@11 = 2"
   expect dropped_positions(repair) == [2]
 }
@@ -112,8 +100,8 @@ test "a copy of a verified entry is a repeat" {
 }
 
 test "an unverified copy only gets the repeat cost if it comes after a copy" {
-  costs = Costs { ..usual_costs(), swapped: 3 }
-  repair = help_desk(costs).repair(history("open@9! open@9 solved@11"))
+  costs = Costs { ..retry_costs(), swapped: 3 }
+  repair = desk(costs).repair(history("open@9! open@9 solved@11"))
   expect repair.cost == 1 and dropped_positions(repair) == [1]
   expect repaired("open@9 open@9! solved@11", costs) == "open@9 +pending@9..9 open@9 solved@11 = 2"
   expect repaired("open@9 solved@11! solved@11!", costs) fails NoRepair { position: 2 }
@@ -121,7 +109,7 @@ test "an unverified copy only gets the repeat cost if it comes after a copy" {
 
 // The history's one explanation.
 fn explained(text: Str, swapped: Cost) -> Repair {
-  answer = help_desk(Costs { ..usual_costs(), swapped }).explain(history(text), 10)
+  answer = desk(Costs { ..retry_costs(), swapped }).explain(history(text), 10)
   expect not answer.is_tied
   answer.repairs[0]
 }
@@ -140,12 +128,12 @@ test "a loss is found, unless a swap is cheaper" {
 
 test "a repeat that the lifecycle permits is left alone" {
   lifecycle = Lifecycle { starts: ["open"], transitions: [Transition { from: "open", to: "open" }] }
-  answer = Checker(lifecycle, usual_costs()).explain(history("open@9 open@9"), 10)
+  answer = Checker(lifecycle, retry_costs()).explain(history("open@9 open@9"), 10)
   expect answer.repairs.map(sketch) == ["open@9 open@9 = 0"]
 }
 
 test "a dropped repeat offsets an assumed entry in the summaries, like any other drop" {
-  checker = help_desk(Costs { ..usual_costs(), swapped: none })
+  checker = desk(Costs { ..retry_costs(), swapped: none })
   answer = checker.explain(history("open@9 open@9 pending@10 solved@12"), 10)
   expect answer.repairs.map(sketch) == ["open@9 -open@9 pending@10 +open@10..11 solved@12 = 3"]
   expect answer.ranges.is_empty()

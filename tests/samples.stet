@@ -1,7 +1,15 @@
-// An order's lifecycle, and a short way to write its histories, for the other tests.
-import ./lifecycle { Entry, Lifecycle, Transition }
-import ./ranges { StatusRange }
-import ./repair { Repair }
+// The lifecycles and costs that more than one test uses. This isn't a .tests file, since the
+// scripts in test/ use them too.
+import histories { Costs, Lifecycle, Transition }
+
+// A swap is cheaper here than README.md advises, so that plenty of repairs have one.
+pub fn usual_costs() -> Costs { Costs { lost: 2, spurious: 5, swapped: 1 } }
+
+pub fn retry_costs() -> Costs { Costs { ..usual_costs(), repeat: 1 } }
+
+pub fn each_costs_one() -> Costs { Costs { lost: 1, spurious: 1, swapped: 1 } }
+
+pub fn hour(n: Int) -> Moment { Moment.epoch() + n * 1h }
 
 pub fn orders() -> Lifecycle {
   Lifecycle {
@@ -52,6 +60,18 @@ pub fn couriers() -> Lifecycle {
   lifecycle
 }
 
+// A ticket may go back and forth between open and pending, and takes an hour to solve.
+pub fn help_desk() -> Lifecycle {
+  Lifecycle {
+    starts: ["open"],
+    transitions: [
+      Transition { from: "open", to: "pending" },
+      Transition { from: "open", to: "solved", min_wait: 1h },
+      Transition { from: "pending", to: "open" },
+    ],
+  }
+}
+
 // From "first" to "last" by either "a1" or "b1", then either "a2" or "b2", and so on.
 pub fn stages(count: Size) -> Lifecycle {
   var transitions = List<Transition>(), before: List<Text> = ["first"]
@@ -62,39 +82,4 @@ pub fn stages(count: Size) -> Lifecycle {
   }
 
   Lifecycle { starts: ["first"], transitions }
-}
-
-pub fn hour(n: Int) -> Moment { Moment.epoch() + n * 1h }
-
-// Reads "placed@0 paid@2:30!" as placed at hour 0, and then paid at 2:30, which is verified.
-pub fn history(text: Str) -> List<Entry> {
-  text.words().map(word => {
-    (status, rest) = word.trim_suffix("!").cut('@')
-    (hours, minutes) = (rest else panic("an entry needs a time")).cut(':')
-    n = hours.to_int() else panic("an hour is a number")
-    past = (minutes else "0").to_int() else panic("a minute is a number")
-    Entry { status, at: hour(n) + past * 1m, is_verified: word.ends_with("!") }
-  })
-}
-
-fn clock(at: Moment) -> Text {
-  minutes = (at - hour(0)) / 1m
-  if minutes % 60 == 0 { "{minutes / 60}" } else { "{minutes / 60}:{(minutes % 60).zero_pad(2)}" }
-}
-
-// Writes "-paid@1" for a dropped entry, "~paid@1" for a swapped one, and "+paid@1..3" for an
-// assumed one and its window.
-pub fn sketch(repair: Repair) -> Text {
-  words = repair.lines.map(line => match line {
-    :kept(entry) => "{entry.status}@{clock(entry.at)}"
-    :dropped(entry) => "-{entry.status}@{clock(entry.at)}"
-    :swapped(entry) => "~{entry.status}@{clock(entry.at)}"
-    :assumed(entry) => "+{entry.status}@{entry.earliest.map(clock) else ""}..{clock(entry.latest)}"
-  })
-
-  "{words.join(" ")} = {repair.cost}"
-}
-
-pub fn spans(ranges: [StatusRange]) -> Text {
-  ranges.map(range => "{range.status} {range.fewest}..{range.most}").join(", ")
 }
