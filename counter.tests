@@ -1,24 +1,16 @@
 import random
-import ./lifecycle { Graph, Lifecycle, Transition }
-import ./tests/samples { each_costs_one, hour }
+import ./lifecycle { Graph }
+import ./tests/samples { each_costs_one, hour, stages }
 
-// Four steps of two statuses each, with drawn waits and costs, so that routes tie and trade off.
+// Four stages with drawn waits and costs, so that routes tie and trade off.
 fn drawn_routes(edit rng: random.Rng) -> Routes {
-  var transitions = List<Transition>(), before: List<Text> = ["first"]
-  var costs = each_costs_one()
-  for n in 1..=5 {
-    step: List<Text> = if n == 5 { ["last"] } else { ["a{n}", "b{n}"] }
-    for from in before {
-      for to in step {
-        transitions.push(Transition { from, to, min_wait: rng.below(4) * 1h })
-      }
-    }
-
-    if rng.chance(0.3) { costs.lost_by_status[step[0]] = 2 }
-    before = step
+  var lifecycle = stages(4), costs = each_costs_one()
+  for edit transition in lifecycle.transitions { transition.min_wait = rng.below(4) * 1h }
+  for status in ["s0_0", "s1_0", "s2_0", "s3_0", "last"] {
+    if rng.chance(0.3) { costs.lost_by_status[status] = 2 }
   }
 
-  Routes(Graph(Lifecycle { starts: ["first"], transitions }), costs)
+  Routes(Graph(lifecycle), costs)
 }
 
 test "a gap is counted the same whatever gaps came before it" (seed: u64) {
@@ -32,7 +24,7 @@ test "a gap is counted the same whatever gaps came before it" (seed: u64) {
       Point { status: "first", at: hour(rng.below(3)) }
     }
 
-    status: Text = if rng.chance(0.2) { "a4" } else { "last" }
+    status: Text = if rng.chance(0.2) { "s3_0" } else { "last" }
     to = Point { status, at: hour(rng.below(16)) - rng.below(2) * 1us }
     cost = routes.cheapest(from, to)?.cost else continue
 

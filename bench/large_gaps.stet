@@ -1,7 +1,8 @@
 // Explains long gaps that have thousands of entries around them. Each has to take under 10 seconds.
-import histories { Checker, Cost, Costs, Entry, Explanations, Lifecycle, Limit, Transition }
+import histories { Checker, Cost, Costs, Entry, Explanations, Lifecycle, Limit, Transition, Wait }
 import random
 import tasks
+import ../tests/samples { stages, trade_offs }
 
 fn costs_with(spurious: Cost) -> Costs { Costs { lost: 1, spurious, swapped: 1 } }
 
@@ -26,32 +27,9 @@ fn chain_with_returns(size: Size) -> Lifecycle {
   lifecycle
 }
 
-// From "first" to "last", step i is either slow{i}, which has a wait, or fast{i}.
-fn slow_or_fast(steps: Size, wait_of: fn(Int) -> Duration) -> Lifecycle {
-  var transitions = List<Transition>(), before: List<(Text, Duration)> = [("first", 0s)]
-  for i in 1..=steps + 1 {
-    step: List<(Text, Duration)> = if i > steps {
-      [("last", 0s)]
-    } else {
-      [("slow{i}", wait_of(i)), ("fast{i}", 0s)]
-    }
-
-    for (from, min_wait) in before {
-      transitions.extend(step.map(((to, _)) => Transition { from, to, min_wait }))
-    }
-
-    before = step
-  }
-
-  Lifecycle { starts: ["first"], transitions }
-}
-
-// Slow step i takes hours_of(i) hours, and each hour that the fast one saves adds 1 to its cost.
-fn trade_offs(steps: Size, spurious: Cost, hours_of: fn(Int) -> Int) -> Checker {
-  var costs = costs_with(spurious)
-  costs.lost_by_status["first"] = none
-  for i in 1..=steps { costs.lost_by_status["fast{i}"] = Cost(1 + hours_of(i)) }
-  Checker(slow_or_fast(steps, i => hours_of(i) * 1h), costs)
+// "first" is never lost, so no repair can assume it again at an earlier time.
+fn after_first(spurious: Cost) -> Costs {
+  Costs { ..costs_with(spurious), lost_by_status: Map.of_pairs([("first", none)]) }
 }
 
 // The statuses that have a range, which is the same for all of them.
@@ -119,7 +97,7 @@ fn polled_histories() {
 
 // The entry after a gap was retried, so there are 3,000 ways to reach each explanation.
 fn copies_after_a_gap() {
-  steps = List.filled_by(30, i => "slow{i + 1}") + List.filled_by(30, i => "fast{i + 1}")
+  steps = List.filled_by(60, i => "s{i / 2}_{i % 2}")
   timed(
     "3,000 copies after 30 slow or fast steps",
     Outcome {
@@ -128,7 +106,7 @@ fn copies_after_a_gap() {
       is_tied: true,
       ranges: Ranges { statuses: steps, fewest: 0, most: 1 },
     },
-    trade_offs(30, 1_000, i => i),
+    trade_offs(List.filled_by(30, n => n + 1), after_first(1_000)),
     [entry("first", 0s)] + List.filled(3_000, entry("last", 240h)),
   )
 
@@ -147,6 +125,8 @@ fn shapes() -> List<Shape> {
   var ring = chain(100)
   ring.transitions.push(Transition { from: "s99", to: "s0" })
   dear_drops = costs_with(1_000)
+  near_waits =
+    Map<Text, Wait>.of_pairs(List.filled_by(49, n => ("s{n}_0", Wait(240h + (n + 1) * 1m))))
   [
     Shape {
       title: "a gap and then a step",
@@ -168,17 +148,17 @@ fn shapes() -> List<Shape> {
     },
     Shape {
       title: "routes that trade cost against time",
-      checker: trade_offs(30, 1_000, i => i),
+      checker: trade_offs(List.filled_by(30, n => n + 1), after_first(1_000)),
       statuses: ["first", "last"],
     },
     Shape {
       title: "thousands of such routes",
-      checker: trade_offs(12, 10_000, i => 1 << (i - 1)),
+      checker: trade_offs(List.filled_by(12, n => 1 << n), after_first(10_000)),
       statuses: ["first", "last"],
     },
     Shape {
       title: "equally cheap routes that fit one by one",
-      checker: Checker(slow_or_fast(49, i => 240h + i * 1m), dear_drops),
+      checker: Checker(stages(49, 2, near_waits), dear_drops),
       statuses: ["first", "last"],
     },
   ]

@@ -2,7 +2,7 @@
 import histories { Checker, Cost, Costs, Entry, Lifecycle, Summary, Transition, Wait }
 import random
 import tasks
-import ../tests/samples { usual_costs }
+import ../tests/samples { hour, trade_offs, usual_costs }
 
 // Statuses in a ring, each at least min_wait after the last.
 fn ring(size: Size, min_wait: Wait = 1h, costs: Costs = usual_costs()) -> Checker {
@@ -28,21 +28,6 @@ fn damaged_laps(ring_size: Size, size: Size) -> List<Entry> {
   }
 
   history
-}
-
-// Stage i is passed either for 1 in i hours, or for 1 + i at once, so nearly every route is worth
-// keeping. Each hour that a history lacks adds 1 to its cost.
-fn trade_offs(stages: Size) -> Checker {
-  var transitions = List<Transition>(), costs = Costs { lost: 1, spurious: none, swapped: none }
-  for i in 1..=stages {
-    costs.lost_by_status["quick{i}"] = Cost(1 + i)
-    for (way, min_wait) in [("slow", i * 1h), ("quick", 0s)] {
-      transitions.push(Transition { from: "s{i - 1}", to: "{way}{i}", min_wait })
-      transitions.push(Transition { from: "{way}{i}", to: "s{i}" })
-    }
-  }
-
-  Checker(Lifecycle { starts: ["s0"], transitions }, costs)
 }
 
 // A few statuses that repeat in any order, while time stands still, runs forward or runs backward.
@@ -127,10 +112,12 @@ fn main() {
     })
   })
 
-  // There are 59 entries to assume, and the slow ways would take 465 hours.
-  timed("30 stages that trade cost against time", 59 + 65, () => {
-    first = Entry { status: "s0", at: Moment.epoch() }
-    trade_offs(30).repair([first, Entry { status: "s30", at: first.at + 400h }]).cost
+  // There are 59 entries to assume. The slow ways would take 465 hours, and each hour that the
+  // history lacks adds 1 to its cost.
+  timed("59 stages, of which 30 trade cost against time", 59 + 65, () => {
+    hours = List.filled_by(59, n => if n % 2 == 0 { n / 2 + 1 } else { 0 })
+    history = [Entry { status: "first", at: hour(0) }, Entry { status: "last", at: hour(400) }]
+    trade_offs(hours, Costs { lost: 1, spurious: none, swapped: none }).repair(history).cost
   })
 
   // Nothing explains the second entry. Each one after it lacks a whole lap, at the highest cost.

@@ -1,28 +1,16 @@
 // Explains histories that have astronomically many explanations, or ways to reach one. Each has a
 // limit on its time that's far above what it needs, and far below what trying them all would take.
-import histories { Checker, Costs, Entry, Explanations, Lifecycle, RangeSummary, Transition }
+import histories { Checker, Costs, Entry, Explanations, Lifecycle, RangeSummary, Transition, Wait }
 import random
 import tasks
-import ../tests/samples { usual_costs }
+import ../tests/samples { stages, usual_costs }
 
 fn entry(status: Str, minutes: Int) -> Entry { Entry { status, at: Moment.epoch() + minutes * 1m } }
 
-// "first", then stages of several statuses each, then "last" and back to "first". Each status leads
-// to all of the next stage. Leaving the second status of stage n takes 2^n times `step`.
-fn stages(count: Size, width: Size, step: Duration = 0s, costs: Costs = usual_costs()) -> Checker {
-  var transitions: List<Transition> = [Transition { from: "last", to: "first" }]
-  var before: List<Text> = ["first"]
-  for n in 0..=count {
-    stage: List<Text> = if n == count { ["last"] } else { List.filled_by(width, i => "s{n}_{i}") }
-    for i, from in before {
-      min_wait = if i == 1 and step > 0s { (1 << n) * step } else { 0s }
-      transitions.extend(stage.map(to => Transition { from, to, min_wait }))
-    }
-
-    before = stage
-  }
-
-  Checker(Lifecycle { starts: ["first"], transitions }, costs)
+// Lets "last" lead back to "first", so that a history can go through the stages many times.
+fn looped(lifecycle: Lifecycle, costs: Costs = usual_costs()) -> Checker {
+  transitions = [Transition { from: "last", to: "first" }] + lifecycle.transitions
+  Checker(Lifecycle { ..lifecycle, transitions }, costs)
 }
 
 // Every entry between "first" and "last" is lost.
@@ -49,7 +37,7 @@ fn timed<E: Copy>(title: Str, expected: Str, work: fn() -> Explanations fails E)
 
 // Histories of six entries on ten statuses, drawn at random so that nearly all need repair.
 fn many_short_histories() {
-  checker = stages(4, 2)
+  checker = looped(stages(4, 2))
   statuses = ["first", "last"] + List.filled_by(8, i => "s{i / 2}_{i % 2}")
   start = Clock.monotonic()
   summary = tasks.isolated(limits: tasks.Limits { cpu: :total(5s) }, () => {
@@ -70,7 +58,7 @@ fn many_short_histories() {
 fn main() {
   many_short_histories()
 
-  fork = stages(1, 2)
+  fork = looped(stages(1, 2))
   timed("100,000 gaps with two routes each", "3+ at 200000, 2 from s0_0 0..100000", () => {
     fork.explain(bare_laps(100_000), 3)
   })
@@ -80,30 +68,34 @@ fn main() {
   })
 
   dear_drops = Costs { ..usual_costs(), spurious: 1_000 }
+
+  // The slow way through the last stage is just too slow for the gap.
   timed("40 stages whose routes all have different waits", "3+ at 80, 79 from s39_0 1..1", () => {
     history = [
       entry("first", 0),
       Entry { status: "last", at: Moment.epoch() + ((1 << 40) - 1) * 1us },
     ]
-    stages(40, 2, 1us, dear_drops).explain(history, 3)
+    waits = Map<Text, Wait>.of_pairs(List.filled_by(40, n => ("s{n}_1", Wait((2 << n) * 1us))))
+    looped(stages(40, 2, waits), dear_drops).explain(history, 3)
   })
 
   timed("100 gaps of 10 stages with 10 statuses each", "3+ at 2000, 100 from s0_0 0..100", () => {
-    stages(10, 10, 0s, dear_drops).explain(bare_laps(100), 3)
+    looped(stages(10, 10), dear_drops).explain(bare_laps(100), 3)
   })
 
   timed("10 gaps of 500 certain statuses", "1 at 10000, 500 from s0_0 10..10", () => {
-    stages(500, 1, 0s, Costs { ..usual_costs(), spurious: none })
+    looped(stages(500, 1), Costs { ..usual_costs(), spurious: none })
       .explain(bare_laps(10), Int.max_value())
   })
 
   // All but one "first" is dropped. Repairs that cost a little more have 2^100 sets of routes.
   timed("a limit that only dearer repairs would reach", "1 at 199", () => {
     history = bare_laps(100).map(lap => Entry { ..lap, at: Moment.epoch() })
-    stages(1, 2, 0s, Costs { lost: 3, spurious: 1, swapped: 1 }).explain(history, Int.max_value())
+    looped(stages(1, 2), Costs { lost: 3, spurious: 1, swapped: 1 })
+      .explain(history, Int.max_value())
   })
 
-  no_losses = stages(1, 2, 0s, Costs { ..usual_costs(), lost: none, swapped: none })
+  no_losses = looped(stages(1, 2), Costs { ..usual_costs(), lost: none, swapped: none })
   timed("100 pairs of copies", "1 at 500", () => {
     lap = ["first", "s0_0", "s0_0", "last"]
     no_losses.explain(List.filled_by(400, i => entry(lap[i % 4], i / 4)), Int.max_value())
@@ -123,7 +115,7 @@ fn main() {
     }
 
     history = List.filled_by(2_000, i => entry(if i < 1_000 { "first" } else { "last" }, i))
-    stages(1, 2, 0s, costs).explain(history, 3)
+    looped(stages(1, 2), costs).explain(history, 3)
   })
 
   timed("5,000 different kinds of noise", "1 at 25000", () => {

@@ -1,6 +1,6 @@
 // The lifecycles and costs that more than one test uses. This isn't a .tests file, since the
 // scripts in test/ use them too.
-import histories { Costs, Lifecycle, Transition }
+import histories { Checker, Cost, Costs, Lifecycle, Transition, Wait }
 
 // A swap is cheaper here than README.md advises, so that plenty of repairs have one.
 pub fn usual_costs() -> Costs { Costs { lost: 2, spurious: 5, swapped: 1 } }
@@ -72,14 +72,31 @@ pub fn help_desk() -> Lifecycle {
   }
 }
 
-// From "first" to "last" by either "a1" or "b1", then either "a2" or "b2", and so on.
-pub fn stages(count: Size) -> Lifecycle {
+// From "first" to "last" through stages of several statuses each, where "s3_0" is status 0 of
+// stage 3. Each status leads to all of the next stage, and `waits` says how long it takes to leave.
+pub fn stages(count: Size, width: Size = 2, waits: Map<Text, Wait> = Map()) -> Lifecycle {
   var transitions = List<Transition>(), before: List<Text> = ["first"]
-  for n in 1..=count + 1 {
-    stage: List<Text> = if n > count { ["last"] } else { ["a{n}", "b{n}"] }
-    for from in before { transitions.extend(stage.map(to => Transition { from, to })) }
+  for n in 0..=count {
+    stage: List<Text> = if n == count { ["last"] } else { List.filled_by(width, i => "s{n}_{i}") }
+    for from in before {
+      min_wait = waits.get(from) else 0s
+      transitions.extend(stage.map(to => Transition { from, to, min_wait }))
+    }
+
     before = stage
   }
 
   Lifecycle { starts: ["first"], transitions }
+}
+
+// Stages whose costs trade off against their waits, so that nearly every route is worth keeping.
+// Stage n is passed either for 1 in hours[n] hours, or at once for 1 + hours[n].
+pub fn trade_offs(hours: [Int], take costs: Costs) -> Checker {
+  var waits = Map<Text, Wait>(), priced = Costs { ..costs, lost: 1 }
+  for n, saved in hours {
+    waits["s{n}_0"] = saved * 1h
+    priced.lost_by_status["s{n}_1"] = Cost(1 + saved)
+  }
+
+  Checker(stages(hours.size, 2, waits), priced)
 }
