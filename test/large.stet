@@ -1,7 +1,7 @@
 // Runs the package on far more data than the unit tests use, and checks the costs that it finds.
 import histories { Checker, Cost, Costs, Entry, Lifecycle, Summary, Transition, Wait }
 import random
-import tasks
+import ./timing { in_time, timed }
 import ../tests/samples { hour, trade_offs, usual_costs }
 
 // Statuses in a ring, each at least min_wait after the last.
@@ -54,18 +54,9 @@ fn is_drawn_refusal_right(edit rng: random.Rng) -> Bool {
   quick_refusal(ring(ring_size, rng.below(2) * 1h, costs), history) == position
 }
 
-data WrongAnswer { expected: Int, found: Int }
-
-fn timed<E>(title: Str, expected: Int, work: fn() -> Int fails E) {
-  start = Clock.monotonic()
-  found = work()
-  Console.print("{title}: {Clock.monotonic() - start}")
-  if found != expected { fail WrongAnswer { expected, found } }
-}
-
 // A refusal of 200,000 entries takes a fraction of a second, or minutes if its work is quadratic.
 fn quick_refusal(checker: Checker, history: [Entry]) -> Int {
-  tasks.isolated(limits: tasks.Limits { cpu: :total(10s) }, () => {
+  in_time(10s, () => {
     _ = checker.repair(history) catch refusal { return refusal.position }
     panic("the history was repaired")
   })
@@ -107,7 +98,7 @@ fn main() {
   timed("a chain of 100,000 statuses that's listed backward", 0, () => {
     transitions = List.filled_by(100_000, i => Transition { from: "s{i + 1}", to: "s{i}" })
     lifecycle = Lifecycle { starts: ["s100000"], transitions }
-    tasks.isolated(limits: tasks.Limits { cpu: :total(10s) }, () => {
+    in_time(10s, () => {
       Checker(lifecycle, Costs { lost: none, spurious: 1, swapped: 1 }).repair([]).cost
     })
   })

@@ -1,24 +1,15 @@
 // Repairs and explains long runs of retries. The limits on time are far above what each needs.
 import histories { Checker, Costs, Entry }
-import tasks
+import ./timing { in_time, timed }
 import ../tests/samples { help_desk, hour, retry_costs }
 
 fn copies(count: Size, status: Str, n: Int) -> List<Entry> {
   List.filled(count, Entry { status, at: hour(n) })
 }
 
-data WrongAnswer { title: Text, found: Text }
-
-fn timed<E: Copy>(title: Str, expected: Str, work: fn() -> Text fails E) {
-  start = Clock.monotonic()
-  found = tasks.isolated(limits: tasks.Limits { cpu: :total(10s) }, () => work())
-  Console.print("{title}: {Clock.monotonic() - start}")
-  if found != expected { fail WrongAnswer { title, found } }
-}
-
 // Explains a history at the largest limit, and describes the answer.
 fn explained(checker: Checker, history: [Entry]) -> Text {
-  answer = checker.explain(history, Int.max_value())
+  answer = in_time(10s, () => checker.explain(history, Int.max_value()))
   var found = "{answer.repairs.size} at {answer.repairs[0].cost}"
   for range in answer.ranges { found.add(", {range.status} {range.fewest}..{range.most}") }
   if answer.is_tied { return found }
@@ -43,11 +34,11 @@ fn main() {
   })
 
   // This would take minutes if its work were quadratic.
-  timed("a refusal after 200,000 repeats", "200002", () => {
+  timed("a refusal after 200,000 repeats", "200002", () => in_time(10s, () => {
     history = copies(1, "open", 9) + copies(200_001, "solved", 11) + copies(1, "ping", 12)
     checker = Checker(help_desk(), Costs { ..costs, spurious: none })
     _ = checker.repair(history) catch refusal { return "{refusal.position}" }
 
     "repaired"
-  })
+  }))
 }

@@ -1,8 +1,8 @@
 // Explains long gaps that have thousands of entries around them. Each has to take under 10 seconds.
 import histories { Checker, Cost, Costs, Entry, Explanations, Lifecycle, Limit, Transition, Wait }
 import random
-import tasks
-import ../tests/samples { stages, trade_offs }
+import ../timing { in_time, timed }
+import ../../tests/samples { stages, trade_offs }
 
 fn costs_with(spurious: Cost) -> Costs { Costs { lost: 1, spurious, swapped: 1 } }
 
@@ -50,20 +50,14 @@ fn Outcome.describes(self, answer: Explanations) -> Bool {
     and answer.ranges.all(range => range.fewest == @ranges.fewest and range.most == @ranges.most)
 }
 
-data WrongAnswer { title: Text }
-
-fn explained_in_time(title: Str, checker: Checker, history: [Entry], limit: Limit) -> Explanations {
-  start = Clock.monotonic()
-  answer =
-    tasks.isolated(limits: tasks.Limits { cpu: :total(10s) }, () => checker.explain(history, limit))
-  Console.print("{title}: {Clock.monotonic() - start}")
-  answer
-}
-
-fn timed(title: Str, expected: Outcome, checker: Checker, history: [Entry], limit: Limit = 1) {
-  if not expected.describes(explained_in_time(title, checker, history, limit)) {
-    fail WrongAnswer { title }
-  }
+fn expect_outcome(
+  title: Str,
+  expected: Outcome,
+  checker: Checker,
+  history: [Entry],
+  limit: Limit = 1,
+) {
+  timed(title, true, () => expected.describes(in_time(10s, () => checker.explain(history, limit))))
 }
 
 // A job recorded the current status again and again, and missed every step of a chain.
@@ -71,23 +65,23 @@ fn polled_histories() {
   short = Checker(chain(30), costs_with(30))
   all_28 = Ranges { statuses: inside_chain(30), fewest: 1, most: 1 }
   halves = Outcome { cost: 89_968, kept: [0, 1_500], is_tied: true, ranges: all_28 }
-  timed("3,000 polls of 30 statuses", halves, short, List.filled_by(3_000, p => {
+  expect_outcome("3,000 polls of 30 statuses", halves, short, List.filled_by(3_000, p => {
     entry(if p < 1_500 { "s0" } else { "s29" }, p * 1m)
   }))
 
-  timed("3,000 polls that are unevenly spaced", halves, short, List.filled_by(3_000, p => {
+  expect_outcome("3,000 polls that are unevenly spaced", halves, short, List.filled_by(3_000, p => {
     entry(if p < 1_500 { "s0" } else { "s29" }, p * p * 1s)
   }))
 
   all_98 = Ranges { statuses: inside_chain(100), fewest: 1, most: 1 }
-  timed(
+  expect_outcome(
     "1,000 polls of 100 statuses",
     Outcome { cost: 99_898, kept: [0, 500], is_tied: true, ranges: all_98 },
     Checker(chain(100), costs_with(100)),
     List.filled_by(1_000, p => entry(if p < 500 { "s0" } else { "s99" }, p * 1m)),
   )
 
-  timed(
+  expect_outcome(
     "1,500 polls that alternate",
     Outcome { cost: 1_498_098, kept: [0, 1], is_tied: true, ranges: all_98 },
     Checker(chain(100), costs_with(1_000)),
@@ -98,7 +92,7 @@ fn polled_histories() {
 // The entry after a gap was retried, so there are 3,000 ways to reach each explanation.
 fn copies_after_a_gap() {
   steps = List.filled_by(60, i => "s{i / 2}_{i % 2}")
-  timed(
+  expect_outcome(
     "3,000 copies after 30 slow or fast steps",
     Outcome {
       cost: 2_999_255,
@@ -114,8 +108,8 @@ fn copies_after_a_gap() {
   all_98 = Ranges { statuses: inside_chain(100), fewest: 1, most: 1 }
   untied = Outcome { cost: 2_999_098, kept: [0, 1], is_tied: false, ranges: all_98 }
   history = [entry("s0", 0s)] + List.filled(3_000, entry("s99", 240h))
-  timed("3,000 copies with one explanation", untied, checker, history)
-  timed("the same at the largest limit", untied, checker, history, Int.max_value())
+  expect_outcome("3,000 copies with one explanation", untied, checker, history)
+  expect_outcome("the same at the largest limit", untied, checker, history, Int.max_value())
 }
 
 // A lifecycle, and some statuses to record in order, with a long gap somewhere between them.
@@ -192,10 +186,12 @@ fn drawn_histories() {
   var rng = random.new(1)
   for shape in shapes() {
     for spacing in Spacing.all {
-      title = "{shape.title}, {spacing}"
       history = drawn_runs(edit rng, shape.statuses, spacing)
-      answer = explained_in_time(title, shape.checker, history, 1 + rng.below(5))
-      if answer.repairs[0] != shape.checker.repair(history) { fail WrongAnswer { title } }
+      limit = 1 + rng.below(5)
+      usual = shape.checker.repair(history)
+      timed("{shape.title}, {spacing}", true, () => {
+        in_time(10s, () => shape.checker.explain(history, limit)).repairs[0] == usual
+      })
     }
   }
 }
