@@ -1,7 +1,7 @@
 // Runs the package on far more data than the unit tests use, and checks the costs that it finds.
 import histories { Checker, Cost, Costs, Entry, Lifecycle, Summary, Transition, Wait }
 import random
-import ./timing { in_time, timed }
+import ../tests/timing { in_time, timed }
 import ../tests/samples { hour, trade_offs, usual_costs }
 
 // Statuses in a ring, each at least min_wait after the last.

@@ -1,10 +1,10 @@
 #!/bin/sh
-# Builds test/optimized/large_gaps.stet as a user's program is built, and runs it. Directly in test/
+# Builds tests/large_gaps.stet as a user's program is built, and runs it. Directly in test/
 # it wouldn't be optimized, and would take a minute and come near its time limits.
 set -eu
 
 work=$(mktemp -d)
 trap 'rm -rf "$work"' EXIT
 
-stet build test/optimized/large_gaps.stet -o "$work/large_gaps"
+stet build tests/large_gaps.stet -o "$work/large_gaps"
 "$work/large_gaps"

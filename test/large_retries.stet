@@ -1,6 +1,6 @@
 // Repairs and explains long runs of retries. The limits on time are far above what each needs.
 import histories { Checker, Costs, Entry }
-import ./timing { in_time, timed }
+import ../tests/timing { in_time, timed }
 import ../tests/samples { help_desk, hour, retry_costs }
 
 fn copies(count: Size, status: Str, n: Int) -> List<Entry> {

@@ -2,7 +2,7 @@
 // limit on its time that's far above what it needs, and far below what trying them all would take.
 import histories { Checker, Costs, Entry, Explanations, Lifecycle, RangeSummary, Transition, Wait }
 import random
-import ./timing { in_time, timed }
+import ../tests/timing { in_time, timed }
 import ../tests/samples { stages, usual_costs }
 
 fn entry(status: Str, minutes: Int) -> Entry { Entry { status, at: Moment.epoch() + minutes * 1m } }

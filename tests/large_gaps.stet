@@ -1,8 +1,9 @@
 // Explains long gaps that have thousands of entries around them. Each has to take under 10 seconds.
+// test/large_gaps.sh builds this and runs it.
 import histories { Checker, Cost, Costs, Entry, Explanations, Lifecycle, Limit, Transition, Wait }
 import random
-import ../timing { in_time, timed }
-import ../../tests/samples { stages, trade_offs }
+import ./timing { in_time, timed }
+import ./samples { stages, trade_offs }
 
 fn costs_with(spurious: Cost) -> Costs { Costs { lost: 1, spurious, swapped: 1 } }
 

@@ -1,4 +1,4 @@
-// Times a script's work and checks its answer. This has no main, so it isn't run as a script.
+// Lets a script time its work and check the answer.
 import tasks
 
 pub data WrongAnswer { title: Text, expected: Text, found: Text }
