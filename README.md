@@ -261,7 +261,7 @@ These hold for every lifecycle and history, unless memory runs out.
 **Calls**
 - Every call ends. That says nothing about how soon.
 - Once your numbers are within their bounds, only two things can cause a panic: a cheapest repair that costs 2^63 or more, which takes over two billion edits, and a summary in which a count reaches 2^63.
-- `Checker` refuses just the lifecycles and costs that have one of the mistakes above, and its error names a real one.
+- `Checker` refuses just the lifecycles and costs that have one of the mistakes above, and its error names the first, which is a real one.
 - Every status of an accepted lifecycle can be reached from a start.
 - `violations` lists each entry that can't follow the one before it, once, in order and with the true reason. It's empty exactly when a history is legal.
 
@@ -303,7 +303,6 @@ A repair is *allowed* if it's legal and uses only the edits above that your cost
 - Which of several equally cheap repairs `repair` returns.
 - That a higher limit only adds to the end of the listed repairs.
 - That a history with no repeat gets the very same answers whatever the repeat cost, down to which repair is returned and the order of those listed.
-- Which error you get for a lifecycle and costs with several mistakes.
 - The wording of messages.
 - That a refusal is quick, and so are `explain` and checking that a start reaches every status.
 - That another project can add the package, and release the examples above.

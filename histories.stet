@@ -6,7 +6,8 @@ pub module
 import ./allowed
 import ./costs
 import ./explanations
-import ./lifecycle { Graph }
+import ./lifecycle
+import ./mistakes { checked_graph, first_mistake, is_real_mistake }
 import ./ranges { fewest_of, is_ranked, most_of }
 import ./reach
 import ./repair
@@ -20,7 +21,7 @@ pub type Entry = lifecycle.Entry
 pub type Wait = lifecycle.Wait
 pub type Transition = lifecycle.Transition
 pub type Lifecycle = lifecycle.Lifecycle
-pub type LifecycleError = lifecycle.LifecycleError
+pub type LifecycleError = mistakes.LifecycleError
 pub type Violation = lifecycle.Violation
 pub type Fault = lifecycle.Fault
 pub type Cost = costs.Cost
@@ -44,14 +45,12 @@ pub fn Checker.new(lifecycle: Lifecycle, costs: Costs) -> Checker fails Lifecycl
   claim never panics
   claim terminates
 
-  spec passes_basic_checks = lifecycle.is_well_formed()
-    and every status, _ in costs.lost_by_status { lifecycle.leads_to(status) }
-  spec is_connected = every t in lifecycle.transitions { lifecycle.reaches(t.from) }
-  spec knows_each_protected = every status, cost in costs.spurious_by_status {
-    cost is not none or lifecycle.leads_to(status)
+  // It refuses just those that have a mistake, and names the first, which is really there.
+  claim succeeds == (first_mistake(lifecycle, costs) is none)
+  claim if fails LifecycleError(error) {
+    first_mistake(lifecycle, costs) == error and is_real_mistake(lifecycle, costs, error)
   }
 
-  claim succeeds == (passes_basic_checks and is_connected and knows_each_protected)
   claim if succeeds {
     result.lifecycle() == lifecycle and identical(result.costs(), costs)
   }
@@ -71,35 +70,9 @@ pub fn Checker.new(lifecycle: Lifecycle, costs: Costs) -> Checker fails Lifecycl
     }
   }
 
-  claim if fails LifecycleError(error) {
-    lifecycle.has_mistake(error)
-      or (error is :never_reached(status)
-        and not lifecycle.leads_to(status)
-        and (costs.lost_by_status.has(status)
-          or (passes_basic_checks and costs.spurious_by_status.get(status) is some(none))))
-  }
-
-  claim if fails LifecycleError(error) {
-    (error is :unreachable(_)) == (passes_basic_checks and not is_connected)
-  }
-
-  graph = Graph(lifecycle)
-
-  // A misspelled status would otherwise get the usual cost, and nobody would notice.
-  for status, _ in costs.lost_by_status {
-    if not graph.arrivals.has(status) { fail :never_reached(status) }
-  }
-
-  // The statuses of a loop lead to each other, even if the start that should lead in is misspelled.
-  if reach.first_unreachable(lifecycle) is some(status) { fail :unreachable(status) }
+  graph = checked_graph(lifecycle, costs)
   proof reach.starts_are_reached(lifecycle)
   proof reach.reaches_onward(lifecycle)
-
-  // An unknown status with a number is taken for noise, but a misspelled `none` protects nothing.
-  for status, cost in costs.spurious_by_status {
-    if cost is none and not graph.arrivals.has(status) { fail :never_reached(status) }
-  }
-
   Checker { routes: Routes(graph, costs) }
 }
 

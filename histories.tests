@@ -109,11 +109,6 @@ test "a refusal finds its entry anywhere in a long run of swapped pairs" {
   expect checker.repair(entries) fails NoRepair { position } and position == pair
 }
 
-test "a cost for losing a status that doesn't exist is refused" {
-  costs = Costs { ..usual_costs(), lost_by_status: Map.of_pairs([("shiped", 1)]) }
-  expect Checker(orders(), costs) fails :never_reached("shiped")
-}
-
 test "ties go to keeping an entry, then to swapping it, and only then to dropping it" {
   even = each_costs_one()
   expect order("placed@0 shipped@2", even) == "placed@0 +paid@0..1 shipped@2 = 1"
@@ -188,66 +183,6 @@ test "any times, waits and costs give a legal version or a refusal" (
 test "a status that the lifecycle lacks can have its own cost to drop" {
   costs = Costs { ..usual_costs(), spurious_by_status: Map.of_pairs([("note", 1)]) }
   expect order("placed@0 note@1", costs) == "placed@0 -note@1 = 1"
-}
-
-fn lifecycle_of(starts: [Text], pairs: [(Str, Str)]) -> Lifecycle {
-  Lifecycle { starts, transitions: pairs.map(((from, to)) => Transition { from, to }) }
-}
-
-test "a misspelled start is refused, even if the real one is on a loop" {
-  door = lifecycle_of(["opne"], [("open", "closed"), ("closed", "open")])
-  expect Checker(door, usual_costs()) fails :unreachable("open")
-}
-
-test "a retired loop is refused, unless one of its statuses is a start" {
-  retired = lifecycle_of([], [("held", "checked"), ("checked", "held"), ("checked", "shipped")])
-  var lifecycle = deliveries()
-  lifecycle.transitions.extend(retired.transitions)
-  costs = Costs { ..usual_costs(), lost: each(2, none) }
-  expect Checker(lifecycle, costs) fails :unreachable("held")
-
-  lifecycle.starts.push("checked")
-  expect Checker(lifecycle, costs) succeeds
-}
-
-test "a status is reached even if no history has time to get there" {
-  var lifecycle = parcels()
-  for edit transition in lifecycle.transitions { transition.min_wait = (1 << 60) * 1us }
-  expect Checker(lifecycle, usual_costs()) succeeds
-}
-
-test "a status that nothing leads to is named before one that no start reaches" {
-  chain = lifecycle_of(["paid"], [("y", "z"), ("x", "y")])
-  expect Checker(chain, usual_costs()) fails :never_reached("x")
-
-  costs = Costs { ..usual_costs(), lost_by_status: Map.of_pairs([("shiped", 1)]) }
-  expect Checker(lifecycle_of(["paid"], [("x", "x")]), costs) fails :never_reached("shiped")
-}
-
-test "each mistake is only reported once the ones before it are mended" {
-  var lifecycle = lifecycle_of([], [("held", "held"), ("piad", "shipped"), ("held", "held")])
-  var costs = usual_costs()
-  costs.lost_by_status["shiped"] = none
-  costs.spurious_by_status["payed"] = none
-
-  expect Checker(lifecycle, costs) fails :no_start
-  lifecycle.starts.push("paid")
-  expect Checker(lifecycle, costs) fails :repeated_transition(_)
-  lifecycle.transitions.truncate(2)
-  expect Checker(lifecycle, costs) fails :never_reached("piad")
-  lifecycle.transitions[1].from = "paid"
-  expect Checker(lifecycle, costs) fails :never_reached("shiped")
-  costs.lost_by_status.clear()
-  expect Checker(lifecycle, costs) fails :unreachable("held")
-  lifecycle.starts.push("held")
-  expect Checker(lifecycle, costs) fails :never_reached("payed")
-  costs.spurious_by_status.clear()
-  expect Checker(lifecycle, costs) succeeds
-}
-
-test "forbidding the drop of a status that doesn't exist is refused" {
-  costs = Costs { ..usual_costs(), spurious_by_status: Map.of_pairs([("payed", none)]) }
-  expect Checker(deliveries(), costs) fails :never_reached("payed")
 }
 
 test "a status that exists can be protected from being dropped" {

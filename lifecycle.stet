@@ -1,4 +1,6 @@
 // What a history is, and when it's legal.
+import ./costs { Costs }
+import ./mistakes { LifecycleError, is_real_mistake }
 
 // One recorded status change. An entry that's verified is never dropped or moved by a repair.
 pub data Entry { status: Text, at: Moment, is_verified: Bool = false }
@@ -75,6 +77,13 @@ pub spec fn Lifecycle.reaches(self, status: Text) -> Bool {
   any steps: Steps { @reaches_in(status, steps.count) }
 }
 
+// Whether a status is the `from` of the first listed transition that no start reaches.
+internal spec fn Lifecycle.is_first_unreachable(self, status: Text) -> Bool {
+  not @reaches(status) and any i, t in @transitions {
+    t.from == status and every earlier in @transitions[..i] { @reaches(earlier.from) }
+  }
+}
+
 // `any steps: Int` would stop at 64 bits, but this Int has no limit.
 internal spec data Steps { count: Int }
 
@@ -85,16 +94,27 @@ internal spec fn Lifecycle.reaches_in(self, status: Text, steps: Int) -> Bool {
   any t in @transitions { t.to == status and @reaches_in(t.from, steps - 1) }
 }
 
-pub spec fn Lifecycle.is_well_formed(self) -> Bool {
-  not @starts.is_empty()
-    and has_no_repeats(@transitions)
-    and every t in @transitions { @leads_to(t.from) }
+// Whether a transition is between the same two statuses as an earlier one.
+internal spec fn Lifecycle.was_listed_before(self, i: Int) -> Bool {
+  @transitions.get(i) is some(t)
+    and any earlier in @transitions[..i] { earlier.from == t.from and earlier.to == t.to }
 }
 
-spec fn has_no_repeats(transitions: [Transition]) -> Bool {
-  every i, t in transitions {
-    every earlier in transitions[..i] { earlier.from != t.from or earlier.to != t.to }
-  }
+internal spec fn Lifecycle.first_listed_twice(self) -> Transition? {
+  @transitions.get(try range_list(0, @transitions.size).find_where(i => @was_listed_before(i)))
+}
+
+// The next two are only here for importers' claims. mistakes.stet says what's refused.
+
+// Whether an error names a mistake in the lifecycle itself, whatever the costs.
+pub spec fn Lifecycle.has_mistake(self, error: LifecycleError) -> Bool {
+  is_real_mistake(self, Costs { lost: none, spurious: none, swapped: none }, error)
+}
+
+pub spec fn Lifecycle.is_well_formed(self) -> Bool {
+  not @starts.is_empty()
+    and @first_listed_twice() is none
+    and every t in @transitions { @leads_to(t.from) }
 }
 
 // A lifecycle, indexed by where its transitions lead.
@@ -127,49 +147,13 @@ spec fn has_way(arrivals: Map<Text, List<Arrival>>, from: Text?, to: Text, wait:
   arrivals.get(to) is some(ways) and any way in ways { way.from == from and way.min_wait == wait }
 }
 
-pub type LifecycleError =
-  | no_start
-  | repeated_transition(Transition)
-  | never_reached(Text)
-  | unreachable(Text)
+// A graph only has room for one wait between two statuses.
+pub data ListedTwice { transition: Transition }
 
-LifecycleError is Shown {
-  fn text(self) -> Text {
-    match self {
-      :no_start => "the lifecycle has no starting status"
-      :repeated_transition(t) => "the transition from {t.from} to {t.to} is listed twice"
-      :never_reached(status) => "{status} isn't a start, and no transition leads to it"
-      :unreachable(status) => "{status} can't be reached from a start"
-    }
-  }
-}
-
-// Whether an error names a mistake that the lifecycle really has.
-pub spec fn Lifecycle.has_mistake(self, error: LifecycleError) -> Bool {
-  match error {
-    :no_start => @starts.is_empty()
-    :repeated_transition(again) => any i, t in @transitions {
-      t == again
-        and any earlier in @transitions[..i] { earlier.from == t.from and earlier.to == t.to }
-    }
-    :never_reached(status) => not @leads_to(status) and any t in @transitions { t.from == status }
-    :unreachable(status) => @is_first_unreachable(status)
-  }
-}
-
-// Whether a status is the `from` of the first listed transition that no start reaches.
-internal spec fn Lifecycle.is_first_unreachable(self, status: Text) -> Bool {
-  not @reaches(status) and any i, t in @transitions {
-    t.from == status and every earlier in @transitions[..i] { @reaches(earlier.from) }
-  }
-}
-
-pub fn Graph.new(lifecycle: Lifecycle) -> Graph fails LifecycleError {
-  claim succeeds == lifecycle.is_well_formed()
+pub fn Graph.new(lifecycle: Lifecycle) -> Graph fails ListedTwice {
+  claim succeeds == (lifecycle.first_listed_twice() is none)
   claim if succeeds { result.lifecycle == lifecycle }
-  claim if fails LifecycleError(error) { lifecycle.has_mistake(error) }
-
-  if lifecycle.starts.is_empty() { fail :no_start }
+  claim if fails ListedTwice { transition } { lifecycle.first_listed_twice() == transition }
 
   var arrivals = Map<Text, List<Arrival>>()
   for done, status in lifecycle.starts {
@@ -199,7 +183,7 @@ pub fn Graph.new(lifecycle: Lifecycle) -> Graph fails LifecycleError {
       }
     }
 
-    invariant has_no_repeats(lifecycle.transitions[..done])
+    invariant every i in 0..done { not lifecycle.was_listed_before(i) }
     invariant every to, _ in arrivals { lifecycle.leads_to(to) }
     invariant every _, ways in arrivals { has_one_wait_each(ways) }
     invariant every _, ways in arrivals { has_each_transition_once(ways) }
@@ -209,15 +193,8 @@ pub fn Graph.new(lifecycle: Lifecycle) -> Graph fails LifecycleError {
     }
 
     edit ways = arrivals.get_or_insert(transition.to, [])
-
-    // With two waits for one transition, we'd have to guess which was meant.
-    if ways.any(way => way.from == transition.from) { fail :repeated_transition(transition) }
+    if ways.any(way => way.from == transition.from) { fail ListedTwice { transition } }
     ways.push(Arrival { from: transition.from, min_wait: transition.min_wait })
-  }
-
-  // This is a misspelling or a missing start, which would make good histories look broken.
-  for transition in lifecycle.transitions {
-    if not arrivals.has(transition.from) { fail :never_reached(transition.from) }
   }
 
   Graph { lifecycle, arrivals }

@@ -22,22 +22,3 @@ test "a history may begin at the first Moment that there is" {
   expect dawn - 1us == dawn and dawn + 1us > dawn
   expect Graph(orders()).violations([Entry { status: "placed", at: dawn }]) == []
 }
-
-test "a lifecycle with a mistake in it is refused" {
-  expect Graph(Lifecycle { ..orders(), starts: [] }) fails :no_start
-  expect Graph(Lifecycle { ..orders(), starts: ["plcaed"] }) fails :never_reached("placed")
-
-  var repeated = orders()
-  repeated.transitions.push(Transition { from: "paid", to: "shipped", min_wait: 2h })
-  expect Graph(repeated) fails :repeated_transition(_)
-}
-
-test "a refusal says what to mend" {
-  transition = Transition { from: "paid", to: "shipped" }
-  expect "{LifecycleError.no_start}" == "the lifecycle has no starting status"
-  expect "{LifecycleError.repeated_transition(transition)}"
-    == "the transition from paid to shipped is listed twice"
-  expect "{LifecycleError.never_reached("paid")}"
-    == "paid isn't a start, and no transition leads to it"
-  expect "{LifecycleError.unreachable("open")}" == "open can't be reached from a start"
-}
