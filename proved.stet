@@ -12,7 +12,7 @@ import ./explanations { Explanations, Limit }
 import ./histories { Checker }
 import ./lifecycle { Entry, Lifecycle, beginning, point_before }
 import ./ranges { RangeSummary, comes_before }
-import ./repair { Assumed, Line, Recorded, Repair }
+import ./repair { Assumed, Line, Recorded, Repair, without_drops }
 import ./stories { is_same_explanation, stories_tell_explanations_apart }
 import ./summary { StatusCount, Summary, times_assumed, times_dropped }
 import ./windows {
@@ -199,7 +199,7 @@ spec fn keeps_the_rules(
   times: [Int],
   time: Int,
 ) -> Bool {
-  version = lines.filter(line => line is not :dropped(_))
+  version = without_drops(lines)
   is_a_legal_path(lifecycle, version)
     and (every line in lines { line is :assumed(_) or was_recorded(history, line) })
     and (every position in 0..history.size { lines_about(lines, position) == 1 })

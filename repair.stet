@@ -26,8 +26,14 @@ pub fn Line.status(self) -> Str {
 
 pub fn Repair.legal_version(self) -> List<Line> {
   claim never panics
+  claim result == without_drops(@lines)
 
   @lines.filter(line => line is not :dropped(_))
+}
+
+// The legal version, for the claims and proofs, whose lines needn't be a whole repair.
+internal spec fn without_drops(lines: [Line]) -> [Line] {
+  lines.filter(line => line is not :dropped(_))
 }
 
 // The claims take an assumed entry to be at the end of its window.

@@ -1,17 +1,14 @@
 // Defines when two repairs are the same explanation. The proofs find it easier to compare their
 // stories, which split the lines at each entry that's put in place. Nothing here is compiled.
 import ./lifecycle { Point }
-import ./repair { Line, Repair }
+import ./repair { Line, Repair, without_drops }
 
 // Whether two repairs' legal versions have the same statuses in the same order, the same ones are
 // assumed, and the others have the same times.
 pub spec fn is_same_explanation(a: [Line], b: [Line]) -> Bool {
   opaque
 
-  is_same_version(
-    a.filter(line => line is not :dropped(_)),
-    b.filter(line => line is not :dropped(_)),
-  )
+  is_same_version(without_drops(a), without_drops(b))
 }
 
 spec fn is_same_version(a: [Line], b: [Line]) -> Bool {
@@ -71,8 +68,8 @@ pub proof fn stories_decide(repairs: [Repair]) {
 }
 
 pub proof fn stories_tell_explanations_apart(a: [Line], b: [Line]) {
-  spec version_a = a.filter(line => line is not :dropped(_))
-  spec version_b = b.filter(line => line is not :dropped(_))
+  spec version_a = without_drops(a)
+  spec version_b = without_drops(b)
 
   claim is_same_explanation(a, b) == (story_of(a) == story_of(b))
   claim is_same_explanation(a, b) == is_same_version(version_a, version_b)
@@ -85,7 +82,7 @@ pub proof fn stories_tell_explanations_apart(a: [Line], b: [Line]) {
 }
 
 proof fn drops_tell_nothing(lines: [Line]) {
-  claim story_of(lines.filter(line => line is not :dropped(_))) == story_of(lines)
+  claim story_of(without_drops(lines)) == story_of(lines)
 
   if lines.size > 0 { drops_tell_nothing(lines[..lines.size - 1]) }
 }

@@ -2,7 +2,7 @@
 part of proved
 
 proof fn replay_is_legal(lifecycle: Lifecycle, costs: Costs, history: [Entry], lines: [Line]) {
-  spec version = lines.filter(line => line is not :dropped(_))
+  spec version = without_drops(lines)
 
   claim if replay(lifecycle, costs, history, lines) is some(now) {
     is_a_legal_path(lifecycle, version)
@@ -92,7 +92,7 @@ proof fn replay_keeps_verified(
 }
 
 proof fn replay_keeps_counts(lifecycle: Lifecycle, costs: Costs, history: [Entry], lines: [Line]) {
-  spec version = lines.filter(line => line is not :dropped(_))
+  spec version = without_drops(lines)
 
   claim if replay(lifecycle, costs, history, lines) is some(now) {
     every status: Text {
@@ -119,7 +119,7 @@ proof fn allowed_lines_keep_the_rules(
 
   claim keeps_the_rules(checker.lifecycle(), history, lines, times, time)
 
-  version = lines.filter(line => line is not :dropped(_))
+  version = without_drops(lines)
   replay_is_legal(checker.lifecycle(), checker.costs(), history, lines)
   replay_is_faithful(checker.lifecycle(), checker.costs(), history, lines)
   replay_keeps_verified(checker.lifecycle(), checker.costs(), history, lines)

@@ -10,7 +10,7 @@ spec fn is_tight(lifecycle: Lifecycle, version: [Line]) -> Bool {
 }
 
 proof fn version_is_tight(lifecycle: Lifecycle, lines: [Line]) {
-  spec version = lines.filter(line => line is not :dropped(_))
+  spec version = without_drops(lines)
 
   claim last_placed(lines) == version.last()
   claim if has_tight_windows(lifecycle, lines) { is_tight(lifecycle, version) }
