@@ -99,20 +99,13 @@ pub fn Checker.repair(self, history: [Entry]) -> Repair fails NoRepair {
   claim never panics except [search.stated_cost]
   claim before search.stated_cost(total) { total == search.least_cost(@routes, history) }
   claim terminates
-  claim if succeeds { @cost_of(history, result.lines) == result.cost }
-  claim if succeeds { has_right_windows(@lifecycle(), result.lines) }
+  claim if succeeds { @is_cheapest(history, result) }
+  claim if fails NoRepair { position } { @is_refused_at(history, position) }
 
-  // No allowed repair is cheaper, and the call only fails if there isn't one.
-  claim every rival: List<Line> {
-    if @cost_of(history, rival) is some(cost) { succeeds and result.cost <= cost }
-  }
-
-  // A refusal's position is the size of the longest opening that this call would succeed on.
+  // The call only fails if there's no allowed repair.
   claim succeeds == @can_repair(history)
-  claim if fails NoRepair { position } {
-    position < history.size and every size in position..=history.size {
-      @can_repair(history[..size]) == (size == position)
-    }
+  claim every rival: List<Line> {
+    if @cost_of(history, rival) is not none { succeeds }
   }
 
   // This is much quicker than the search can be, so it comes first.
@@ -127,16 +120,8 @@ pub fn Checker.explain(self, history: [Entry], limit: Limit) -> Explanations fai
   claim never panics except [search.stated_cost]
   claim before search.stated_cost(total) { total == search.least_cost(@routes, history) }
   claim terminates
-
-  // Each listed repair is an allowed one with the right windows, and no allowed repair is cheaper.
   claim if succeeds {
-    every listed in result.repairs {
-      @cost_of(history, listed.lines) == listed.cost
-        and has_right_windows(@lifecycle(), listed.lines)
-        and every rival: List<Line> {
-          if @cost_of(history, rival) is some(cost) { listed.cost <= cost }
-        }
-    }
+    every listed in result.repairs { @is_cheapest(history, listed) }
   }
 
   claim if succeeds { result.repairs.first() == @repair(history) }
@@ -173,11 +158,7 @@ pub fn Checker.explain(self, history: [Entry], limit: Limit) -> Explanations fai
 
   // A refusal is the same as that of `repair`.
   claim succeeds == @can_repair(history)
-  claim if fails NoRepair { position } {
-    position < history.size and every size in position..=history.size {
-      @can_repair(history[..size]) == (size == position)
-    }
-  }
+  claim if fails NoRepair { position } { @is_refused_at(history, position) }
 
   usual = @repair(history)
   (others, unrecorded) = search.cheapest_repairs(@routes, history, limit)
@@ -199,6 +180,22 @@ pub spec fn Checker.can_repair(self, history: [Entry]) -> Bool {
 // The cost of some lines, or none if they aren't an allowed repair of the history.
 pub spec fn Checker.cost_of(self, history: [Entry], lines: [Line]) -> Int? {
   allowed.cost_of(@lifecycle(), @costs(), history, lines)
+}
+
+// Whether a repair is an allowed one, with the cost that it states and the right windows, and no
+// allowed repair is cheaper.
+spec fn Checker.is_cheapest(self, history: [Entry], repair: Repair) -> Bool {
+  @cost_of(history, repair.lines) == repair.cost
+    and has_right_windows(@lifecycle(), repair.lines)
+    and every rival: List<Line> {
+      if @cost_of(history, rival) is some(cost) { repair.cost <= cost }
+    }
+}
+
+// Whether a position is the size of the longest opening that can be repaired, short of the whole.
+spec fn Checker.is_refused_at(self, history: [Entry], position: Size) -> Bool {
+  position < history.size
+    and every size in position..=history.size { @can_repair(history[..size]) == (size == position) }
 }
 
 // Whether an allowed repair of this cost leaves a status unrecorded just so many times.

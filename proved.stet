@@ -21,14 +21,94 @@ import ./windows {
 
 part proofs/replay, proofs/timing, proofs/repeats
 
+// The rules of a repair. The lemmas after them are proved for any `times` and any `time`.
+spec fn keeps_the_rules(
+  lifecycle: Lifecycle,
+  history: [Entry],
+  repair: Repair,
+  times: [Int],
+  time: Int,
+) -> Bool {
+  is_a_legal_path(lifecycle, repair.legal_version())
+    and nothing_is_made_up_or_lost(history, repair.lines)
+    and leaves_verified_alone(history, repair.lines)
+    and no_time_is_outside_its_window(lifecycle, repair.legal_version(), times)
+    and any_time_in_a_window_is_possible(lifecycle, repair.legal_version(), time)
+}
+
 // The legal version begins with a start, and goes on by permitted transitions, after their waits.
-pub proof fn repair_follows_the_lifecycle(checker: Checker, history: [Entry]) {
+spec fn is_a_legal_path(lifecycle: Lifecycle, version: [Line]) -> Bool {
+  every i, line in version {
+    lifecycle.permits(if i == 0 { beginning() } else { version[i - 1].point() }, line.point())
+  }
+}
+
+// A line that isn't labeled as assumed shows an entry that really was recorded, and each entry that
+// was recorded has exactly one line.
+spec fn nothing_is_made_up_or_lost(history: [Entry], lines: [Line]) -> Bool {
+  (every line in lines { line is :assumed(_) or was_recorded(history, line) })
+    and every position in 0..history.size { lines_about(lines, position) == 1 }
+}
+
+// A verified entry is kept, and no recorded entry has crossed from one side of it to the other.
+// Each entry has one line, so it's enough to say what a verified entry's line is, and where.
+spec fn leaves_verified_alone(history: [Entry], lines: [Line]) -> Bool {
+  every i, line in lines {
+    if position_of(line) is some(position)
+        and history.get(position) is some(entry)
+        and entry.is_verified {
+      is_kept_as_it_was(history, position, line) and every j, other in lines {
+        if position_of(other) is some(other_position) { (j < i) == (other_position < position) }
+      }
+    }
+  }
+}
+
+// However the assumed entries are timed, the legal version is only legal if each is in its window.
+spec fn no_time_is_outside_its_window(lifecycle: Lifecycle, version: [Line], times: [Int]) -> Bool {
+  not is_a_legal_timing(lifecycle, version, times) or every i, line in version {
+    if line is :assumed(entry) { is_in_window(entry, times[i]) }
+  }
+}
+
+// Wherever in its window one assumed entry is put, the others can be timed to make that legal.
+spec fn any_time_in_a_window_is_possible(lifecycle: Lifecycle, version: [Line], time: Int) -> Bool {
+  every i, line in version {
+    if line is :assumed(entry) and is_in_window(entry, time) {
+      can_happen_at(lifecycle, version, i, time)
+    }
+  }
+}
+
+pub proof fn repair_keeps_the_rules(checker: Checker, history: [Entry], times: [Int], time: Int) {
   claim if checker.repair(history) returns repair {
-    is_a_legal_path(checker.lifecycle(), repair.legal_version())
+    keeps_the_rules(checker.lifecycle(), history, repair, times, time)
   }
 
   if checker.repair(history) returns repair {
-    replay_is_legal(checker.lifecycle(), checker.costs(), history, repair.lines)
+    allowed_repair_keeps_the_rules(checker, history, repair, times, time)
+  }
+}
+
+pub proof fn listed_repairs_keep_the_rules(
+  checker: Checker,
+  history: [Entry],
+  limit: Limit,
+  times: [Int],
+  time: Int,
+) {
+  claim if checker.explain(history, limit) returns answer {
+    every repair in answer.repairs {
+      keeps_the_rules(checker.lifecycle(), history, repair, times, time)
+    }
+  }
+
+  if checker.explain(history, limit) returns answer {
+    prove every repair in answer.repairs {
+      keeps_the_rules(checker.lifecycle(), history, repair, times, time)
+    } by {
+      allowed_repair_keeps_the_rules(checker, history, repair, times, time)
+    }
   }
 }
 
@@ -41,72 +121,24 @@ pub proof fn legal_version_loses_nothing(repair: Repair) {
   }
 }
 
+// Whether a repair gives a history back as it was, at no cost.
+spec fn is_untouched(history: [Entry], repair: Repair) -> Bool {
+  repair.cost == 0
+    and repair.lines.size == history.size
+    and (every i, line in repair.lines { is_kept_as_it_was(history, i, line) })
+    and repair.legal_version() == repair.lines
+}
+
 // A legal history is never refused, and comes back as it was.
 pub fn legal_history_is_untouched(checker: Checker, history: [Entry]) -> Repair {
   proved require checker.lifecycle().is_legal(history)
 
-  claim succeeds and result.cost == 0 and result.lines.size == history.size
-  claim succeeds and every i, line in result.lines { is_kept_as_it_was(history, i, line) }
-  claim succeeds and result.legal_version() == result.lines
+  claim succeeds and is_untouched(history, result)
 
   proof keeping_all_is_free(checker.lifecycle(), checker.costs(), history, history.size)
   repair = checker.repair(history)
   proof free_replay_keeps_all(checker.lifecycle(), checker.costs(), history, repair.lines)
   repair
-}
-
-// A line that isn't labeled as assumed shows an entry that really was recorded, and each entry that
-// was recorded has exactly one line.
-pub proof fn nothing_is_made_up_or_lost(checker: Checker, history: [Entry]) {
-  claim if checker.repair(history) returns repair {
-    (every line in repair.lines { line is :assumed(_) or was_recorded(history, line) })
-      and every position in 0..history.size { lines_about(repair.lines, position) == 1 }
-  }
-
-  if checker.repair(history) returns repair {
-    replay_is_faithful(checker.lifecycle(), checker.costs(), history, repair.lines)
-  }
-}
-
-// Each entry has one line, so it's enough to say what a verified entry's line is, and where.
-pub proof fn verified_entries_stay(checker: Checker, history: [Entry]) {
-  claim if checker.repair(history) returns repair { leaves_verified_alone(history, repair.lines) }
-
-  if checker.repair(history) returns repair {
-    replay_keeps_verified(checker.lifecycle(), checker.costs(), history, repair.lines)
-  }
-}
-
-// However the assumed entries are timed, the legal version is only legal if each is in its window.
-pub proof fn no_time_is_outside_its_window(checker: Checker, history: [Entry], times: [Int]) {
-  claim if checker.repair(history) returns repair
-      and is_a_legal_timing(checker.lifecycle(), repair.legal_version(), times) {
-    every i, line in repair.legal_version() {
-      if line is :assumed(entry) { is_in_window(entry, times[i]) }
-    }
-  }
-
-  if checker.repair(history) returns repair {
-    version_is_tight(checker.lifecycle(), repair.lines)
-    windows_hold(checker.lifecycle(), repair.legal_version(), times)
-  }
-}
-
-// Wherever in its window one assumed entry is put, the others can be timed to make that legal.
-pub proof fn every_time_in_a_window_is_possible(checker: Checker, history: [Entry], time: Int) {
-  claim if checker.repair(history) returns repair {
-    every i, line in repair.legal_version() {
-      if line is :assumed(entry) and is_in_window(entry, time) {
-        can_happen_at(checker.lifecycle(), repair.legal_version(), i, time)
-      }
-    }
-  }
-
-  if checker.repair(history) returns repair {
-    replay_is_legal(checker.lifecycle(), checker.costs(), history, repair.lines)
-    version_is_tight(checker.lifecycle(), repair.lines)
-    windows_are_possible(checker.lifecycle(), repair.legal_version(), time)
-  }
 }
 
 // A status only goes unrecorded as often as the history has too few entries for its legal version.
@@ -169,49 +201,6 @@ spec fn ranks_before(a: StatusCount, b: StatusCount) -> Bool {
   a.unrecorded > b.unrecorded or (a.unrecorded == b.unrecorded and a.status < b.status)
 }
 
-// What's proved above of the one repair holds for each that `explain` lists.
-pub proof fn listed_repairs_keep_the_rules(
-  checker: Checker,
-  history: [Entry],
-  limit: Limit,
-  times: [Int],
-  time: Int,
-) {
-  claim if checker.explain(history, limit) returns answer {
-    every repair in answer.repairs {
-      keeps_the_rules(checker.lifecycle(), history, repair.lines, times, time)
-    }
-  }
-
-  if checker.explain(history, limit) returns answer {
-    prove every repair in answer.repairs {
-      keeps_the_rules(checker.lifecycle(), history, repair.lines, times, time)
-    } by {
-      allowed_lines_keep_the_rules(checker, history, repair.lines, times, time)
-    }
-  }
-}
-
-spec fn keeps_the_rules(
-  lifecycle: Lifecycle,
-  history: [Entry],
-  lines: [Line],
-  times: [Int],
-  time: Int,
-) -> Bool {
-  version = without_drops(lines)
-  is_a_legal_path(lifecycle, version)
-    and (every line in lines { line is :assumed(_) or was_recorded(history, line) })
-    and (every position in 0..history.size { lines_about(lines, position) == 1 })
-    and leaves_verified_alone(history, lines)
-    and every i, line in version {
-      if line is :assumed(entry) {
-        (not is_a_legal_timing(lifecycle, version, times) or is_in_window(entry, times[i]))
-          and (not is_in_window(entry, time) or can_happen_at(lifecycle, version, i, time))
-      }
-    }
-}
-
 // A history that isn't tied is safe to write back: each cheapest repair is the same explanation.
 pub proof fn untied_history_has_one_explanation(checker: Checker, history: [Entry], limit: Limit) {
   claim if checker.explain(history, limit) returns answer {
@@ -234,9 +223,7 @@ pub fn legal_history_has_one_explanation(
 ) -> Explanations {
   proved require checker.lifecycle().is_legal(history)
 
-  claim succeeds and not result.is_tied and result.repairs[0].lines.size == history.size
-  claim succeeds
-    and every i, line in result.repairs[0].lines { is_kept_as_it_was(history, i, line) }
+  claim succeeds and not result.is_tied and is_untouched(history, result.repairs[0])
 
   proof keeping_all_is_free(checker.lifecycle(), checker.costs(), history, history.size)
   answer = checker.explain(history, limit)
@@ -358,12 +345,6 @@ spec fn can_happen_at(lifecycle: Lifecycle, version: [Line], i: Int, time: Int) 
   times.get(i) == time and is_a_legal_timing(lifecycle, version, times)
 }
 
-spec fn is_a_legal_path(lifecycle: Lifecycle, version: [Line]) -> Bool {
-  every i, line in version {
-    lifecycle.permits(if i == 0 { beginning() } else { version[i - 1].point() }, line.point())
-  }
-}
-
 spec fn position_of(line: Line) -> Int? {
   match line {
     :kept(shown) | :dropped(shown) | :swapped(shown) => shown.position
@@ -388,17 +369,4 @@ spec fn was_recorded(history: [Entry], line: Line) -> Bool {
     and (at == entry.at
       or (line is :swapped(_)
         and (history.get(position - 1)?.at == at or history.get(position + 1)?.at == at)))
-}
-
-// A verified entry is kept, and no recorded entry has crossed from one side of it to the other.
-spec fn leaves_verified_alone(history: [Entry], lines: [Line]) -> Bool {
-  every i, line in lines {
-    if position_of(line) is some(position)
-        and history.get(position) is some(entry)
-        and entry.is_verified {
-      is_kept_as_it_was(history, position, line) and every j, other in lines {
-        if position_of(other) is some(other_position) { (j < i) == (other_position < position) }
-      }
-    }
-  }
 }

@@ -107,23 +107,23 @@ proof fn replay_keeps_counts(lifecycle: Lifecycle, costs: Costs, history: [Entry
   }
 }
 
-proof fn allowed_lines_keep_the_rules(
+proof fn allowed_repair_keeps_the_rules(
   checker: Checker,
   history: [Entry],
-  lines: [Line],
+  repair: Repair,
   times: [Int],
   time: Int,
 ) {
-  require checker.cost_of(history, lines) is not none
-    and has_right_windows(checker.lifecycle(), lines)
+  require checker.cost_of(history, repair.lines) is not none
+    and has_right_windows(checker.lifecycle(), repair.lines)
 
-  claim keeps_the_rules(checker.lifecycle(), history, lines, times, time)
+  claim keeps_the_rules(checker.lifecycle(), history, repair, times, time)
 
-  version = without_drops(lines)
-  replay_is_legal(checker.lifecycle(), checker.costs(), history, lines)
-  replay_is_faithful(checker.lifecycle(), checker.costs(), history, lines)
-  replay_keeps_verified(checker.lifecycle(), checker.costs(), history, lines)
-  version_is_tight(checker.lifecycle(), lines)
+  version = repair.legal_version()
+  replay_is_legal(checker.lifecycle(), checker.costs(), history, repair.lines)
+  replay_is_faithful(checker.lifecycle(), checker.costs(), history, repair.lines)
+  replay_keeps_verified(checker.lifecycle(), checker.costs(), history, repair.lines)
+  version_is_tight(checker.lifecycle(), repair.lines)
   windows_hold(checker.lifecycle(), version, times)
   windows_are_possible(checker.lifecycle(), version, time)
 }
