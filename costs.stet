@@ -22,12 +22,19 @@ pub fn Costs.to_assume(self, status: Str) -> Cost? {
   if @lost_by_status.get(status) is some(cost) { cost } else { @lost }
 }
 
-// What it costs to drop an entry that isn't a repeat.
-pub fn Costs.to_drop(self, entry: Entry) -> Cost? {
+// What it costs to drop an entry as spurious. A repeat may cost less, which to_drop_at allows for.
+pub fn Costs.to_drop_as_spurious(self, entry: Entry) -> Cost? {
   claim result == spurious_cost(self, entry)
 
   if entry.is_verified { return none }
   if @spurious_by_status.get(entry.status) is some(cost) { cost } else { @spurious }
+}
+
+// The older name of to_drop_as_spurious, which importers may still call.
+pub fn Costs.to_drop(self, entry: Entry) -> Cost? {
+  claim result == spurious_cost(self, entry)
+
+  @to_drop_as_spurious(entry)
 }
 
 // What it costs to drop one of a history's entries, as spurious or as a repeat.
@@ -37,7 +44,7 @@ internal fn Costs.to_drop_at(self, history: [Entry], position: Size) -> Cost? {
   claim result == drop_cost(self, history, position)
 
   entry = history[position]
-  as_spurious = @to_drop(entry)
+  as_spurious = @to_drop_as_spurious(entry)
   as_repeat = @repeat else return as_spurious
   if entry.is_verified or position == 0 { return as_spurious }
   before = history[position - 1]

@@ -20,7 +20,7 @@ internal fn longest_repairable(routes: Routes, history: [Entry]) -> Size {
     no_rival_is_cheaper(routes, history, rival)
   }
 
-  if history.all(entry => routes.costs.to_drop(entry) is not none) {
+  if history.all(entry => routes.costs.to_drop_as_spurious(entry) is not none) {
     proof all_can_be_dropped(routes, history, 0)
     return history.size
   }

@@ -98,7 +98,8 @@ proof fn earlier_is_as_good(
 }
 
 proof fn all_can_be_dropped(routes: Routes, history: [Entry], position: Int) {
-  require 0 <= position and every entry in history { routes.costs.to_drop(entry) is not none }
+  require 0 <= position
+    and every entry in history { routes.costs.to_drop_as_spurious(entry) is not none }
 
   claim least(routes, history, beginning(), position) is not none
   decreases history.size - position
