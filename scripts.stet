@@ -170,26 +170,3 @@ fn write_lines(routes: Routes, history: [Entry], script: Script) -> List<Line> {
   drop_up_to(edit draft, history.size)
   draft.lines
 }
-
-fn drop_up_to(edit draft: Draft, position: Size) {
-  proved require draft.next <= position <= draft.history.size
-
-  spec dropped = both(
-    old draft.spent(),
-    cost_to_drop(old draft.routes, old draft.history, old draft.next, position),
-  )
-
-  claim draft.next == position and draft.last == old draft.last
-  claim draft.legs() == (old draft).legs()
-  claim if (old draft).is_settled() { draft.is_settled() }
-  claim if dropped is not none { draft.spent() == dropped }
-
-  while draft.next < position {
-    invariant if dropped is not none {
-      both(draft.spent(), cost_to_drop(draft.routes, draft.history, draft.next, position))
-        == dropped
-    }
-
-    draft.drop_next()
-  }
-}

@@ -135,6 +135,21 @@ fn cost_if_swapped(
   rest.cost + swap_cost + between.cost
 }
 
+// What the pass from the end finds: the outlooks, and the cost of the cheapest repair.
+data Survey { outlooks: List<Outlook>, cost: Int }
+
+fn survey(routes: Routes, history: [Entry]) -> Survey {
+  proved require is_repairable(routes, history)
+
+  claim are_right(routes, history, result.outlooks, 0)
+    and least_cost(routes, history) == result.cost
+
+  outlooks = look_ahead(routes, history)
+  first = best_choice(routes, history, outlooks, beginning(), 0)
+    else panic("only a history that has a repair is searched")
+  Survey { outlooks, cost: stated_cost(first.cost) }
+}
+
 internal fn cheapest_repair(routes: Routes, history: [Entry]) -> Repair {
   proved require is_repairable(routes, history)
 
@@ -150,10 +165,7 @@ internal fn cheapest_repair(routes: Routes, history: [Entry]) -> Repair {
   claim has_right_windows(routes.graph.lifecycle, result.lines)
   claim result.cost == least_cost(routes, history)
 
-  outlooks = look_ahead(routes, history)
-  first = best_choice(routes, history, outlooks, beginning(), 0)
-    else panic("only a history that has a repair is searched")
-  cost = stated_cost(first.cost)
+  Survey { outlooks, cost } = survey(routes, history)
   var draft = Draft { routes, history }
   while draft.next < history.size {
     invariant draft.next <= history.size and draft.is_settled()
@@ -163,19 +175,7 @@ internal fn cheapest_repair(routes: Routes, history: [Entry]) -> Repair {
     choice = best_choice(routes, history, outlooks, draft.last, draft.next)
       else panic("a choice is only made if the rest can be repaired")
 
-    while draft.next < choice.position {
-      invariant draft.next <= choice.position and draft.is_settled()
-      invariant both(
-        draft.spent(),
-        both(
-          cost_to_drop(routes, history, draft.next, choice.position),
-          least_with(routes, history, draft.last, choice.position, choice.action),
-        ),
-      ) == cost
-
-      draft.drop_next()
-    }
-
+    drop_up_to(edit draft, choice.position)
     match choice.action {
       :keep => draft.keep_next(usual_route(routes, draft.last, history[draft.next].point()))
       :swap => {
@@ -190,6 +190,29 @@ internal fn cheapest_repair(routes: Routes, history: [Entry]) -> Repair {
   }
 
   Repair { lines: draft.lines, cost }
+}
+
+fn drop_up_to(edit draft: Draft, position: Size) {
+  proved require draft.next <= position <= draft.history.size
+
+  spec dropped = both(
+    old draft.spent(),
+    cost_to_drop(old draft.routes, old draft.history, old draft.next, position),
+  )
+
+  claim draft.next == position and draft.last == old draft.last
+  claim draft.legs() == (old draft).legs()
+  claim if (old draft).is_settled() { draft.is_settled() }
+  claim if dropped is not none { draft.spent() == dropped }
+
+  while draft.next < position {
+    invariant if dropped is not none {
+      both(draft.spent(), cost_to_drop(draft.routes, draft.history, draft.next, position))
+        == dropped
+    }
+
+    draft.drop_next()
+  }
 }
 
 // The quickest of the cheapest routes, which is the one that `cheapest_repair` takes.

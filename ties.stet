@@ -41,11 +41,7 @@ internal fn cheapest_repairs(
   claim is_ranked(result.1)
   claim has_all_within(routes, history, result.1) and has_ends_met(routes, history, result.1)
 
-  outlooks = look_ahead(routes, history)
-  first = best_choice(routes, history, outlooks, beginning(), 0)
-    else panic("only a history that has a repair is searched")
-  cost = stated_cost(first.cost)
-
+  Survey { outlooks, cost } = survey(routes, history)
   (all, numbers) = bundle_all(routes, history, outlooks, cost, limit)
   repairs = write_repairs(routes, history, all.plans.values(), cost, limit)
   ranges = all.tally.ranges(numbers)
