@@ -8,7 +8,7 @@ part of search
 type Plan = Frozen<Step>?
 
 // After the steps before, drop the entries up to `position`, and then keep or swap that one.
-data Step { before: Plan, position: Size, is_swap: Bool }
+data Step { before: Plan, position: Size, action: Action }
 
 // Plans by the numbers of their outlines.
 type Plans = Map<Size, Plan>
@@ -44,11 +44,11 @@ fn with_step(
   plans: Plans,
   edit outlines: Outlines,
   position: Size,
-  is_swap: Bool,
+  action: Action,
 ) -> Plans {
-  spec placed = placed_by(history, position, is_swap)
+  spec placed = placed_by(history, position, action)
 
-  proved require position + Int(is_swap) < history.size and outlines.are_for(history, plans)
+  proved require position + action.size() <= history.size and outlines.are_for(history, plans)
 
   claim (old outlines.all).is_prefix_of(outlines.all) and outlines.are_for(history, result)
   claim result.size == plans.size
@@ -59,7 +59,7 @@ fn with_step(
   claim every _, plan in result {
     plan is some(step)
       and step.position == position
-      and step.is_swap == is_swap
+      and step.action == action
       and any _, before in plans { before == step.before }
   }
 
@@ -69,14 +69,15 @@ fn with_step(
     invariant (old outlines.all).is_prefix_of(outlines.all) and outlines.are_for(history, longer)
     invariant longer.size == done and every i, added in longer.entry_list() {
       added.value is some(step)
-        and step.value == Step { before: entries[i].value, position, is_swap }
+        and step.value == Step { before: entries[i].value, position, action }
     }
 
-    number = if is_swap {
-      (first, second) = swapped_pair(history[position], history[position + 1])
-      outlines.extend(outlines.extend(entry.key, first), second)
-    } else {
-      outlines.extend(entry.key, history[position].point())
+    number = match action {
+      :keep => outlines.extend(entry.key, history[position].point())
+      :swap => {
+        (first, second) = swapped_pair(history[position], history[position + 1])
+        outlines.extend(outlines.extend(entry.key, first), second)
+      }
     }
 
     prove outlines.all[number].points == outline_of(history, entry.value) + placed
@@ -95,7 +96,7 @@ fn with_step(
     }
 
     prove not longer.has(number)
-    longer[number] = Frozen.of(Step { before: entry.value, position, is_swap })
+    longer[number] = Frozen.of(Step { before: entry.value, position, action })
   }
 
   longer
@@ -103,9 +104,12 @@ fn with_step(
 
 // The entry that a plan put in place last.
 fn last_point(history: [Entry], plan: Plan) -> Point {
-  proved require if plan is some(last) { last.position + Int(last.is_swap) < history.size }
+  proved require if plan is some(last) { last.position + last.action.size() <= history.size }
 
   step = plan else return beginning()
   entry = history[step.position]
-  if step.is_swap { swapped_pair(entry, history[step.position + 1]).1 } else { entry.point() }
+  match step.action {
+    :keep => entry.point()
+    :swap => swapped_pair(entry, history[step.position + 1]).1
+  }
 }

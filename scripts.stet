@@ -20,7 +20,7 @@ fn write_repairs(
   limit: Limit,
 ) -> List<Repair> {
   proved require every plan in plans {
-    cost_with(routes, history, plan, history.size, :finish) == cost
+    cost_with(routes, history, plan, history.size, none) == cost
   }
 
   proved require plans.all_distinct(plan => outline_of(history, plan))
@@ -61,7 +61,7 @@ fn write_repairs(
 
 // Goes back through a plan, and puts each way to make a step in front of each script for the rest.
 fn scripts_for(routes: Routes, history: [Entry], plan: Plan, limit: Limit) -> List<Script> {
-  spec cost = cost_with(routes, history, plan, history.size, :finish)
+  spec cost = cost_with(routes, history, plan, history.size, none)
   spec outline = outline_of(history, plan)
 
   proved require cost is not none
@@ -97,7 +97,7 @@ fn moves_for(routes: Routes, history: [Entry], step: Step, limit: Limit) -> List
   claim every move in result { is_move_for(routes, history, step, move) }
 
   from = last_point(history, step.before)
-  if not step.is_swap {
+  if step.action is :keep {
     to_entry = cheapest_routes(routes, from, history[step.position].point(), limit)
     moves = to_entry.map(route => Move.keep(route))
     proof keeps_are_listed(routes, history, step, limit, from, to_entry, moves)

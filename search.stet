@@ -32,10 +32,12 @@ type Total = i128
 // `floor` is no more than any way of going on from here, which tells a search when to stop looking.
 data Outlook { if_kept: Total?, if_swapped: Total?, floor: Total? }
 
-type Action = keep | swap | finish
+// How an entry is put in place: it's kept, or it's swapped with the next.
+type Action = keep | swap
 
-// Drop everything before `position`, and then take the action. The cost runs to the history's end.
-data Choice { position: Size, action: Action, cost: Total }
+// Drop everything before `position`, and then take the action, which is none at the history's end.
+// The cost runs to that end.
+data Choice { position: Size, action: Action?, cost: Total }
 
 fn plus(a: Total?, b: Total?) -> Total? {
   proved require if both(a, b) is some(sum) { 0 <= sum <= Total.max_value() }
@@ -88,12 +90,12 @@ fn best_choice(
     dropped += routes.costs.to_drop_at(history, position) else return best
   }
 
-  consider(edit best, history.size, :finish, dropped)
+  consider(edit best, history.size, none, dropped)
   best
 }
 
 // A tie goes to the choice that was considered first.
-fn consider(edit best: Choice?, position: Size, action: Action, offer: Total?) {
+fn consider(edit best: Choice?, position: Size, action: Action?, offer: Total?) {
   if offer is some(cost) and is_cheaper(cost, best?.cost) {
     best = Choice { position, action, cost }
   }
@@ -176,7 +178,8 @@ internal fn cheapest_repair(routes: Routes, history: [Entry]) -> Repair {
       else panic("a choice is only made if the rest can be repaired")
 
     drop_up_to(edit draft, choice.position)
-    match choice.action {
+    action = choice.action else break
+    match action {
       :keep => draft.keep_next(usual_route(routes, draft.last, history[draft.next].point()))
       :swap => {
         (earlier, later) = swapped_pair(history[draft.next], history[draft.next + 1])
@@ -185,7 +188,6 @@ internal fn cheapest_repair(routes: Routes, history: [Entry]) -> Repair {
           usual_route(routes, earlier, later),
         )
       }
-      :finish => {}
     }
   }
 

@@ -150,14 +150,14 @@ fn Sweep.keep(edit self, position: Size) -> Front? {
   }
 
   claim every measure: Measure { @is_top_keep(position, result, measure) }
-  claim @hands_on(position, false, as_list(result))
+  claim @hands_on(position, :keep, as_list(result))
   claim (old @outlines.all).is_prefix_of(@outlines.all) and @is_numbered(result)
   claim @counts_on_from(old self)
 
   left = try @outlooks[position].if_kept
   last = @history[position].point()
   var bundle = try @arrivals(position, last, left)
-  bundle.plans = with_step(@history, bundle.plans, edit @outlines, position, is_swap: false)
+  bundle.plans = with_step(@history, bundle.plans, edit @outlines, position, :keep)
   Front { last, left, bundle }
 }
 
@@ -176,14 +176,14 @@ fn Sweep.swap(edit self, position: Size) -> Front? {
   }
 
   claim every measure: Measure { @is_top_swap(position, result, measure) }
-  claim @hands_on(position, true, as_list(result))
+  claim @hands_on(position, :swap, as_list(result))
   claim (old @outlines.all).is_prefix_of(@outlines.all) and @is_numbered(result)
   claim @counts_on_from(old self)
 
   rest = try @outlooks[position].if_swapped
   (first, last) = swapped_pair(@history[position], @history[position + 1])
   var bundle = try @arrivals(position, first, rest)
-  bundle.plans = with_step(@history, bundle.plans, edit @outlines, position, is_swap: true)
+  bundle.plans = with_step(@history, bundle.plans, edit @outlines, position, :swap)
   between = usual_route(@routes, first, last).cost
   @counter.cross(edit bundle.tally, first, last, between)
 
@@ -197,7 +197,7 @@ fn Sweep.swap(edit self, position: Size) -> Front? {
         @limit,
         bundle.plans,
         front.bundle.plans,
-        placed_by(@history, position, true),
+        placed_by(@history, position, :swap),
       )
     }
   }

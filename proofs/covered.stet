@@ -298,7 +298,7 @@ proof fn swap_is_marked(
     and is_as_high(next, reading(routes, history, total, measure, lines).mark)
 
   claim progress_of(routes, history, lines) is some(now)
-    and if placed_by(history, now.next - 2, true) is [first, last] {
+    and if placed_by(history, now.next - 2, :swap) is [first, last] {
       before = reading(routes, history, total, measure, lines[..lines.size - 1])
       is_cheapest_path(routes, high.last, before.first_gap, first)
         and is_cheapest_path(routes, first, before.gap, last)

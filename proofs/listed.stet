@@ -134,7 +134,7 @@ proof fn drop_is_listed(sweep: Sweep, position: Int, front: Front, lines: [Line]
 
 proof fn keep_is_listed(sweep: Sweep, position: Int, front: Front, lines: [Line], after: [Front]) {
   require sweep.stood_for(position, front, lines) and lines.last() is some(:kept(_))
-  require sweep.hands_on(position, false, after)
+  require sweep.hands_on(position, :keep, after)
 
   claim sweep.have_kept_up(after, lines)
 
@@ -145,7 +145,7 @@ proof fn keep_is_listed(sweep: Sweep, position: Int, front: Front, lines: [Line]
   story_is_read(sweep.routes, sweep.history, sweep.cost, earlier)
   legs = settled_legs(sweep.routes, sweep.history, earlier)
   longer = legs + [Leg { assumed: statuses_on(seen.gap), to: mark.last }]
-  placed = placed_by(sweep.history, position, false)
+  placed = placed_by(sweep.history, position, :keep)
   one_more_leg(sweep.routes, legs, seen.mark.last, seen.gap, mark.last)
   prove settled_legs(sweep.routes, sweep.history, lines) == longer
   prove outline_in(longer) == outline_in(legs) + placed
@@ -155,7 +155,7 @@ proof fn keep_is_listed(sweep: Sweep, position: Int, front: Front, lines: [Line]
 proof fn swap_is_listed(sweep: Sweep, position: Int, front: Front, lines: [Line], after: [Front]) {
   require sweep.stood_for(position, front, lines) and lines.last() is some(:swapped(_))
   require progress_of(sweep.routes, sweep.history, lines)?.is_mid_swap == false
-  require sweep.hands_on(position, true, after)
+  require sweep.hands_on(position, :swap, after)
 
   claim sweep.have_kept_up(after, lines)
 
@@ -168,7 +168,7 @@ proof fn swap_is_listed(sweep: Sweep, position: Int, front: Front, lines: [Line]
   (first, last) = swapped_pair(sweep.history[position], sweep.history[position + 1])
   half = legs + [Leg { assumed: statuses_on(seen.first_gap), to: first }]
   longer = half + [Leg { assumed: statuses_on(seen.gap), to: last }]
-  placed = placed_by(sweep.history, position, true)
+  placed = placed_by(sweep.history, position, :swap)
   one_more_leg(sweep.routes, legs, seen.mark.last, seen.first_gap, first)
   prove placed == [first, last] and mark.last == last
   prove least_with(sweep.routes, sweep.history, front.last, position, :swap) == front.left

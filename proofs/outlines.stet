@@ -69,10 +69,9 @@ spec fn Sweep.one_takes(
 }
 
 // Whether `after` takes the plans of each front that can keep, or swap, the entry at `position`.
-spec fn Sweep.hands_on(self, position: Int, is_swap: Bool, after: [Front]) -> Bool {
-  placed = placed_by(@history, position, is_swap)
+spec fn Sweep.hands_on(self, position: Int, action: Action, after: [Front]) -> Bool {
+  placed = placed_by(@history, position, action)
   last = placed.last() else return true
-  action: Action = if is_swap { :swap } else { :keep }
   left = least(@routes, @history, last, position + placed.size)
   every front in @fronts {
     if least_with(@routes, @history, front.last, position, action) == front.left {
@@ -105,8 +104,8 @@ spec fn as_list(front: Front?) -> [Front] {
 spec fn Sweep.hands_all_on(self, position: Int, after: Sweep) -> Bool {
   opaque
 
-  @hands_on(position, false, after.fronts)
-    and @hands_on(position, true, as_list(after.mid_swap))
+  @hands_on(position, :keep, after.fronts)
+    and @hands_on(position, :swap, as_list(after.mid_swap))
     and @hands_on_drops(position, after.fronts)
     and @absorbs(after.fronts, as_list(@mid_swap))
 }
@@ -135,8 +134,8 @@ proof fn outlines_are_passed(
   joined: [Front],
   after: Sweep,
 ) {
-  require before.hands_on(position, false, as_list(kept))
-    and before.hands_on(position, true, as_list(after.mid_swap))
+  require before.hands_on(position, :keep, as_list(kept))
+    and before.hands_on(position, :swap, as_list(after.mid_swap))
   require before.hands_on_drops(position, dropped)
   require if kept is none {
     identical(joined, dropped)
@@ -152,7 +151,7 @@ proof fn outlines_are_passed(
 
   claim before.hands_all_on(position, after)
 
-  placed = placed_by(before.history, position, false)
+  placed = placed_by(before.history, position, :keep)
   last = placed.last() else return
   left = least(before.routes, before.history, last, position + 1)
   prove every front in before.fronts {

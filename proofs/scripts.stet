@@ -19,14 +19,14 @@ spec fn can_make(routes: Routes, history: [Entry], from: Point, position: Int, m
 }
 
 spec fn is_move_for(routes: Routes, history: [Entry], step: Step, move: Move) -> Bool {
-  move.action() == step.action()
+  move.action() == step.action
     and follow(routes, history, step.before) is some(now)
     and can_make(routes, history, now.last, step.position, move)
 }
 
 // The cost of a repair that has got this far and goes on by a script, or none if it can't.
 spec fn run(routes: Routes, history: [Entry], now: Progress, script: Script) -> Int? {
-  cue = script else return advance(routes, history, now, history.size, :finish)?.cost
+  cue = script else return advance(routes, history, now, history.size, none)?.cost
   if not can_make(routes, history, now.last, cue.position, cue.move) { return none }
   run(routes, history, try advance(routes, history, now, cue.position, cue.move.action()), cue.rest)
 }
@@ -36,7 +36,7 @@ spec fn cost_after(routes: Routes, history: [Entry], plan: Plan, script: Script)
 }
 
 spec fn Move.legs(self, history: [Entry], position: Int) -> [Leg] {
-  placed = placed_by(history, position, self is :swap(_, _))
+  placed = placed_by(history, position, @action())
   match self {
     :keep(route) if placed.size == 1 => [Leg { assumed: statuses_from(route.rest), to: placed[0] }]
     :swap(to_first, to_second) if placed.size == 2 => [
@@ -70,7 +70,7 @@ spec fn are_moves_for(
   limit: Int,
   moves: [Move],
 ) -> Bool {
-  placed = placed_by(history, step.position, step.is_swap)
+  placed = placed_by(history, step.position, step.action)
   from = outline_of(history, step.before).last() else beginning()
   moves.all_distinct(move => move.legs(history, step.position))
     and (every move in moves { outline_in(move.legs(history, step.position)) == placed })
@@ -128,7 +128,7 @@ proof fn scripts_go_back(
   scripts: [Script],
 ) {
   spec begun = outline_of(history, step.before)
-  spec placed = placed_by(history, step.position, step.is_swap)
+  spec placed = placed_by(history, step.position, step.action)
 
   require are_moves_for(routes, history, step, limit, moves)
     and are_first_pairs(pairs, moves.size, later.size, limit)
@@ -208,7 +208,7 @@ proof fn keeps_are_listed(
   to_entry: [Route],
   moves: [Move],
 ) {
-  spec placed = placed_by(history, step.position, step.is_swap)
+  spec placed = placed_by(history, step.position, step.action)
 
   require placed.size == 1 and from == (outline_of(history, step.before).last() else beginning())
   require are_routes_for(routes, from, placed[0], limit, to_entry)
@@ -228,7 +228,7 @@ proof fn swaps_are_listed(
   pairs: [(Size, Size)],
   moves: [Move],
 ) {
-  spec placed = placed_by(history, step.position, step.is_swap)
+  spec placed = placed_by(history, step.position, step.action)
 
   require placed.size == 2 and from == (outline_of(history, step.before).last() else beginning())
   require are_routes_for(routes, from, placed[0], limit, to_first)

@@ -55,9 +55,10 @@ spec fn least_with(
   history: [Entry],
   from: Point,
   position: Int,
-  action: Action,
+  action: Action?,
 ) -> Int? {
-  match action {
+  taken = action else return if position == history.size { 0 } else { none }
+  match taken {
     :keep => both(
       routes.bridge(from, (try history.get(position)).point()),
       after_keeping(routes, history, position),
@@ -66,7 +67,6 @@ spec fn least_with(
       (first, _) = swapped_pair(try history.get(position), try history.get(position + 1))
       both(routes.bridge(from, first), after_swapping(routes, history, position))
     }
-    :finish => if position == history.size { 0 } else { none }
   }
 }
 

@@ -1,8 +1,9 @@
 // What a plan costs, and what the sweep knows of its fronts.
 part of search
 
-spec fn Step.action(self) -> Action {
-  if @is_swap { :swap } else { :keep }
+// How many entries an action puts in place.
+spec fn Action.size(self) -> Int {
+  if self is :swap { 2 } else { 1 }
 }
 
 // Where a plan has got to, if it takes a cheapest route across each gap, or none if it can't.
@@ -10,7 +11,7 @@ spec fn follow(routes: Routes, history: [Entry], plan: Plan) -> Progress? {
   claim if result is some(now) { 0 <= now.next <= history.size }
 
   step = plan else return Progress { last: beginning(), next: 0, is_mid_swap: false, cost: 0 }
-  advance(routes, history, try follow(routes, history, step.before), step.position, step.action())
+  advance(routes, history, try follow(routes, history, step.before), step.position, step.action)
 }
 
 spec fn advance(
@@ -18,11 +19,19 @@ spec fn advance(
   history: [Entry],
   now: Progress,
   position: Int,
-  action: Action,
+  action: Action?,
 ) -> Progress? {
   if position < now.next { return none }
   spent = now.cost + (try cost_to_drop(routes, history, now.next, position))
-  match action {
+  taken = action else {
+    return if position == history.size {
+      Progress { ..now, next: position, cost: spent }
+    } else {
+      none
+    }
+  }
+
+  match taken {
     :keep => {
       last = (try history.get(position)).point()
       Progress {
@@ -44,16 +53,11 @@ spec fn advance(
         cost: spent + (try routes.bridge(now.last, first)) + pair,
       }
     }
-    :finish => if position == history.size {
-      Progress { ..now, next: position, cost: spent }
-    } else {
-      none
-    }
   }
 }
 
 spec fn after_step(routes: Routes, history: [Entry], step: Step) -> Progress? {
-  advance(routes, history, try follow(routes, history, step.before), step.position, step.action())
+  advance(routes, history, try follow(routes, history, step.before), step.position, step.action)
 }
 
 // What a plan has cost once it has dropped the entries up to `position`, and taken the action.
@@ -62,7 +66,7 @@ spec fn cost_with(
   history: [Entry],
   plan: Plan,
   position: Int,
-  action: Action,
+  action: Action?,
 ) -> Int? {
   advance(routes, history, try follow(routes, history, plan), position, action)?.cost
 }
@@ -184,15 +188,13 @@ proof fn stays_right(
 
 // Whether dropping what's left makes each plan a repair of this cost.
 spec fn are_complete(routes: Routes, history: [Entry], plans: Plans, cost: Int) -> Bool {
-  every _, plan in plans {
-    cost_with(routes, history, plan, history.size, :finish) == cost
-  }
+  every _, plan in plans { cost_with(routes, history, plan, history.size, none) == cost }
 }
 
 // The entries that a step puts in place.
-spec fn placed_by(history: [Entry], position: Int, is_swap: Bool) -> [Point] {
+spec fn placed_by(history: [Entry], position: Int, action: Action) -> [Point] {
   entry = history.get(position) else return []
-  if not is_swap { return [entry.point()] }
+  if action is :keep { return [entry.point()] }
   neighbor = history.get(position + 1) else return []
   (first, second) = swapped_pair(entry, neighbor)
   [first, second]
@@ -200,5 +202,5 @@ spec fn placed_by(history: [Entry], position: Int, is_swap: Bool) -> [Point] {
 
 spec fn outline_of(history: [Entry], plan: Plan) -> [Point] {
   step = plan else return []
-  outline_of(history, step.before) + placed_by(history, step.position, step.is_swap)
+  outline_of(history, step.before) + placed_by(history, step.position, step.action)
 }
