@@ -113,3 +113,18 @@ fn last_point(history: [Entry], plan: Plan) -> Point {
     :swap => swapped_pair(entry, history[step.position + 1]).1
   }
 }
+
+// A plan's steps, last first.
+fn steps_of(plan: Plan) -> List<Step> {
+  claim result == all_steps(plan)
+
+  var steps = List<Step>(), left = plan
+  while left is some(step) {
+    invariant steps + all_steps(left) == all_steps(plan)
+
+    steps.push(step.value)
+    left = step.before
+  }
+
+  steps
+}

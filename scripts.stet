@@ -1,14 +1,11 @@
 // Turns plans into repairs, one for each way of choosing a cheapest route across every gap.
 part of search
 
-// What's left to do to write a repair. If it's none, that's to drop any entries that remain.
+// What a plan leaves open: a route across each of its gaps, in order. Scripts share the routes that
+// they end with.
 type Script = Frozen<Cue>?
 
-// Drop the entries up to `position`, make the move, and go on with the rest.
-data Cue { position: Size, move: Move, rest: Script }
-
-// A move has a route to each entry that it puts in place.
-type Move = keep(Route) | swap(Route, Route)
+data Cue { route: Route, rest: Script }
 
 // Writes each plan in each way. It stops at one more than the limit, and a higher limit only adds
 // to the end.
@@ -43,14 +40,16 @@ fn write_repairs(
       or every earlier in plans[..done] { tell_all(routes, outline_of(history, earlier), repairs) }
 
     if repairs.size > limit { break }
+    steps = steps_of(plan)
     scripts = scripts_for(routes, history, plan, limit)
+    proof steps_follow_the_plan(routes, history, plan, [])
     spec before = repairs
     for written, script in scripts {
       // Each script adds one repair, which tells that script's story.
-      invariant have_been_written(history, before, scripts[..written], repairs)
+      invariant have_been_written(outline_of(history, plan), before, scripts[..written], repairs)
 
       if repairs.size > limit { break }
-      repairs.push(Repair { lines: write_lines(routes, history, script), cost })
+      repairs.push(Repair { lines: write_lines(routes, history, steps, script), cost })
     }
 
     proof plan_is_written(routes, history, plans, done, limit, scripts, before, repairs)
@@ -59,58 +58,61 @@ fn write_repairs(
   repairs
 }
 
-// Goes back through a plan, and puts each way to make a step in front of each script for the rest.
+// Goes back through a plan's gaps, of which a keep has one and a swap has two.
 fn scripts_for(routes: Routes, history: [Entry], plan: Plan, limit: Limit) -> List<Script> {
-  spec cost = cost_with(routes, history, plan, history.size, none)
-  spec outline = outline_of(history, plan)
+  proved require follow(routes, history, plan) is not none
 
-  proved require cost is not none
-
-  claim every script in result { cost_after(routes, history, none, script) == cost }
-  claim are_scripts_for(routes, history, [], outline, limit, result)
+  claim are_scripts_for(routes, beginning(), outline_of(history, plan), limit, result)
 
   var scripts: List<Script> = [none], left = plan
+  spec var later = Outline { points: [] }
   while left is some(step) {
-    invariant not scripts.is_empty()
-      and every script in scripts { cost_after(routes, history, left, script) == cost }
-    invariant are_scripts_for(routes, history, outline_of(history, left), outline, limit, scripts)
+    invariant outline_of(history, left) + later.points == outline_of(history, plan)
+    invariant follow(routes, history, left) is some(now)
+      and are_scripts_for(routes, now.last, later.points, limit, scripts)
 
-    spec later = scripts
-    moves = moves_for(routes, history, step.value, limit)
-    pairs = first_pairs(moves.size, scripts.size, limit)
-    scripts = pairs.map(((i, j)) => {
-      some(Frozen.of(Cue { position: step.position, move: moves[i], rest: scripts[j] }))
-    })
+    from = last_point(history, step.before)
+    match step.action {
+      :keep => scripts = with_gap(routes, from, history[step.position].point(), scripts, limit)
+      :swap => {
+        (first, second) = swapped_pair(history[step.position], history[step.position + 1])
+        scripts = with_gap(routes, first, second, scripts, limit)
+        spec midway = Outline { points: [second] + later.points }
+        prove are_scripts_for(routes, first, midway.points, limit, scripts)
+        scripts = with_gap(routes, from, first, scripts, limit)
+      }
+    }
 
-    proof scripts_go_back(routes, history, step.value, outline, limit, moves, later, pairs, scripts)
+    spec later = Outline { points: placed_by(history, step.position, step.action) + later.points }
     left = step.before
   }
 
   scripts
 }
 
-// The ways to make a step, which differ only in their routes.
-fn moves_for(routes: Routes, history: [Entry], step: Step, limit: Limit) -> List<Move> {
-  proved require after_step(routes, history, step) is not none
+// Puts each cheapest route across a gap in front of each script for the gaps after it.
+fn with_gap(routes: Routes, from: Point, to: Point, later: [Script], limit: Limit) -> List<Script> {
+  proved require routes.bridge(from, to) is not none and not later.is_empty()
 
-  claim not result.is_empty() and are_moves_for(routes, history, step, limit, result)
-  claim every move in result { is_move_for(routes, history, step, move) }
-
-  from = last_point(history, step.before)
-  if step.action is :keep {
-    to_entry = cheapest_routes(routes, from, history[step.position].point(), limit)
-    moves = to_entry.map(route => Move.keep(route))
-    proof keeps_are_listed(routes, history, step, limit, from, to_entry, moves)
-    return moves
+  claim not result.is_empty()
+  claim every outline: Outline {
+    if are_scripts_for(routes, to, outline.points, limit, later) {
+      are_scripts_for(routes, from, [to] + outline.points, limit, result)
+    }
   }
 
-  (first, second) = swapped_pair(history[step.position], history[step.position + 1])
-  to_first = cheapest_routes(routes, from, first, limit)
-  to_second = cheapest_routes(routes, first, second, limit)
-  pairs = first_pairs(to_first.size, to_second.size, limit)
-  moves = pairs.map(((i, j)) => Move.swap(to_first[i], to_second[j]))
-  proof swaps_are_listed(routes, history, step, limit, from, to_first, to_second, pairs, moves)
-  moves
+  ways = cheapest_routes(routes, from, to, limit)
+  pairs = first_pairs(ways.size, later.size, limit)
+  scripts = pairs.map(((i, j)) => some(Frozen.of(Cue { route: ways[i], rest: later[j] })))
+  prove every outline: Outline {
+    if are_scripts_for(routes, to, outline.points, limit, later) {
+      are_scripts_for(routes, from, [to] + outline.points, limit, scripts)
+    }
+  } by {
+    scripts_go_back(routes, from, to, outline.points, limit, ways, later, pairs, scripts)
+  }
+
+  scripts
 }
 
 // Pairs each index below `rows` with each below `columns`, and stops at one more than the limit.
@@ -136,35 +138,44 @@ fn first_pairs(rows: Size, columns: Size, limit: Limit) -> List<(Size, Size)> {
   pairs
 }
 
-fn write_lines(routes: Routes, history: [Entry], script: Script) -> List<Line> {
-  spec cost = cost_after(routes, history, none, script)
+// Takes a plan's steps, which are listed last first, by a script's routes.
+fn write_lines(routes: Routes, history: [Entry], steps: [Step], script: Script) -> List<Line> {
+  spec cost = run(routes, history, follow(routes, history, none), steps)
+  spec outline = placed_in(history, steps)
 
-  proved require cost is not none
+  proved require cost is not none and crosses(routes, beginning(), outline, script)
 
   claim cost_of(routes.graph.lifecycle, routes.costs, history, result) == cost
   claim has_right_windows(routes.graph.lifecycle, result)
-  claim story_of(result) == Story { legs: legs_of(history, script), pending: [] }
+  claim story_of(result) == Story { legs: legs_of(outline, script), pending: [] }
 
   var draft = Draft { routes, history }, left = script
-  while left is some(cue) {
+  for count, step in reverse steps {
     invariant draft.is_settled() and draft.next <= history.size
+    invariant crosses(routes, draft.last, placed_in(history, steps[..count]), left)
     invariant draft.legs() is some(legs)
-      and legs + legs_of(history, left) == legs_of(history, script)
+      and legs + legs_of(placed_in(history, steps[..count]), left) == legs_of(outline, script)
     invariant draft.spent() is some(spent)
       and run(
         routes,
         history,
         Progress { last: draft.last, next: draft.next, is_mid_swap: false, cost: spent },
-        left,
+        steps[..count],
       ) == cost
 
-    drop_up_to(edit draft, cue.position)
-    match cue.move {
-      :keep(route) => draft.keep_next(route)
-      :swap(to_first, to_second) => draft.swap_next(to_first, to_second)
+    drop_up_to(edit draft, step.position)
+    first = left else panic("a script has a route for each gap")
+    match step.action {
+      :keep => {
+        draft.keep_next(first.route)
+        left = first.rest
+      }
+      :swap => {
+        second = first.rest else panic("a script has a route for each gap")
+        draft.swap_next(first.route, second.route)
+        left = second.rest
+      }
     }
-
-    left = cue.rest
   }
 
   drop_up_to(edit draft, history.size)

@@ -56,10 +56,6 @@ spec fn advance(
   }
 }
 
-spec fn after_step(routes: Routes, history: [Entry], step: Step) -> Progress? {
-  advance(routes, history, try follow(routes, history, step.before), step.position, step.action)
-}
-
 // What a plan has cost once it has dropped the entries up to `position`, and taken the action.
 spec fn cost_with(
   routes: Routes,
