@@ -15,6 +15,7 @@ import ./routes { Routes }
 import ./search
 import ./stories { are_all_different, lists }
 import ./summary { times_missing }
+import ./ties
 import ./windows { has_right_windows }
 
 pub type Entry = lifecycle.Entry
@@ -161,8 +162,8 @@ pub fn Checker.explain(self, history: [Entry], limit: Limit) -> Explanations fai
   claim if fails NoRepair { position } { @is_refused_at(history, position) }
 
   usual = @repair(history)
-  (others, unrecorded) = search.cheapest_repairs(@routes, history, limit)
-  answer = explanations.list_repairs(usual, others, unrecorded, limit)
+  found = ties.find_ties(@routes, history, limit)
+  answer = explanations.list_repairs(usual, found.repairs, found.ranges, limit)
   proof stories.stories_decide(answer.repairs)
   answer
 }
@@ -206,7 +207,7 @@ spec fn Checker.has_repair_missing(
   status: Text,
   times: Int,
 ) -> Bool {
-  any lines: search.Lines {
+  any lines: ties.Lines {
     @cost_of(history, lines.all) == cost and times_missing(lines.all, status) == times
   }
 }

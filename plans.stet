@@ -2,21 +2,27 @@
 //
 // Its outline is the statuses and times of those entries, in their new order. Two repairs are the
 // same explanation just when they have the same outline and take the same route across each gap.
-part of search
+import ./allowed { Progress }
+import ./draft { swapped_pair }
+import ./lifecycle { Entry, Point, beginning }
+import ./routes { Routes }
+import ./search { Action, both, cost_to_drop }
+
+part proofs/plans
 
 // A plan's last step, or none if it has none yet. Plans share the steps that they begin with.
-type Plan = Frozen<Step>?
+internal type Plan = Frozen<Step>?
 
 // After the steps before, drop the entries up to `position`, and then keep or swap that one.
-data Step { before: Plan, position: Size, action: Action }
+internal data Step { before: Plan, position: Size, action: Action }
 
 // Plans by the numbers of their outlines.
-type Plans = Map<Size, Plan>
+internal type Plans = Map<Size, Plan>
 
 // Numbers each outline by the one that's an entry shorter, and that entry. The empty one is 0.
-type Outlines {
+internal type Outlines {
   numbers: Map<(Size, Point), Size> = Map(),
-  all: ProofOnly<List<Outline>> = proof_only([Outline { points: [] }]),
+  pub readonly all: ProofOnly<List<Outline>> = proof_only([Outline { points: [] }]),
 }
   claim @all.size == @numbers.size + 1 and @all.all_distinct(outline => outline.points)
   claim every key, number in @numbers {
@@ -25,6 +31,8 @@ type Outlines {
   claim every number, outline in @all {
     outline.points.is_empty() or any _, known in @numbers { known == number }
   }
+
+internal fn Outlines.new() -> Outlines { Outlines {} }
 
 fn Outlines.extend(edit self, shorter: Size, point: Point) -> Size {
   proved require shorter < @all.size
@@ -39,7 +47,7 @@ fn Outlines.extend(edit self, shorter: Size, point: Point) -> Size {
 }
 
 // Adds a step to each plan.
-fn with_step(
+internal fn with_step(
   history: [Entry],
   plans: Plans,
   edit outlines: Outlines,
@@ -103,7 +111,7 @@ fn with_step(
 }
 
 // The entry that a plan put in place last.
-fn last_point(history: [Entry], plan: Plan) -> Point {
+internal fn last_point(history: [Entry], plan: Plan) -> Point {
   proved require if plan is some(last) { last.position + last.action.size() <= history.size }
 
   step = plan else return beginning()
@@ -115,7 +123,7 @@ fn last_point(history: [Entry], plan: Plan) -> Point {
 }
 
 // A plan's steps, last first.
-fn steps_of(plan: Plan) -> List<Step> {
+internal fn steps_of(plan: Plan) -> List<Step> {
   claim result == all_steps(plan)
 
   var steps = List<Step>(), left = plan

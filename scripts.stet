@@ -1,5 +1,20 @@
 // Turns plans into repairs, one for each way of choosing a cheapest route across every gap.
-part of search
+import ./allowed { Progress, cost_of }
+import ./draft { Draft, swapped_pair }
+import ./explanations { Limit }
+import ./gaps { Way, are_routes_for, cheapest_routes, is_a_cheapest_way }
+import ./lifecycle { Entry, Point, beginning }
+import ./plans {
+  Outline, Plan, Step, cost_with, follow, last_point, outline_of, placed_by, placed_in, run,
+  steps_follow_the_plan, steps_of,
+}
+import ./repair { Line, Repair }
+import ./routes { Route, Routes, statuses_from }
+import ./search { drop_up_to, is_allowed }
+import ./stories { Leg, Story, outline_in, story_of }
+import ./windows { has_right_windows }
+
+part proofs/scripts
 
 // What a plan leaves open: a route across each of its gaps, in order. Scripts share the routes that
 // they end with.
@@ -9,7 +24,7 @@ data Cue { route: Route, rest: Script }
 
 // Writes each plan in each way. It stops at one more than the limit, and a higher limit only adds
 // to the end.
-fn write_repairs(
+internal fn write_repairs(
   routes: Routes,
   history: [Entry],
   plans: [Plan],

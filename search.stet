@@ -2,38 +2,25 @@
 //
 // Once an entry is in place, what came before it no longer matters. So one pass from the end works
 // out what the rest costs after each entry, and one from the start follows the cheapest choices.
+// ties.stet builds on the first of those passes, but nothing here depends on explaining.
 import ./allowed { Progress, account_for, cost_of, drop_cost, replay }
-import ./counter { Counter, gap_value }
 import ./draft { Draft, swapped_pair }
-import ./explanations { Limit }
-import ./gaps {
-  Path, Way, are_routes_for, cheapest_routes, has_a_path, is_a_cheapest_way, is_cheapest_path,
-  may_assume, may_skip, no_path_is_cheaper, path_cost, path_is_within_bounds, statuses_on, times_on,
-}
 import ./lifecycle { Entry, Point, beginning }
-import ./ranges { Measure, Numbers, StatusRange, Tally, fewest_of, is_ranked, most_of }
-import ./repair { Assumed, Line, Recorded, Repair }
-import ./routes { Route, Routes, detour_is_no_cheaper, statuses_from, transition_is_free }
-import ./stories { Leg, Story, outline_in, story_of }
-import ./summary { times_assumed, times_dropped, times_missing }
+import ./repair { Line, Repair }
+import ./routes { Route, Routes, detour_is_no_cheaper, transition_is_free }
 import ./windows { has_right_windows }
 
 part openings, proofs/search, proofs/cheapest, proofs/openings
 
-// These find all of the cheapest repairs.
-part ties, plans, scripts
-part proofs/ties, proofs/scripts, proofs/outlines, proofs/listed
-part proofs/marks, proofs/covered, proofs/met, proofs/exact
-
 // The search also prices repairs that it won't return, and those may cost more than an Int holds.
-type Total = i128
+internal type Total = i128
 
 // What it costs to repair a history from one position on. A cost of none means that it can't be.
 // `floor` is no more than any way of going on from here, which tells a search when to stop looking.
-data Outlook { if_kept: Total?, if_swapped: Total?, floor: Total? }
+internal data Outlook { if_kept: Total?, if_swapped: Total?, floor: Total? }
 
 // How an entry is put in place: it's kept, or it's swapped with the next.
-type Action = keep | swap
+internal type Action = keep | swap
 
 // Drop everything before `position`, and then take the action, which is none at the history's end.
 // The cost runs to that end.
@@ -138,9 +125,9 @@ fn cost_if_swapped(
 }
 
 // What the pass from the end finds: the outlooks, and the cost of the cheapest repair.
-data Survey { outlooks: List<Outlook>, cost: Int }
+internal data Survey { outlooks: List<Outlook>, cost: Int }
 
-fn survey(routes: Routes, history: [Entry]) -> Survey {
+internal fn survey(routes: Routes, history: [Entry]) -> Survey {
   proved require is_repairable(routes, history)
 
   claim are_right(routes, history, result.outlooks, 0)
@@ -163,8 +150,7 @@ internal fn cheapest_repair(routes: Routes, history: [Entry]) -> Repair {
     no_rival_is_cheaper(routes, history, rival)
   }
 
-  claim cost_of(routes.graph.lifecycle, routes.costs, history, result.lines) == result.cost
-  claim has_right_windows(routes.graph.lifecycle, result.lines)
+  claim is_allowed(routes, history, result)
   claim result.cost == least_cost(routes, history)
 
   Survey { outlooks, cost } = survey(routes, history)
@@ -194,7 +180,7 @@ internal fn cheapest_repair(routes: Routes, history: [Entry]) -> Repair {
   Repair { lines: draft.lines, cost }
 }
 
-fn drop_up_to(edit draft: Draft, position: Size) {
+internal fn drop_up_to(edit draft: Draft, position: Size) {
   proved require draft.next <= position <= draft.history.size
 
   spec dropped = both(
@@ -218,7 +204,7 @@ fn drop_up_to(edit draft: Draft, position: Size) {
 }
 
 // The quickest of the cheapest routes, which is the one that `cheapest_repair` takes.
-fn usual_route(routes: Routes, from: Point, to: Point) -> read Route {
+internal fn usual_route(routes: Routes, from: Point, to: Point) -> read Route {
   proved require routes.bridge(from, to) is not none
 
   routes.cheapest(from, to) else panic("an entry is only placed if a route fits")

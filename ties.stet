@@ -2,7 +2,32 @@
 //
 // There may be astronomically many. But those that have placed the same entry last, and spent the
 // same, can go on in the same ways. So they're bundled, and only a few of them are remembered.
-part of search
+import ./allowed { Progress, cost_of, drop_cost, replay }
+import ./counter { Counter, gap_value }
+import ./draft { swapped_pair }
+import ./explanations { Limit }
+import ./gaps {
+  Path, has_a_path, is_cheapest_path, may_assume, may_skip, no_path_is_cheaper, path_cost,
+  path_is_within_bounds, statuses_on, times_on,
+}
+import ./lifecycle { Entry, Point, beginning }
+import ./plans {
+  Outlines, Plan, Plans, cost_with, follow, has_outline, outline_of, placed_by, with_step,
+}
+import ./ranges { Measure, Numbers, StatusRange, Tally, fewest_of, is_ranked, most_of }
+import ./repair { Assumed, Line, Recorded, Repair }
+import ./routes { Routes }
+import ./scripts { fills, tell_all, write_repairs }
+import ./search {
+  Action, Outlook, Survey, Total, are_right, both, cost_to_drop, drop_one_more, floor_at,
+  floor_is_a_floor, is_allowed, is_at_most, is_bounded, is_repairable, least, least_cost,
+  least_to_finish, least_with, no_line_gains, no_rival_is_cheaper, survey, usual_route,
+}
+import ./stories { Leg, outline_in, story_of }
+import ./summary { times_assumed, times_dropped, times_missing }
+
+part proofs/ties, proofs/outlines, proofs/listed
+part proofs/marks, proofs/covered, proofs/met, proofs/exact
 
 // The beginnings of some cheapest repairs. The tally covers all of them, and the plans only a few.
 data Bundle { plans: Plans, tally: Tally }
@@ -20,26 +45,25 @@ data Sweep {
   counter: Counter,
   fronts: List<Front>,
   mid_swap: Front? = none,
-  outlines: Outlines = Outlines {},
+  outlines: Outlines = Outlines(),
 }
 
-// Returns a cheapest repair for each explanation, and the ranges of them all. The repairs stop at
-// one more than the limit, and a higher limit only adds to the end.
-internal fn cheapest_repairs(
-  routes: Routes,
-  history: [Entry],
-  limit: Limit,
-) -> (List<Repair>, List<StatusRange>) {
+// A cheapest repair for each explanation, and the ranges of them all.
+internal data Ties { repairs: List<Repair>, ranges: List<StatusRange> }
+
+// The repairs stop at one more than the limit, and a higher limit only adds to the end.
+internal fn find_ties(routes: Routes, history: [Entry], limit: Limit) -> Ties {
   proved require is_repairable(routes, history)
 
-  claim every repair in result.0 {
+  claim every repair in result.repairs {
     repair.cost == least_cost(routes, history) and is_allowed(routes, history, repair)
   }
 
-  claim result.0.all_distinct(repair => story_of(repair.lines))
-  claim result.0.size > limit or miss_none(routes, history, result.0)
-  claim is_ranked(result.1)
-  claim has_all_within(routes, history, result.1) and has_ends_met(routes, history, result.1)
+  claim result.repairs.all_distinct(repair => story_of(repair.lines))
+  claim result.repairs.size > limit or miss_none(routes, history, result.repairs)
+  claim is_ranked(result.ranges)
+  claim has_all_within(routes, history, result.ranges)
+    and has_ends_met(routes, history, result.ranges)
 
   Survey { outlooks, cost } = survey(routes, history)
   (all, numbers) = bundle_all(routes, history, outlooks, cost, limit)
@@ -47,7 +71,7 @@ internal fn cheapest_repairs(
   ranges = all.tally.ranges(numbers)
   proof none_is_missed(routes, history, all.plans, limit, repairs)
   proof ranges_are_right(routes, history, all.tally, ranges)
-  (repairs, ranges)
+  Ties { repairs, ranges }
 }
 
 // Sweeps the whole history, whose cheapest repairs have this cost.

@@ -3,13 +3,13 @@
 part of search
 
 // The least that it costs to finish a repair that has got this far.
-spec fn least_to_finish(routes: Routes, history: [Entry], now: Progress) -> Int? {
+internal spec fn least_to_finish(routes: Routes, history: [Entry], now: Progress) -> Int? {
   if not now.is_mid_swap { return least(routes, history, now.last, now.next) }
   (_, second) = swapped_pair(try history.get(now.next), try history.get(now.next + 1))
   both(routes.bridge(now.last, second), least(routes, history, second, now.next + 2))
 }
 
-proof fn no_rival_is_cheaper(routes: Routes, history: [Entry], rival: [Line]) {
+internal proof fn no_rival_is_cheaper(routes: Routes, history: [Entry], rival: [Line]) {
   claim if replay(routes.graph.lifecycle, routes.costs, history, rival) is some(now) {
     is_at_most(
       least(routes, history, beginning(), 0),
@@ -24,7 +24,7 @@ proof fn no_rival_is_cheaper(routes: Routes, history: [Entry], rival: [Line]) {
   no_line_gains(routes, history, now, line)
 }
 
-proof fn no_line_gains(routes: Routes, history: [Entry], now: Progress, line: Line) {
+internal proof fn no_line_gains(routes: Routes, history: [Entry], now: Progress, line: Line) {
   claim if account_for(routes.costs, history, now, line) is some(after)
       and (line is :dropped(_) or routes.graph.lifecycle.permits(now.last, after.last)) {
     is_at_most(

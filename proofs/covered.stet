@@ -1,6 +1,6 @@
 // Why no explanation falls outside a range: as far as any cheapest rival has got, some front has a
 // value that's as high as the rival's.
-part of search
+part of ties
 
 // How many more entries of a status some lines assume than they drop, with the measure's sign.
 spec fn value_of(routes: Routes, lines: [Line], measure: Measure) -> Int {

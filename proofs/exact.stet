@@ -1,5 +1,5 @@
 // Puts covered.stet, met.stet and listed.stet together, in the lemmas that the code calls.
-part of search
+part of ties
 
 spec fn Sweep.is_exact(self, position: Int) -> Bool {
   @lists_all(position) and every measure: Measure {

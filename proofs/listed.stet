@@ -1,6 +1,6 @@
 // Why no explanation is missing: as far as any cheapest rival has got, some front has its outline
 // or is full, and the rival has taken a cheapest way across each gap.
-part of search
+part of ties
 
 // Only the places of the marks matter here, so any measure will do.
 spec fn place_reading(routes: Routes, history: [Entry], total: Int, lines: [Line]) -> Reading {

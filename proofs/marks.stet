@@ -1,6 +1,6 @@
 // What the sweep does to one end of one status's range. Only the highest value matters, since the
 // fewest is measured with its sign changed.
-part of search
+part of ties
 
 // Where some repairs have got to, and a value that one of them has.
 spec data Mark { last: Point, left: Int, value: Int }

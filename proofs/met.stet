@@ -1,6 +1,6 @@
 // Why each end of a range is met: for each front there are lines that have its value, and they can
 // be continued in each way that the sweep goes on.
-part of search
+part of ties
 
 // Whether some lines have got to a mark at `position`, on the way to a repair of this total cost.
 spec fn gets_to(

@@ -1,35 +1,5 @@
-// What a plan's steps cost, and why its scripts tell each of its stories just once.
-part of search
-
-spec fn all_steps(plan: Plan) -> [Step] {
-  step = plan else return []
-  [step.value] + all_steps(step.before)
-}
-
-// The cost of a repair that has got this far and goes on by some steps, or none if it can't. Here
-// and below, the steps are last first.
-spec fn run(routes: Routes, history: [Entry], so_far: Progress?, steps: [Step]) -> Int? {
-  now = try so_far
-  step = steps.last() else return advance(routes, history, now, history.size, none)?.cost
-  after = advance(routes, history, now, step.position, step.action)
-  run(routes, history, after, steps[..steps.size - 1])
-}
-
-spec fn placed_in(history: [Entry], steps: [Step]) -> [Point] {
-  step = steps.last() else return []
-  placed_by(history, step.position, step.action) + placed_in(history, steps[..steps.size - 1])
-}
-
-proof fn steps_follow_the_plan(routes: Routes, history: [Entry], plan: Plan, later: [Step]) {
-  claim run(routes, history, follow(routes, history, none), later + all_steps(plan))
-    == run(routes, history, follow(routes, history, plan), later)
-  claim placed_in(history, later + all_steps(plan))
-    == outline_of(history, plan) + placed_in(history, later)
-
-  if plan is some(step) {
-    steps_follow_the_plan(routes, history, step.before, later + [step.value])
-  }
-}
+// Why a plan's scripts tell each of its stories just once.
+part of scripts
 
 // Whether a script has a cheapest route to each point of an outline.
 spec fn crosses(routes: Routes, from: Point, outline: [Point], script: Script) -> Bool {
@@ -46,7 +16,7 @@ spec fn legs_of(outline: [Point], script: Script) -> [Leg] {
 }
 
 // Whether some legs have this outline, and each takes a cheapest way from the one before.
-spec fn fills(routes: Routes, from: Point, outline: [Point], legs: [Leg]) -> Bool {
+internal spec fn fills(routes: Routes, from: Point, outline: [Point], legs: [Leg]) -> Bool {
   outline_in(legs) == outline and every i, leg in legs {
     is_a_cheapest_way(routes, outline.get(i - 1) else from, leg.assumed, leg.to)
   }
@@ -143,7 +113,7 @@ proof fn scripts_go_back(
 }
 
 // Whether the repairs tell every story that has this outline.
-spec fn tell_all(routes: Routes, outline: [Point], repairs: [Repair]) -> Bool {
+internal spec fn tell_all(routes: Routes, outline: [Point], repairs: [Repair]) -> Bool {
   every legs: Legs {
     if fills(routes, beginning(), outline, legs.all) {
       any repair in repairs {

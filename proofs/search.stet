@@ -3,7 +3,7 @@
 part of search
 
 // The least that it costs to go on from a point, when the entries from `position` on are left.
-spec fn least(routes: Routes, history: [Entry], from: Point, position: Int) -> Int? {
+internal spec fn least(routes: Routes, history: [Entry], from: Point, position: Int) -> Int? {
   claim is_bounded(result, history.size - position)
   decreases history.size - position
 
@@ -21,18 +21,23 @@ spec fn least(routes: Routes, history: [Entry], from: Point, position: Int) -> I
 }
 
 // Why a Total never overflows: each entry adds at most one edit, and the route that leads to it.
-spec fn is_bounded(cost: Int?, entries: Int) -> Bool {
+internal spec fn is_bounded(cost: Int?, entries: Int) -> Bool {
   0 <= (cost else 0) <= max(entries, 0) * (1 << 65)
 }
 
-spec fn both(a: Int?, b: Int?) -> Int? { (try a) + (try b) }
+internal spec fn both(a: Int?, b: Int?) -> Int? { (try a) + (try b) }
 
 spec fn either(a: Int?, b: Int?) -> Int? {
   if is_at_most(a, b) { a } else { b }
 }
 
-spec fn is_at_most(a: Int?, b: Int?) -> Bool {
+internal spec fn is_at_most(a: Int?, b: Int?) -> Bool {
   b is none or (a is some(x) and b is some(y) and x <= y)
+}
+
+// How many entries an action puts in place.
+internal spec fn Action.size(self) -> Int {
+  if self is :swap { 2 } else { 1 }
 }
 
 spec fn after_keeping(routes: Routes, history: [Entry], position: Int) -> Int? {
@@ -50,7 +55,7 @@ spec fn after_swapping(routes: Routes, history: [Entry], position: Int) -> Int? 
 }
 
 // The least that it costs to take an action right away, and then go on.
-spec fn least_with(
+internal spec fn least_with(
   routes: Routes,
   history: [Entry],
   from: Point,
@@ -71,7 +76,7 @@ spec fn least_with(
 }
 
 // What the rest would cost if getting to its first entry were free.
-spec fn floor_at(routes: Routes, history: [Entry], position: Int) -> Int? {
+internal spec fn floor_at(routes: Routes, history: [Entry], position: Int) -> Int? {
   claim is_bounded(result, history.size - position)
   decreases history.size - position
 
@@ -84,7 +89,7 @@ spec fn floor_at(routes: Routes, history: [Entry], position: Int) -> Int? {
   )
 }
 
-spec fn cost_to_drop(routes: Routes, history: [Entry], start: Int, end: Int) -> Int? {
+internal spec fn cost_to_drop(routes: Routes, history: [Entry], start: Int, end: Int) -> Int? {
   claim is_bounded(result, end - start)
   decreases end - start
 
@@ -106,7 +111,12 @@ spec fn is_priced_right(
     ) == choice.cost
 }
 
-spec fn are_right(routes: Routes, history: [Entry], outlooks: [Outlook], start: Int) -> Bool {
+internal spec fn are_right(
+  routes: Routes,
+  history: [Entry],
+  outlooks: [Outlook],
+  start: Int,
+) -> Bool {
   0 <= start and outlooks.size == history.size + 1 and every i in start..outlooks.size {
     outlooks[i].if_kept == after_keeping(routes, history, i)
       and outlooks[i].if_swapped == after_swapping(routes, history, i)
@@ -114,14 +124,14 @@ spec fn are_right(routes: Routes, history: [Entry], outlooks: [Outlook], start: 
   }
 }
 
-proof fn floor_is_a_floor(routes: Routes, history: [Entry], from: Point, position: Int) {
+internal proof fn floor_is_a_floor(routes: Routes, history: [Entry], from: Point, position: Int) {
   claim is_at_most(floor_at(routes, history, position), least(routes, history, from, position))
   decreases history.size - position
 
   if position < history.size { floor_is_a_floor(routes, history, from, position + 1) }
 }
 
-proof fn drop_one_more(routes: Routes, history: [Entry], start: Int, end: Int) {
+internal proof fn drop_one_more(routes: Routes, history: [Entry], start: Int, end: Int) {
   require 0 <= start <= end < history.size
 
   claim cost_to_drop(routes, history, start, end + 1)

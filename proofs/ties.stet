@@ -1,71 +1,5 @@
-// What a plan costs, and what the sweep knows of its fronts.
-part of search
-
-// How many entries an action puts in place.
-spec fn Action.size(self) -> Int {
-  if self is :swap { 2 } else { 1 }
-}
-
-// Where a plan has got to, if it takes a cheapest route across each gap, or none if it can't.
-spec fn follow(routes: Routes, history: [Entry], plan: Plan) -> Progress? {
-  claim if result is some(now) { 0 <= now.next <= history.size }
-
-  step = plan else return Progress { last: beginning(), next: 0, is_mid_swap: false, cost: 0 }
-  advance(routes, history, try follow(routes, history, step.before), step.position, step.action)
-}
-
-spec fn advance(
-  routes: Routes,
-  history: [Entry],
-  now: Progress,
-  position: Int,
-  action: Action?,
-) -> Progress? {
-  if position < now.next { return none }
-  spent = now.cost + (try cost_to_drop(routes, history, now.next, position))
-  taken = action else {
-    return if position == history.size {
-      Progress { ..now, next: position, cost: spent }
-    } else {
-      none
-    }
-  }
-
-  match taken {
-    :keep => {
-      last = (try history.get(position)).point()
-      Progress {
-        ..now,
-        last,
-        next: position + 1,
-        cost: spent + (try routes.bridge(now.last, last)),
-      }
-    }
-    :swap => {
-      a = try history.get(position)
-      b = try history.get(position + 1)
-      (first, last) = swapped_pair(a, b)
-      pair = try both(routes.costs.to_swap(a, b), routes.bridge(first, last))
-      Progress {
-        ..now,
-        last,
-        next: position + 2,
-        cost: spent + (try routes.bridge(now.last, first)) + pair,
-      }
-    }
-  }
-}
-
-// What a plan has cost once it has dropped the entries up to `position`, and taken the action.
-spec fn cost_with(
-  routes: Routes,
-  history: [Entry],
-  plan: Plan,
-  position: Int,
-  action: Action?,
-) -> Int? {
-  advance(routes, history, try follow(routes, history, plan), position, action)?.cost
-}
+// What the sweep knows of its fronts.
+part of ties
 
 // Whether a plan placed `last`, and has spent this much once it has dropped up to `position`.
 spec fn is_at(
@@ -185,18 +119,4 @@ proof fn stays_right(
 // Whether dropping what's left makes each plan a repair of this cost.
 spec fn are_complete(routes: Routes, history: [Entry], plans: Plans, cost: Int) -> Bool {
   every _, plan in plans { cost_with(routes, history, plan, history.size, none) == cost }
-}
-
-// The entries that a step puts in place.
-spec fn placed_by(history: [Entry], position: Int, action: Action) -> [Point] {
-  entry = history.get(position) else return []
-  if action is :keep { return [entry.point()] }
-  neighbor = history.get(position + 1) else return []
-  (first, second) = swapped_pair(entry, neighbor)
-  [first, second]
-}
-
-spec fn outline_of(history: [Entry], plan: Plan) -> [Point] {
-  step = plan else return []
-  outline_of(history, step.before) + placed_by(history, step.position, step.action)
 }
