@@ -2,8 +2,9 @@
 //
 // Millions of pairs of entries may have a gap between them, and tracing a gap's routes is slow. But
 // gaps between the same two statuses that cost the same can all share one trace.
-import ./gaps { Gap, Needs, assumed_statuses, is_assumed_or_skipped, may_assume, may_skip }
+import ./gaps { is_assumed_or_skipped, may_assume, may_skip }
 import ./lifecycle { Point, beginning }
+import ./needs { Gap, Needs, assumed_statuses }
 import ./ranges { Measure, Numbers, Tally }
 import ./routes { Routes }
 

@@ -2,8 +2,6 @@ import ./lifecycle { Graph, Lifecycle, beginning }
 import ./tests/notation { point }
 import ./tests/samples { couriers, each_costs_one, parcels, stages }
 
-fn routes_of(lifecycle: Lifecycle) -> Routes { Routes(Graph(lifecycle), each_costs_one()) }
-
 // Writes "van plane 3h" for a route that assumes those two, and whose waits add up to 3 hours.
 fn sketch(route: Route) -> Text {
   var text = "", rest = route.rest
@@ -16,7 +14,8 @@ fn sketch(route: Route) -> Text {
 }
 
 fn ways(lifecycle: Lifecycle, from: Point, to: Point, limit: Limit = 9) -> List<Text> {
-  cheapest_routes(routes_of(lifecycle), from, to, limit).map(sketch)
+  routes = Routes(Graph(lifecycle), each_costs_one())
+  cheapest_routes(routes, from, to, limit).map(sketch)
 }
 
 test "a slower route that's as cheap is listed, if its waits fit" {
@@ -42,23 +41,4 @@ test "listing stops at one more than the limit, however many routes there are" {
   more = ways(stages(60), point("first", 0), point("last", 0), 99)
   expect few == more[..4]
   expect Set.of(more).size == 100
-}
-
-// Writes "van 3h/10h" for a status that may be assumed in 3 hours, and skipped in 10.
-fn needs_in(lifecycle: Lifecycle, from: Point, to: Point) -> List<Text> {
-  all = assumed_statuses(routes_of(lifecycle), from, to).map((status, needs) => {
-    "{status} {needs.to_assume / 1h}h/{needs.to_skip.map(gap => "{gap / 1h}h") else "never"}"
-  })
-
-  all.sorted()
-}
-
-test "a gap says how long it has to be for each status to be assumed, and to be skipped" {
-  paid = point("paid", 0)
-  expect needs_in(couriers(), paid, point("delivered", each(5, 99)))
-    == ["courier 2h/5h", "shipped 5h/2h"]
-  expect needs_in(couriers(), paid, point("delivered", 4)) == ["courier 2h/never"]
-  expect needs_in(couriers(), paid, point("shipped", 1)) == []
-  expect needs_in(couriers(), beginning(), point("delivered", 0))
-    == ["courier 2h/5h", "paid 2h/never", "shipped 5h/2h"]
 }

@@ -1,6 +1,6 @@
 // How often each status goes unrecorded, when that depends on the explanation.
 import ./explanations { Explanations }
-import ./gaps { Needs }
+import ./needs { Needs }
 
 // The fewest and the most times that a status goes unrecorded.
 pub data StatusRange { status: Text, fewest: Int, most: Int } where 0 <= fewest <= most

@@ -3,7 +3,7 @@
 part of gaps
 
 // Whether a cheapest route can go straight from one stop to the next.
-spec fn is_just_before(routes: Routes, from: Point, stop: Stop, next: Stop) -> Bool {
+internal spec fn is_just_before(routes: Routes, from: Point, stop: Stop, next: Stop) -> Bool {
   routes.bridge(from, stop.point) == stop.cost
     and stop.point.status is some(status)
     and routes.costs.to_assume(status) is some(lost)

@@ -1,6 +1,6 @@
 // Why one trace answers for each shorter gap that costs the same: line the two gaps up by their
 // ends, and the shorter one's cheapest paths pass just those stops that it has room for.
-part of gaps
+part of needs
 
 pub spec data Gap { from: Point, to: Point }
 
