@@ -35,24 +35,48 @@ internal fn assumed_statuses(routes: Routes, from: Point, to: Point) -> Map<Text
   route = routes.cheapest(from, to) else panic("an entry is only placed if a route fits")
   end = Stop { point: to, cost: route.cost }
   shortest = gap_through(routes, from, end, end)
-  var statuses = possible_statuses(routes, from, end, shortest)
-
-  // The quickest route fits in all of those gaps, so only its statuses can ever be certain.
-  var next = Stop { point: Point { status: to.status, at: from.at + shortest }, cost: end.cost }
-  spec soonest = next
-  spec at_first = statuses
-  prove Gap { from, to: soonest.point }.is_within(routes, from, to)
-  while next.cost > 0 {
-    invariant is_priced(routes, from, next) and leads_on(routes, from, soonest, none, next)
+  quickest = on_quickest_route(routes, from, end, shortest)
+  possible = gaps_to_assume(routes, from, end)
+  var statuses = Map<Text, Needs>()
+  for status, to_assume in possible {
     invariant every name: Text {
-      statuses.get(name)?.to_assume == at_first.get(name)?.to_assume
+      statuses.get(name)?.to_assume == if _rest.has(name) { none } else { possible.get(name) }
     }
 
     invariant every name, needs in statuses {
       is_skipped_from(routes, from, to, name, needs.to_skip)
-        or (needs.to_skip == shortest and leads_on(routes, from, soonest, name, next))
     }
 
+    // The quickest route fits in all of those gaps, so only its statuses can ever be certain.
+    to_skip = if quickest.has(status) { gap_around(routes, from, end, status) } else { shortest }
+    statuses[status] = Needs { to_assume, to_skip }
+  }
+
+  statuses
+}
+
+// The statuses of one cheapest route that fits in the shortest gap.
+fn on_quickest_route(routes: Routes, from: Point, end: Stop, shortest: Duration) -> List<Text> {
+  proved require is_priced(routes, from, end) and every length: Duration {
+    has_room(routes, from, end, end, length) == (shortest <= length)
+  }
+
+  claim result.is_empty() or end.cost > 0
+  claim every name: Text {
+    result.has(name) or is_skipped_from(routes, from, end.point, name, shortest)
+  }
+
+  var statuses = List<Text>()
+  var next = Stop { ..end, point: Point { ..end.point, at: from.at + shortest } }
+  spec soonest = next
+  prove Gap { from, to: soonest.point }.is_within(routes, from, end.point)
+  while next.cost > 0 {
+    invariant is_priced(routes, from, next) and leads_on(routes, from, soonest, none, next)
+    invariant every name: Text {
+      statuses.has(name) or leads_on(routes, from, soonest, name, next)
+    }
+
+    invariant statuses.is_empty() or end.cost > 0
     decreases next.cost
 
     spec later = next
@@ -64,48 +88,39 @@ internal fn assumed_statuses(routes: Routes, from: Point, to: Point) -> Map<Text
       }
     }
 
-    proof is_on_a_path(routes, from, soonest, none, next)
-    if next.point.status is some(status) {
-      statuses[status].to_skip = gap_around(routes, from, end, status)
-    }
+    if next.point.status is some(status) { statuses.push(status) }
   }
 
   prove every name: Text {
     if leads_on(routes, from, soonest, name, next) {
-      is_skipped_from(routes, from, to, name, shortest)
+      is_skipped_from(routes, from, end.point, name, shortest)
     }
   } by {
-    quickest_always_fits(routes, from, to, soonest, name, next)
+    quickest_always_fits(routes, from, end.point, soonest, name, next)
   }
 
   statuses
 }
 
-// The same, but with each status taken to be skipped from the shortest gap on.
-fn possible_statuses(
-  routes: Routes,
-  from: Point,
-  end: Stop,
-  shortest: Duration,
-) -> Map<Text, Needs> {
+// For each status that some cheapest route assumes, the shortest gap that has room for such a
+// route.
+fn gaps_to_assume(routes: Routes, from: Point, end: Stop) -> Map<Text, Duration> {
   proved require is_priced(routes, from, end)
 
-  claim every _, needs in result { needs.to_skip == shortest }
   claim every gap: Gap {
     every name: Text {
       if gap.is_within(routes, from, end.point) {
-        may_assume(routes, gap.from, gap.to, name)
-          == is_met(result.get(name)?.to_assume, gap.length())
+        may_assume(routes, gap.from, gap.to, name) == is_met(result.get(name), gap.length())
       }
     }
   }
 
-  var statuses = Map<Text, Needs>()
+  var statuses = Map<Text, Duration>()
   stops = trace_back(routes, from, end, avoided: none)
   for done, stop in stops {
     invariant every name: Text {
       every length: Duration {
-        is_met(statuses.get(name)?.to_assume, length) == any earlier in stops[..done] {
+        is_met(statuses.get(name), length) == any earlier in stops[..done] {
           earlier.point.status == name and has_room(routes, from, earlier, end, length)
         }
       }
@@ -113,16 +128,15 @@ fn possible_statuses(
 
     if stop.point.status is some(status) {
       gap = gap_through(routes, from, stop, end)
-      edit needs = statuses.get_or_insert(status, Needs { to_assume: gap, to_skip: shortest })
-      needs.to_assume = min(needs.to_assume, gap)
+      edit least = statuses.get_or_insert(status, gap)
+      least = min(least, gap)
     }
   }
 
   prove every gap: Gap {
     every name: Text {
       if gap.is_within(routes, from, end.point) {
-        may_assume(routes, gap.from, gap.to, name)
-          == is_met(statuses.get(name)?.to_assume, gap.length())
+        may_assume(routes, gap.from, gap.to, name) == is_met(statuses.get(name), gap.length())
       }
     }
   } by {
