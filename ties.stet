@@ -3,9 +3,9 @@
 // There may be astronomically many. But those that have placed the same entry last, and spent the
 // same, can go on in the same ways. So they're bundled, and only a few of them are remembered.
 import ./allowed { Progress, cost_of, drop_cost, replay }
-import ./counter { Counter, gap_value }
 import ./draft { swapped_pair }
 import ./explanations { Limit }
+import ./gap_counter { GapCounter, gap_value }
 import ./gaps {
   Path, has_a_path, is_cheapest_path, may_assume, may_skip, no_path_is_cheaper, path_cost,
   path_is_within_bounds, statuses_on, times_on,
@@ -14,7 +14,7 @@ import ./lifecycle { Entry, Point, beginning }
 import ./plans {
   Outlines, Plan, Plans, cost_with, follow, has_outline, outline_of, placed_by, with_step,
 }
-import ./ranges { Measure, Numbers, StatusRange, Tally, fewest_of, is_ranked, most_of }
+import ./ranges { StatusRange, fewest_of, is_ranked, most_of }
 import ./repair { Assumed, Line, Recorded, Repair }
 import ./routes { Routes }
 import ./scripts { fills, tell_all, write_repairs }
@@ -25,6 +25,7 @@ import ./search {
 }
 import ./stories { Leg, outline_in, story_of }
 import ./summary { times_assumed, times_dropped, times_missing }
+import ./tally { Measure, Numbers, Tally }
 
 part proofs/ties, proofs/outlines, proofs/listed
 part proofs/marks, proofs/covered, proofs/met, proofs/exact
@@ -42,7 +43,7 @@ data Sweep {
   outlooks: [Outlook],
   cost: Int,
   limit: Limit,
-  counter: Counter,
+  counter: GapCounter,
   fronts: List<Front>,
   mid_swap: Front? = none,
   outlines: Outlines = Outlines(),
@@ -98,7 +99,7 @@ fn bundle_all(
     outlooks,
     cost,
     limit,
-    counter: Counter(routes),
+    counter: GapCounter(routes),
     fronts: [start],
   }
 
@@ -209,7 +210,7 @@ fn Sweep.swap(edit self, position: Size) -> Front? {
   var bundle = try @arrivals(position, first, rest)
   bundle.plans = with_step(@history, bundle.plans, edit @outlines, position, :swap)
   between = usual_route(@routes, first, last).cost
-  @counter.cross(edit bundle.tally, first, last, between)
+  @counter.count_gap(edit bundle.tally, first, last, between)
 
   swap_cost = try @routes.costs.to_swap(@history[position], @history[position + 1])
   left = rest - swap_cost - between
@@ -273,7 +274,7 @@ fn Sweep.arrivals(edit self, position: Size, to: Point, rest: Total) -> Bundle? 
 
     if @routes.cheapest(front.last, to)?.cost is some(cost) and rest + cost == front.left {
       var tally = copy front.bundle.tally
-      @counter.cross(edit tally, front.last, to, cost)
+      @counter.count_gap(edit tally, front.last, to, cost)
       @merge(edit arrived, front.bundle.plans, tally)
     }
   }

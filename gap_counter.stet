@@ -5,36 +5,36 @@
 import ./gaps { is_assumed_or_skipped, may_assume, may_skip }
 import ./lifecycle { Point, beginning }
 import ./needs { Gap, Needs, assumed_statuses }
-import ./ranges { Measure, Numbers, Tally }
 import ./routes { Routes }
+import ./tally { Measure, Numbers, Tally }
 
-part proofs/counter
+part proofs/gap_counter
 
 // The gaps from one status to another that cost this much to fill.
-data Kind { from: Text?, to: Text?, cost: u64 }
+data GapKind { from: Text?, to: Text?, cost: u64 }
 
 // What the gaps of one kind assume, if they're no longer than this. The statuses are by number.
 data Trace { longest: Duration, statuses: Map<Size, Needs> }
 
-pub type Counter {
+pub type GapCounter {
   pub readonly routes: read Routes,
   pub readonly numbers: Numbers,
-  traces: Map<Kind, Trace>,
+  traces: Map<GapKind, Trace>,
 }
   claim every kind, trace in @traces { is_right(@routes, @numbers, kind, trace) }
 
-pub fn Counter.new(routes: Routes) -> Counter {
-  Counter { routes, numbers: Numbers(), traces: Map() }
+pub fn GapCounter.new(routes: Routes) -> GapCounter {
+  GapCounter { routes, numbers: Numbers(), traces: Map() }
 }
 
-internal fn Counter.number(edit self, status: Text) -> Size {
+internal fn GapCounter.number(edit self, status: Text) -> Size {
   claim @numbers.go_on_from(old @numbers) and @numbers.of(status) == result
 
   @numbers.add(status)
 }
 
 // Adds to a tally the entries that are assumed between two points, which cost this much to join.
-internal fn Counter.cross(edit self, edit tally: Tally, from: Point, to: Point, cost: u64) {
+internal fn GapCounter.count_gap(edit self, edit tally: Tally, from: Point, to: Point, cost: u64) {
   proved require tally.is_within(1 << 60)
     and tally.goes_by(@numbers)
     and @routes.bridge(from, to) == cost
@@ -59,7 +59,7 @@ internal fn Counter.cross(edit self, edit tally: Tally, from: Point, to: Point, 
   }
 
   if cost == 0 { return }
-  kind = Kind { from: from.status, to: to.status, cost }
+  kind = GapKind { from: from.status, to: to.status, cost }
   prove kind.has(@routes, Gap { from, to })
   gap = to.at - from.at
   known: read Trace? = @traces.get(kind)
@@ -75,7 +75,7 @@ internal fn Counter.cross(edit self, edit tally: Tally, from: Point, to: Point, 
 
 // The longest gap of a kind that has up to twice as much time to spare as this one. So gaps that
 // keep growing only need a few traces.
-fn Counter.roomier(self, kind: Kind, gap: Duration) -> Duration {
+fn GapCounter.roomier(self, kind: GapKind, gap: Duration) -> Duration {
   proved require kind.has_length(@routes, gap)
 
   claim result >= gap and kind.has_length(@routes, result)
@@ -86,7 +86,7 @@ fn Counter.roomier(self, kind: Kind, gap: Duration) -> Duration {
   min(doubled, cheaper - 1us)
 }
 
-fn Counter.trace(edit self, kind: Kind, longest: Duration) -> Trace {
+fn GapCounter.trace(edit self, kind: GapKind, longest: Duration) -> Trace {
   proved require kind.has_length(@routes, longest)
 
   claim @numbers.go_on_from(old @numbers) and identical(@traces, old @traces)

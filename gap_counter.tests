@@ -16,7 +16,7 @@ fn drawn_routes(edit rng: random.Rng) -> Routes {
 test "a gap is counted the same whatever gaps came before it" (seed: u64) {
   var rng = random.new(seed)
   routes = drawn_routes(edit rng)
-  var counter = Counter(routes)
+  var counter = GapCounter(routes)
   for _ in 0..40 {
     from = if rng.chance(0.1) {
       beginning()
@@ -28,9 +28,9 @@ test "a gap is counted the same whatever gaps came before it" (seed: u64) {
     to = Point { status, at: hour(rng.below(16)) - rng.below(2) * 1us }
     cost = routes.cheapest(from, to)?.cost else continue
 
-    var tally = Tally(), alone = Tally(), fresh = Counter(routes)
-    counter.cross(edit tally, from, to, cost)
-    fresh.cross(edit alone, from, to, cost)
+    var tally = Tally(), alone = Tally(), fresh = GapCounter(routes)
+    counter.count_gap(edit tally, from, to, cost)
+    fresh.count_gap(edit alone, from, to, cost)
     expect tally.ranges(counter.numbers) == alone.ranges(fresh.numbers)
   }
 }

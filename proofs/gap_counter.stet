@@ -1,16 +1,16 @@
 // What a counter knows of its traces, and what it adds to a tally.
-part of counter
+part of gap_counter
 
-spec fn Kind.has_length(self, routes: Routes, gap: Duration) -> Bool {
+spec fn GapKind.has_length(self, routes: Routes, gap: Duration) -> Bool {
   routes.can_fill(@from, @to, gap, @cost) and not routes.can_fill(@from, @to, gap, @cost - 1)
 }
 
-spec fn Kind.has(self, routes: Routes, gap: Gap) -> Bool {
+spec fn GapKind.has(self, routes: Routes, gap: Gap) -> Bool {
   gap.from.status == @from and gap.to.status == @to and routes.bridge(gap.from, gap.to) == @cost
 }
 
 // Whether a trace tells the truth about each gap that it's used for.
-spec fn is_right(routes: Routes, numbers: Numbers, kind: Kind, trace: Trace) -> Bool {
+spec fn is_right(routes: Routes, numbers: Numbers, kind: GapKind, trace: Trace) -> Bool {
   (every number, _ in trace.statuses { number < numbers.size() }) and every gap: Gap {
     if kind.has(routes, gap) and gap.length() <= trace.longest {
       every status: Text {
