@@ -1,10 +1,11 @@
-// Counts the entries that a history's gaps assume.
+// Tallies the entries that a history's gaps assume, less those that are dropped.
 //
 // Millions of pairs of entries may have a gap between them, and tracing a gap's routes is slow. But
 // gaps between the same two statuses that cost the same can all share one trace.
 import ./gaps { is_assumed_or_skipped, may_assume, may_skip }
 import ./lifecycle { Point, beginning }
 import ./needs { Gap, Needs, assumed_statuses }
+import ./ranges { StatusRange }
 import ./routes { Routes }
 import ./tally { Measure, Numbers, Tally }
 
@@ -27,10 +28,24 @@ pub fn GapCounter.new(routes: Routes) -> GapCounter {
   GapCounter { routes, numbers: Numbers(), traces: Map() }
 }
 
+// The number by which tallies know a status.
 internal fn GapCounter.number(edit self, status: Text) -> Size {
   claim @numbers.go_on_from(old @numbers) and @numbers.of(status) == result
 
   @numbers.add(status)
+}
+
+// Takes a dropped entry off a tally. Its status is given by number, since many tallies drop it.
+internal fn GapCounter.count_drop(self, edit tally: Tally, number: Size) {
+  proved require tally.is_within(1 << 60) and tally.goes_by(@numbers) and number < @numbers.size()
+
+  tally.drop(@numbers, number)
+}
+
+internal fn GapCounter.ranges(self, tally: Tally) -> List<StatusRange> {
+  proved require tally.goes_by(@numbers)
+
+  tally.ranges(@numbers)
 }
 
 // Adds to a tally the entries that are assumed between two points, which cost this much to join.
@@ -92,6 +107,9 @@ fn GapCounter.trace(edit self, kind: GapKind, longest: Duration) -> Trace {
   claim @numbers.go_on_from(old @numbers) and identical(@traces, old @traces)
   claim result.longest == longest and is_right(@routes, @numbers, kind, result)
 
+  // Routes only depend on the statuses and the time between them, so any two such points will do.
+  // Starting at the first Moment leaves room for the longest gap, and it's the only time that a
+  // point with no status can have.
   from = Point { status: kind.from, at: beginning().at }
   to = Point { status: kind.to, at: from.at + longest }
   named = assumed_statuses(@routes, from, to)

@@ -31,6 +31,6 @@ test "a gap is counted the same whatever gaps came before it" (seed: u64) {
     var tally = Tally(), alone = Tally(), fresh = GapCounter(routes)
     counter.count_gap(edit tally, from, to, cost)
     fresh.count_gap(edit alone, from, to, cost)
-    expect tally.ranges(counter.numbers) == alone.ranges(fresh.numbers)
+    expect counter.ranges(tally) == fresh.ranges(alone)
   }
 }

@@ -6,7 +6,8 @@ import ./ranges { Bounds, StatusRange, fewest_of, is_ranked, most_of, ranked }
 // That's how often the status goes unrecorded, once the repair is complete, unless it's negative.
 //
 // A tally is copied and merged for each pair of entries that some explanation joins, and there may
-// be millions. So it's a plain list, by the numbers of the statuses.
+// be millions. So it's a plain list, by the numbers of the statuses. A GapCounter holds those, so
+// only it adds to a tally or reads one.
 pub type Tally { net: List<Bounds> = [], numbers: ProofOnly<Numbers> = proof_only(Numbers {}) }
 
 // Numbers the statuses as they come up, so that a tally isn't as long as the lifecycle.
@@ -46,6 +47,12 @@ spec fn Tally.bounds(self, status: Text) -> Bounds {
 
 internal spec fn Tally.goes_by(self, numbers: Numbers) -> Bool {
   @net.size == @numbers.size() and numbers.go_on_from(@numbers)
+}
+
+// Whether two tallies give each status the same number, though one may have more statuses.
+internal spec fn Tally.is_numbered_like(self, other: Tally) -> Bool {
+  (@goes_by(@numbers) and other.goes_by(@numbers))
+    or (@goes_by(other.numbers) and other.goes_by(other.numbers))
 }
 
 // One end of one status's range. The fewest has its sign changed, so that either end is a maximum.
@@ -122,10 +129,13 @@ internal fn Tally.drop(edit self, numbers: Numbers, number: Size) {
 }
 
 // Covers another tally's repairs too.
-internal fn Tally.widen(edit self, numbers: Numbers, other: Tally) {
-  proved require @goes_by(numbers) and other.goes_by(numbers)
+internal fn Tally.widen(edit self, other: Tally) {
+  proved require @is_numbered_like(other)
 
-  claim @goes_by(numbers)
+  claim every numbers: Numbers {
+    if (old self).goes_by(numbers) and other.goes_by(numbers) { @goes_by(numbers) }
+  }
+
   claim every entries: Int {
     if (old self).is_within(entries) and other.is_within(entries) { @is_within(entries) }
   }
@@ -134,7 +144,11 @@ internal fn Tally.widen(edit self, numbers: Numbers, other: Tally) {
     @value(measure) == max((old self).value(measure), other.value(measure))
   }
 
-  @catch_up(numbers)
+  if @net.size < other.net.size {
+    @net.grow_to(other.net.size, Bounds {})
+    @numbers = other.numbers
+  }
+
   for number, edit bounds in @net {
     more = other.net.get(number) else Bounds {}
     bounds = Bounds { fewest: min(bounds.fewest, more.fewest), most: max(bounds.most, more.most) }

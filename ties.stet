@@ -67,29 +67,31 @@ internal fn find_ties(routes: Routes, history: [Entry], limit: Limit) -> Ties {
     and has_ends_met(routes, history, result.ranges)
 
   Survey { outlooks, cost } = survey(routes, history)
-  (all, numbers) = bundle_all(routes, history, outlooks, cost, limit)
-  repairs = write_repairs(routes, history, all.plans.values(), cost, limit)
-  ranges = all.tally.ranges(numbers)
-  proof none_is_missed(routes, history, all.plans, limit, repairs)
-  proof ranges_are_right(routes, history, all.tally, ranges)
+  Findings { plans, ranges } = sweep_history(routes, history, outlooks, cost, limit)
+  repairs = write_repairs(routes, history, plans.values(), cost, limit)
+  proof none_is_missed(routes, history, plans, limit, repairs)
   Ties { repairs, ranges }
 }
 
+// A plan for each outline, up to one more than the limit, and the ranges of every explanation.
+data Findings { plans: Plans, ranges: List<StatusRange> }
+
 // Sweeps the whole history, whose cheapest repairs have this cost.
-fn bundle_all(
+fn sweep_history(
   routes: Routes,
   history: [Entry],
   outlooks: [Outlook],
   cost: Int,
   limit: Limit,
-) -> (Bundle, Numbers) {
+) -> Findings {
   proved require are_right(routes, history, outlooks, 0) and least_cost(routes, history) == cost
 
-  claim are_complete(routes, history, result.0.plans, cost)
-  claim result.0.tally.goes_by(result.1)
-  claim are_all_planned(routes, history, result.0.plans, limit)
-  claim result.0.plans.values().all_distinct(plan => outline_of(history, plan))
-  claim bounds_all(routes, history, result.0.tally) and is_all_met(routes, history, result.0.tally)
+  claim are_complete(routes, history, result.plans, cost)
+  claim are_all_planned(routes, history, result.plans, limit)
+  claim result.plans.values().all_distinct(plan => outline_of(history, plan))
+  claim is_ranked(result.ranges)
+  claim has_all_within(routes, history, result.ranges)
+    and has_ends_met(routes, history, result.ranges)
 
   empty = Bundle { plans: Map.of_pairs([(0, none)]), tally: Tally() }
   start = Front { last: beginning(), left: cost, bundle: empty }
@@ -126,13 +128,15 @@ fn bundle_all(
         }
     }
 
-    sweep.merge(edit all, front.bundle.plans, front.bundle.tally)
+    merge(edit all, front.bundle.plans, front.bundle.tally, limit)
   }
 
   bundle = all else panic("a cheapest repair gets to the end")
   proof all_are_planned(sweep, bundle.plans)
   proof ends_exact(sweep, bundle.tally)
-  (bundle, sweep.counter.numbers)
+  ranges = sweep.counter.ranges(bundle.tally)
+  proof ranges_are_right(routes, history, bundle.tally, ranges)
+  Findings { plans: bundle.plans, ranges }
 }
 
 // Moves on by one entry, which may be dropped, kept, or swapped with either neighbor.
@@ -275,7 +279,7 @@ fn Sweep.arrivals(edit self, position: Size, to: Point, rest: Total) -> Bundle? 
     if @routes.cheapest(front.last, to)?.cost is some(cost) and rest + cost == front.left {
       var tally = copy front.bundle.tally
       @counter.count_gap(edit tally, front.last, to, cost)
-      @merge(edit arrived, front.bundle.plans, tally)
+      merge(edit arrived, front.bundle.plans, tally, @limit)
     }
   }
 
@@ -326,7 +330,7 @@ fn Sweep.drop(edit self, position: Size) {
     }
 
     front.left -= cost
-    if number is some(n) { front.bundle.tally.drop(@counter.numbers, n) }
+    if number is some(n) { @counter.count_drop(edit front.bundle.tally, n) }
   }
 
   prove every i in 0..kept.size {
@@ -346,28 +350,34 @@ fn Sweep.add(edit self, position: Size, take front: Front) {
   claim every measure: Measure { is_top_union(old @fronts, old front, @fronts, measure) }
 
   if @fronts.find_where(other => other.last == front.last and other.left == front.left) is some(i) {
-    @fronts[i].bundle.add(front.bundle.plans, front.bundle.tally, @counter.numbers, @limit)
+    @fronts[i].bundle.add(front.bundle.plans, front.bundle.tally, @limit)
   } else {
     @fronts.push(front)
   }
 }
 
-fn Sweep.merge(self, edit into: Bundle?, plans: Plans, tally: Tally) {
-  proved require tally.goes_by(@counter.numbers)
-  proved require if into is some(bundle) { bundle.tally.goes_by(@counter.numbers) }
+// Adds some repairs to a bundle, or starts it with them.
+fn merge(edit into: Bundle?, plans: Plans, tally: Tally, limit: Limit) {
+  proved require if into is some(bundle) { bundle.tally.is_numbered_like(tally) }
 
   if edit into is some(bundle) {
-    bundle.add(plans, tally, @counter.numbers, @limit)
+    bundle.add(plans, tally, limit)
   } else {
     into = Bundle { plans, tally }
   }
 }
 
 // Of two plans with the same outline, the first is kept.
-fn Bundle.add(edit self, plans: Plans, tally: Tally, numbers: Numbers, limit: Limit) {
-  proved require @tally.goes_by(numbers) and tally.goes_by(numbers)
+//
+// This and `merge` take the other bundle in two pieces, since crossing a gap changes its tally but
+// not its plans. Making a Bundle of them would copy the plans for each of millions of gaps.
+fn Bundle.add(edit self, plans: Plans, tally: Tally, limit: Limit) {
+  proved require @tally.is_numbered_like(tally)
 
-  claim @tally.goes_by(numbers)
+  claim every numbers: Numbers {
+    if (old @tally).goes_by(numbers) and tally.goes_by(numbers) { @tally.goes_by(numbers) }
+  }
+
   claim every outline, plan in @plans {
     (old @plans).get(outline) == some(plan) or plans.get(outline) == some(plan)
   }
@@ -381,7 +391,7 @@ fn Bundle.add(edit self, plans: Plans, tally: Tally, numbers: Numbers, limit: Li
     @tally.value(measure) == max((old @tally).value(measure), tally.value(measure))
   }
 
-  @tally.widen(numbers, tally)
+  @tally.widen(tally)
   for outline, plan in plans {
     if @plans.size > limit { break }
     if not @plans.has(outline) { @plans[outline] = plan }
