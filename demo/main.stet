@@ -13,6 +13,8 @@ fn order_checker() -> Checker {
     ],
   }
 
+  // README.md advises a swap that costs more than a loss, since a cheap swap can hide a loss or
+  // invent a round trip. Both need a loop in the lifecycle, and this one has none, so 1 is safe.
   Checker(lifecycle, Costs { lost: 2, spurious: 5, swapped: 1 })
 }
 
