@@ -223,7 +223,20 @@ fn layer_before(routes: Routes, from: Point, layer: [Stop], avoided: Text?) -> L
   }
 
   stops = layer.flat_map(next => stops_before(routes, from, next))
-  latest_of(stops.filter(stop => stop.point.status != avoided))
+  allowed = stops.filter(stop => stop.point.status != avoided)
+
+  // Without this step, the search for a proof is slow and sometimes fails.
+  prove every next in layer {
+    every stop: Stop {
+      if is_just_before(routes, from, stop, next) and stop.point.status != avoided {
+        allowed.has(stop)
+      }
+    }
+  } by {
+    if is_just_before(routes, from, stop, next) { prove stops_before(routes, from, next).has(stop) }
+  }
+
+  latest_of(allowed)
 }
 
 // Of two stops that only differ in their times, this keeps the later, which leaves more room.
