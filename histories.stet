@@ -72,7 +72,6 @@ pub fn Checker.new(lifecycle: Lifecycle, costs: Costs) -> Checker fails Lifecycl
   }
 
   graph = checked_graph(lifecycle, costs)
-  proof reach.starts_are_reached(lifecycle)
   proof reach.reaches_onward(lifecycle)
   Checker { routes: Routes(graph, costs) }
 }

@@ -76,17 +76,11 @@ fn on_quickest_route(routes: Routes, from: Point, end: Stop, shortest: Duration)
       statuses.has(name) or leads_on(routes, from, soonest, name, next)
     }
 
-    invariant statuses.is_empty() or end.cost > 0
     decreases next.cost
 
     spec later = next
     next = stops_before(routes, from, next)[0]
     prove is_just_before(routes, from, next, later) and next.cost < later.cost
-    prove every name: Text {
-      if leads_on(routes, from, soonest, name, later) and next.point.status != name {
-        leads_on(routes, from, soonest, name, next)
-      }
-    }
 
     if next.point.status is some(status) { statuses.push(status) }
   }

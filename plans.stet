@@ -128,8 +128,6 @@ internal fn steps_of(plan: Plan) -> List<Step> {
 
   var steps = List<Step>(), left = plan
   while left is some(step) {
-    invariant steps + all_steps(left) == all_steps(plan)
-
     steps.push(step.value)
     left = step.before
   }

@@ -235,7 +235,6 @@ pub fn legal_history_has_one_explanation(
   } by {
     free_replay_keeps_all(checker.lifecycle(), checker.costs(), history, rival)
     prove rival == usual
-    stories_tell_explanations_apart(usual, rival)
   }
 
   answer

@@ -69,6 +69,8 @@ internal fn find_ties(routes: Routes, history: [Entry], limit: Limit) -> Ties {
   Survey { outlooks, cost } = survey(routes, history)
   Findings { plans, ranges } = sweep_history(routes, history, outlooks, cost, limit)
   repairs = write_repairs(routes, history, plans.values(), cost, limit)
+
+  // Below the limit, each outline has a plan, and each plan was written in every way.
   proof none_is_missed(routes, history, plans, limit, repairs)
   Ties { repairs, ranges }
 }

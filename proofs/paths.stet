@@ -132,6 +132,7 @@ proof fn has_no_loop(routes: Routes, from: Point, path: [Point], to: Point, stat
 
   // An earlier visit would have been a cheaper way to get to the last point.
   prove every point in earlier { point.status != last.status } by {
+    // Getting to the same status later never costs more.
     if point.status == last.status { later_is_no_dearer(routes, from, point, last) }
   }
 }

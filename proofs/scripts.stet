@@ -82,16 +82,6 @@ proof fn scripts_go_back(
 
   claim are_scripts_for(routes, from, longer, limit, scripts)
 
-  prove every k, pair in pairs {
-    legs_of(longer, scripts[k])
-      == [Leg { assumed: statuses_from(ways[pair.0].rest), to }] + legs_of(outline, later[pair.1])
-  }
-
-  prove every k, pair in pairs {
-    legs_of(longer, scripts[k])[0].assumed == statuses_from(ways[pair.0].rest)
-      and legs_of(longer, scripts[k])[1..] == legs_of(outline, later[pair.1])
-  }
-
   prove every legs: Legs {
     if scripts.size <= limit and fills(routes, from, longer, legs.all) {
       any script in scripts { legs_of(longer, script) == legs.all }
@@ -100,14 +90,9 @@ proof fn scripts_go_back(
     way = Way { statuses: legs.all[0].assumed }
     rest = Legs { all: legs.all[1..] }
     prove fills(routes, to, outline, rest.all)
-    prove any route in ways { statuses_from(route.rest) == way.statuses }
-    prove any script in later { legs_of(outline, script) == rest.all }
     if ways.find_where(route => statuses_from(route.rest) == way.statuses) is some(i)
         and later.find_where(script => legs_of(outline, script) == rest.all) is some(j) {
       prove any pair in pairs { pair.0 == i and pair.1 == j }
-      if pairs.find_where(pair => pair.0 == i and pair.1 == j) is some(k) {
-        prove legs_of(longer, scripts[k]) == legs.all
-      }
     }
   }
 }
