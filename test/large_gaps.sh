@@ -1,6 +1,6 @@
 #!/bin/sh
-# Builds tests/large_gaps.stet as a user's program is built, and runs it. Directly in test/
-# it wouldn't be optimized, and would take a minute and come near its time limits.
+# Builds tests/large_gaps.stet as a user's program is built, and runs it. As a script of its own it
+# wouldn't be optimized, and would take a minute and come near its time limits.
 set -eu
 
 work=$(mktemp -d)

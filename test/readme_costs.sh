@@ -1,6 +1,6 @@
 #!/bin/sh
-# Tries the README's advice on costs. Whatever costs it shows, a swap mustn't hide a loss or turn two
-# retries into a round trip.
+# Tries the README's advice on costs. Whatever costs it shows, a swap mustn't hide a loss or turn
+# two retries into a round trip.
 set -eu
 
 package=$PWD
